@@ -1,0 +1,15 @@
+// Helpers for the tests of the rules.
+import ./style { Collar, Cuffs, Front, PocketShape, Pockets, Seams, Style }
+
+pub fn every_style() -> List<Style> {
+  var styles = [Style {}].list()
+  styles = styles.flat_map(style => Collar.all.map(collar => Style { ..style, collar }))
+  styles = styles.flat_map(style => Front.all.map(front => Style { ..style, front }))
+  styles = styles.flat_map(style => Cuffs.all.map(cuffs => Style { ..style, cuffs }))
+  styles = styles.flat_map(style => Pockets.all.map(pockets => Style { ..style, pockets }))
+  styles =
+    styles.flat_map(style => PocketShape.all.map(pocket_shape => Style { ..style, pocket_shape }))
+  styles.flat_map(style => Seams.all.map(seams => Style { ..style, seams }))
+}
+
+expect every_style().size == 1728
