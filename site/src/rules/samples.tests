@@ -1,4 +1,8 @@
 // Helpers for the tests of the rules.
+import ./factory { Count, Factory }
+import ./line { Station }
+import ./machine { Machine }
+import ./operation { operations_for }
 import ./style { Collar, Cuffs, Front, PocketShape, Pockets, Seams, Style }
 
 pub fn every_style() -> List<Style> {
@@ -13,3 +17,12 @@ pub fn every_style() -> List<Style> {
 }
 
 expect every_style().size == 1728
+
+pub fn ample_factory(operators: Count = 200) -> Factory {
+  Factory { operators, machines: Map.of(Machine.all, machine => (machine, Count(200))) }
+}
+
+// The simplest line there is, with a station and an operator for each operation.
+pub fn one_each(style: Style) -> List<Station> {
+  operations_for(style).map(it => Station { machine: it.machine, operations: [it] })
+}

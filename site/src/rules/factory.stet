@@ -1,0 +1,67 @@
+// What a factory can put on one line: its operators, its machines and its own times.
+import json { Json }
+import ./machine { Machine }
+import ./operation { Operation, Seconds }
+
+pub const most_of_each = 200
+
+pub type Count = Int where 0 <= it <= most_of_each, "Enter a whole number from 0 to 200."
+
+pub data Factory {
+  operators: Count,
+  machines: Map<Machine, Count>,
+  own_times: Map<(Operation, Machine), Seconds> = Map(),
+}
+
+pub Factory is Json
+
+pub type Resource = operators | machines(Machine)
+
+pub data Shortage { resource: Resource, needed: Int, available: Int }
+
+pub fn Factory.owned(self, machine: Machine) -> Count { @machines.get(machine) else 0 }
+
+// The factory's own time, or else the standard one. It's none if the machine can't do the work.
+pub fn Factory.seconds(self, operation: Operation, machine: Machine) -> Seconds? {
+  claim (result is none) == (operation.seconds_on(machine) is none)
+
+  standard = try operation.seconds_on(machine)
+  @own_times.get((operation, machine)) else standard
+}
+
+pub fn Factory.set_seconds(edit self, operation: Operation, machine: Machine, seconds: Seconds) {
+  if operation.seconds_on(machine) == seconds {
+    _ = @own_times.swap_remove((operation, machine))
+  } else {
+    @own_times[(operation, machine)] = seconds
+  }
+}
+
+// Returns none if that would take more of something than the page allows.
+pub fn Factory.supplied_with(self, shortages: [Shortage]) -> Factory? {
+  var supplied = self
+  for shortage in shortages {
+    count = try Count.of(shortage.needed)
+    match shortage.resource {
+      :operators => supplied.operators = count
+      :machines(machine) => supplied.machines[machine] = count
+    }
+  }
+
+  supplied
+}
+
+pub fn example_factory() -> Factory {
+  machines: List<(Machine, Count)> = [
+    (:lockstitch, 32),
+    (:overlock, 4),
+    (:feed_off_arm, 2),
+    (:placket, 1),
+    (:buttonhole, 4),
+    (:button, 3),
+    (:fusing, 2),
+    (:iron, 6),
+    (:hand, 6),
+  ]
+  Factory { operators: 42, machines: Map.of(machines, entry => entry) }
+}

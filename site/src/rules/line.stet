@@ -1,0 +1,149 @@
+// A sewing line, and the rules that every line keeps. The balancer and a person's own arrangement
+// only propose stations. `Line.new` decides, and it's the only way to make a Line.
+import ./factory { Factory, Shortage }
+import ./machine { Machine }
+import ./operation { Operation }
+import ./precedence { depends_on }
+import ./style { Style }
+
+// This is as many operations as one operator is asked to learn for a style.
+pub const most_operations = 4
+
+// Each of the crew has a machine, and does all of the station's operations on a share of the
+// shirts.
+pub data Station { machine: Machine, operations: List<Operation>, crew: u32 = 1 } where crew >= 1
+
+pub type Fault =
+  | miscounted(Operation)
+  | too_early(operation: Operation, needs: Operation)
+  | wrong_machine(operation: Operation, machine: Machine)
+  | bad_station_size
+  | short_of(List<Shortage>)
+
+pub type Line {
+  pub readonly style: Style,
+  pub readonly factory: Factory,
+  pub readonly stations: List<Station>,
+}
+  claim assigns_each_once(@style, @stations)
+  claim keeps_order(@stations)
+  claim can_be_worked(@stations)
+  claim fits_in(@factory, @stations)
+
+// Every operation that the style requires is assigned exactly once, and no other is.
+spec fn assigns_each_once(style: Style, stations: [Station]) -> Bool {
+  every operation: Operation {
+    stations.flat_map(it => it.operations).count(it => it == operation)
+      == if style.has(operation.detail) { 1 } else { 0 }
+  }
+}
+
+// No operation comes before one that it depends on, within a station or between two.
+spec fn keeps_order(stations: [Station]) -> Bool {
+  work = stations.flat_map(it => it.operations)
+  every early in 0..work.size {
+    every late in early + 1..work.size { not depends_on(work[early], work[late]) }
+  }
+}
+
+// Each station has a few operations, all of which its machine can do.
+spec fn can_be_worked(stations: [Station]) -> Bool {
+  every station in stations {
+    1 <= station.operations.size <= most_operations and every operation in station.operations {
+      operation.seconds_on(station.machine) is not none
+    }
+  }
+}
+
+// Taken together, the stations need no more operators, or machines of any kind, than there are.
+spec fn fits_in(factory: Factory, stations: [Station]) -> Bool {
+  stations.sum(it => Int(it.crew)) <= factory.operators and every machine: Machine {
+    stations.sum(it => if it.machine == machine { Int(it.crew) } else { 0 })
+      <= (factory.machines.get(machine) else 0)
+  }
+}
+
+pub fn Line.new(take style: Style, take factory: Factory, take stations: List<Station>) -> Line {
+  claim succeeds
+    == (assigns_each_once(style, stations)
+      and keeps_order(stations)
+      and can_be_worked(stations)
+      and fits_in(factory, stations))
+  claim if succeeds {
+    result.style == style and identical(result.factory, factory) and result.stations == stations
+  }
+
+  check_counts(style, stations)
+  check_order(stations)
+  check_stations(stations)
+  lacking = shortages(factory, stations)
+  if not lacking.is_empty() { fail Fault.short_of(lacking) }
+  Line { style, factory, stations }
+}
+
+fn check_counts(style: Style, stations: [Station]) {
+  claim succeeds == assigns_each_once(style, stations)
+
+  work = stations.flat_map(it => it.operations)
+  for at, operation in Operation.all {
+    invariant every done: Operation {
+      if Int(done) < at {
+        work.count(it => it == done) == if style.has(done.detail) { 1 } else { 0 }
+      }
+    }
+
+    wanted = if style.has(operation.detail) { 1 } else { 0 }
+    if work.count(it => it == operation) != wanted { fail Fault.miscounted(operation) }
+  }
+}
+
+fn check_order(stations: [Station]) {
+  claim succeeds == keeps_order(stations)
+
+  work = stations.flat_map(it => it.operations)
+  for early in 0..work.size {
+    for late in early + 1..work.size {
+      if depends_on(work[early], work[late]) { fail Fault.too_early(work[early], work[late]) }
+    }
+  }
+}
+
+fn check_stations(stations: [Station]) {
+  claim succeeds == can_be_worked(stations)
+
+  for station in stations {
+    for operation in station.operations {
+      if operation.seconds_on(station.machine) is none {
+        fail Fault.wrong_machine(operation, station.machine)
+      }
+    }
+
+    if not (1 <= station.operations.size <= most_operations) { fail Fault.bad_station_size }
+  }
+}
+
+pub fn operators_in(stations: [Station]) -> Int { stations.sum(it => Int(it.crew)) }
+
+pub fn machines_in(stations: [Station], machine: Machine) -> Int {
+  stations.sum(it => if it.machine == machine { Int(it.crew) } else { 0 })
+}
+
+// Lists all that these stations need more of than the factory has.
+pub fn shortages(factory: Factory, stations: [Station]) -> List<Shortage> {
+  claim result.is_empty() == fits_in(factory, stations)
+
+  var found = List<Shortage>()
+  operators = operators_in(stations)
+  if operators > factory.operators {
+    found.push(Shortage { resource: :operators, needed: operators, available: factory.operators })
+  }
+
+  for machine in Machine.all {
+    (needed, available) = (machines_in(stations, machine), factory.owned(machine))
+    if needed > available {
+      found.push(Shortage { resource: :machines(machine), needed, available })
+    }
+  }
+
+  found
+}
