@@ -1,0 +1,124 @@
+// Groups a style's operations into stations, and shares out the operators.
+//
+// The search is exact among lines that follow the bulletin's order. That matters for a quote, since
+// with a rule of thumb an added detail could make the line look faster by luck.
+import ./factory { Factory, Shortage }
+import ./line { Line, Station, most_operations, operators_in, shortages }
+import ./machine { Machine }
+import ./operation { Operation, Seconds, operations_for }
+import ./pace { Pace, slowest_pace, work_seconds }
+import ./style { Style }
+
+// A route is a list of these, and so has chosen a machine for each operation.
+data Step { operation: Operation, machine: Machine, seconds: Seconds }
+
+// One operator beats this pace at any station.
+const crawl = Pace { seconds: 1_000_000, crew: 1 }
+
+// Fails with the least that the factory would have to add, if it can't make the style at all.
+pub fn balance(style: Style, factory: Factory) -> Line {
+  candidates = routes(style, factory).map(route => fastest(factory, pace => group(route, pace)))
+  var best = candidates[0]
+  for candidate in candidates[1..] {
+    if is_better(factory, candidate, best) { best = candidate }
+  }
+
+  Line(style, factory, best)
+}
+
+// Keeps these stations as they are, and gives them the crews that make the line fastest.
+pub fn staff(factory: Factory, stations: [Station]) -> List<Station> {
+  fastest(factory, pace => stations.map(station => {
+    Station { ..station, crew: u32(pace.crew_to_beat(work_seconds(factory, station))) }
+  }))
+}
+
+// The least that the factory would have to add, for a balanced line to go any faster.
+pub fn needs_to_speed_up(line: Line) -> List<Shortage> {
+  pace = slowest_pace(line.factory, line.stations)
+  options =
+    routes(line.style, line.factory).map(route => shortages(line.factory, group(route, pace)))
+  options.min_by(option => shortfall(option)) else panic("there's always a route")
+}
+
+fn shortfall(lacking: [Shortage]) -> Int { lacking.sum(it => it.needed - it.available) }
+
+fn is_better(factory: Factory, one: [Station], other: [Station]) -> Bool {
+  (lack, other_lack) = (shortfall(shortages(factory, one)), shortfall(shortages(factory, other)))
+  if lack != other_lack { return lack < other_lack }
+  (pace, other_pace) = (slowest_pace(factory, one), slowest_pace(factory, other))
+  if other_pace.is_slower_than(pace) { return true }
+  not pace.is_slower_than(other_pace) and operators_in(one) < operators_in(other)
+}
+
+// A factory's only special machine can be slower than several lockstitch machines, so both are
+// tried.
+fn routes(style: Style, factory: Factory) -> List<List<Step>> {
+  var found: List<List<Step>> = [[]]
+  for operation in operations_for(style) {
+    steps = ways_to_do(operation, factory)
+    found = found.flat_map(route => steps.map(step => route + [step]))
+  }
+
+  found
+}
+
+fn ways_to_do(operation: Operation, factory: Factory) -> List<Step> {
+  var ways = List<Step>()
+  for machine in Machine.all {
+    seconds = factory.seconds(operation, machine) else continue
+    ways.push(Step { operation, machine, seconds })
+  }
+
+  // An operation with a choice can fall back on lockstitch, so it never calls for a purchase.
+  if ways.size > 1 {
+    ways.retain(way => way.machine == :lockstitch or factory.owned(way.machine) > 0)
+  }
+
+  ways.sorted_by(way => way.seconds)
+}
+
+// Asks for stations that beat the last ones' pace, until the factory can't supply them. If it can't
+// even supply the first, those are returned, so that `Line.new` can say what's lacking.
+fn fastest(factory: Factory, stations_to_beat: fn(Pace) -> List<Station>) -> List<Station> {
+  var best = stations_to_beat(crawl)
+  loop {
+    faster = stations_to_beat(slowest_pace(factory, best))
+    if not shortages(factory, faster).is_empty() { return best }
+    best = faster
+  }
+}
+
+// The best way to group a route's first steps, of which the last station begins at `start`.
+data Grouping { operators: Int, start: Size, crew: Int }
+
+// Cuts a route into stations that all beat `pace`, with as few operators as possible. No station
+// spans two kinds of machine, so that takes the fewest machines of each kind too.
+fn group(route: [Step], pace: Pace) -> List<Station> {
+  var best: List<Grouping> = [Grouping { operators: 0, start: 0, crew: 0 }]
+  for end in 1..=route.size { best.push(extend(best, route[..end], pace)) }
+
+  var stations = List<Station>(), end = route.size
+  while end > 0 {
+    Grouping { start, crew, .. } = best[end]
+    operations = route[start..end].map(step => step.operation)
+    stations.push(Station { machine: route[start].machine, operations, crew: u32(crew) })
+    end = start
+  }
+
+  stations.reversed()
+}
+
+// Tries each size of last station. `shorter[n]` is the best grouping of the first n steps.
+fn extend(shorter: [Grouping], steps: [Step], pace: Pace) -> Grouping {
+  var best = Grouping { operators: Int.max_value(), start: 0, crew: 0 }, seconds = 0
+  for start in reverse max(0, steps.size - most_operations)..steps.size {
+    if steps[start].machine != steps[steps.size - 1].machine { break }
+    seconds += steps[start].seconds
+    crew = pace.crew_to_beat(seconds)
+    operators = shorter[start].operators + crew
+    if operators <= best.operators { best = Grouping { operators, start, crew } }
+  }
+
+  best
+}

@@ -1,0 +1,152 @@
+import ./factory { Count, example_factory }
+import ./line { Fault }
+import ./pace { line_pace, pace_of }
+import ./samples { ample_factory, every_style }
+
+type Few = Int where 0 <= it <= 4
+type Crowd = Int where 20 <= it <= 70
+
+fn factory_with(operators: Crowd, changes: [(Machine, Few)]) -> Factory {
+  var factory = Factory { ..example_factory(), operators }
+  for (machine, count) in changes {
+    if machine != :lockstitch { factory.machines[machine] = count }
+  }
+
+  factory
+}
+
+// Returns none if the factory is short of something. Any other fault is the balancer's mistake.
+fn pace_for(style: Style, factory: Factory) -> Pace? {
+  line_pace(balance(style, factory) catch :short_of(_) { return none })
+}
+
+fn is_no_slower(one: Pace?, other: Pace?) -> Bool {
+  rival = other else return true
+  one is some(pace) and not pace.is_slower_than(rival)
+}
+
+test "the example factory can make every style" {
+  set_time_limit(120s)
+  for style in every_style() { expect pace_for(style, example_factory()) is not none }
+}
+
+test "a second pocket never speeds up a line" (
+  style: Style,
+  operators: Crowd,
+  changes: [(Machine, Few)],
+) {
+  factory = factory_with(operators, changes)
+  one = pace_for(Style { ..style, pockets: :one }, factory)
+  expect is_no_slower(one, pace_for(Style { ..style, pockets: :two }, factory))
+}
+
+test "one more operator or machine never slows a line" (
+  style: Style,
+  operators: Crowd,
+  changes: [(Machine, Few)],
+  bought: Machine,
+) {
+  factory = factory_with(operators, changes)
+  var larger = copy factory
+  larger.machines[bought] = factory.owned(bought) + 1
+  before = pace_for(style, factory)
+  expect is_no_slower(pace_for(style, larger), before)
+  expect is_no_slower(pace_for(style, Factory { ..factory, operators: operators + 1 }), before)
+}
+
+test "adding what's said to be lacking is enough to make a line" (
+  style: Style,
+  operators: Few,
+  changes: [(Machine, Few)],
+) {
+  factory = Factory { ..factory_with(20, changes), operators }
+  _ = balance(style, factory) catch :short_of(lacking) {
+    supplied = factory.supplied_with(lacking) else panic("that's within the limits")
+    expect pace_for(style, supplied) is not none
+    return
+  }
+
+  panic("four operators can't make a shirt")
+}
+
+test "adding what's advised does speed up the line" (style: Style, operators: Crowd) {
+  factory = factory_with(operators, [])
+  line = balance(style, factory) catch :short_of(_) { return }
+  supplied = factory.supplied_with(needs_to_speed_up(line)) else panic("that's within the limits")
+  expect line_pace(line).is_slower_than(line_pace(balance(style, supplied)))
+}
+
+test "without a feed-off-the-arm machine, the sides are felled on lockstitch" {
+  line = balance(Style {}, factory_with(42, [(:feed_off_arm, 0)]))
+  expect line.stations.first_where(it => it.operations.has(:fell_sides))?.machine == :lockstitch
+}
+
+test "without a buttonhole machine there's no line" {
+  expect balance(Style {}, factory_with(42, [(:buttonhole, 0)])) fails Fault.short_of([
+    Shortage { resource: :machines(:buttonhole), needed: 1, available: 0 },
+  ])
+}
+
+test "the largest factory is balanced" {
+  expect operators_in(balance(Style { pockets: :two }, ample_factory()).stations) > 190
+}
+
+// The model tries every way to cut a route, and hands out operators one at a time to the slowest.
+fn model_pace(route: [Step], factory: Factory) -> Pace? {
+  var best: Pace? = none
+  for cuts in 0..1 << (route.size - 1) {
+    pace = model_staffed(model_cut(route, cuts) else continue, factory)
+    if not is_no_slower(best, pace) { best = pace }
+  }
+
+  best
+}
+
+fn model_cut(route: [Step], cuts: Int) -> List<Station>? {
+  var stations = List<Station>()
+  for at, step in route {
+    if at == 0 or (cuts >> (at - 1)) & 1 == 1 {
+      stations.push(Station { machine: step.machine, operations: [] })
+    }
+
+    edit last = stations[stations.size - 1]
+    if last.machine != step.machine or last.operations.size == 4 { return none }
+    last.operations.push(step.operation)
+  }
+
+  stations
+}
+
+fn model_staffed(take stations: List<Station>, factory: Factory) -> Pace? {
+  var reached: Pace? = none
+  while shortages(factory, stations).is_empty() {
+    pace = slowest_pace(factory, stations)
+    reached = pace
+    slowest =
+      stations.find_where(it => pace_of(factory, it) == pace) else panic("one has that pace")
+    stations[slowest].crew += 1
+  }
+
+  reached
+}
+
+test "no way to cut a stretch of the route is faster" (
+  style: Style,
+  start: u8,
+  operators: u8,
+  changes: [(Machine, Few)],
+) {
+  factory = Factory { ..factory_with(20, changes), operators: Count(operators % 16 + 3) }
+  whole = routes(style, factory)[0]
+  route = whole[start % (whole.size - 7)..][..8]
+  stations = fastest(factory, pace => group(route, pace))
+  expect stations.flat_map(it => it.operations) == route.map(it => it.operation)
+  found = if shortages(factory, stations).is_empty() {
+    some(slowest_pace(factory, stations))
+  } else {
+    none
+  }
+
+  expected = model_pace(route, factory)
+  expect is_no_slower(found, expected) and is_no_slower(expected, found)
+}
