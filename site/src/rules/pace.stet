@@ -4,9 +4,12 @@ import ./line { Line, Station }
 import ./operation { Operation }
 
 // A station finishes `crew` shirts in `seconds`. That's kept as a fraction, so that ties are exact.
-pub data Pace { seconds: Int, crew: Int } where seconds >= 1 and crew >= 1
+pub data Pace { seconds: Int, crew: Int }
+  where 1 <= seconds <= 1_000_000 and 1 <= crew <= u32.max_value()
 
-pub fn Pace.is_slower_than(self, other: Pace) -> Bool { @seconds * other.crew > other.seconds * @crew }
+pub fn Pace.is_slower_than(self, other: Pace) -> Bool {
+  @seconds * other.crew > other.seconds * @crew
+}
 
 pub fn Pace.seconds_a_shirt(self) -> F64 { F64(@seconds) / F64(@crew) }
 

@@ -1,0 +1,88 @@
+import ./factory { example_factory }
+import ./pace { bottlenecks, work_seconds }
+import ./samples { ample_factory, one_each }
+import ./shift { Break, example_shift }
+import ./style { Pockets }
+
+const order = Order { name: "", quantity: 12_000, day_rate: 18 }
+
+test "a line with one operator for each operation, worked out by hand" {
+  line = Line(Style {}, ample_factory(operators: 50), one_each(Style {}))
+  estimate = outcome_on(line, example_shift(), order).estimate() else panic("there's time")
+
+  // Two operations take 62 seconds. 465 minutes at 80% is 22,320 seconds, or 360 of those.
+  expect bottlenecks(line).map(at => line.stations[at].operations[0]) == [:set_vents, :lap_sleeves]
+  expect estimate.seconds_a_shirt == 1193 and estimate.shirts_a_day == 360
+
+  // 12,000 ÷ 360 + 25 ÷ 465 is 33.387 days, at $900 a day.
+  expect estimate.filling_minutes == 25 and estimate.days == 34
+  expect estimate.order_cents == 3_004_839 and estimate.shirt_mills == 2504
+}
+
+test "an order that only fits if the line starts full takes another day" {
+  line = Line(Style {}, ample_factory(), one_each(Style {}))
+  days = [340, 341, 360].map(quantity => {
+    outcome_on(line, example_shift(), Order { ..order, quantity }).estimate()?.days else 0
+  })
+
+  expect days == [1, 2, 2]
+}
+
+test "a shift that's all breaks promises nothing" {
+  var shift = Shift { ..example_shift(), minutes: 240 }
+  shift.breaks[0].minutes = 225
+  expect outcome_for(Style {}, example_factory(), shift, order) is :no_time
+}
+
+// Passes each shirt down the line, to whichever of a station's crew is free first.
+fn simulated_seconds(line: Line, quantity: Int) -> Int {
+  var free_at = line.stations.map(station => List.filled(Int(station.crew), 0)), finished = 0
+  for shirt in 0..quantity {
+    var now = 0
+    for at, station in line.stations {
+      edit operator = free_at[at][shirt % Int(station.crew)]
+      now = max(now, operator) + work_seconds(line.factory, station)
+      operator = now
+    }
+
+    finished = now
+  }
+
+  finished
+}
+
+test "a simulated line finishes in the days promised" (style: Style, shift: Shift, size: u16) {
+  quantity = Quantity(Int(size) % 3000 + 1)
+  outcome = outcome_for(style, example_factory(), shift, Order { ..order, quantity })
+  estimate = outcome.estimate() else return
+  minutes = min(480, shift.minutes - shift.breaks.sum(it => it.minutes))
+  expect simulated_seconds(estimate.line, quantity) * 100
+    <= estimate.days * minutes * 60 * shift.efficiency
+}
+
+test "a second pocket never makes an order quicker or cheaper" (
+  style: Style,
+  shift: Shift,
+  terms: Order,
+) {
+  two = outcome_for(Style { ..style, pockets: :two }, example_factory(), shift, terms).estimate()
+    else return
+  one = outcome_for(Style { ..style, pockets: :one }, example_factory(), shift, terms).estimate()
+    else panic("there's time for two pockets")
+  expect one.days <= two.days and one.order_cents <= two.order_cents
+}
+
+test "a slower line doesn't seem to fill sooner, even in a day of one minute" {
+  shift = Shift { minutes: 241, breaks: [Break { id: 1, name: "", minutes: 240 }], efficiency: 54 }
+  style = Style { collar: :button_down, front: :concealed, cuffs: :short_sleeve }
+  days = [Pockets.one, :two].map(pockets => {
+    outcome = outcome_for(Style { ..style, pockets }, example_factory(), shift, Order {
+      ..order,
+      quantity: 1,
+    })
+
+    outcome.estimate()?.days else panic("there's time for a shirt")
+  })
+
+  expect days[0] <= days[1]
+}

@@ -1,0 +1,55 @@
+// A day's shift, and the days of the week that are worked.
+import json { Json }
+import time
+
+// A normal day's work is eight hours. Anything more is overtime, which a promise never counts on.
+pub const normal_minutes = 480
+
+const friday = 5
+
+pub type ShiftMinutes = Int where 240 <= it <= 720
+pub type BreakMinutes = Int where 0 <= it <= 240, "Enter from 0 to 240 minutes."
+pub type Percent = Int where 20 <= it <= 100, "Enter from 20 to 100."
+
+pub data Break { key id: Int, name: Text, minutes: BreakMinutes }
+
+// `efficiency` is how fast people really work, as a share of the standard times' pace.
+pub data Shift { minutes: ShiftMinutes, breaks: List<Break>, efficiency: Percent }
+
+pub Shift is Json
+
+pub fn Shift.break_minutes(self) -> Int { @breaks.sum(it => it.minutes) }
+
+pub fn Shift.working_minutes(self) -> Int {
+  claim result == max(0, min(@minutes - @breaks.sum(it => it.minutes), 8 * 60))
+
+  (@minutes - @break_minutes()).clamp(0, normal_minutes)
+}
+
+pub fn Shift.overtime_minutes(self) -> Int { max(0, @minutes - @break_minutes() - normal_minutes) }
+
+pub fn Shift.add_break(edit self) {
+  id = (@breaks.map(it => it.id).max() else 0) + 1
+  @breaks.push(Break { id, name: "Break", minutes: 15 })
+}
+
+pub fn example_shift() -> Shift {
+  Shift {
+    minutes: 540,
+    breaks: [
+      Break { id: 1, name: "Lunch", minutes: 60 },
+      Break { id: 2, name: "Tea", minutes: 15 },
+    ],
+    efficiency: 80,
+  }
+}
+
+// The last of so many working days from `start`, with Fridays off. It's none after the year 9999.
+pub fn last_day(start: time.Date, days: Int) -> time.Date? {
+  require days >= 1
+
+  first = if start.weekday() == friday { try start.plus_days(1) } else { start }
+  days_since_saturday = (first.weekday() + 1) % 7
+  fridays = (days_since_saturday + days - 1) / 6
+  first.plus_days(days - 1 + fridays)
+}
