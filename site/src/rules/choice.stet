@@ -1,0 +1,98 @@
+// One option that a merchandiser can pick, and the question that it answers.
+import ./style { Collar, Cuffs, Front, PocketShape, Pockets, Seams, Style }
+
+pub table Question | label: Str {
+  collar | "Collar"
+  front | "Front"
+  cuffs | "Cuffs"
+  pockets | "Pockets"
+  pocket_shape | "Pocket shape"
+  seams | "Seams"
+}
+
+pub type Choice =
+  | collar(Collar)
+  | front(Front)
+  | cuffs(Cuffs)
+  | pockets(Pockets)
+  | pocket_shape(PocketShape)
+  | seams(Seams)
+
+pub fn Question.choices(self) -> List<Choice> {
+  match self {
+    :collar => Collar.all.map(it => Choice.collar(it))
+    :front => Front.all.map(it => Choice.front(it))
+    :cuffs => Cuffs.all.map(it => Choice.cuffs(it))
+    :pockets => Pockets.all.map(it => Choice.pockets(it))
+    :pocket_shape => PocketShape.all.map(it => Choice.pocket_shape(it))
+    :seams => Seams.all.map(it => Choice.seams(it))
+  }
+}
+
+pub fn Question.answer_in(self, style: Style) -> Choice {
+  match self {
+    :collar => :collar(style.collar)
+    :front => :front(style.front)
+    :cuffs => :cuffs(style.cuffs)
+    :pockets => :pockets(style.pockets)
+    :pocket_shape => :pocket_shape(style.pocket_shape)
+    :seams => :seams(style.seams)
+  }
+}
+
+pub fn Question.applies_to(self, style: Style) -> Bool { self != :pocket_shape or style.pockets != :zero }
+
+pub fn Choice.applied_to(self, style: Style) -> Style {
+  match self {
+    :collar(collar) => Style { ..style, collar }
+    :front(front) => Style { ..style, front }
+    :cuffs(cuffs) => Style { ..style, cuffs }
+    :pockets(pockets) => Style { ..style, pockets }
+    :pocket_shape(pocket_shape) => Style { ..style, pocket_shape }
+    :seams(seams) => Style { ..style, seams }
+  }
+}
+
+pub fn Choice.label(self) -> Text {
+  match self {
+    :collar(it) => it.label
+    :front(it) => it.label
+    :cuffs(it) => it.label
+    :pockets(it) => it.label
+    :pocket_shape(it) => it.label
+    :seams(it) => it.label
+  }
+}
+
+// A name that makes sense away from its question, such as "French cuffs".
+pub fn Choice.title(self) -> Text {
+  match self {
+    :collar(_) => "{@label()} collar"
+    :front(:placket) => @label()
+    :front(_) => "{@label()} front"
+    :cuffs(:short_sleeve) => "Short sleeves"
+    :cuffs(_) => "{@label()} cuffs"
+    :pockets(:zero) => "No pockets"
+    :pockets(:one) => "One pocket"
+    :pockets(:two) => "Two pockets"
+    :pocket_shape(_) => "{@label()} pocket"
+    :seams(_) => "{@label()} seams"
+  }
+}
+
+// The questions whose answers make `style` a different shirt from `quoted`.
+pub fn differences(quoted: Style, style: Style) -> List<Question> {
+  Question.all.filter(question => {
+    question.applies_to(style) and question.answer_in(style) != question.answer_in(quoted)
+  })
+}
+
+test "a choice changes its own answer, and no other" (style: Style, question: Question) {
+  for choice in question.choices() {
+    chosen = choice.applied_to(style)
+    expect question.answer_in(chosen) == choice
+    expect differences(style, chosen).all(changed => changed == question)
+  }
+}
+
+expect differences(Style { pockets: :zero }, Style { pockets: :zero, pocket_shape: :flap }).is_empty()
