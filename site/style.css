@@ -63,3 +63,5 @@ main { display: grid; grid-template-columns: minmax(0, 1fr); gap: 1rem; padding:
     linear-gradient(90deg, var(--grid) 1px, transparent 0) center / 20px 20px,
     var(--paper);
 }
+
+.hint { margin: 0; color: var(--muted-foreground); font-size: 0.82rem }

@@ -4,6 +4,7 @@ import site
 import ./job
 import ./views/choices { Choices }
 import ./views/sketch { Sketch }
+import ./views/verdict { Verdict }
 
 const config = site.Config { base: "./" }
 
@@ -18,6 +19,7 @@ view Page() {
     <main>
       <div class="overview">
         <div class="drawing-board"><Sketch style={job.style} quoted={job.quoted}/></div>
+        <Verdict/>
       </div>
     </main>
   </div>

@@ -3,16 +3,42 @@
 import json { Json }
 import storage
 import ./rules/choice { Choice, differences }
+import ./rules/estimate { Order, Outcome, outcome_for }
+import ./rules/factory { Factory, example_factory }
+import ./rules/shift { Shift, example_shift }
 import ./rules/style { Style }
 
-// A first visit opens on the buyer's question: the quote has one pocket, and they'd like two.
-data Job { style: Style = Style { pockets: :two }, quoted: Style = Style {} }
+data Job { style: Style, quoted: Style, factory: Factory, shift: Shift, order: Order }
 Job is Json
 
-live saved = storage.slot("shirt-line", Job {})
+// A first visit opens on the buyer's question: the quote has one pocket, and they'd like two.
+fn example_job() -> Job {
+  Job {
+    style: Style { pockets: :two },
+    quoted: Style { pockets: :one },
+    factory: example_factory(),
+    shift: example_shift(),
+    order: Order { name: "Men’s oxford shirt", quantity: 12_000, day_rate: 18 },
+  }
+}
+
+live saved = storage.slot("shirt-line", example_job())
 
 pub live style = @saved.value.style
 pub live quoted = @saved.value.quoted
+pub live factory = @saved.value.factory
+pub live shift = @saved.value.shift
+pub live order = @saved.value.order
+
 pub live changes = differences(@quoted, @style)
+pub live outcome = outcome_of(@style)
+pub live quoted_estimate = outcome_of(@quoted).estimate()
+
+// What this factory, shift and order would make of any style.
+pub fn outcome_of(candidate: Style) -> Outcome { outcome_for(candidate, @factory, @shift, @order) }
 
 pub fn choose(choice: Choice) { @saved.change(job => job.style = choice.applied_to(job.style)) }
+
+pub fn quote_this_style() { @saved.change(job => job.quoted = job.style) }
+
+pub fn return_to_quote() { @saved.change(job => job.style = job.quoted) }

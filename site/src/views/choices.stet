@@ -2,9 +2,11 @@
 import ../job
 import ../rules/choice { Choice, Question }
 import ../rules/style { Style }
+import ../rules/wording
 import ./shirt { SeamSection, Shirt }
 
 pub view Choices() {
+  <p class="hint">"Each tile shows the shirts a day that it would gain or lose."</p>
   for question in Question.all {
     <fieldset class="question" disabled={not question.applies_to(job.style)}>
       <legend>{question.label}</legend>
@@ -16,12 +18,16 @@ pub view Choices() {
 }
 
 view Tile(question: Question, choice: Choice) {
+  live is_chosen = question.answer_in(job.style) == choice
+  live effect_id: HtmlName = "effect-{question.name}-{question.choices().find(choice) else 0}"
+
   <label class="tile">
     <input
       type="radio"
       name={question.name}
       aria-label={choice.title()}
-      checked={question.answer_in(job.style) == choice}
+      aria-describedby={@effect_id}
+      checked={@is_chosen}
       on.change={job.choose(choice)}
     />
     <svg viewBox={close_up(choice)} aria-hidden="true">
@@ -32,7 +38,24 @@ view Tile(question: Question, choice: Choice) {
       }
     </svg>
     <span class="name">{choice.label()}</span>
+    <span class="effect" id={@effect_id}>
+      if @is_chosen { "chosen" } else { <Effect style={choice.applied_to(job.style)}/> }
+    </span>
   </label>
+}
+
+// What this style would do to the output of the one that's chosen now.
+view Effect(style: Style) {
+  live output = job.outcome_of(style).estimate()?.shirts_a_day
+
+  match (job.outcome.estimate()?.shirts_a_day, @output) {
+    (_, none) => <span class="loss">"can’t make"</span>
+    (none, some(shirts)) => <span class="gain">"{shirts.with_commas()} a day"</span>
+    (some(now), some(shirts)) if shirts == now => "no change"
+    (some(now), some(shirts)) => <span class={if shirts > now { "gain" } else { "loss" }}>
+      "{wording.signed(shirts - now, it => it.with_commas())} a day"
+    </span>
+  }
 }
 
 // A tile's picture is a close-up of the same drawing that the sketch uses.

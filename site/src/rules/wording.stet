@@ -1,0 +1,112 @@
+// Puts figures and findings into the words that the page shows.
+import ./choice { differences }
+import ./estimate { Estimate }
+import ./factory { Resource, Shortage }
+import ./style { Style }
+
+// Standard minutes are given to two places.
+pub fn hundredths(seconds: Int) -> Int { (seconds * 100 + 30) / 60 }
+
+pub fn from_hundredths(count: Int) -> Text {
+  "{(count / 100).with_commas()}.{(count % 100).zero_pad(2)}"
+}
+
+pub fn minutes(seconds: Int) -> Text { from_hundredths(hundredths(seconds)) }
+
+pub fn whole_dollars(cents: Int) -> Int { (cents + 50) / 100 }
+
+pub fn dollars(mills: Int) -> Text {
+  "${(mills / 1000).with_commas()}.{(mills % 1000).zero_pad(3)}"
+}
+
+// A small sum is easier to read in cents.
+pub fn cents(mills: Int) -> Text {
+  if mills < 1000 { "{mills / 10}.{mills % 10}¢" } else { dollars(mills) }
+}
+
+pub fn signed(change: Int, show: fn(Int) -> Text) -> Text {
+  (if change < 0 { "−" } else { "+" }) + show(change.abs())
+}
+
+pub fn listed(items: [Text]) -> Text {
+  if items.size < 2 { return items.join("") }
+  "{items[..items.size - 1].join(", ")} and {items[items.size - 1]}"
+}
+
+fn resource_noun(resource: Resource, count: Int) -> Text {
+  noun = if resource is :machines(machine) { machine.noun } else { "operator" }
+  if count == 1 { noun } else { "{noun}s" }
+}
+
+// Such as "2 operators and 1 iron".
+pub fn additions(lacking: [Shortage]) -> Text {
+  listed(lacking.map(shortage => {
+    count = shortage.needed - shortage.available
+    "{count} {resource_noun(shortage.resource, count)}"
+  }))
+}
+
+pub fn shortage_sentence(shortage: Shortage) -> Text {
+  noun = resource_noun(shortage.resource, shortage.needed)
+  available = if shortage.available == 0 { "none" } else { "{shortage.available}" }
+  "It needs {shortage.needed} {noun}, and the factory has {available}."
+}
+
+// Such as "One pocket → Two pockets", for each choice that differs from the quote.
+pub fn change_list(quoted: Style, style: Style) -> List<Text> {
+  differences(quoted, style).map(question => {
+    now = question.answer_in(style).title()
+    if question.applies_to(quoted) { "{question.answer_in(quoted).title()} → {now}" } else { now }
+  })
+}
+
+pub fn headline(quoted: Estimate, now: Estimate) -> Text {
+  (before, after) = (quoted.line.style, now.line.style)
+  subject = if before.pockets == :one and after == Style { ..before, pockets: :two } {
+    "A second pocket"
+  } else {
+    "This version"
+  }
+
+  change = now.shirt_mills - quoted.shirt_mills
+  if change == 0 { return "{subject} leaves the cost of a shirt as it was." }
+  "{subject} {if change > 0 { "adds" } else { "saves" }} {cents(change.abs())} a shirt."
+}
+
+pub fn explanation(quoted: Estimate, now: Estimate) -> Text {
+  "{work_clause(quoted, now)}, and {output_clause(quoted, now)}. {order_sentence(quoted, now)}"
+}
+
+fn work_clause(quoted: Estimate, now: Estimate) -> Text {
+  change = hundredths(now.seconds_a_shirt) - hundredths(quoted.seconds_a_shirt)
+  if change == 0 { return "It takes as much work as before" }
+  "It takes {from_hundredths(change.abs())} minutes {if change > 0 { "more" } else { "less" }} work"
+}
+
+fn output_clause(quoted: Estimate, now: Estimate) -> Text {
+  change = now.shirts_a_day - quoted.shirts_a_day
+  if change == 0 { return "the line makes just as many shirts a day" }
+  "the line {if change > 0 { "gains" } else { "loses" }} {change.abs().with_noun("shirt", "shirts")} a day"
+}
+
+fn order_sentence(quoted: Estimate, now: Estimate) -> Text {
+  days = now.days - quoted.days
+  cost = whole_dollars(now.order_cents) - whole_dollars(quoted.order_cents)
+  timing = if days == 0 {
+    "ends on the same day"
+  } else {
+    "ends {days.abs().with_noun("working day", "working days")} {if days > 0 { "later" } else { "sooner" }}"
+  }
+
+  price = if cost == 0 {
+    "the same"
+  } else {
+    "${cost.abs().with_commas()} {if cost > 0 { "more" } else { "less" }}"
+  }
+
+  "The order {timing} and costs {price}."
+}
+
+expect minutes(1193) == "19.88" and minutes(61) == "1.02"
+expect dollars(1_002_005) == "$1,002.005" and cents(91) == "9.1¢" and cents(1000) == "$1.000"
+expect listed(["a"]) == "a" and listed(["a", "b", "c"]) == "a, b and c"

@@ -1,0 +1,103 @@
+// The answer to the buyer's question, with the main figures beside those of the quote.
+import icons { Icon }
+import ../job
+import ../rules/estimate { Estimate }
+import ../rules/factory { Shortage }
+import ../rules/wording
+
+pub view Verdict() {
+  <section class="verdict" aria-label="What it costs">
+    <ul class="changes">
+      for change in wording.change_list(job.quoted, job.style) { <li>{change}</li> }
+      if job.changes.is_empty() { <li class="as-quoted">"As quoted"</li> }
+    </ul>
+    <div class="answer" aria-live="polite">
+      match job.outcome {
+        :ready(estimate) => <Answer now={estimate}/>
+        :short_of(lacking) => <Shortages lacking={lacking}/>
+        :no_time => {
+          <h2 class="problem">"The shift has no time for a shirt."</h2>
+          <p>"Shorten the breaks or lengthen the shift, on the Order tab."</p>
+        }
+      }
+    </div>
+    if job.outcome is :ready(estimate) {
+      <Figures now={estimate} quoted={job.quoted_estimate else estimate}/>
+    }
+    <div class="row">
+      <button class="small" disabled={job.changes.is_empty()} on.click={job.quote_this_style()}>
+        <Icon name={icons.pin}/>"Make this the quote"
+      </button>
+      <button
+        class="small ghost"
+        disabled={job.changes.is_empty()}
+        on.click={job.return_to_quote()}
+      >
+        <Icon name={icons.undo_2}/>"Back to the quote"
+      </button>
+    </div>
+  </section>
+}
+
+view Answer(now: Estimate) {
+  if not job.changes.is_empty() and job.quoted_estimate is some(quoted) {
+    <h2>{wording.headline(quoted, now)}</h2>
+    <p>{wording.explanation(quoted, now)}</p>
+  } else {
+    <h2>"This shirt costs {wording.dollars(now.shirt_mills)} to sew."</h2>
+    if job.changes.is_empty() {
+      <p>"Choose any other detail to see what it would do to the line, the days and the cost."</p>
+    } else {
+      <p>"The factory can’t make the quoted style, so there’s nothing to compare it with."</p>
+    }
+  }
+}
+
+view Shortages(lacking: [Shortage]) {
+  <h2 class="problem">"The factory can’t make this shirt."</h2>
+  for at, shortage in lacking key at { <p>{wording.shortage_sentence(shortage)}</p> }
+}
+
+view Figures(now: Estimate, quoted: Estimate) {
+  <dl class="figures">
+    <Figure
+      label="Minutes per shirt"
+      now={wording.hundredths(now.seconds_a_shirt)}
+      quoted={wording.hundredths(quoted.seconds_a_shirt)}
+      unit={:minutes}
+    />
+    <Figure
+      label="Shirts a day"
+      now={now.shirts_a_day}
+      quoted={quoted.shirts_a_day}
+      unit={:shirts}
+    />
+    <Figure label="Working days" now={now.days} quoted={quoted.days} unit={:days}/>
+    <Figure label="Sewing cost" now={now.shirt_mills} quoted={quoted.shirt_mills} unit={:mills}/>
+  </dl>
+}
+
+type Unit = minutes | shirts | days | mills
+
+fn Unit.show(self, amount: Int) -> Text {
+  match self {
+    :minutes => wording.from_hundredths(amount)
+    :shirts | :days => amount.with_commas()
+    :mills => wording.dollars(amount)
+  }
+}
+
+view Figure(label: Str, now: Int, quoted: Int, unit: Unit) {
+  is_better = if unit == :shirts { now > quoted } else { now < quoted }
+
+  <div>
+    <dt>{label}</dt>
+    <dd class="amount">{unit.show(now)}</dd>
+    if now != quoted {
+      <dd class="was" class.better={is_better}>
+        <Icon name={if now > quoted { icons.arrow_up } else { icons.arrow_down }}/>
+        "from {unit.show(quoted)}"
+      </dd>
+    }
+  </div>
+}

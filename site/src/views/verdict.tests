@@ -1,0 +1,48 @@
+import test_tabs { css, open_tab }
+
+with test_tabs
+
+// With no pocket setter, a shirt takes 1,219 seconds, and a second pocket 12 + 20 + 18 + 44 more.
+// A day has 465 minutes at 80%, or 22,320 seconds, and costs 42 × $18 = $756. With one pocket the
+// slowest station takes 138 ÷ 4 seconds, and with two it takes 186 ÷ 5.
+test "the first screen says what a second pocket costs" {
+  tab = open_tab("/")
+  expect tab.texts(css(".changes li")) == ["One pocket → Two pockets"]
+  expect tab.texts(css(".amount")) == ["21.88", "600", "21", "$1.264"]
+  expect tab.texts(css(".was")) == ["from 20.32", "from 646", "from 19", "from $1.174"]
+  expect tab.count(css(".was.better")) == 0
+  expect tab.texts(css(".answer > *")) == [
+    "A second pocket adds 9.0¢ a shirt.",
+    "It takes 1.56 minutes more work, and the line loses 46 shirts a day. The order ends 2 working days later and costs $1,080 more.",
+  ]
+}
+
+test "a new quote becomes what later changes are measured from" {
+  tab = open_tab("/")
+  tab.click("Make this the quote")
+  expect tab.is_visible("This shirt costs $1.264 to sew.") and tab.count(css(".was")) == 0
+  expect tab.is_disabled("Make this the quote")
+
+  tab.click("One pocket")
+  expect tab.count(css(".was.better")) == 4
+  expect tab.texts(css(".answer > *")) == [
+    "This version saves 9.0¢ a shirt.",
+    "It takes 1.56 minutes less work, and the line gains 46 shirts a day. The order ends 2 working days sooner and costs $1,080 less.",
+  ]
+}
+
+test "going back to the quote undoes every change" {
+  tab = open_tab("/")
+  tab.click("French cuffs")
+  tab.click("Back to the quote")
+  expect tab.is_checked("One pocket") and tab.is_checked("Barrel cuffs")
+  expect tab.texts(css(".changes li")) == ["As quoted"]
+}
+
+test "a tile says what choosing it would do to the day's output" {
+  tab = open_tab("/")
+  expect tab.texts(css(".tile:has([aria-label='One pocket']) .effect")) == ["+46 a day"]
+  tab.click("One pocket")
+  expect tab.texts(css(".tile:has([aria-label='Two pockets']) .effect")) == ["−46 a day"]
+  expect tab.texts(css(".tile:has([aria-label='One pocket']) .effect")) == ["chosen"]
+}
