@@ -26,6 +26,8 @@
 html { background: var(--desk) }
 body { background: none }
 
+h2 { font-family: var(--font-heading) }
+
 .app {
   display: grid;
   grid-template-columns: 23rem minmax(0, 1fr);
@@ -65,3 +67,7 @@ main { display: grid; grid-template-columns: minmax(0, 1fr); gap: 1rem; padding:
 }
 
 .hint { margin: 0; color: var(--muted-foreground); font-size: 0.82rem }
+
+.panel { padding: 1rem 1.25rem; border: 1px solid var(--border); border-radius: 12px; background: var(--card) }
+
+mark { padding: 0 0.35em; border-radius: 1em; background: var(--new); color: #2b1c00; font-size: 0.72rem; font-weight: 600 }

@@ -2,6 +2,7 @@
 import icons { Icon }
 import site
 import ./job
+import ./views/chart { Chart }
 import ./views/choices { Choices }
 import ./views/sketch { Sketch }
 import ./views/verdict { Verdict }
@@ -18,9 +19,12 @@ view Page() {
     <aside class="inputs"><div class="stack"><Choices/></div></aside>
     <main>
       <div class="overview">
-        <div class="drawing-board"><Sketch style={job.style} quoted={job.quoted}/></div>
+        <div class="drawing-board">
+          <Sketch style={job.style} quoted={job.quoted} lit={chart.lit_parts}/>
+        </div>
         <Verdict/>
       </div>
+      if job.outcome is :ready(estimate) { <div class="panel"><Chart estimate={estimate}/></div> }
     </main>
   </div>
 }

@@ -37,7 +37,9 @@ pub live quoted_estimate = outcome_of(@quoted).estimate()
 // What this factory, shift and order would make of any style.
 pub fn outcome_of(candidate: Style) -> Outcome { outcome_for(candidate, @factory, @shift, @order) }
 
-pub fn choose(choice: Choice) { @saved.change(job => job.style = choice.applied_to(job.style)) }
+pub fn choose(choice: Choice) {
+  @saved.change(job => job.style = choice.applied_to(job.style))
+}
 
 pub fn quote_this_style() { @saved.change(job => job.quoted = job.style) }
 

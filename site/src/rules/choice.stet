@@ -2,12 +2,12 @@
 import ./style { Collar, Cuffs, Front, PocketShape, Pockets, Seams, Style }
 
 pub table Question | label: Str {
-  collar | "Collar"
-  front | "Front"
-  cuffs | "Cuffs"
-  pockets | "Pockets"
-  pocket_shape | "Pocket shape"
-  seams | "Seams"
+  collar           | "Collar"
+  front            | "Front"
+  cuffs            | "Cuffs"
+  pockets          | "Pockets"
+  pocket_shape     | "Pocket shape"
+  seams            | "Seams"
 }
 
 pub type Choice =
@@ -40,7 +40,9 @@ pub fn Question.answer_in(self, style: Style) -> Choice {
   }
 }
 
-pub fn Question.applies_to(self, style: Style) -> Bool { self != :pocket_shape or style.pockets != :zero }
+pub fn Question.applies_to(self, style: Style) -> Bool {
+  self != :pocket_shape or style.pockets != :zero
+}
 
 pub fn Choice.applied_to(self, style: Style) -> Style {
   match self {
@@ -95,4 +97,5 @@ test "a choice changes its own answer, and no other" (style: Style, question: Qu
   }
 }
 
-expect differences(Style { pockets: :zero }, Style { pockets: :zero, pocket_shape: :flap }).is_empty()
+expect differences(Style { pockets: :zero }, Style { pockets: :zero, pocket_shape: :flap })
+  .is_empty()

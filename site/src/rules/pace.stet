@@ -11,7 +11,8 @@ pub fn Pace.is_slower_than(self, other: Pace) -> Bool {
   @seconds * other.crew > other.seconds * @crew
 }
 
-pub fn Pace.seconds_a_shirt(self) -> F64 { F64(@seconds) / F64(@crew) }
+// The seconds between one finished shirt and the next.
+pub fn Pace.interval(self) -> F64 { F64(@seconds) / F64(@crew) }
 
 // The smallest crew that does this much work at a faster pace than this one.
 pub fn Pace.crew_to_beat(self, seconds: Size) -> Int {

@@ -2,6 +2,7 @@
 import ./choice { differences }
 import ./estimate { Estimate }
 import ./factory { Resource, Shortage }
+import ./pace { Pace }
 import ./style { Style }
 
 // Standard minutes are given to two places.
@@ -12,6 +13,8 @@ pub fn from_hundredths(count: Int) -> Text {
 }
 
 pub fn minutes(seconds: Int) -> Text { from_hundredths(hundredths(seconds)) }
+
+pub fn seconds_each(pace: Pace) -> Text { "{pace.interval().to_fixed(1)} s" }
 
 pub fn whole_dollars(cents: Int) -> Int { (cents + 50) / 100 }
 
@@ -50,6 +53,15 @@ pub fn shortage_sentence(shortage: Shortage) -> Text {
   noun = resource_noun(shortage.resource, shortage.needed)
   available = if shortage.available == 0 { "none" } else { "{shortage.available}" }
   "It needs {shortage.needed} {noun}, and the factory has {available}."
+}
+
+pub fn bottleneck_sentence(slowest: [Size]) -> Text {
+  numbers = listed(slowest.map(at => "{at + 1}"))
+  if slowest.size == 1 {
+    "Station {numbers} is the slowest"
+  } else {
+    "Stations {numbers} are the slowest"
+  }
 }
 
 // Such as "One pocket → Two pockets", for each choice that differs from the quote.

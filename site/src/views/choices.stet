@@ -60,11 +60,11 @@ view Effect(style: Style) {
 
 // A tile's picture is a close-up of the same drawing that the sketch uses.
 table close_up(choice: Choice) -> Str {
-  :collar(_) => "-95 24 190 128"
-  :front(_) => "-28 134 56 96"
+  :collar(_)            => "-95 24 190 128"
+  :front(_)             => "-28 134 56 96"
   :cuffs(:short_sleeve) => "80 140 140 100"
-  :cuffs(_) => "140 340 126 90"
-  :pockets(_) => "-110 130 220 130"
-  :pocket_shape(_) => "20 158 84 90"
-  :seams(_) => "-6 -4 92 58"
+  :cuffs(_)             => "140 340 126 90"
+  :pockets(_)           => "-110 130 220 130"
+  :pocket_shape(_)      => "20 158 84 90"
+  :seams(_)             => "-6 -4 92 58"
 }

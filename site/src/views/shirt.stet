@@ -50,7 +50,10 @@ view Button(x: Int, y: Int, radius: F64 = 4.0) {
 
 view Sleeve(is_long: Bool) {
   if is_long {
-    <path class="cloth" d="M120 88C144 100 156 136 168 180Q204 290 218 370L174 384Q140 310 114 208Q106 150 120 88Z"/>
+    <path
+      class="cloth"
+      d="M120 88C144 100 156 136 168 180Q204 290 218 370L174 384Q140 310 114 208Q106 150 120 88Z"
+    />
     <path class="fold" d="M183 381 172 338M190 379 182 346M118 214Q132 206 140 186"/>
     <g transform="translate(196 377) rotate(-17.6)">
       <path class="cloth" d="M6 0V-54L11.5-61 17-54V0Z"/>
@@ -107,6 +110,7 @@ view SeamLines(seams: Seams) {
 
 view FrontOpening(front: Front, is_open_necked: Bool) {
   top = if is_open_necked { 136 } else { 100 }
+
   match front {
     :plain => {
       <path class="tint" d="M-10 {top}H10V476H-10Z"/>
@@ -123,7 +127,9 @@ view FrontOpening(front: Front, is_open_necked: Bool) {
     }
   }
   if front != :concealed {
-    for row in 0..5 { <Button x={0} y={(if is_open_necked { 172 } else { 152 }) + row * 60}/> }
+    for row in 0..5 {
+      <Button x={0} y={(if is_open_necked { 172 } else { 152 }) + row * 60}/>
+    }
   }
 }
 
@@ -182,14 +188,15 @@ view CollarLeaf(collar: Collar) {
 
 // A cut through a seam, in a box of 80 by 50. It shows both layers of cloth and the stitching.
 table section(seams: Seams) -> (Str, Str, Str) {
-  :overlocked => ("M2 12H32Q37 12 37 18V40", "M78 12H48Q43 12 43 18V40", "M30 21H50M32 31V40Q40 51 48 40V31Z")
+  :overlocked  => ("M2 12H32Q37 12 37 18V40", "M78 12H48Q43 12 43 18V40", "M30 21H50M32 31V40Q40 51 48 40V31Z")
   :topstitched => ("M2 31H58", "M78 17H32Q27 17 27 20.5Q27 24 32 24H58", "M34 10V38M43 21V36M53 21H59Q68 28 59 35H53Z")
-  :felled => ("M2 34H50Q57 34 57 28Q57 22 50 22H31", "M78 16H30Q23 16 23 22Q23 28 30 28H49", "M35 9V41M45 9V41")
-  :french => ("M2 9H32Q38 9 36 15L30 22V39Q30 44 33.5 44Q37 44 37 39V26", "M78 9H48Q42 9 44 15L50 22V39Q50 44 46.5 44Q43 44 43 39V26", "M30 14H50M33 35H47")
+  :felled      => ("M2 34H50Q57 34 57 28Q57 22 50 22H31", "M78 16H30Q23 16 23 22Q23 28 30 28H49", "M35 9V41M45 9V41")
+  :french      => ("M2 9H32Q38 9 36 15L30 22V39Q30 44 33.5 44Q37 44 37 39V26", "M78 9H48Q42 9 44 15L50 22V39Q50 44 46.5 44Q43 44 43 39V26", "M30 14H50M33 35H47")
 }
 
 pub view SeamSection(seams: Seams) {
   (near, far, thread) = section(seams)
+
   <g class="section" data-seams={seams.name}>
     <path d={near}/>
     <path class="far" d={far}/>

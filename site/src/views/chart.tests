@@ -1,0 +1,52 @@
+import test_tabs { css, open_tab }
+
+with test_tabs
+
+test "the slowest station is named, and its sum is shown" {
+  tab = open_tab("/")
+  expect tab.texts(css(".chart h2")) == ["Station 13 is the slowest"]
+  expect tab.texts(css(".staffing")) == ["Seconds a shirt at 17 stations, with 42 operators."]
+  expect tab.texts(css(".detail li span"))
+    == ["Set collar", "38 s", "Close collar", "44 s", "Set cuffs", "56 s", "Hem bottom", "48 s"]
+  expect tab.texts(css(".detail p")) == [
+    "186 s ÷ 5 operators = 37.2 s a shirt",
+    "It can make 600 a day, and so the line can make no more.",
+  ]
+}
+
+test "the bars and levels are drawn to one scale" {
+  tab = open_tab("/")
+  expect tab.texts(css(".level")) == ["Now 37.2 s", "Quote 34.5 s"]
+
+  // Station 1 fuses for 46 seconds with two operators, and 23 is 61.8% of 37.2.
+  heights: List<(Text, Text)> = [
+    (".station:first-of-type .bar", "61.8%"),
+    (".slowest .bar", "100%"),
+    (".level.quote", "92.7%"),
+  ]
+  for (selector, height) in heights {
+    expect (tab.attribute(css(selector), "style") else "").contains("height: {height}")
+  }
+
+  expect tab.count(css(".bar .slice")) == 45 and tab.count(css(".bar .new")) == 4
+  expect tab.count(css(".crew i")) == 42
+}
+
+test "stations that tie are all marked as the slowest" {
+  tab = open_tab("/")
+  tab.click("One pocket")
+  expect tab.texts(css(".chart h2")) == ["Stations 6 and 10 are the slowest"]
+  expect tab.texts(css(".slowest .place")) == ["6", "10"]
+  expect tab.texts(css(".level")) == ["Now 34.5 s"]
+}
+
+test "pointing at a station shows its work, and lights its parts of the shirt" {
+  tab = open_tab("/")
+  tab.hover("Station 12, Feed-off-the-arm, 25.0 s")
+  expect tab.texts(css(".detail p"))
+    == ["50 s ÷ 2 operators = 25.0 s a shirt", "It can make 892 a day."]
+  expect tab.attribute(css(".sketch .lit"), "data-part") == "seams"
+  tab.hover(css("h1"))
+  expect tab.count(css(".sketch .lit")) == 0
+  expect tab.texts(css(".detail h3")) == ["Station 13 · Lockstitch"]
+}
