@@ -43,7 +43,7 @@ h2 { font-family: var(--font-heading) }
 .masthead h1 { margin: 0; font-size: 1.4rem }
 .masthead p { margin: 0.2rem auto 0 0.5rem; color: var(--muted-foreground) }
 
-.inputs .stack { --gap: 0.65rem }
+.inputs .stack { --gap: 0.6rem; margin: 0; padding: 0.6rem 0 0 }
 
 main { display: grid; grid-template-columns: minmax(0, 1fr); gap: 1rem; padding: 0 }
 

@@ -1,9 +1,11 @@
 // A shirt configurator that shows what each detail does to a sewing line's output.
 import icons { Icon }
 import site
+import widgets/tabs
 import ./job
 import ./views/chart { Chart }
 import ./views/choices { Choices }
+import ./views/factory_form { FactoryForm }
 import ./views/sketch { Sketch }
 import ./views/verdict { Verdict }
 
@@ -16,7 +18,7 @@ view Page() {
       <h1>"Shirt Style and Sewing Line"</h1>
       <p>"Change a detail, and see what it really costs the line."</p>
     </header>
-    <aside class="inputs"><div class="stack"><Choices/></div></aside>
+    <Inputs/>
     <main>
       <div class="overview">
         <div class="drawing-board">
@@ -27,4 +29,31 @@ view Page() {
       if job.outcome is :ready(estimate) { <div class="panel"><Chart estimate={estimate}/></div> }
     </main>
   </div>
+}
+
+table InputTab | label: Str {
+  shirt        | "Shirt"
+  factory      | "Factory"
+}
+
+view Inputs() {
+  var open = InputTab.shirt
+
+  <aside class="inputs">
+    <tabs.Tabs
+      id="inputs"
+      aria-label="What to change"
+      items={InputTab.all}
+      selected={@open}
+      on.select={@open = value}
+    >
+      view label(tab) { {tab.label} }
+    </tabs.Tabs>
+    <tabs.Panel id="inputs" class="stack">
+      match @open {
+        :shirt => <Choices/>
+        :factory => <FactoryForm/>
+      }
+    </tabs.Panel>
+  </aside>
 }

@@ -4,7 +4,7 @@ import json { Json }
 import storage
 import ./rules/choice { Choice, differences }
 import ./rules/estimate { Order, Outcome, outcome_for }
-import ./rules/factory { Factory, example_factory }
+import ./rules/factory { Count, Factory, Resource, Shortage, example_factory }
 import ./rules/shift { Shift, example_shift }
 import ./rules/style { Style }
 
@@ -44,3 +44,11 @@ pub fn choose(choice: Choice) {
 pub fn quote_this_style() { @saved.change(job => job.quoted = job.style) }
 
 pub fn return_to_quote() { @saved.change(job => job.style = job.quoted) }
+
+pub fn set_count(resource: Resource, count: Count) {
+  @saved.change(job => job.factory.set_count(resource, count))
+}
+
+pub fn supply(lacking: [Shortage]) {
+  @saved.change(job => job.factory = job.factory.supplied_with(lacking) else return)
+}

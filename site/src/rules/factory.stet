@@ -21,6 +21,17 @@ pub data Shortage { resource: Resource, needed: Int, available: Int }
 
 pub fn Factory.owned(self, machine: Machine) -> Count { @machines.get(machine) else 0 }
 
+pub fn Factory.count_of(self, resource: Resource) -> Count {
+  if resource is :machines(machine) { @owned(machine) } else { @operators }
+}
+
+pub fn Factory.set_count(edit self, resource: Resource, count: Count) {
+  match resource {
+    :operators => @operators = count
+    :machines(machine) => @machines[machine] = count
+  }
+}
+
 // The factory's own time, or else the standard one. It's none if the machine can't do the work.
 pub fn Factory.seconds(self, operation: Operation, machine: Machine) -> Seconds? {
   claim (result is none) == (operation.seconds_on(machine) is none)
@@ -41,11 +52,7 @@ pub fn Factory.set_seconds(edit self, operation: Operation, machine: Machine, se
 pub fn Factory.supplied_with(self, shortages: [Shortage]) -> Factory? {
   var supplied = self
   for shortage in shortages {
-    count = try Count.of(shortage.needed)
-    match shortage.resource {
-      :operators => supplied.operators = count
-      :machines(machine) => supplied.machines[machine] = count
-    }
+    supplied.set_count(shortage.resource, try Count.of(shortage.needed))
   }
 
   supplied

@@ -81,3 +81,5 @@ h2 { margin: 0; font-size: 1.25rem }
 .key { display: flex; flex-wrap: wrap; gap: 0 0.8rem; margin: 0.4rem 0 0; padding: 0; color: var(--muted-foreground); font-size: 0.72rem }
 .key li { display: flex; align-items: center; gap: 0.25rem; margin: 0 }
 .swatch { width: 0.75rem; height: 0.75rem; border-radius: 2px }
+
+.remedy { display: grid; margin-top: 0.5rem }

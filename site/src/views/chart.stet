@@ -7,6 +7,7 @@ import ../rules/operation { Operation, Part }
 import ../rules/pace { Pace, bottlenecks, operation_seconds, pace_of }
 import ../rules/promise { capacity }
 import ../rules/wording
+import ./factory_form { Advice }
 
 // The station that's being pointed at is known by an operation, since its number can change.
 var pointed: Operation? = none
@@ -45,7 +46,7 @@ pub view Chart(estimate: Estimate) {
       </div>
       <Key line={estimate.line}/>
     </div>
-    <StationDetail line={estimate.line} at={@pointed_at else @slowest[0]} slowest={@slowest}/>
+    <StationDetail estimate={estimate} at={@pointed_at else @slowest[0]} slowest={@slowest}/>
   </div>
 }
 
@@ -123,7 +124,8 @@ view Crew(size: u32) {
   </span>
 }
 
-view StationDetail(line: Line, at: Size, slowest: [Size]) {
+view StationDetail(estimate: Estimate, at: Size, slowest: [Size]) {
+  line = estimate.line
   station = line.stations.get(at) else return
   pace = pace_of(line.factory, station)
 
@@ -147,5 +149,6 @@ view StationDetail(line: Line, at: Size, slowest: [Size]) {
       "It can make {capacity(line, station, job.shift).with_commas()} a day"
       if slowest.has(at) { ", and so the line can make no more." } else { "." }
     </p>
+    if slowest.has(at) { <div class="remedy"><Advice estimate={estimate}/></div> }
   </section>
 }

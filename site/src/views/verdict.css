@@ -30,3 +30,5 @@ dd { margin: 0; font-variant-numeric: tabular-nums }
 .amount { font-size: 1.55rem; font-weight: 650; line-height: 1.25; letter-spacing: -0.01em }
 .was { display: flex; align-items: center; gap: 0.15rem; color: var(--slow); font-size: 0.8rem }
 .was.better { color: var(--good) }
+
+.remedy { height: auto; margin-top: 0.6rem; white-space: normal }

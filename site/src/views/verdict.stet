@@ -56,6 +56,9 @@ view Answer(now: Estimate) {
 view Shortages(lacking: [Shortage]) {
   <h2 class="problem">"The factory can’t make this shirt."</h2>
   for at, shortage in lacking key at { <p>{wording.shortage_sentence(shortage)}</p> }
+  <button class="primary remedy" on.click={job.supply(lacking)}>
+    "Add {wording.additions(lacking)}"
+  </button>
 }
 
 view Figures(now: Estimate, quoted: Estimate) {

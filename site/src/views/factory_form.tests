@@ -1,0 +1,78 @@
+import test_tabs { BrowserTab, css, open_tab }
+
+with test_tabs
+
+fn factory_tab() -> BrowserTab {
+  tab = open_tab("/")
+  tab.click("Factory")
+  tab
+}
+
+fn enter(tab: BrowserTab, field: Str, text: Str) {
+  tab.type(field, text)
+  tab.press("enter")
+}
+
+test "the form says how many of each thing the line uses" {
+  used = factory_tab().texts(css(".used"))
+  expect used == [42, 24, 0, 2, 1, 0, 2, 2, 2, 4, 5].map(count => "{count} in use")
+}
+
+test "one more operator relieves the slowest station" {
+  tab = factory_tab()
+  expect tab.texts(css(".advice")) == ["Add 1 operator for 620 a day"]
+  tab.click(css(".advice"))
+
+  // The next slowest takes 36 seconds, and 22,320 ÷ 36 is 620.
+  expect tab.value("Operators") == "43" and tab.texts(css(".amount"))[1] == "620"
+  tab.click("Operators: one fewer")
+  expect tab.texts(css(".amount"))[1] == "600"
+}
+
+test "a missing machine stops the promise, until it's added" {
+  tab = factory_tab()
+  enter(tab, "Buttonhole", "0")
+  expect tab.texts(css(".answer p")) == ["It needs 1 buttonhole machine, and the factory has none."]
+  expect tab.count(css(".amount")) == 0 and tab.count(css(".station")) == 0
+  expect tab.is_disabled("Buttonhole: one fewer")
+  tab.click("Add 1 buttonhole machine")
+
+  // That one machine has 54 seconds of work on each shirt.
+  expect tab.texts(css(".amount"))[1] == "413"
+}
+
+test "a style that the factory can't make says so on its tile" {
+  tab = factory_tab()
+  enter(tab, "Overlock", "0")
+  tab.click("Shirt")
+  expect tab.texts(css(".tile:has([aria-label='Overlocked seams']) .effect")) == ["can’t make"]
+  tab.click("Overlocked seams")
+  tab.click("Make this the quote")
+  expect tab.texts(css(".tile:has([aria-label='Flat-felled seams']) .effect")) == ["600 a day"]
+  tab.click("Flat-felled seams")
+  expect tab.has_text(css(".answer"), "The factory can’t make the quoted style")
+}
+
+test "a pocket setter takes 26 seconds off each pocket" {
+  tab = factory_tab()
+  tab.click("Pocket setter: one more")
+  expect tab.texts(css(".amount"))[0] == "21.02"
+}
+
+test "operators whom the machines can't use are still paid" {
+  tab = factory_tab()
+  enter(tab, "Buttonhole", "1")
+  enter(tab, "Operators", "100")
+
+  // At $1,800 a day, 12,000 ÷ 413 + 28 ÷ 465 days cost $52,409.
+  expect tab.texts(css(".amount"))[1..] == ["413", "30", "$4.367"]
+  expect tab.has_text(css(".staffing"), "more can’t speed it up, but are still paid.")
+}
+
+test "a count that makes no sense changes nothing" {
+  tab = factory_tab()
+  for text in ["", "-1", "201", "4.5", "many"] {
+    enter(tab, "Operators", text)
+    expect tab.texts(css(".amount"))[1] == "600"
+  }
+}
