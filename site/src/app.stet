@@ -6,6 +6,7 @@ import ./job
 import ./views/chart { Chart }
 import ./views/choices { Choices }
 import ./views/factory_form { FactoryForm }
+import ./views/order_form { OrderForm }
 import ./views/sketch { Sketch }
 import ./views/verdict { Verdict }
 
@@ -34,6 +35,7 @@ view Page() {
 table InputTab | label: Str {
   shirt        | "Shirt"
   factory      | "Factory"
+  order        | "Order"
 }
 
 view Inputs() {
@@ -53,6 +55,7 @@ view Inputs() {
       match @open {
         :shirt => <Choices/>
         :factory => <FactoryForm/>
+        :order => <OrderForm/>
       }
     </tabs.Panel>
   </aside>

@@ -1,11 +1,12 @@
 // The job that's being quoted, which is saved in the browser. Other files change it only through
 // the functions here.
 import json { Json }
+import locale
 import storage
 import ./rules/choice { Choice, differences }
 import ./rules/estimate { Order, Outcome, outcome_for }
 import ./rules/factory { Count, Factory, Resource, Shortage, example_factory }
-import ./rules/shift { Shift, example_shift }
+import ./rules/shift as shifts { Break, Shift, example_shift }
 import ./rules/style { Style }
 
 data Job { style: Style, quoted: Style, factory: Factory, shift: Shift, order: Order }
@@ -34,6 +35,16 @@ pub live changes = differences(@quoted, @style)
 pub live outcome = outcome_of(@style)
 pub live quoted_estimate = outcome_of(@quoted).estimate()
 
+var today = locale.local_date(Clock.now())
+
+pub live first_day = if @order.start is none { @today } else { @order.start }
+
+pub live last_day = if @first_day is some(start) and @outcome is :ready(estimate) {
+  shifts.last_day(start, estimate.days)
+} else {
+  none
+}
+
 // What this factory, shift and order would make of any style.
 pub fn outcome_of(candidate: Style) -> Outcome { outcome_for(candidate, @factory, @shift, @order) }
 
@@ -51,4 +62,15 @@ pub fn set_count(resource: Resource, count: Count) {
 
 pub fn supply(lacking: [Shortage]) {
   @saved.change(job => job.factory = job.factory.supplied_with(lacking) else return)
+}
+
+pub fn change_order(change: fn(edit Order)) { @saved.change(job => change(edit job.order)) }
+
+pub fn change_shift(change: fn(edit Shift)) { @saved.change(job => change(edit job.shift)) }
+
+// Does nothing if another tab has removed the break.
+pub fn change_break(id: Int, change: fn(edit Break)) {
+  change_shift(it => {
+    if edit it.breaks.first_where(pause => pause.id == id) is some(pause) { change(edit pause) }
+  })
 }

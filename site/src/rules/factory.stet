@@ -50,7 +50,7 @@ pub fn Factory.set_seconds(edit self, operation: Operation, machine: Machine, se
 
 // Returns none if that would take more of something than the page allows.
 pub fn Factory.supplied_with(self, shortages: [Shortage]) -> Factory? {
-  var supplied = self
+  var supplied = copy self
   for shortage in shortages {
     supplied.set_count(shortage.resource, try Count.of(shortage.needed))
   }

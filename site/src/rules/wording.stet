@@ -3,6 +3,7 @@ import ./choice { differences }
 import ./estimate { Estimate }
 import ./factory { Resource, Shortage }
 import ./pace { Pace }
+import ./shift { Shift }
 import ./style { Style }
 
 // Standard minutes are given to two places.
@@ -15,6 +16,14 @@ pub fn from_hundredths(count: Int) -> Text {
 pub fn minutes(seconds: Int) -> Text { from_hundredths(hundredths(seconds)) }
 
 pub fn seconds_each(pace: Pace) -> Text { "{pace.interval().to_fixed(1)} s" }
+
+pub fn hours(total_minutes: Int) -> Text {
+  match (total_minutes / 60, total_minutes % 60) {
+    (0, rest) => "{rest} min"
+    (whole, 0) => "{whole} h"
+    (whole, rest) => "{whole} h {rest} min"
+  }
+}
 
 pub fn whole_dollars(cents: Int) -> Int { (cents + 50) / 100 }
 
@@ -53,6 +62,12 @@ pub fn shortage_sentence(shortage: Shortage) -> Text {
   noun = resource_noun(shortage.resource, shortage.needed)
   available = if shortage.available == 0 { "none" } else { "{shortage.available}" }
   "It needs {shortage.needed} {noun}, and the factory has {available}."
+}
+
+pub fn day_sentence(shift: Shift) -> Text {
+  day = "That’s {hours(shift.working_minutes())} of sewing and {hours(shift.break_minutes())} of breaks."
+  if shift.overtime_minutes() == 0 { return day }
+  "{day} The other {hours(shift.overtime_minutes())} would be overtime, which isn’t counted."
 }
 
 pub fn bottleneck_sentence(slowest: [Size]) -> Text {

@@ -1,0 +1,22 @@
+.group {
+  display: grid;
+  grid-template-columns: minmax(0, 1fr) minmax(0, 1.15fr);
+  gap: 0.7rem;
+  padding: 0.9rem;
+  border: 1px solid var(--border);
+  border-radius: 12px;
+  background: var(--card);
+}
+.group label { margin: 0 }
+.group input, .group select { width: 100%; min-width: 0 }
+.whole { grid-column: 1 / -1 }
+
+.breaks { display: grid; justify-items: start; gap: 0.4rem; outline: none }
+.break { display: grid; grid-template-columns: 1fr 4rem auto auto; align-items: center; gap: 0.4rem; width: 100% }
+
+.strip { display: flex; height: 0.6rem; margin-bottom: 0.35rem; overflow: hidden; border-radius: 1rem }
+.working { background: var(--bar) }
+.resting { background: var(--border) }
+.overtime { background: repeating-linear-gradient(135deg, var(--slow) 0 3px, transparent 3px 6px) }
+
+.timing { margin: 0; padding: 0 0.9rem }

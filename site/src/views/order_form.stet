@@ -1,0 +1,142 @@
+// The order, and the shift in which it's sewn.
+import icons { Icon }
+import locale
+import time
+import ../job
+import ../rules/estimate { Estimate }
+import ../rules/shift { Break, Shift, ShiftMinutes }
+import ../rules/wording
+
+const most_breaks = 6
+
+pub view OrderForm() {
+  <section class="group">
+    <label class="whole">
+      "Style name"
+      <input
+        maxlength="60"
+        value={job.order.name}
+        on.input={job.change_order(it => it.name = copy value)}
+      />
+    </label>
+    <label>
+      "Shirts ordered"
+      <input
+        inputmode="numeric"
+        value={job.order.quantity}
+        on.change={job.change_order(it => it.quantity = value)}
+      />
+    </label>
+    <StartDate/>
+    <label class="whole">
+      "An operator’s day, with overheads (US$)"
+      <input
+        inputmode="decimal"
+        value={job.order.day_rate}
+        on.change={job.change_order(it => it.day_rate = value)}
+      />
+    </label>
+  </section>
+  <section class="group">
+    <label>
+      "Shift, with breaks"
+      <select value={job.shift.minutes} on.change={job.change_shift(it => it.minutes = value)}>
+        for minutes in 240..=720 by 30 {
+          <option value={minutes}>{wording.hours(minutes)}</option>
+        }
+      </select>
+    </label>
+    <label>
+      "Efficiency (%)"
+      <input
+        inputmode="numeric"
+        value={job.shift.efficiency}
+        on.change={job.change_shift(it => it.efficiency = value)}
+      />
+    </label>
+    <Breaks/>
+    <Day shift={job.shift}/>
+  </section>
+  if job.outcome is :ready(estimate) { <Timing estimate={estimate}/> }
+}
+
+// The field has a var of its own, so that a half-typed date isn't disturbed.
+view StartDate() {
+  var start: time.Date? = job.first_day
+
+  task follow_order {
+    restart on job.order.start
+
+    if job.order.start is not none { @start = job.order.start }
+  }
+
+  fn save() {
+    entered = @start
+    job.change_order(it => it.start = entered)
+  }
+
+  <label>
+    "Sewing starts"
+    <input type="date" value={edit @start} on.change={save()} on.blur={@start = job.first_day}/>
+  </label>
+}
+
+view Breaks() {
+  <div class="whole breaks" tabindex="-1">
+    for at, pause in job.shift.breaks { <BreakRow pause={pause} number={at + 1}/> }
+    <button
+      class="small"
+      disabled={job.shift.breaks.size >= most_breaks}
+      on.click={job.change_shift(it => it.add_break())}
+    >
+      <Icon name={icons.plus}/>"Add a break"
+    </button>
+  </div>
+}
+
+view BreakRow(pause: Break, number: Int) {
+  <div class="break">
+    <input
+      aria-label="Name of break {number}"
+      maxlength="30"
+      value={pause.name}
+      on.input={job.change_break(pause.id, it => it.name = copy value)}
+    />
+    <input
+      aria-label="Minutes of break {number}"
+      inputmode="numeric"
+      value={pause.minutes}
+      on.change={job.change_break(pause.id, it => it.minutes = value)}
+    />
+    <span class="hint">"min"</span>
+    <button
+      class="icon small ghost"
+      aria-label="Remove break {number}"
+      on.click={job.change_shift(it => it.breaks.retain(other => other.id != pause.id))}
+    >
+      <Icon name={icons.x}/>
+    </button>
+  </div>
+}
+
+view Day(shift: Shift) {
+  <div class="whole day">
+    <div class="strip" aria-hidden="true">
+      <span class="working" style.flex-grow={shift.working_minutes()}></span>
+      <span class="resting" style.flex-grow={shift.break_minutes()}></span>
+      <span class="overtime" style.flex-grow={shift.overtime_minutes()}></span>
+    </div>
+    <p class="hint">{wording.day_sentence(shift)}</p>
+  </div>
+}
+
+view Timing(estimate: Estimate) {
+  <p class="timing">
+    if job.last_day is some(day) {
+      "Sewing ends on " <b>{locale.date(day)}</b> ", after "
+    } else {
+      "Sewing takes "
+    }
+    "{estimate.days.with_noun("working day", "working days")}. Fridays are off, and public holidays would add to that."
+  </p>
+}

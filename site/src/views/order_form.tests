@@ -1,0 +1,78 @@
+import test_tabs { BrowserTab, css, open_tab }
+
+with test_tabs
+
+fn order_tab() -> BrowserTab {
+  tab = open_tab("/")
+  tab.click("Order")
+  tab
+}
+
+fn enter(tab: BrowserTab, field: Str, text: Str) {
+  tab.type(field, text)
+  tab.press("enter")
+}
+
+fn shirts_a_day(tab: BrowserTab) -> Text { tab.texts(css(".amount"))[1] }
+
+// The slowest station takes 37.2 seconds throughout.
+test "each break comes out of the promised output" {
+  tab = order_tab()
+  tab.click("Add a break")
+  expect shirts_a_day(tab) == "580"  // 450 minutes at 80%
+  enter(tab, "Minutes of break 3", "45")
+  expect shirts_a_day(tab) == "541"  // 420 minutes
+  expect tab.texts(css(".day p")) == ["That’s 7 h of sewing and 2 h of breaks."]
+
+  tab.click("Remove break 2")
+  expect tab.value("Minutes of break 2") == "45" and shirts_a_day(tab) == "561"
+}
+
+test "a long shift promises no more than eight hours' work" {
+  tab = order_tab()
+  tab.type("Shift, with breaks", "11 h")
+  expect shirts_a_day(tab) == "619"
+  expect tab.texts(css(".day p")) == [
+    "That’s 8 h of sewing and 1 h 15 min of breaks. The other 1 h 45 min would be overtime, which isn’t counted.",
+  ]
+}
+
+test "a shift that's all breaks promises nothing" {
+  tab = order_tab()
+  tab.type("Shift, with breaks", "4 h")
+  enter(tab, "Minutes of break 1", "240")
+  expect tab.is_visible("The shift has no time for a shirt.") and tab.count(css(".amount")) == 0
+  tab.click("Remove break 1")
+  expect shirts_a_day(tab) == "290"
+}
+
+test "efficiency, quantity and the day's cost all reach the figures" {
+  tab = order_tab()
+  enter(tab, "Efficiency (%)", "62")
+  enter(tab, "Shirts ordered", "930")
+  enter(tab, "An operator’s day, with overheads (US$)", "15.50")
+
+  // That's two days at 465 a day, and 36 minutes to fill the line, at $651 a day.
+  expect tab.texts(css(".amount")) == ["21.88", "465", "3", "$1.454"]
+}
+
+test "the last day leaves out Fridays" {
+  tab = order_tab()
+  enter(tab, "Sewing starts", "2027-01-09")
+  expect tab.has_text(css(".timing"), "Sewing ends on Feb 1, 2027, after 21 working days.")
+  tab.reload()
+  tab.click("Order")
+  expect tab.value("Sewing starts") == "2027-01-09"
+  enter(tab, "Sewing starts", "9999-12-30")
+  expect tab.has_text(css(".timing"), "Sewing takes 21 working days.")
+}
+
+test "entries that make no sense change nothing" {
+  tab = order_tab()
+  before = tab.texts(css(".amount"))
+  enter(tab, "Shirts ordered", "0")
+  enter(tab, "Efficiency (%)", "140")
+  enter(tab, "Minutes of break 1", "-60")
+  enter(tab, "An operator’s day, with overheads (US$)", "")
+  expect tab.texts(css(".amount")) == before
+}
