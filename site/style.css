@@ -43,6 +43,7 @@ h2 { font-family: var(--font-heading) }
 .masthead h1 { margin: 0; font-size: 1.4rem }
 .masthead p { margin: 0.2rem auto 0 0.5rem; color: var(--muted-foreground) }
 
+.inputs { position: sticky; top: 0; max-height: 100dvh; margin: 0 -0.4rem; padding: 0 0.4rem 0.5rem; overflow-y: auto; scrollbar-width: thin }
 .inputs .stack { --gap: 0.6rem; margin: 0; padding: 0.6rem 0 0 }
 
 main { display: grid; grid-template-columns: minmax(0, 1fr); gap: 1rem; padding: 0 }

@@ -2,7 +2,10 @@
 import icons { Icon }
 import site
 import widgets/tabs
+import widgets/toasts
+import widgets/tooltips
 import ./job
+import ./views/board { Board }
 import ./views/chart { Chart }
 import ./views/choices { Choices }
 import ./views/factory_form { FactoryForm }
@@ -27,8 +30,13 @@ view Page() {
         </div>
         <Verdict/>
       </div>
-      if job.outcome is :ready(estimate) { <div class="panel"><Chart estimate={estimate}/></div> }
+      if job.outcome is :ready(estimate) {
+        <div class="panel"><Chart estimate={estimate}/></div>
+        <div class="panel"><Board line={estimate.line}/></div>
+      }
     </main>
+    <toasts.ToastList/>
+    <tooltips.Tooltips/>
   </div>
 }
 

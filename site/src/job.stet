@@ -3,13 +3,25 @@
 import json { Json }
 import locale
 import storage
+import ./rules/arrange { arranged }
 import ./rules/choice { Choice, differences }
-import ./rules/estimate { Order, Outcome, outcome_for }
+import ./rules/estimate { Order, Outcome, outcome_for, outcome_on }
 import ./rules/factory { Count, Factory, Resource, Shortage, example_factory }
+import ./rules/line { Line, Station }
 import ./rules/shift as shifts { Break, Shift, example_shift }
 import ./rules/style { Style }
 
-data Job { style: Style, quoted: Style, factory: Factory, shift: Shift, order: Order }
+data Job {
+  style: Style,
+  quoted: Style,
+  factory: Factory,
+  shift: Shift,
+  order: Order,
+
+  // Each style keeps its own, so that trying another detail doesn't lose a person's work.
+  arrangements: Map<Style, List<Station>> = Map(),
+}
+
 Job is Json
 
 // A first visit opens on the buyer's question: the quote has one pocket, and they'd like two.
@@ -35,6 +47,9 @@ pub live changes = differences(@quoted, @style)
 pub live outcome = outcome_of(@style)
 pub live quoted_estimate = outcome_of(@quoted).estimate()
 
+pub live has_arrangement = @saved.value.arrangements.has(@style.as_sewn())
+pub live balanced_output = outcome_for(@style, @factory, @shift, @order).estimate()?.shirts_a_day
+
 var today = locale.local_date(Clock.now())
 
 pub live first_day = if @order.start is none { @today } else { @order.start }
@@ -46,7 +61,18 @@ pub live last_day = if @first_day is some(start) and @outcome is :ready(estimate
 }
 
 // What this factory, shift and order would make of any style.
-pub fn outcome_of(candidate: Style) -> Outcome { outcome_for(candidate, @factory, @shift, @order) }
+pub fn outcome_of(candidate: Style) -> Outcome {
+  if line_by_hand(candidate) is some(line) { return outcome_on(line, @shift, @order) }
+  outcome_for(candidate, @factory, @shift, @order)
+}
+
+// A saved arrangement is checked each time, since the factory may have changed since it was made.
+fn line_by_hand(candidate: Style) -> Line? {
+  stations = try @saved.value.arrangements.get(candidate.as_sewn())
+  arranged(candidate, @factory, stations) catch _ { return none }
+}
+
+pub fn is_by_hand(candidate: Style) -> Bool { line_by_hand(candidate) is not none }
 
 pub fn choose(choice: Choice) {
   @saved.change(job => job.style = choice.applied_to(job.style))
@@ -73,4 +99,14 @@ pub fn change_break(id: Int, change: fn(edit Break)) {
   change_shift(it => {
     if edit it.breaks.first_where(pause => pause.id == id) is some(pause) { change(edit pause) }
   })
+}
+
+pub fn keep_arrangement(line: Line) { restore_arrangement(line.style, line.stations) }
+
+pub fn restore_arrangement(owner: Style, stations: List<Station>) {
+  @saved.change(job => job.arrangements[owner.as_sewn()] = copy stations)
+}
+
+pub fn forget_arrangement() -> List<Station>? {
+  @saved.change(job => job.arrangements.swap_remove(job.style.as_sewn()))
 }

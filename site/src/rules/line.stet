@@ -1,5 +1,6 @@
 // A sewing line, and the rules that every line keeps. The balancer and a person's own arrangement
 // only propose stations. `Line.new` decides, and it's the only way to make a Line.
+import json { Json }
 import ./factory { Factory, Shortage }
 import ./machine { Machine }
 import ./operation { Operation }
@@ -12,6 +13,8 @@ pub const most_operations = 4
 // Each of the crew has a machine, and does all of the station's operations on a share of the
 // shirts.
 pub data Station { machine: Machine, operations: List<Operation>, crew: u32 = 1 } where crew >= 1
+
+pub Station is Json
 
 pub type Fault =
   | miscounted(Operation)

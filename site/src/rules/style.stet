@@ -51,6 +51,11 @@ pub data Style {
 
 pub Style is Json
 
+// A shirt with no pockets is the same shirt, whichever shape of pocket was last chosen.
+pub fn Style.as_sewn(self) -> Style {
+  if @pockets == :zero { Style { ..self, pocket_shape: :patch } } else { self }
+}
+
 // A detail is something that a shirt has or lacks. Each operation is called for by one detail.
 pub type Detail =
   | always

@@ -2,6 +2,7 @@
 import ./choice { differences }
 import ./estimate { Estimate }
 import ./factory { Resource, Shortage }
+import ./line { Fault, most_operations }
 import ./pace { Pace }
 import ./shift { Shift }
 import ./style { Style }
@@ -62,6 +63,17 @@ pub fn shortage_sentence(shortage: Shortage) -> Text {
   noun = resource_noun(shortage.resource, shortage.needed)
   available = if shortage.available == 0 { "none" } else { "{shortage.available}" }
   "It needs {shortage.needed} {noun}, and the factory has {available}."
+}
+
+pub fn fault_sentence(fault: Fault) -> Text {
+  match fault {
+    :miscounted(operation) => "“{operation.label}” has to be done exactly once."
+    :too_early(operation, needs) => "“{operation.label}” can’t come before “{needs.label}”."
+    :wrong_machine(operation, machine) =>
+      "“{operation.label}” can’t be done at this station’s {machine.noun}."
+    :bad_station_size => "A station takes from 1 to {most_operations} operations."
+    :short_of(lacking) => lacking.map(it => shortage_sentence(it)).join(" ")
+  }
 }
 
 pub fn day_sentence(shift: Shift) -> Text {

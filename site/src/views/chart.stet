@@ -149,6 +149,8 @@ view StationDetail(estimate: Estimate, at: Size, slowest: [Size]) {
       "It can make {capacity(line, station, job.shift).with_commas()} a day"
       if slowest.has(at) { ", and so the line can make no more." } else { "." }
     </p>
-    if slowest.has(at) { <div class="remedy"><Advice estimate={estimate}/></div> }
+    if slowest.has(at) and not job.is_by_hand(job.style) {
+      <div class="remedy"><Advice estimate={estimate}/></div>
+    }
   </section>
 }

@@ -9,7 +9,7 @@
   font-size: 0.8rem;
   font-weight: 550;
 }
-.changes .as-quoted { background: var(--paper) }
+.changes .plain-chip { background: var(--paper) }
 
 .answer { flex: 1 }
 h2 { margin: 0 0 0.5rem; font-size: clamp(1.5rem, 2.4vw, 2.2rem); line-height: 1.12 }

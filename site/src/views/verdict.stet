@@ -9,7 +9,11 @@ pub view Verdict() {
   <section class="verdict" aria-label="What it costs">
     <ul class="changes">
       for change in wording.change_list(job.quoted, job.style) { <li>{change}</li> }
-      if job.changes.is_empty() { <li class="as-quoted">"As quoted"</li> }
+      if job.changes.is_empty() { <li class="plain-chip">"As quoted"</li> }
+      if job.is_by_hand(job.style) { <li class="plain-chip">"Line arranged by hand"</li> }
+      if not job.changes.is_empty() and job.is_by_hand(job.quoted) {
+        <li class="plain-chip">"Quote’s line arranged by hand"</li>
+      }
     </ul>
     <div class="answer" aria-live="polite">
       match job.outcome {

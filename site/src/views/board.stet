@@ -1,0 +1,103 @@
+// A card for each workstation, between which operations can be moved by hand.
+import icons { Icon }
+import extra/sortable
+import widgets/toasts
+import ../job
+import ../rules/arrange
+import ../rules/line { Fault, Line, Station }
+import ../rules/operation { Operation }
+import ../rules/pace { bottlenecks, pace_of }
+import ../rules/wording
+
+pub view Board(line: Line) {
+  live slowest = bottlenecks(line)
+  live lists = line.stations.map(station => station.operations)
+  live board = sortable.board(@lists, it => it, it => it.label, on.move: move(value))
+
+  fn move(wanted: sortable.Move<Operation>) {
+    keep_if_allowed(() => arrange.moved(line, wanted.id, wanted.to.list, wanted.to.index))
+  }
+
+  <Heading/>
+  <div class="cards">
+    for at, station in line.stations key at {
+      <section class="workstation" class.slowest={@slowest.has(Size(at))}>
+        <CardHeading line={line} station={station} at={at}/>
+        <sortable.Column board={@board} index={at} label="Station {at + 1}">
+          view row(operation) {
+            <span class="operation" class.new={not job.quoted.has(operation.detail)}>
+              <span>{operation.label}</span>
+              if line.factory.seconds(operation, station.machine) is some(seconds) {
+                <small>"{seconds} s"</small>
+              }
+            </span>
+          }
+        </sortable.Column>
+      </section>
+    }
+  </div>
+}
+
+fn keep_if_allowed(propose: fn() -> Line fails Fault) {
+  job.keep_arrangement(propose() catch fault {
+    toasts.show(wording.fault_sentence(fault), kind: :error, duration: 8s)
+    return
+  })
+}
+
+view Heading() {
+  <header class="heading">
+    <h2>"Workstations"</h2>
+    <p class="hint arranged">
+      if job.is_by_hand(job.style) {
+        if job.outcome is :ready(estimate) {
+          "Arranged by hand, it makes {estimate.shirts_a_day.with_commas()} a day."
+        }
+        if job.balanced_output is some(shirts) {
+          " The automatic line makes {shirts.with_commas()}."
+        }
+      } else if job.has_arrangement {
+        "The factory is now too small for your own arrangement, so this is the automatic line."
+      } else {
+        "Drag an operation to another station, and the operators are shared out again."
+      }
+    </p>
+    if job.has_arrangement {
+      <button class="small" on.click={forget_arrangement()}>
+        <Icon name={icons.wand_sparkles}/>"Balance automatically"
+      </button>
+    }
+  </header>
+}
+
+action forget_arrangement() {
+  overlap if running
+
+  style = job.style
+  stations = job.forget_arrangement() else return
+  if await toasts.show_with_button("Your arrangement was discarded.", "Undo") {
+    job.restore_arrangement(style, stations)
+  }
+}
+
+view CardHeading(line: Line, station: Station, at: Size) {
+  pace = pace_of(line.factory, station)
+
+  <header>
+    <span class="place">{at + 1}</span>
+    <div>
+      <h3>{station.machine.label}</h3>
+      <small>"{pace.crew.with_noun("operator", "operators")} · {wording.seconds_each(pace)}"</small>
+    </div>
+    if station.operations.size > 1 {
+      <button
+        class="icon small ghost"
+        aria-label="Split station {at + 1}"
+        data-tip="Give the last operation its own station"
+        on.click={keep_if_allowed(() => arrange.split(line, at))}
+      >
+        <Icon name={icons.split}/>
+      </button>
+    }
+  </header>
+}

@@ -1,0 +1,77 @@
+import test_tabs { BrowserTab, css, open_tab }
+
+with test_tabs
+
+fn open_board() -> BrowserTab {
+  tab = open_tab("/")
+  tab.resize(1440, 2200)
+  tab
+}
+
+fn drag(tab: BrowserTab, operation: Str, onto: Str) {
+  tab.drag(css(".operation > span", text: operation), css(".operation > span", text: onto))
+}
+
+fn operations_at(tab: BrowserTab, station: Int) -> List<Text> {
+  tab.texts(css("[aria-label='Station {station}'] .operation > span"))
+}
+
+test "the cards list every operation once, with each station's crew and pace" {
+  tab = open_tab("/")
+  names = tab.texts(css(".operation > span"))
+  expect names.size == 45 and Set.of(names).size == 45
+  expect tab.texts(css(".operation.new")).size == 4
+  expect operations_at(tab, 9) == ["Mark pocket", "Level second pocket"]
+  expect tab.texts(css(".workstation.slowest header small")) == ["5 operators · 37.2 s"]
+}
+
+test "a move that keeps the rules is kept, for that style and through a reload" {
+  tab = open_board()
+  drag(tab, "Sew label to yoke", "Topstitch collar")
+  expect operations_at(tab, 6).has("Sew label to yoke") and operations_at(tab, 10).size == 3
+  expect tab.is_visible("Line arranged by hand")
+
+  tab.click("One pocket")
+  expect not tab.is_visible("Line arranged by hand")
+  tab.click("Two pockets")
+  tab.reload()
+  expect operations_at(tab, 6).has("Sew label to yoke")
+}
+
+test "a move that breaks a rule is refused, and says why" {
+  tab = open_board()
+  before = tab.texts(css(".operation > span"))
+  drag(tab, "Join yoke to back", "Topstitch collar")
+  expect tab.is_visible("“Join yoke to back” can’t come before “Sew label to yoke”.")
+  drag(tab, "Hem pocket", "Turn and press collar")
+  expect tab.is_visible("“Hem pocket” can’t be done at this station’s iron.")
+  expect tab.texts(css(".operation > span")) == before
+    and not tab.is_visible("Line arranged by hand")
+}
+
+test "a split changes the promise, and can be discarded and brought back" {
+  tab = open_tab("/")
+  tab.click("Split station 13")
+  expect operations_at(tab, 14) == ["Hem bottom"]
+
+  // The 138 seconds that stay need four operators and the hem two, which is one more than before.
+  // The cheapest to spare is at the last station, whose 85 seconds then take 42.5 a shirt.
+  expect tab.texts(css(".arranged"))
+    == ["Arranged by hand, it makes 525 a day. The automatic line makes 600."]
+  tab.click("Balance automatically")
+  expect tab.texts(css(".amount"))[1] == "600"
+  tab.click("Undo")
+  expect tab.texts(css(".amount"))[1] == "525"
+}
+
+test "an arrangement is set aside when the factory no longer has its machines" {
+  tab = open_tab("/")
+  tab.click("Split station 1")
+  tab.click("Split station 1")
+  expect tab.is_visible("It needs 3 fusing machines, and the factory has 2.")
+
+  tab.click("Factory")
+  tab.click("Fusing press: one fewer")
+  expect tab.has_text(css(".arranged"), "The factory is now too small for your own arrangement")
+  expect operations_at(tab, 1).size == 4
+}
