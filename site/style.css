@@ -46,7 +46,7 @@ h2 { font-family: var(--font-heading) }
 .inputs { position: sticky; top: 0; max-height: 100dvh; margin: 0 -0.4rem; padding: 0 0.4rem 0.5rem; overflow-y: auto; scrollbar-width: thin }
 .inputs .stack { --gap: 0.6rem; margin: 0; padding: 0.6rem 0 0 }
 
-main { display: grid; grid-template-columns: minmax(0, 1fr); gap: 1rem; padding: 0 }
+main { display: grid; grid-template-columns: minmax(0, 1fr); gap: 0.5rem; padding: 0 }
 
 .overview {
   display: grid;
@@ -68,6 +68,8 @@ main { display: grid; grid-template-columns: minmax(0, 1fr); gap: 1rem; padding:
 }
 
 .hint { margin: 0; color: var(--muted-foreground); font-size: 0.82rem }
+
+.results > .stack { --gap: 1rem; margin: 0; padding: 0.6rem 0 0 }
 
 .panel { padding: 1rem 1.25rem; border: 1px solid var(--border); border-radius: 12px; background: var(--card) }
 

@@ -5,12 +5,14 @@ import widgets/tabs
 import widgets/toasts
 import widgets/tooltips
 import ./job
+import ./rules/estimate { Estimate }
 import ./views/board { Board }
 import ./views/chart { Chart }
 import ./views/choices { Choices }
 import ./views/factory_form { FactoryForm }
 import ./views/order_form { OrderForm }
 import ./views/sketch { Sketch }
+import ./views/times { Times }
 import ./views/verdict { Verdict }
 
 const config = site.Config { base: "./" }
@@ -30,10 +32,7 @@ view Page() {
         </div>
         <Verdict/>
       </div>
-      if job.outcome is :ready(estimate) {
-        <div class="panel"><Chart estimate={estimate}/></div>
-        <div class="panel"><Board line={estimate.line}/></div>
-      }
+      if job.outcome is :ready(estimate) { <Results estimate={estimate}/> }
     </main>
     <toasts.ToastList/>
     <tooltips.Tooltips/>
@@ -67,4 +66,35 @@ view Inputs() {
       }
     </tabs.Panel>
   </aside>
+}
+
+table ResultTab | label: Str {
+  line          | "Sewing line"
+  times         | "Operation times"
+}
+
+// This outlasts the results, which go for as long as the factory can't make the shirt.
+var open_result = ResultTab.line
+
+view Results(estimate: Estimate) {
+  <div class="results">
+    <tabs.Tabs
+      id="results"
+      aria-label="Results"
+      items={ResultTab.all}
+      selected={@open_result}
+      on.select={@open_result = value}
+    >
+      view label(tab) { {tab.label} }
+    </tabs.Tabs>
+    <tabs.Panel id="results" class="stack">
+      match @open_result {
+        :line => {
+          <div class="panel"><Chart estimate={estimate}/></div>
+          <div class="panel"><Board line={estimate.line}/></div>
+        }
+        :times => <div class="panel"><Times line={estimate.line}/></div>
+      }
+    </tabs.Panel>
+  </div>
 }

@@ -8,6 +8,8 @@ import ./rules/choice { Choice, differences }
 import ./rules/estimate { Order, Outcome, outcome_for, outcome_on }
 import ./rules/factory { Count, Factory, Resource, Shortage, example_factory }
 import ./rules/line { Line, Station }
+import ./rules/machine { Machine }
+import ./rules/operation { Operation, Seconds }
 import ./rules/shift as shifts { Break, Shift, example_shift }
 import ./rules/style { Style }
 
@@ -85,6 +87,12 @@ pub fn return_to_quote() { @saved.change(job => job.style = job.quoted) }
 pub fn set_count(resource: Resource, count: Count) {
   @saved.change(job => job.factory.set_count(resource, count))
 }
+
+pub fn set_seconds(operation: Operation, machine: Machine, seconds: Seconds) {
+  @saved.change(job => job.factory.set_seconds(operation, machine, seconds))
+}
+
+pub fn reset_times() { @saved.change(job => job.factory.own_times = Map()) }
 
 pub fn supply(lacking: [Shortage]) {
   @saved.change(job => job.factory = job.factory.supplied_with(lacking) else return)

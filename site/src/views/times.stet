@@ -1,0 +1,67 @@
+// The operation bulletin, in which a factory can put its own times.
+import extra/data_table { column }
+import ../job
+import ../rules/bulletin { Entry }
+import ../rules/line { Line }
+
+pub view Times(line: Line) {
+  live columns = [
+    column("step", "Step", width: 64, numeric: true, searchable: false),
+    column("name", "Operation", width: 260),
+    column("part", "Part", filter: true, width: 130),
+    column("machine_name", "Machine", filter: true, width: 145),
+    column("station", "Station", width: 80, numeric: true, searchable: false),
+    column("after", "After steps", sortable: false, searchable: false),
+    column("seconds", "Seconds", width: 160, numeric: true, searchable: false),
+  ]
+  live table = data_table.table(
+    bulletin.entries(line),
+    entry => entry.operation.name,
+    @columns,
+    is_paged: false,
+  )
+
+  <div class="stack">
+    <p class="hint">
+      "These are typical times for one shirt. Enter your own, and every figure follows. "
+      if not job.factory.own_times.is_empty() {
+        <button class="link" on.click={job.reset_times()}>
+          "Reset {job.factory.own_times.size.with_noun("time", "times")} of your own"
+        </button>
+      }
+    </p>
+    <data_table.Toolbar table={@table}/>
+    <data_table.Table table={@table} label="Operations">
+      view cell(entry, field) {
+        match field {
+          "seconds" => <TimeField entry={entry}/>
+          "name" => {
+            {entry.name}
+            if not job.quoted.has(entry.operation.detail) { " " <mark>"new"</mark> }
+          }
+          else => "{@table.cell_text(entry, field)}"
+        }
+      }
+    </data_table.Table>
+  </div>
+}
+
+view TimeField(entry: Entry) {
+  <span class="time">
+    if entry.operation.seconds_on(entry.machine) is some(standard) and standard != entry.seconds {
+      <button
+        class="link"
+        aria-label="Reset {entry.name} to {standard} seconds"
+        on.click={job.set_seconds(entry.operation, entry.machine, standard)}
+      >
+        "Reset to {standard}"
+      </button>
+    }
+    <input
+      inputmode="numeric"
+      aria-label="Seconds to {entry.name.lower_ascii()}"
+      value={entry.seconds}
+      on.change={job.set_seconds(entry.operation, entry.machine, value)}
+    />
+  </span>
+}

@@ -1,0 +1,50 @@
+import test_tabs { BrowserTab, css, open_tab }
+
+with test_tabs
+
+fn times_for(search: Str) -> BrowserTab {
+  tab = open_tab("/")
+  tab.click("Operation times")
+  tab.type(css("input[type=search]"), search)
+  tab
+}
+
+fn enter(tab: BrowserTab, field: Str, text: Str) {
+  tab.type(field, text)
+  tab.press("enter")
+}
+
+test "a row gives an operation's step, machine, station and what it waits for" {
+  tab = times_for("set second pocket")
+
+  // Steps 15 and 24 crease it and level it.
+  expect tab.texts(css("tbody td"))[..6]
+    == ["26", "Set second pocket new", "Second pocket", "Lockstitch", "10", "15, 24"]
+  expect tab.value("Seconds to set second pocket") == "44"
+}
+
+test "a factory's own time changes the figures, until it's reset" {
+  tab = times_for("hem bottom")
+  enter(tab, "Seconds to hem bottom", "36")
+
+  // That station now takes 174 ÷ 5 seconds, so the slowest is one that takes 36.
+  expect tab.texts(css(".amount"))[..2] == ["21.68", "620"]
+  tab.click("Reset Hem bottom to 48 seconds")
+  expect tab.texts(css(".amount"))[..2] == ["21.88", "600"]
+  expect tab.value("Seconds to hem bottom") == "48"
+}
+
+test "no operation can take no time" {
+  tab = times_for("inspect")
+  enter(tab, "Seconds to inspect", "0")
+  expect tab.texts(css(".amount"))[0] == "21.88"
+}
+
+test "a time can be reset even after it has sent the work to another machine" {
+  tab = times_for("fell side")
+  enter(tab, "Seconds to fell side seams", "600")
+  expect tab.value("Seconds to fell side seams") == "108"
+    and tab.has_text(css("tbody"), "Lockstitch")
+  tab.click("Reset 1 time of your own")
+  expect tab.value("Seconds to fell side seams") == "50"
+}
