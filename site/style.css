@@ -71,6 +71,16 @@ main { display: grid; grid-template-columns: minmax(0, 1fr); gap: 0.5rem; paddin
 
 .results > .stack { --gap: 1rem; margin: 0; padding: 0.6rem 0 0 }
 
+.panel tr { --row-background: var(--card) }
 .panel { padding: 1rem 1.25rem; border: 1px solid var(--border); border-radius: 12px; background: var(--card) }
 
 mark { padding: 0 0.35em; border-radius: 1em; background: var(--new); color: #2b1c00; font-size: 0.72rem; font-weight: 600 }
+
+/* While the style sheet is open, it's all that gets printed. */
+@media print {
+  html { background: none }
+  .app { display: block; padding: 0 }
+  .inputs, .masthead button, [role="tablist"] { display: none }
+  .app:has(.sheet) :is(.masthead, .overview) { display: none }
+  .panel { padding: 0; border: 0 }
+}

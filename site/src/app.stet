@@ -11,6 +11,7 @@ import ./views/chart { Chart }
 import ./views/choices { Choices }
 import ./views/factory_form { FactoryForm }
 import ./views/order_form { OrderForm }
+import ./views/sheet { Sheet }
 import ./views/sketch { Sketch }
 import ./views/times { Times }
 import ./views/verdict { Verdict }
@@ -23,6 +24,9 @@ view Page() {
       <Icon name={icons.shirt}/>
       <h1>"Shirt Style and Sewing Line"</h1>
       <p>"Change a detail, and see what it really costs the line."</p>
+      <button class="primary" disabled={job.outcome is not :ready(_)} on.click={show_sheet()}>
+        <Icon name={icons.file_text}/>"See the style sheet"
+      </button>
     </header>
     <Inputs/>
     <main>
@@ -71,13 +75,22 @@ view Inputs() {
 table ResultTab | label: Str {
   line          | "Sewing line"
   times         | "Operation times"
+  sheet         | "Style sheet"
 }
 
 // This outlasts the results, which go for as long as the factory can't make the shirt.
 var open_result = ResultTab.line
 
+action show_sheet() {
+  restart if running
+
+  @open_result = :sheet
+  await next_draw()
+  Window.scroll_to("results-area")
+}
+
 view Results(estimate: Estimate) {
-  <div class="results">
+  <div class="results" id="results-area">
     <tabs.Tabs
       id="results"
       aria-label="Results"
@@ -94,6 +107,7 @@ view Results(estimate: Estimate) {
           <div class="panel"><Board line={estimate.line}/></div>
         }
         :times => <div class="panel"><Times line={estimate.line}/></div>
+        :sheet => <div class="panel"><Sheet estimate={estimate}/></div>
       }
     </tabs.Panel>
   </div>

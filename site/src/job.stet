@@ -3,6 +3,7 @@
 import json { Json }
 import locale
 import storage
+import time
 import ./rules/arrange { arranged }
 import ./rules/choice { Choice, differences }
 import ./rules/estimate { Order, Outcome, outcome_for, outcome_on }
@@ -54,13 +55,11 @@ pub live balanced_output = outcome_for(@style, @factory, @shift, @order).estimat
 
 var today = locale.local_date(Clock.now())
 
-pub live first_day = if @order.start is none { @today } else { @order.start }
+pub live start = if @order.start is none { @today } else { @order.start }
+pub live first_day = working_day(1)
+pub live last_day = if @outcome is :ready(estimate) { working_day(estimate.days) } else { none }
 
-pub live last_day = if @first_day is some(start) and @outcome is :ready(estimate) {
-  shifts.last_day(start, estimate.days)
-} else {
-  none
-}
+fn working_day(number: Int) -> time.Date? { shifts.last_day(try @start, number) }
 
 // What this factory, shift and order would make of any style.
 pub fn outcome_of(candidate: Style) -> Outcome {

@@ -1,10 +1,12 @@
-// The operation bulletin, which lists the work of a line step by step.
+// The lists that describe a line on paper: its operations, its machines and its stations.
+import csv
 import fields
-import ./line { Line }
+import ./line { Line, machines_in }
 import ./machine { Machine }
 import ./operation { Operation, Seconds }
-import ./pace { operation_seconds }
+import ./pace { bottlenecks, operation_seconds, pace_of }
 import ./precedence { prerequisites }
+import ./wording
 
 pub data Entry {
   step: Int,
@@ -42,4 +44,62 @@ pub fn entries(line: Line) -> List<Entry> {
   }
 
   found
+}
+
+pub fn as_csv(line: Line) -> Text {
+  var sheet = csv.Writer.for_people(',')
+  sheet.write_row(["Step", "Operation", "Part", "Machine", "Station", "After steps", "Seconds"])
+  for it in entries(line) {
+    sheet.write_row([
+      "{it.step}",
+      it.name,
+      it.part,
+      it.machine_name,
+      "{it.station}",
+      it.after,
+      "{it.seconds}",
+    ])
+  }
+
+  sheet.take_text()
+}
+
+pub data MachineRow { machine: Text, needed: Int, owned: Int }
+
+pub MachineRow is fields.Fields
+
+pub fn machine_rows(line: Line) -> List<MachineRow> {
+  rows = Machine.all.map(machine => MachineRow {
+    machine: machine.label,
+    needed: machines_in(line.stations, machine),
+    owned: line.factory.owned(machine),
+  })
+
+  rows.filter(row => row.needed > 0)
+}
+
+pub data StationRow {
+  number: Int,
+  machine: Text,
+  operations: Text,
+  crew: Int,
+  pace: Text,
+  is_slowest: Bool,
+}
+
+pub StationRow is fields.Fields
+
+pub fn station_rows(line: Line) -> List<StationRow> {
+  slowest = bottlenecks(line)
+  List.filled_by(line.stations.size, at => {
+    station = line.stations[at]
+    StationRow {
+      number: at + 1,
+      machine: station.machine.label,
+      operations: station.operations.map(it => it.label).join(" · "),
+      crew: station.crew,
+      pace: wording.seconds_each(pace_of(line.factory, station)),
+      is_slowest: slowest.has(Size(at)),
+    }
+  })
 }

@@ -1,6 +1,6 @@
 // Puts figures and findings into the words that the page shows.
 import ./choice { differences }
-import ./estimate { Estimate }
+import ./estimate { Estimate, Order }
 import ./factory { Resource, Shortage }
 import ./line { Fault, most_operations }
 import ./pace { Pace }
@@ -80,6 +80,21 @@ pub fn day_sentence(shift: Shift) -> Text {
   day = "That’s {hours(shift.working_minutes())} of sewing and {hours(shift.break_minutes())} of breaks."
   if shift.overtime_minutes() == 0 { return day }
   "{day} The other {hours(shift.overtime_minutes())} would be overtime, which isn’t counted."
+}
+
+// The steps from the shift to the cost, for a buyer who wants to check them.
+pub fn working(estimate: Estimate, shift: Shift, order: Order) -> List<Text> {
+  shirts = order.quantity.with_noun("shirt", "shirts")
+  days = estimate.days.with_noun("working day", "working days")
+  [
+    "The shift is {hours(shift.minutes)}. {day_sentence(shift)}",
+    "The slowest station finishes a shirt every {seconds_each(estimate.pace)}. "
+      + "At {shift.efficiency}% efficiency, that’s {estimate.shirts_a_day.with_commas()} a day.",
+    "The line takes {hours(estimate.filling_minutes)} to fill, and then makes {shirts}, "
+      + "in {days} all told. Fridays are off, and public holidays aren’t counted.",
+    "The cost is that time for {estimate.line.factory.operators} operators at ${order.day_rate} a day. "
+      + "It leaves out cloth, trims, cutting, pressing and packing.",
+  ]
 }
 
 pub fn bottleneck_sentence(slowest: [Size]) -> Text {

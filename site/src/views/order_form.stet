@@ -62,7 +62,7 @@ pub view OrderForm() {
 
 // The field has a var of its own, so that a half-typed date isn't disturbed.
 view StartDate() {
-  var start: time.Date? = job.first_day
+  var start: time.Date? = job.start
 
   task follow_order {
     restart on job.order.start
@@ -77,7 +77,7 @@ view StartDate() {
 
   <label>
     "Sewing starts"
-    <input type="date" value={edit @start} on.change={save()} on.blur={@start = job.first_day}/>
+    <input type="date" value={edit @start} on.change={save()} on.blur={@start = job.start}/>
   </label>
 }
 

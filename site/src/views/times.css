@@ -1,4 +1,4 @@
 .time { display: inline-flex; align-items: center; gap: 0.6rem; white-space: nowrap }
 .time input { width: 4rem; height: 1.8rem; min-height: 0; padding-block: 0; text-align: end }
 .link { font-size: 0.8rem }
-.stack { --background: var(--card) }
+

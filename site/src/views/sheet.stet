@@ -1,0 +1,115 @@
+// The style sheet, which is laid out to be printed and sent to the buyer.
+import browser
+import icons { Icon }
+import locale
+import extra/data_table { column }
+import ../job
+import ../rules/bulletin
+import ../rules/estimate { Estimate }
+import ../rules/line { Line, operators_in }
+import ../rules/wording
+import ./sketch { Sketch }
+
+pub view Sheet(estimate: Estimate) {
+  <article class="sheet">
+    <header>
+      <div>
+        <p class="kind">"Style sheet"</p>
+        <h2>
+          if job.order.name.is_blank() { "Untitled shirt" } else { {job.order.name} }
+        </h2>
+      </div>
+      <button
+        class="screen-only"
+        on.click={Files.download(File([bulletin.as_csv(estimate.line)], "operations.csv"))}
+      >
+        <Icon name={icons.download}/>"Operations as CSV"
+      </button>
+      <button class="screen-only" on.click={Window.print()}>
+        <Icon name={icons.printer}/>"Print"
+      </button>
+    </header>
+    <div class="pair">
+      <Sketch style={job.style} quoted={job.quoted}/>
+      <Facts estimate={estimate}/>
+    </div>
+    if not job.changes.is_empty() and job.quoted_estimate is some(quoted) {
+      <p class="against-quote">
+        <b>{wording.headline(quoted, estimate)}</b>
+        " {wording.change_list(job.quoted, job.style).join("; ")}. {wording.explanation(quoted, estimate)}"
+      </p>
+    }
+    <div class="pair">
+      <section><h3>"Machines needed"</h3><Machines line={estimate.line}/></section>
+      <section><h3>"How it’s worked out"</h3><Working estimate={estimate}/></section>
+    </div>
+    <section><h3>"Workstations"</h3><Stations line={estimate.line}/></section>
+  </article>
+}
+
+view Facts(estimate: Estimate) {
+  <dl class="facts">
+    <Fact label="Order" figure={job.order.quantity.with_noun("shirt", "shirts")}/>
+    <Fact label="Minutes per shirt" figure={wording.minutes(estimate.seconds_a_shirt)}/>
+    <Fact label="Operators at stations" figure="{operators_in(estimate.line.stations)}"/>
+    <Fact label="Shirts a day" figure={estimate.shirts_a_day.with_commas()}/>
+    <Fact label="Working days" figure={estimate.days.with_commas()}/>
+    if job.first_day is some(first) and job.last_day is some(last) {
+      <Fact label="Sewing dates" figure="{locale.date(first)} to {locale.date(last)}"/>
+    }
+    <Fact label="Sewing cost a shirt" figure={wording.dollars(estimate.shirt_mills)}/>
+    <Fact
+      label="Sewing cost of the order"
+      figure="${wording.whole_dollars(estimate.order_cents).with_commas()}"
+    />
+  </dl>
+}
+
+view Fact(label: Str, figure: Str) {
+  <div><dt>{label}</dt><dd>{figure}</dd></div>
+}
+
+view Working(estimate: Estimate) {
+  <ol class="working">
+    for step in wording.working(estimate, job.shift, job.order) { <li>{step}</li> }
+  </ol>
+}
+
+view Machines(line: Line) {
+  live columns = [
+    column("machine", "Machine", sortable: false),
+    column("needed", "Needed", sortable: false, numeric: true),
+    column("owned", "Factory has", sortable: false, numeric: true),
+  ]
+  live table = data_table.table(bulletin.machine_rows(line), row => row.machine, @columns)
+
+  <data_table.Table table={@table} label="Machines needed" cards={false} class="machines"/>
+}
+
+view Stations(line: Line) {
+  live columns = [
+    column("number", "Station", sortable: false, numeric: true),
+    column("machine", "Machine", sortable: false),
+    column("operations", "Operations, in order", sortable: false),
+    column("crew", "Operators", sortable: false, numeric: true),
+    column("pace", "A shirt", sortable: false, numeric: true),
+  ]
+
+  // One page has room for every station that there could be, so that all of them are printed.
+  live table = data_table.table(
+    bulletin.station_rows(line),
+    row => "{row.number}",
+    @columns,
+    data_table.Query { page_size: 100 },
+  )
+
+  <data_table.Table table={@table} label="Workstations" class="stations">
+    view cell(row, field) {
+      if field == "pace" and row.is_slowest {
+        <b class="slowest">"{row.pace}, slowest"</b>
+      } else {
+        "{@table.cell_text(row, field)}"
+      }
+    }
+  </data_table.Table>
+}

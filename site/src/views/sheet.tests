@@ -1,0 +1,92 @@
+import csv
+import test_tabs { BrowserTab, css, open_tab }
+
+with test_tabs
+
+fn open_sheet() -> BrowserTab {
+  tab = open_tab("/")
+  tab.click("Order")
+  tab.type("Sewing starts", "2027-01-09")
+  tab.click("See the style sheet")
+  tab
+}
+
+test "the sheet has the order's figures, and shows how they're worked out" {
+  tab = open_sheet()
+  expect tab.texts(css(".facts dd")) == [
+    "12,000 shirts",
+    "21.88",
+    "42",
+    "600",
+    "21",
+    "Jan 9, 2027 to Feb 1, 2027",
+    "$1.264",
+    "$15,166",
+  ]
+  expect tab.texts(css(".working li")) == [
+    "The shift is 9 h. That’s 7 h 45 min of sewing and 1 h 15 min of breaks.",
+    "The slowest station finishes a shirt every 37.2 s. At 80% efficiency, that’s 600 a day.",
+    "The line takes 28 min to fill, and then makes 12,000 shirts, in 21 working days all told. Fridays are off, and public holidays aren’t counted.",
+    "The cost is that time for 42 operators at $18.00 a day. It leaves out cloth, trims, cutting, pressing and packing.",
+  ]
+  expect tab.has_text(
+    css(".against-quote"),
+    "A second pocket adds 9.0¢ a shirt. One pocket → Two pockets.",
+  )
+}
+
+test "the sheet lists the machines that are needed, and no others" {
+  rows = open_sheet().texts(css(".machines tbody td")).chunks(3).map(cells => cells.join(" "))
+  expect rows == [
+    "Lockstitch 24 32", "Feed-off-the-arm 2 2", "Placket machine 1 1", "Buttonhole 2 4",
+    "Button sewer 2 3", "Fusing press 2 2", "Iron 4 6", "Work table 5 6",
+  ]
+}
+
+test "the sheet lists every station, and marks the slowest" {
+  tab = open_sheet()
+  expect tab.count(css(".stations tbody tr")) == 17
+  expect tab.texts(css(".stations tr:has(.slowest) td")) == [
+    "13",
+    "Lockstitch",
+    "Set collar · Close collar · Set cuffs · Hem bottom",
+    "5",
+    "37.2 s, slowest",
+  ]
+}
+
+test "the sheet takes the style's name, or does without" {
+  tab = open_sheet()
+  tab.type("Style name", "Safari")
+  expect tab.texts(css(".sheet h2")) == ["Safari"]
+  tab.type("Style name", " ")
+  expect tab.texts(css(".sheet h2")) == ["Untitled shirt"]
+}
+
+data Downloaded { name: Text, seconds: Int }
+
+Downloaded is csv.Csv {
+  name as "Operation"
+  seconds as "Seconds"
+}
+
+test "the download has every operation, and its times add up to the shirt's" {
+  tab = open_sheet()
+  tab.click("Operations as CSV")
+  rows = csv.decode<Downloaded>(tab.downloads()[0].text(), ',')
+  expect rows.size == 45 and rows.sum(row => row.seconds) == 1313
+  expect rows[0].name == "Fuse collar" and rows[44].name == "Inspect"
+}
+
+test "sewing that's due to start on a Friday starts on Saturday" {
+  tab = open_sheet()
+  tab.type("Sewing starts", "2027-01-08")
+  expect tab.texts(css(".facts dd"))[5] == "Jan 9, 2027 to Feb 1, 2027"
+}
+
+test "a long line isn't cut off at the end of a table's page" {
+  tab = open_tab("/")
+  for station in [13, 13, 13, 11, 11, 11, 10, 10, 10, 7] { tab.click("Split station {station}") }
+  tab.click("See the style sheet")
+  expect tab.count(css(".stations tbody tr")) == 27
+}
