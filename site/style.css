@@ -7,9 +7,10 @@
   --radius: 7px;
   --font-heading: Charter, "Iowan Old Style", Georgia, "Liberation Serif", serif;
 
-  --desk: light-dark(#f6f3ec, #14161d);
-  --paper: light-dark(#eef1f8, #1c2233);
-  --grid: light-dark(#dde3f1, #252d44);
+  --desk: light-dark(#f6f3ec, #101218);
+  --card: light-dark(#ffffff, #191c26);
+  --paper: light-dark(#eef1f8, #1f2639);
+  --grid: light-dark(#dde3f1, #28314b);
   --ink: light-dark(#1f2b52, #d5dcf2);
   --cloth: light-dark(#ffffff, #2b3452);
   --cloth-inside: light-dark(#d9dfee, #171c2c);
@@ -75,6 +76,25 @@ main { display: grid; grid-template-columns: minmax(0, 1fr); gap: 0.5rem; paddin
 .panel { padding: 1rem 1.25rem; border: 1px solid var(--border); border-radius: 12px; background: var(--card) }
 
 mark { padding: 0 0.35em; border-radius: 1em; background: var(--new); color: #2b1c00; font-size: 0.72rem; font-weight: 600 }
+
+@media screen and (width <= 78rem) {
+  .app { grid-template-columns: 21.5rem minmax(0, 1fr); gap: 0 1rem; padding-inline: 1rem }
+  .masthead p { display: none }
+  .masthead h1 { margin-right: auto }
+  .overview { grid-template-columns: minmax(0, 1fr) }
+  .drawing-board svg { max-height: 19rem }
+}
+
+/* In one column, the choices go between the answer and the line. */
+@media screen and (width <= 56rem) {
+  .app { grid-template-columns: minmax(0, 1fr); gap: 0.75rem; padding-inline: 0.75rem }
+  .masthead { padding-bottom: 0 }
+  .masthead h1 { font-size: 1.25rem }
+  main { display: contents }
+  .inputs { position: static; order: 1; max-height: none; overflow: visible }
+  .results { order: 2 }
+  .panel { padding: 0.75rem }
+}
 
 /* While the style sheet is open, it's all that gets printed. */
 @media print {

@@ -13,6 +13,7 @@ import ./views/factory_form { FactoryForm }
 import ./views/order_form { OrderForm }
 import ./views/sheet { Sheet }
 import ./views/sketch { Sketch }
+import ./views/ticker { Ticker }
 import ./views/times { Times }
 import ./views/verdict { Verdict }
 
@@ -24,7 +25,14 @@ view Page() {
       <Icon name={icons.shirt}/>
       <h1>"Shirt Style and Sewing Line"</h1>
       <p>"Change a detail, and see what it really costs the line."</p>
-      <button class="primary" disabled={job.outcome is not :ready(_)} on.click={show_sheet()}>
+      <button class="ghost" aria-label="Start over" on.click={job.start_over()}>
+        <Icon name={icons.rotate_ccw}/><span class="wide-only">"Start over"</span>
+      </button>
+      <button
+        class="primary wide-only"
+        disabled={job.outcome is not :ready(_)}
+        on.click={show_sheet()}
+      >
         <Icon name={icons.file_text}/>"See the style sheet"
       </button>
     </header>
@@ -69,6 +77,7 @@ view Inputs() {
         :order => <OrderForm/>
       }
     </tabs.Panel>
+    <Ticker/>
   </aside>
 }
 

@@ -49,3 +49,57 @@ test "the style is still there after a reload" {
   tab.reload()
   expect tab.is_checked("Band collar") and not tab.is_checked("Classic collar")
 }
+
+test "every screen fits a phone" {
+  tab = open_tab("/")
+  tab.resize(360, 740)
+  for screen in ["Shirt", "Factory", "Order", "Operation times", "Style sheet"] {
+    tab.click(screen)
+    expect not tab.overflows_horizontally(css("html"))
+  }
+
+  expect tab.texts(css(".ticker b")) == ["600", "21", "$1.264"]
+}
+
+test "starting over clears everything, and can be undone" {
+  tab = open_tab("/")
+  tab.click("Band collar")
+  tab.click("Order")
+  today = tab.value("Sewing starts")
+  tab.type("Sewing starts", "2030-05-05")
+  tab.click("Start over")
+  expect tab.texts(css(".amount"))[1] == "600" and tab.value("Sewing starts") == today
+
+  // A second press has nothing to clear, and so mustn't take the place of the first one's Undo.
+  tab.click("Start over")
+  tab.click("Undo")
+  expect tab.texts(css(".amount"))[1] == "646" and tab.value("Sewing starts") == "2030-05-05"
+}
+
+test "two tabs keep each other's changes" {
+  (first, second) = (open_tab("/"), open_tab("/"))
+  first.click("Band collar")
+  second.click("Plain front")
+  first.click("French cuffs")
+  for tab in [first, second] {
+    expect tab.texts(css(".sketch .words"))[..3] == ["Band", "Plain", "French"]
+  }
+}
+
+test "a saved arrangement that has been tampered with is never used" {
+  tab = open_tab("/")
+  tab.click("Split station 13")
+  saved = tab.stored(:local, "shirt-line") else panic("the split was saved")
+  tab.store(:local, "shirt-line", saved.replace(`"trim","inspect"`, `"inspect","trim"`))
+  tab.reload()
+  expect tab.texts(css(".amount"))[1] == "600" and not tab.is_visible("Line arranged by hand")
+
+  tab.store(:local, "shirt-line", "nonsense")
+  tab.reload()
+  expect tab.is_visible("A second pocket adds 9.0¢ a shirt.")
+}
+
+test "clicking and typing at random never breaks the page" {
+  set_time_limit(120s)
+  open_tab("/").run_random_steps(150)
+}

@@ -4,6 +4,7 @@ import json { Json }
 import locale
 import storage
 import time
+import widgets/toasts
 import ./rules/arrange { arranged }
 import ./rules/choice { Choice, differences }
 import ./rules/estimate { Order, Outcome, outcome_for, outcome_on }
@@ -116,4 +117,12 @@ pub fn restore_arrangement(owner: Style, stations: List<Station>) {
 
 pub fn forget_arrangement() -> List<Station>? {
   @saved.change(job => job.arrangements.swap_remove(job.style.as_sewn()))
+}
+
+pub action start_over() {
+  overlap if running
+
+  before = @saved.change(job => replace(edit job, example_job()))
+  if before == example_job() { return }
+  if await toasts.show_with_button("Everything is back to the example.", "Undo") { @saved.set(before) }
 }

@@ -57,7 +57,7 @@ view Heading() {
           " The automatic line makes {shirts.with_commas()}."
         }
       } else if job.has_arrangement {
-        "The factory is now too small for your own arrangement, so this is the automatic line."
+        "Your own arrangement no longer fits the factory, so this is the automatic line."
       } else {
         "Drag an operation to another station, and the operators are shared out again."
       }

@@ -72,6 +72,6 @@ test "an arrangement is set aside when the factory no longer has its machines" {
 
   tab.click("Factory")
   tab.click("Fusing press: one fewer")
-  expect tab.has_text(css(".arranged"), "The factory is now too small for your own arrangement")
+  expect tab.has_text(css(".arranged"), "Your own arrangement no longer fits the factory")
   expect operations_at(tab, 1).size == 4
 }

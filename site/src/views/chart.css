@@ -1,4 +1,5 @@
-.line-chart { display: grid; grid-template-columns: minmax(0, 1fr) 17rem; gap: 1.25rem }
+.line-chart { display: flex; flex-wrap: wrap; gap: 1rem 1.25rem }
+.chart { flex: 999 1 30rem; min-width: 0 }
 
 header { display: flex; flex-wrap: wrap; align-items: baseline; gap: 0 0.75rem }
 h2 { margin: 0; font-size: 1.25rem }
@@ -9,12 +10,12 @@ h2 { margin: 0; font-size: 1.25rem }
   position: relative;
   display: grid;
   grid-auto-flow: column;
-  grid-auto-columns: minmax(1.25rem, 1fr);
+  grid-auto-columns: minmax(1.1rem, 1fr);
   min-width: min-content;
-  padding-top: 1.6rem;
+  padding: 1.6rem 2.6rem 0 0;
 }
 
-.levels { position: absolute; inset: 1.6rem 0 auto; z-index: 1; height: var(--plot); pointer-events: none }
+.levels { position: absolute; inset: 1.6rem 2.6rem auto 0; z-index: 1; height: var(--plot); pointer-events: none }
 .level {
   position: absolute;
   inset: auto 0 0;
@@ -34,7 +35,7 @@ h2 { margin: 0; font-size: 1.25rem }
   line-height: 1.2;
 }
 .level.quote { border-top: 1.5px dashed var(--ink); color: var(--ink) }
-.level.quote span { right: 0; left: auto }
+.level.quote span { top: -0.9rem; bottom: auto; left: 100%; width: 2.6rem; padding-right: 0 }
 
 .station {
   display: flex;
@@ -61,6 +62,7 @@ h2 { margin: 0; font-size: 1.25rem }
   transition: height 0.3s;
 }
 .slice { background: var(--bar) }
+.slowest .bar { outline: 2px solid var(--slow) }
 .slowest .slice { background: var(--slow) }
 .chart .slice.new { background: repeating-linear-gradient(135deg, var(--new) 0 5px, #f7c96f 5px 7px) }
 
@@ -70,7 +72,7 @@ h2 { margin: 0; font-size: 1.25rem }
 .crew { display: flex; flex-wrap: wrap; justify-content: center; gap: 2px; max-width: 22px; margin: 2px auto 0; font-size: 0.68rem }
 .crew i { width: 5px; height: 5px; border-radius: 50%; background: var(--ink) }
 
-.detail { display: flex; flex-direction: column; padding: 0.9rem 1rem; border-radius: var(--radius); background: var(--paper) }
+.detail { display: flex; flex: 1 1 17rem; min-height: 15rem; flex-direction: column; padding: 0.9rem 1rem; border-radius: var(--radius); background: var(--paper) }
 .detail.slowest { background: var(--slow-soft) }
 .detail h3 { margin: 0 0 0.5rem; font-size: 1.05rem }
 .detail ul { flex: 1; margin: 0 0 0.5rem; padding: 0; list-style: none }

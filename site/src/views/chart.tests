@@ -36,7 +36,7 @@ test "stations that tie are all marked as the slowest" {
   tab = open_tab("/")
   tab.click("One pocket")
   expect tab.texts(css(".chart h2")) == ["Stations 6 and 10 are the slowest"]
-  expect tab.texts(css(".slowest .place")) == ["6", "10"]
+  expect tab.texts(css(".chart .slowest .place")) == ["6", "10"]
   expect tab.texts(css(".level")) == ["Now 34.5 s"]
 }
 

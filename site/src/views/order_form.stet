@@ -63,11 +63,12 @@ pub view OrderForm() {
 // The field has a var of its own, so that a half-typed date isn't disturbed.
 view StartDate() {
   var start: time.Date? = job.start
+  var is_typing = false
 
   task follow_order {
-    restart on job.order.start
+    restart on job.start, @is_typing
 
-    if job.order.start is not none { @start = job.order.start }
+    if not @is_typing { @start = job.start }
   }
 
   fn save() {
@@ -77,7 +78,7 @@ view StartDate() {
 
   <label>
     "Sewing starts"
-    <input type="date" value={edit @start} on.change={save()} on.blur={@start = job.start}/>
+    <input type="date" value={edit @start} on.change={save()} on.focus={@is_typing = true} on.blur={@is_typing = false}/>
   </label>
 }
 

@@ -6,3 +6,9 @@
 .note .words { font-size: 17px; font-weight: 600; fill: var(--foreground) }
 .note.new { color: var(--new-text) }
 .note.new .words { fill: currentColor }
+
+/* A phone shrinks the whole sketch, so its notes are set larger. */
+@media (width <= 30rem) {
+  .note .topic { font-size: 16px }
+  .note .words { font-size: 20px }
+}

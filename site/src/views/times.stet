@@ -6,8 +6,8 @@ import ../rules/line { Line }
 
 pub view Times(line: Line) {
   live columns = [
-    column("step", "Step", width: 64, numeric: true, searchable: false),
-    column("name", "Operation", width: 260),
+    column("name", "Operation", width: 250),
+    column("step", "Step", width: 72, numeric: true, searchable: false),
     column("part", "Part", filter: true, width: 130),
     column("machine_name", "Machine", filter: true, width: 145),
     column("station", "Station", width: 80, numeric: true, searchable: false),

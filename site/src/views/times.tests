@@ -19,7 +19,7 @@ test "a row gives an operation's step, machine, station and what it waits for" {
 
   // Steps 15 and 24 crease it and level it.
   expect tab.texts(css("tbody td"))[..6]
-    == ["26", "Set second pocket new", "Second pocket", "Lockstitch", "10", "15, 24"]
+    == ["Set second pocket new", "26", "Second pocket", "Lockstitch", "10", "15, 24"]
   expect tab.value("Seconds to set second pocket") == "44"
 }
 

@@ -32,3 +32,8 @@ dd { margin: 0; font-variant-numeric: tabular-nums }
 .was.better { color: var(--good) }
 
 .remedy { height: auto; margin-top: 0.6rem; white-space: normal }
+
+@media (width <= 30rem) {
+  .verdict { padding: 1rem }
+  .figures { grid-template-columns: 1fr 1fr }
+}

@@ -6,9 +6,16 @@ import ../rules/factory { Shortage }
 import ../rules/wording
 
 pub view Verdict() {
+  // When there are many changes, what each was before would crowd out the answer.
+  live changes = if job.changes.size <= 2 {
+    wording.change_list(job.quoted, job.style)
+  } else {
+    job.changes.map(question => question.answer_in(job.style).title())
+  }
+
   <section class="verdict" aria-label="What it costs">
     <ul class="changes">
-      for change in wording.change_list(job.quoted, job.style) { <li>{change}</li> }
+      for change in @changes { <li>{change}</li> }
       if job.changes.is_empty() { <li class="plain-chip">"As quoted"</li> }
       if job.is_by_hand(job.style) { <li class="plain-chip">"Line arranged by hand"</li> }
       if not job.changes.is_empty() and job.is_by_hand(job.quoted) {

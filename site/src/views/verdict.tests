@@ -46,3 +46,12 @@ test "a tile says what choosing it would do to the day's output" {
   expect tab.texts(css(".tile:has([aria-label='Two pockets']) .effect")) == ["−46 a day"]
   expect tab.texts(css(".tile:has([aria-label='One pocket']) .effect")) == ["chosen"]
 }
+
+test "many changes are listed briefly" {
+  tab = open_tab("/")
+  tab.click("Band collar")
+  expect tab.texts(css(".changes li"))
+    == ["Classic collar → Band collar", "One pocket → Two pockets"]
+  tab.click("French seams")
+  expect tab.texts(css(".changes li")) == ["Band collar", "Two pockets", "French seams"]
+}

@@ -1,0 +1,17 @@
+// On a phone the sketch is out of sight while details are chosen, so this strip stands in for it.
+import ../job
+import ../rules/wording
+import ./shirt { Shirt }
+
+pub view Ticker() {
+  <div class="ticker" aria-hidden="true">
+    <svg viewBox="-240 20 480 464"><Shirt style={job.style}/></svg>
+    if job.outcome is :ready(estimate) {
+      <span><b>{estimate.shirts_a_day.with_commas()}</b>"a day"</span>
+      <span><b>{estimate.days.with_commas()}</b>"working days"</span>
+      <span><b>{wording.dollars(estimate.shirt_mills)}</b>"a shirt"</span>
+    } else {
+      <span class="danger">"It can’t be made like this."</span>
+    }
+  </div>
+}
