@@ -124,5 +124,7 @@ pub action start_over() {
 
   before = @saved.change(job => replace(edit job, example_job()))
   if before == example_job() { return }
-  if await toasts.show_with_button("Everything is back to the example.", "Undo") { @saved.set(before) }
+  if await toasts.show_with_button("Everything is back to the example.", "Undo") {
+    @saved.set(before)
+  }
 }

@@ -8,6 +8,8 @@ import ./style { Style }
 
 // Keeps the grouping, and shares the factory's operators among the stations afresh.
 pub fn arranged(style: Style, factory: Factory, stations: [Station]) -> Line {
+  claim if succeeds { result.style == style and identical(result.factory, factory) }
+
   smallest = Line(style, factory, stations.map(station => Station { ..station, crew: 1 }))
   Line(style, factory, staff(factory, smallest.stations))
 }

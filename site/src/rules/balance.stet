@@ -17,6 +17,8 @@ const crawl = Pace { seconds: 1_000_000, crew: 1 }
 
 // Fails with the least that the factory would have to add, if it can't make the style at all.
 pub fn balance(style: Style, factory: Factory) -> Line {
+  claim if succeeds { result.style == style and identical(result.factory, factory) }
+
   candidates = routes(style, factory).map(route => fastest(factory, pace => group(route, pace)))
   var best = candidates[0]
   for candidate in candidates[1..] {

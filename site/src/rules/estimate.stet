@@ -35,6 +35,12 @@ pub fn Outcome.estimate(self) -> Estimate? {
 }
 
 pub fn outcome_for(style: Style, factory: Factory, shift: Shift, order: Order) -> Outcome {
+  claim if result is :ready(estimate) {
+    estimate.line.style == style
+      and identical(estimate.line.factory, factory)
+      and estimate.shirts_a_day == shirts_a_day(estimate.line, shift)
+  }
+
   line = balance(style, factory) catch fault {
     :short_of(lacking) = fault else panic("the balancer broke a rule")
     return :short_of(lacking)
@@ -50,7 +56,11 @@ spec fn makes_order(days: Int, estimate: Estimate, shift: Shift, order: Order) -
 
 pub fn outcome_on(line: Line, shift: Shift, order: Order) -> Outcome {
   claim (result is :ready(_)) == (shirts_a_day(line, shift) >= 1)
-  claim if result is :ready(estimate) { estimate.shirts_a_day == shirts_a_day(line, shift) }
+  claim if result is :ready(estimate) {
+    identical(estimate.line, line)
+      and estimate.shirts_a_day == shirts_a_day(line, shift)
+      and estimate.filling_minutes == minutes_to_fill(seconds_a_shirt(line), shift)
+  }
 
   // The days are the fewest in which the line can fill up and then make the whole order.
   claim if result is :ready(estimate) {

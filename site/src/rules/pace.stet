@@ -1,7 +1,7 @@
 // How fast a station works, and which one holds up a line.
 import ./factory { Factory }
 import ./line { Line, Station }
-import ./operation { Operation, Seconds }
+import ./operation { Operation }
 
 // A station finishes `crew` shirts in `seconds`. That's kept as a fraction, so that ties are exact.
 pub data Pace { seconds: Int, crew: Int }
@@ -22,7 +22,7 @@ pub fn Pace.crew_to_beat(self, seconds: Size) -> Int {
   seconds * @crew / @seconds + 1
 }
 
-pub fn operation_seconds(factory: Factory, station: Station, operation: Operation) -> Seconds {
+pub fn operation_seconds(factory: Factory, station: Station, operation: Operation) -> Int {
   factory.seconds(operation, station.machine) else panic("the station's machine can't do this")
 }
 

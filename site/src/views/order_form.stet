@@ -78,7 +78,13 @@ view StartDate() {
 
   <label>
     "Sewing starts"
-    <input type="date" value={edit @start} on.change={save()} on.focus={@is_typing = true} on.blur={@is_typing = false}/>
+    <input
+      type="date"
+      value={edit @start}
+      on.change={save()}
+      on.focus={@is_typing = true}
+      on.blur={@is_typing = false}
+    />
   </label>
 }
 
