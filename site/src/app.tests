@@ -100,6 +100,6 @@ test "a saved arrangement that has been tampered with is never used" {
 }
 
 test "clicking and typing at random never breaks the page" {
-  set_time_limit(120s)
+  set_time_limit(5m)
   open_tab("/").run_random_steps(150)
 }

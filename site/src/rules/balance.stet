@@ -3,7 +3,7 @@
 // The search is exact among lines that follow the bulletin's order. That matters for a quote, since
 // with a rule of thumb an added detail could make the line look faster by luck.
 import ./factory { Factory, Shortage }
-import ./line { Line, Station, most_operations, operators_in, shortages }
+import ./line { Line, Station, most_operations, shortages }
 import ./machine { Machine }
 import ./operation { Operation, Seconds, operations_for }
 import ./pace { Pace, slowest_pace, work_seconds }
@@ -19,20 +19,23 @@ const crawl = Pace { seconds: 1_000_000, crew: 1 }
 pub fn balance(style: Style, factory: Factory) -> Line {
   claim if succeeds { result.style == style and identical(result.factory, factory) }
 
-  candidates = routes(style, factory).map(route => fastest(factory, pace => group(route, pace)))
-  var best = candidates[0]
-  for candidate in candidates[1..] {
-    if is_better(factory, candidate, best) { best = candidate }
-  }
-
+  choices = routes(style, factory)
+  var best = choices
+      .map(route => group(route, crawl))
+      .min_by(it => shortfall(shortages(factory, it)))
+    else panic("there's always a route")
+  for route in choices { speed_up(edit best, factory, pace => group(route, pace)) }
   Line(style, factory, best)
 }
 
 // Keeps these stations as they are, and gives them the crews that make the line fastest.
 pub fn staff(factory: Factory, stations: [Station]) -> List<Station> {
-  fastest(factory, pace => stations.map(station => {
+  var best = stations.map(station => Station { ..station, crew: 1 })
+  speed_up(edit best, factory, pace => stations.map(station => {
     Station { ..station, crew: u32(pace.crew_to_beat(work_seconds(factory, station))) }
   }))
+
+  best
 }
 
 // The least that the factory would have to add, for a balanced line to go any faster.
@@ -45,16 +48,8 @@ pub fn needs_to_speed_up(line: Line) -> List<Shortage> {
 
 fn shortfall(lacking: [Shortage]) -> Int { lacking.sum(it => it.needed - it.available) }
 
-fn is_better(factory: Factory, one: [Station], other: [Station]) -> Bool {
-  (lack, other_lack) = (shortfall(shortages(factory, one)), shortfall(shortages(factory, other)))
-  if lack != other_lack { return lack < other_lack }
-  (pace, other_pace) = (slowest_pace(factory, one), slowest_pace(factory, other))
-  if other_pace.is_slower_than(pace) { return true }
-  not pace.is_slower_than(other_pace) and operators_in(one) < operators_in(other)
-}
-
 // A factory's only special machine can be slower than several lockstitch machines, so both are
-// tried.
+// tried. The routes with the least work come first, and so win ties.
 fn routes(style: Style, factory: Factory) -> List<List<Step>> {
   var found: List<List<Step>> = [[]]
   for operation in operations_for(style) {
@@ -62,7 +57,7 @@ fn routes(style: Style, factory: Factory) -> List<List<Step>> {
     found = found.flat_map(route => steps.map(step => route + [step]))
   }
 
-  found
+  found.sorted_by(route => route.sum(step => Int(step.seconds)))
 }
 
 fn ways_to_do(operation: Operation, factory: Factory) -> List<Step> {
@@ -77,16 +72,18 @@ fn ways_to_do(operation: Operation, factory: Factory) -> List<Step> {
     ways.retain(way => way.machine == :lockstitch or factory.owned(way.machine) > 0)
   }
 
-  ways.sorted_by(way => way.seconds)
+  ways
 }
 
-// Asks for stations that beat the last ones' pace, until the factory can't supply them. If it can't
-// even supply the first, those are returned, so that `Line.new` can say what's lacking.
-fn fastest(factory: Factory, stations_to_beat: fn(Pace) -> List<Station>) -> List<Station> {
-  var best = stations_to_beat(crawl)
+// Keeps asking for stations that beat the best so far, until the factory can't supply them.
+fn speed_up(
+  edit best: List<Station>,
+  factory: Factory,
+  stations_to_beat: fn(Pace) -> List<Station>,
+) {
   loop {
     faster = stations_to_beat(slowest_pace(factory, best))
-    if not shortages(factory, faster).is_empty() { return best }
+    if not shortages(factory, faster).is_empty() { return }
     best = faster
   }
 }

@@ -1,5 +1,5 @@
 import ./factory { Count, example_factory }
-import ./line { Fault }
+import ./line { Fault, operators_in }
 import ./pace { line_pace, pace_of }
 import ./samples { ample_factory, every_style }
 
@@ -139,7 +139,8 @@ test "no way to cut a stretch of the route is faster" (
   factory = Factory { ..factory_with(20, changes), operators: Count(operators % 16 + 3) }
   whole = routes(style, factory)[0]
   route = whole[start % (whole.size - 7)..][..8]
-  stations = fastest(factory, pace => group(route, pace))
+  var stations = group(route, crawl)
+  speed_up(edit stations, factory, pace => group(route, pace))
   expect stations.flat_map(it => it.operations) == route.map(it => it.operation)
   found = if shortages(factory, stations).is_empty() {
     some(slowest_pace(factory, stations))
