@@ -81,6 +81,16 @@ test "without a feed-off-the-arm machine, the sides are felled on lockstitch" {
   expect line.stations.first_where(it => it.operations.has(:fell_sides))?.machine == :lockstitch
 }
 
+test "a special machine is left idle if it would hold up the line" {
+  machines = [1, 2].map(count => {
+    line = balance(Style {}, factory_with(42, [(:feed_off_arm, count)]))
+    line.stations.first_where(it => it.operations.has(:fell_sides))?.machine
+      else panic("the sides are felled")
+  })
+
+  expect machines == [:lockstitch, :feed_off_arm]
+}
+
 test "without a buttonhole machine there's no line" {
   expect balance(Style {}, factory_with(42, [(:buttonhole, 0)])) fails Fault.short_of([
     Shortage { resource: :machines(:buttonhole), needed: 1, available: 0 },

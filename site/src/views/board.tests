@@ -75,3 +75,17 @@ test "an arrangement is set aside when the factory no longer has its machines" {
   expect tab.has_text(css(".arranged"), "Your own arrangement no longer fits the factory")
   expect operations_at(tab, 1).size == 4
 }
+
+test "an operation lands where it's dropped, so it can follow one that it depends on" {
+  tab = open_board()
+  drag(tab, "Hem pocket", "Hem second pocket")
+  expect operations_at(tab, 3) == ["Runstitch cuffs", "Hem second pocket", "Hem pocket"]
+}
+
+test "a shirt with no pockets has one arrangement, whichever shape was last chosen" {
+  tab = open_tab("/")
+  tab.click("No pockets")
+  tab.click("Split station 1")
+  for choice in ["One pocket", "Flap pocket", "No pockets"] { tab.click(choice) }
+  expect tab.is_visible("Line arranged by hand")
+}

@@ -50,3 +50,11 @@ test "pointing at a station shows its work, and lights its parts of the shirt" {
   expect tab.count(css(".sketch .lit")) == 0
   expect tab.texts(css(".detail h3")) == ["Station 13 · Lockstitch"]
 }
+
+test "a bar is divided in proportion to its operations' times" {
+  tab = open_tab("/")
+  for at, seconds in [38, 44, 56, 48] {
+    slice = css(".slowest .slice:nth-child({at + 1})")
+    expect (tab.attribute(slice, "style") else "").contains("flex-grow: {seconds}")
+  }
+}

@@ -90,3 +90,12 @@ test "a long line isn't cut off at the end of a table's page" {
   tab.click("See the style sheet")
   expect tab.count(css(".stations tbody tr")) == 27
 }
+
+test "an operator with no station isn't counted at one, but is in the cost" {
+  tab = open_sheet()
+  tab.click("Shirt")
+  tab.click("Camp collar")
+  tab.click("Short sleeves")
+  expect tab.texts(css(".facts dd"))[2] == "41"
+  expect tab.has_text(css(".working"), "for 42 operators")
+}
