@@ -92,7 +92,14 @@ pub fn set_seconds(operation: Operation, machine: Machine, seconds: Seconds) {
   @saved.change(job => job.factory.set_seconds(operation, machine, seconds))
 }
 
-pub fn reset_times() { @saved.change(job => job.factory.own_times = Map()) }
+pub action reset_times() {
+  overlap if running
+
+  before = @saved.change(job => replace(edit job.factory.own_times, Map()))
+  if await toasts.show_with_button("All the times are back to the typical ones.", "Undo") {
+    @saved.change(job => job.factory.own_times = copy before)
+  }
+}
 
 pub fn supply(lacking: [Shortage]) {
   @saved.change(job => job.factory = job.factory.supplied_with(lacking) else return)

@@ -47,4 +47,6 @@ test "a time can be reset even after it has sent the work to another machine" {
     and tab.has_text(css("tbody"), "Lockstitch")
   tab.click("Reset 1 time of your own")
   expect tab.value("Seconds to fell side seams") == "50"
+  tab.click("Undo")
+  expect tab.value("Seconds to fell side seams") == "108"
 }
