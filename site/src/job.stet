@@ -96,7 +96,7 @@ pub action reset_times() {
   overlap if running
 
   before = @saved.change(job => replace(edit job.factory.own_times, Map()))
-  if await toasts.show_with_button("All the times are back to the typical ones.", "Undo") {
+  if await toasts.show_with_button("All the times are back to the examples.", "Undo") {
     @saved.change(job => job.factory.own_times = copy before)
   }
 }

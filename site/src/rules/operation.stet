@@ -19,7 +19,8 @@ pub table Part  | label: Str {
   finishing     | "Finishing"
 }
 
-// The times are typical standard times for one shirt, and a factory can replace them with its own.
+// The times are plausible standard times for one shirt, and a factory can replace them with its
+// own.
 pub table Operation | label: Str | part: Part | detail: Detail | machine: Machine
     | seconds: Seconds {
   fuse_collar        | "Fuse collar"                | :collar        | :collar_leaf             | :fusing        | 12

@@ -2,3 +2,6 @@
 .time input { width: 4rem; height: 1.8rem; min-height: 0; padding-block: 0; text-align: end }
 .link { font-size: 0.8rem }
 
+
+/* Seven columns only fit beside the inputs if they're close together and may wrap. */
+.stack :global(table :is(td, th)) { padding-inline: 0.5rem; white-space: normal }

@@ -5,25 +5,28 @@ import ../rules/bulletin { Entry }
 import ../rules/line { Line }
 
 pub view Times(line: Line) {
+  // One page has room for every operation.
+  var query = data_table.Query { page_size: 100 }
   live columns = [
-    column("name", "Operation", width: 250),
-    column("step", "Step", width: 72, numeric: true, searchable: false),
-    column("part", "Part", filter: true, width: 130),
-    column("machine_name", "Machine", filter: true, width: 145),
-    column("station", "Station", width: 80, numeric: true, searchable: false),
+    column("name", "Operation"),
+    column("step", "Step", numeric: true, searchable: false),
+    column("part", "Part", filter: true),
+    column("machine_name", "Machine", filter: true),
+    column("station", "Station", numeric: true, searchable: false),
     column("after", "After steps", sortable: false, searchable: false),
-    column("seconds", "Seconds", width: 160, numeric: true, searchable: false),
+    column("seconds", "Seconds", numeric: true, searchable: false),
   ]
   live table = data_table.table(
     bulletin.entries(line),
     entry => entry.operation.name,
     @columns,
-    is_paged: false,
+    @query,
+    on.query: @query = value,
   )
 
   <div class="stack">
     <p class="hint">
-      "These are typical times for one shirt. Enter your own, and every figure follows. "
+      "These are example times for one shirt. Enter your own, and every figure follows. "
       if not job.factory.own_times.is_empty() {
         <button class="link" on.click={job.reset_times()}>
           "Reset {job.factory.own_times.size.with_noun("time", "times")} of your own"
@@ -31,7 +34,7 @@ pub view Times(line: Line) {
       }
     </p>
     <data_table.Toolbar table={@table}/>
-    <data_table.Table table={@table} label="Operations">
+    <data_table.Table table={@table} label="Operations" class="in-pane">
       view cell(entry, field) {
         match field {
           "seconds" => <TimeField entry={entry}/>

@@ -50,3 +50,10 @@ test "a time can be reset even after it has sent the work to another machine" {
   tab.click("Undo")
   expect tab.value("Seconds to fell side seams") == "108"
 }
+
+test "every operation is listed, and the table fits a laptop's screen" {
+  tab = times_for("")
+  tab.resize(1280, 720)
+  expect tab.count(css("tbody tr")) == 45
+  expect not tab.overflows_horizontally(css(".panel :has(> table)"))
+}
