@@ -7,6 +7,7 @@ import ../rules/factory { Count, Resource, most_of_each }
 import ../rules/line { machines_in, operators_in }
 import ../rules/machine { Machine }
 import ../rules/wording
+import ./entry { in_range }
 
 pub view FactoryForm() {
   live stations = job.outcome.estimate()?.line.stations
@@ -36,6 +37,7 @@ view ResourceRow(label: Str, resource: Resource, used: Int?) {
   live count: Count = job.factory.count_of(resource)
 
   fn step(by: Int) { job.set_count(resource, Count.of(@count + by) else return) }
+  fn enter(typed: Int) { job.set_count(resource, in_range<Count>(label, "{typed}") else return) }
 
   <li>
     <div>
@@ -53,8 +55,7 @@ view ResourceRow(label: Str, resource: Resource, used: Int?) {
     <input
       inputmode="numeric"
       aria-label={label}
-      value={@count}
-      on.change={job.set_count(resource, value)}
+      value={Int(@count)} on.change={enter(value)}
     />
     <button
       class="icon small"

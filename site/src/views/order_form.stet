@@ -3,11 +3,28 @@ import icons { Icon }
 import locale
 import time
 import ../job
-import ../rules/estimate { Estimate }
-import ../rules/shift { Break, Shift, ShiftMinutes }
+import ../rules/estimate { DayRate, Estimate, Usd }
+import ../rules/promise { Quantity }
+import ../rules/shift { Break, BreakMinutes, Percent, Shift, ShiftMinutes }
 import ../rules/wording
+import ./entry { in_range }
 
 const most_breaks = 6
+
+fn set_quantity(typed: Int) {
+  quantity = in_range<Quantity>("Shirts ordered", "{typed}") else return
+  job.change_order(it => it.quantity = quantity)
+}
+
+fn set_day_rate(typed: Usd) {
+  day_rate = in_range<DayRate>("An operator’s day", "{typed}") else return
+  job.change_order(it => it.day_rate = day_rate)
+}
+
+fn set_efficiency(typed: Int) {
+  efficiency = in_range<Percent>("Efficiency (%)", "{typed}") else return
+  job.change_shift(it => it.efficiency = efficiency)
+}
 
 pub view OrderForm() {
   <section class="group">
@@ -23,8 +40,7 @@ pub view OrderForm() {
       "Shirts ordered"
       <input
         inputmode="numeric"
-        value={job.order.quantity}
-        on.change={job.change_order(it => it.quantity = value)}
+        value={Int(job.order.quantity)} on.change={set_quantity(value)}
       />
     </label>
     <StartDate/>
@@ -32,8 +48,7 @@ pub view OrderForm() {
       "An operator’s day, with overheads (US$)"
       <input
         inputmode="decimal"
-        value={job.order.day_rate}
-        on.change={job.change_order(it => it.day_rate = value)}
+        value={Usd(job.order.day_rate)} on.change={set_day_rate(value)}
       />
     </label>
   </section>
@@ -50,8 +65,7 @@ pub view OrderForm() {
       "Efficiency (%)"
       <input
         inputmode="numeric"
-        value={job.shift.efficiency}
-        on.change={job.change_shift(it => it.efficiency = value)}
+        value={Int(job.shift.efficiency)} on.change={set_efficiency(value)}
       />
     </label>
     <Breaks/>
@@ -102,6 +116,11 @@ view Breaks() {
 }
 
 view BreakRow(pause: Break, number: Int) {
+  fn set_minutes(typed: Int) {
+    minutes = in_range<BreakMinutes>("Minutes of break {number}", "{typed}") else return
+    job.change_break(pause.id, it => it.minutes = minutes)
+  }
+
   <div class="break">
     <input
       aria-label="Name of break {number}"
@@ -112,8 +131,8 @@ view BreakRow(pause: Break, number: Int) {
     <input
       aria-label="Minutes of break {number}"
       inputmode="numeric"
-      value={pause.minutes}
-      on.change={job.change_break(pause.id, it => it.minutes = value)}
+      value={Int(pause.minutes)}
+      on.change={set_minutes(value)}
     />
     <span class="hint">"min"</span>
     <button

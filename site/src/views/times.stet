@@ -3,6 +3,8 @@ import extra/data_table { column }
 import ../job
 import ../rules/bulletin { Entry }
 import ../rules/line { Line }
+import ../rules/operation { Seconds }
+import ./entry { in_range }
 
 pub view Times(line: Line) {
   // One page has room for every operation.
@@ -50,6 +52,13 @@ pub view Times(line: Line) {
 }
 
 view TimeField(entry: Entry) {
+  live label = "Seconds to {entry.name.lower_ascii()}"
+
+  fn enter(typed: Int) {
+    seconds = in_range<Seconds>(@label, "{typed}") else return
+    job.set_seconds(entry.operation, entry.machine, seconds)
+  }
+
   <span class="time">
     if entry.operation.seconds_on(entry.machine) is some(standard) and standard != entry.seconds {
       <button
@@ -62,9 +71,7 @@ view TimeField(entry: Entry) {
     }
     <input
       inputmode="numeric"
-      aria-label="Seconds to {entry.name.lower_ascii()}"
-      value={entry.seconds}
-      on.change={job.set_seconds(entry.operation, entry.machine, value)}
+      aria-label={@label} value={Int(entry.seconds)} on.change={enter(value)}
     />
   </span>
 }
