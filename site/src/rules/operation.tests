@@ -1,7 +1,16 @@
 import ./samples { every_style }
+import ./tailor
 
 fn added(from: Style, to: Style) -> List<Operation> {
   operations_for(to).filter(operation => not from.has(operation.detail))
+}
+
+test "every style calls for just the operations that a tailor would do" {
+  for style in every_style() {
+    (done, called_for) = (tailor.sequences(style).flat_map(it => it), operations_for(style))
+    expect done.filter(it => not called_for.has(it)) == []
+    expect called_for.filter(it => not done.has(it)) == []
+  }
 }
 
 test "a second pocket adds four operations, and takes none away" {
@@ -41,4 +50,29 @@ test "a lockstitch machine stands in for a special one, more slowly" {
   expect Operation.fell_sides.seconds_on(:lockstitch) == 108
   expect Operation.fell_sides.seconds_on(:overlock) is none
   expect Operation.hole_front.seconds_on(:lockstitch) is none
+}
+
+// Work that's put down to the wrong machine could be promised by a factory that lacks the right
+// one.
+test "each machine but the lockstitch can do just its own kind of work" {
+  kinds: List<(Machine, List<Operation>)> = [
+    (:overlock, [:overlock_sleeves, :overlock_sides]),
+    (:feed_off_arm, [:fell_sides]),
+    (:placket, [:set_placket]),
+    (:pocket_setter, [:set_pocket, :set_pocket_2]),
+    (:buttonhole, Operation.all.filter(it => it.name.starts_with("hole_"))),
+    (:button, Operation.all.filter(it => it.name.starts_with("button_"))),
+    (:fusing, Operation.all.filter(it => it.name.starts_with("fuse_"))),
+    (:iron, Operation.all.filter(it => it.name.cut('_').0 is "turn" | "crease" | "press")),
+    (:hand, [:mark_pocket, :mark_pocket_2, :mark_buttons, :trim, :inspect]),
+  ]
+  for (machine, work) in kinds {
+    expect Operation.all.filter(it => it.seconds_on(machine) is not none) == work
+  }
+}
+
+test "a lockstitch machine stands in for no work but plackets, pockets and felled seams" {
+  others = Operation.all.filter(it => it.machine != :lockstitch)
+  expect others.filter(it => it.seconds_on(:lockstitch) is not none)
+    == [:set_placket, :set_pocket, :set_pocket_2, :fell_sides]
 }
