@@ -37,7 +37,9 @@ view ResourceRow(label: Str, resource: Resource, used: Int?) {
   live count: Count = job.factory.count_of(resource)
 
   fn step(by: Int) { job.set_count(resource, Count.of(@count + by) else return) }
-  fn enter(typed: Int) { job.set_count(resource, in_range<Count>(label, "{typed}") else return) }
+  fn enter(typed: Int) {
+    job.set_count(resource, in_range<Count>(label, "{typed}") else return)
+  }
 
   <li>
     <div>
@@ -52,11 +54,7 @@ view ResourceRow(label: Str, resource: Resource, used: Int?) {
     >
       <Icon name={icons.minus}/>
     </button>
-    <input
-      inputmode="numeric"
-      aria-label={label}
-      value={Int(@count)} on.change={enter(value)}
-    />
+    <input inputmode="numeric" aria-label={label} value={Int(@count)} on.change={enter(value)}/>
     <button
       class="icon small"
       aria-label="{label}: one more"

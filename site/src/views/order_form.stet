@@ -38,18 +38,12 @@ pub view OrderForm() {
     </label>
     <label>
       "Shirts ordered"
-      <input
-        inputmode="numeric"
-        value={Int(job.order.quantity)} on.change={set_quantity(value)}
-      />
+      <input inputmode="numeric" value={Int(job.order.quantity)} on.change={set_quantity(value)}/>
     </label>
     <StartDate/>
     <label class="whole">
       "An operator’s day, with overheads (US$)"
-      <input
-        inputmode="decimal"
-        value={Usd(job.order.day_rate)} on.change={set_day_rate(value)}
-      />
+      <input inputmode="decimal" value={Usd(job.order.day_rate)} on.change={set_day_rate(value)}/>
     </label>
   </section>
   <section class="group">
@@ -65,7 +59,8 @@ pub view OrderForm() {
       "Efficiency (%)"
       <input
         inputmode="numeric"
-        value={Int(job.shift.efficiency)} on.change={set_efficiency(value)}
+        value={Int(job.shift.efficiency)}
+        on.change={set_efficiency(value)}
       />
     </label>
     <Breaks/>

@@ -71,7 +71,9 @@ view TimeField(entry: Entry) {
     }
     <input
       inputmode="numeric"
-      aria-label={@label} value={Int(entry.seconds)} on.change={enter(value)}
+      aria-label={@label}
+      value={Int(entry.seconds)}
+      on.change={enter(value)}
     />
   </span>
 }
