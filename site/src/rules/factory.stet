@@ -26,6 +26,12 @@ pub fn Factory.count_of(self, resource: Resource) -> Count {
 }
 
 pub fn Factory.set_count(edit self, resource: Resource, count: Count) {
+  claim every other: Resource {
+    @count_of(other) == if other == resource { count } else { old @count_of(other) }
+  }
+
+  claim identical(@own_times, old @own_times)
+
   match resource {
     :operators => @operators = count
     :machines(machine) => @machines[machine] = count
@@ -41,6 +47,13 @@ pub fn Factory.seconds(self, operation: Operation, machine: Machine) -> Seconds?
 }
 
 pub fn Factory.set_seconds(edit self, operation: Operation, machine: Machine, seconds: Seconds) {
+  claim if operation.seconds_on(machine) is not none { @seconds(operation, machine) == seconds }
+  claim every other: (Operation, Machine) {
+    other == (operation, machine) or @own_times.get(other) == (old @own_times).get(other)
+  }
+
+  claim @operators == old @operators and identical(@machines, old @machines)
+
   if operation.seconds_on(machine) == seconds {
     _ = @own_times.swap_remove((operation, machine))
   } else {

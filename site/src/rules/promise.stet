@@ -1,13 +1,13 @@
 // What a factory can promise: its shirts a day, and the days that an order takes.
 import ./line { Line, Station }
-import ./pace { work_seconds }
+import ./pace { work_at, work_seconds }
 import ./shift { Shift }
 
 pub type Quantity = Int where 1 <= it <= 1_000_000, "Enter from 1 to 1,000,000 shirts."
 
 // Whether a station's crew has the time for this many shirts in a day, at the shift's efficiency.
 spec fn has_time_for(shirts: Int, line: Line, station: Station, shift: Shift) -> Bool {
-  shirts * work_seconds(line.factory, station) * 100
+  shirts * work_at(line.factory, station) * 100
     <= station.crew * shift.working_minutes() * 60 * shift.efficiency
 }
 
@@ -18,7 +18,7 @@ pub fn shirts_a_day(line: Line, shift: Shift) -> Int {
 
   // Nobody has to work through a break, or for more than eight hours, to keep the promise.
   claim every station in line.stations {
-    worked = result * work_seconds(line.factory, station)
+    worked = result * work_at(line.factory, station)
     worked <= station.crew * 60 * max(0, shift.minutes - shift.breaks.sum(it => it.minutes))
       and worked <= station.crew * 8 * 60 * 60
   }
@@ -29,6 +29,9 @@ pub fn shirts_a_day(line: Line, shift: Shift) -> Int {
 
 // What one station could make in a day if nothing held it up.
 pub fn capacity(line: Line, station: Station, shift: Shift) -> Int {
+  claim has_time_for(result, line, station, shift)
+  claim not has_time_for(result + 1, line, station, shift)
+
   Int(station.crew) * shift.working_minutes() * 60 * shift.efficiency
     / (100 * work_seconds(line.factory, station))
 }
