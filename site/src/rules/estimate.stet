@@ -4,8 +4,8 @@ import time
 import ./balance { balance }
 import ./factory { Factory, Shortage }
 import ./line { Line }
-import ./pace { Pace, line_pace, seconds_a_shirt }
-import ./promise { Quantity, line_time, minutes_to_fill, shirts_a_day }
+import ./pace { Pace, is_slowest_pace, line_pace, seconds_a_shirt, work_at }
+import ./promise { Quantity, is_most_a_day, line_time, minutes_to_fill, shirts_a_day }
 import ./shift { Shift }
 import ./style { Style }
 
@@ -17,29 +17,90 @@ pub data Order { name: Text, quantity: Quantity, day_rate: DayRate, start: time.
 
 pub Order is Json
 
-pub data Estimate {
-  line: Line,
-  pace: Pace,
-  seconds_a_shirt: Int,
-  shirts_a_day: Int,
-  filling_minutes: Int,
-  days: Int,
-  order_cents: Int,
-  shirt_mills: Int,  // A mill is a tenth of a cent.
+// Only this file can make an Estimate, so these claims hold of any that the page shows.
+pub type Estimate {
+  pub readonly line: Line,
+  pub readonly shift: Shift,
+  pub readonly order: Order,
+  pub readonly pace: Pace,
+  pub readonly seconds_a_shirt: Int,
+  pub readonly shirts_a_day: Int,
+  pub readonly filling_minutes: Int,
+  pub readonly days: Int,
+  pub readonly order_cents: Int,
+  pub readonly shirt_mills: Int,  // A mill is a tenth of a cent.
+}
+  claim is_slowest_pace(@line, @pace)
+  claim @seconds_a_shirt == @line.stations.sum(station => work_at(@line.factory, station))
+  claim @shirts_a_day >= 1 and is_most_a_day(@shirts_a_day, @line, @shift)
+
+  // The line fills in the fewest minutes in which one shirt can go through all of it.
+  claim (@filling_minutes - 1) * 60 * @shift.efficiency
+    < @seconds_a_shirt * 100
+    <= @filling_minutes * 60 * @shift.efficiency
+
+  // The days are the fewest in which the line can fill up and then make the whole order.
+  claim makes_order(@days, self) and not makes_order(@days - 1, self)
+
+  // Nobody has to work through a break, or for more than eight hours a day, to finish on time.
+  claim every station in @line.stations {
+    day = min(@shift.minutes - @shift.breaks.sum(it => it.minutes), 8 * 60)
+    @order.quantity * work_at(@line.factory, station) <= @days * station.crew * day * 60
+  }
+
+  // The order's cost is rounded up to a cent, and a shirt's share of it to the nearest mill.
+  claim pays_for_order(@order_cents, self) and not pays_for_order(@order_cents - 1, self)
+  claim 2 * (@shirt_mills * @order.quantity - @order_cents * 10).abs() <= @order.quantity
+
+spec fn makes_order(days: Int, estimate: Estimate) -> Bool {
+  day = estimate.shift.working_minutes()
+  (days * day - estimate.filling_minutes) * estimate.shirts_a_day >= estimate.order.quantity * day
+}
+
+// Whether this keeps all the operators for as long as the line takes to fill and make the order.
+spec fn pays_for_order(cents: Int, estimate: Estimate) -> Bool {
+  (day, a_day) = (estimate.shift.working_minutes(), estimate.shirts_a_day)
+  payroll = estimate.line.factory.operators * estimate.order.day_rate.units
+  cents * a_day * day
+    >= payroll * (estimate.order.quantity * day + estimate.filling_minutes * a_day)
 }
 
 pub type Outcome = ready(Estimate) | short_of(List<Shortage>) | no_time
 
 pub fn Outcome.estimate(self) -> Estimate? {
+  claim identical(result, if self is :ready(estimate) { some(estimate) } else { none })
+
   if self is :ready(estimate) { estimate } else { none }
 }
 
-pub fn outcome_for(style: Style, factory: Factory, shift: Shift, order: Order) -> Outcome {
-  claim if result is :ready(estimate) {
+// Any estimate in this outcome is for just what was asked about.
+pub spec fn is_for(
+  outcome: Outcome,
+  style: Style,
+  factory: Factory,
+  shift: Shift,
+  order: Order,
+) -> Bool {
+  if outcome is :ready(estimate) {
     estimate.line.style == style
       and identical(estimate.line.factory, factory)
-      and estimate.shirts_a_day == shirts_a_day(estimate.line, shift)
+      and estimate.shift == shift
+      and estimate.order == order
   }
+}
+
+// The outcome is an estimate on this line, unless the shift has no time for even one shirt.
+pub spec fn is_on(outcome: Outcome, line: Line, shift: Shift) -> Bool {
+  match outcome {
+    :ready(estimate) => identical(estimate.line, line)
+    :no_time => is_most_a_day(0, line, shift)
+    :short_of(_) => false
+  }
+}
+
+pub fn outcome_for(style: Style, factory: Factory, shift: Shift, order: Order) -> Outcome {
+  claim is_for(result, style, factory, shift, order)
+  claim if balance(style, factory) returns line { is_on(result, line, shift) }
 
   line = balance(style, factory) catch fault {
     :short_of(lacking) = fault else panic("the balancer broke a rule")
@@ -49,41 +110,48 @@ pub fn outcome_for(style: Style, factory: Factory, shift: Shift, order: Order) -
   outcome_on(line, shift, order)
 }
 
-spec fn makes_order(days: Int, estimate: Estimate, shift: Shift, order: Order) -> Bool {
-  minutes_left = days * shift.working_minutes() - estimate.filling_minutes
-  minutes_left * estimate.shirts_a_day >= order.quantity * shift.working_minutes()
-}
-
 pub fn outcome_on(line: Line, shift: Shift, order: Order) -> Outcome {
-  claim (result is :ready(_)) == (shirts_a_day(line, shift) >= 1)
-  claim if result is :ready(estimate) {
-    identical(estimate.line, line)
-      and estimate.shirts_a_day == shirts_a_day(line, shift)
-      and estimate.filling_minutes == minutes_to_fill(seconds_a_shirt(line), shift)
-  }
-
-  // The days are the fewest in which the line can fill up and then make the whole order.
-  claim if result is :ready(estimate) {
-    makes_order(estimate.days, estimate, shift, order)
-      and not makes_order(estimate.days - 1, estimate, shift, order)
-  }
+  claim is_for(result, line.style, line.factory, shift, order)
+  claim is_on(result, line, shift)
 
   a_day = shirts_a_day(line, shift)
   if a_day < 1 { return :no_time }
   (pace, seconds) = (line_pace(line), seconds_a_shirt(line))
   filling_minutes = minutes_to_fill(seconds, shift)
   taken = line_time(order.quantity, a_day, filling_minutes, shift)
+  days = taken.whole_days()
+  prove order.quantity <= days * a_day
+  prove every station in line.stations {
+    order.quantity * work_at(line.factory, station)
+      <= days * (station.crew * shift.working_minutes() * 60)
+  } by {
+    over_days(
+      order.quantity,
+      days,
+      a_day,
+      work_at(line.factory, station),
+      station.crew * shift.working_minutes() * 60,
+    )
+  }
 
   // All of the line's operators are paid for as long as the order takes, even one with no station.
   order_cents = taken.cost(line.factory.operators * order.day_rate.units)
   :ready(Estimate {
     line,
+    shift,
+    order,
     pace,
     seconds_a_shirt: seconds,
     shirts_a_day: a_day,
     filling_minutes,
-    days: taken.whole_days(),
+    days,
     order_cents,
     shirt_mills: (order_cents * 10 + order.quantity / 2) / order.quantity,
   })
+}
+
+// If a day's shirts fit in a day's seconds, then the order fits in as many days as it takes.
+proof fn over_days(quantity: Int, days: Int, a_day: Int, work: Int, seconds: Int) {
+  require 1 <= quantity <= days * a_day and a_day >= 1 and 0 <= a_day * work <= seconds
+  claim quantity * work <= days * seconds
 }

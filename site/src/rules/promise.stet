@@ -11,10 +11,14 @@ spec fn has_time_for(shirts: Int, line: Line, station: Station, shift: Shift) ->
     <= station.crew * shift.working_minutes() * 60 * shift.efficiency
 }
 
+// It's exactly the most that the slowest station can make.
+pub spec fn is_most_a_day(shirts: Int, line: Line, shift: Shift) -> Bool {
+  (every station in line.stations { has_time_for(shirts, line, station, shift) })
+    and any station in line.stations { not has_time_for(shirts + 1, line, station, shift) }
+}
+
 pub fn shirts_a_day(line: Line, shift: Shift) -> Int {
-  // It's exactly the most that the slowest station can make.
-  claim every station in line.stations { has_time_for(result, line, station, shift) }
-  claim any station in line.stations { not has_time_for(result + 1, line, station, shift) }
+  claim is_most_a_day(result, line, shift)
 
   // Nobody has to work through a break, or for more than eight hours, to keep the promise.
   claim every station in line.stations {

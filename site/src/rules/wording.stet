@@ -1,6 +1,6 @@
 // Puts figures and findings into the words that the page shows.
 import ./choice { differences }
-import ./estimate { Estimate, Order }
+import ./estimate { Estimate }
 import ./factory { Resource, Shortage }
 import ./line { Fault, most_operations }
 import ./pace { Pace }
@@ -83,7 +83,8 @@ pub fn day_sentence(shift: Shift) -> Text {
 }
 
 // The steps from the shift to the cost, for a buyer who wants to check them.
-pub fn working(estimate: Estimate, shift: Shift, order: Order) -> List<Text> {
+pub fn working(estimate: Estimate) -> List<Text> {
+  (shift, order) = (estimate.shift, estimate.order)
   shirts = order.quantity.with_noun("shirt", "shirts")
   days = estimate.days.with_noun("working day", "working days")
   [

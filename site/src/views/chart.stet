@@ -146,7 +146,7 @@ view StationDetail(estimate: Estimate, at: Size, slowest: [Size]) {
       <b>"{wording.seconds_each(pace)} a shirt"</b>
     </p>
     <p>
-      "It can make {capacity(line, station, job.shift).with_commas()} a day"
+      "It can make {capacity(line, station, estimate.shift).with_commas()} a day"
       if slowest.has(at) { ", and so the line can make no more." } else { "." }
     </p>
     if slowest.has(at) and not job.is_by_hand(job.style) {

@@ -76,3 +76,18 @@ test "entries that make no sense change nothing" {
   enter(tab, "An operator’s day, with overheads (US$)", "")
   expect tab.texts(css(".amount")) == before
 }
+
+test "the largest order is counted in full, at the highest cost" {
+  tab = order_tab()
+  tab.type("Shift, with breaks", "12 h")
+  enter(tab, "Shirts ordered", "1,000,000")
+  enter(tab, "An operator’s day, with overheads (US$)", "1000")
+  tab.click("Factory")
+  enter(tab, "Operators", "200")
+
+  // The six tables allow 85 ÷ 3 seconds a shirt. 1,000,000 ÷ 813 + 28 ÷ 480 is 1,230.07 days, at
+  // $200,000 a day.
+  expect tab.texts(css(".amount")) == ["21.88", "813", "1,231", "$246.014"]
+  tab.click("Style sheet")
+  expect tab.texts(css(".facts dd")).last() == "$246,014,127"
+}

@@ -49,7 +49,7 @@ pub view Sheet(estimate: Estimate) {
 
 view Facts(estimate: Estimate) {
   <dl class="facts">
-    <Fact label="Order" figure={job.order.quantity.with_noun("shirt", "shirts")}/>
+    <Fact label="Order" figure={estimate.order.quantity.with_noun("shirt", "shirts")}/>
     <Fact label="Minutes per shirt" figure={wording.minutes(estimate.seconds_a_shirt)}/>
     <Fact label="Operators at stations" figure="{operators_in(estimate.line.stations)}"/>
     <Fact label="Shirts a day" figure={estimate.shirts_a_day.with_commas()}/>
@@ -71,7 +71,7 @@ view Fact(label: Str, figure: Str) {
 
 view Working(estimate: Estimate) {
   <ol class="working">
-    for step in wording.working(estimate, job.shift, job.order) { <li>{step}</li> }
+    for step in wording.working(estimate) { <li>{step}</li> }
   </ol>
 }
 
