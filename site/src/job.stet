@@ -1,32 +1,18 @@
 // The job that's being quoted, which is saved in the browser. Other files change it only through
 // the functions here.
-import json { Json }
 import locale
 import storage
 import time
 import widgets/toasts
-import ./rules/arrange { arranged }
 import ./rules/choice { Choice, differences }
-import ./rules/estimate { Order, Outcome, outcome_for, outcome_on }
+import ./rules/estimate { Order, Outcome, outcome_for }
 import ./rules/factory { Count, Factory, Resource, Shortage, example_factory }
+import ./rules/inquiry { Job }
 import ./rules/line { Line, Station }
 import ./rules/machine { Machine }
 import ./rules/operation { Operation, Seconds }
 import ./rules/shift as shifts { Break, Shift, example_shift }
 import ./rules/style { Style }
-
-data Job {
-  style: Style,
-  quoted: Style,
-  factory: Factory,
-  shift: Shift,
-  order: Order,
-
-  // Each style keeps its own, so that trying another detail doesn't lose a person's work.
-  arrangements: Map<Style, List<Station>> = Map(),
-}
-
-Job is Json
 
 // A first visit opens on the buyer's question: the quote has one pocket, and they'd like two.
 fn example_job() -> Job {
@@ -62,19 +48,9 @@ pub live last_day = if @outcome is :ready(estimate) { working_day(estimate.days)
 
 fn working_day(number: Int) -> time.Date? { shifts.last_day(try @start, number) }
 
-// What this factory, shift and order would make of any style.
-pub fn outcome_of(candidate: Style) -> Outcome {
-  if line_by_hand(candidate) is some(line) { return outcome_on(line, @shift, @order) }
-  outcome_for(candidate, @factory, @shift, @order)
-}
+pub fn outcome_of(candidate: Style) -> Outcome { @saved.value.outcome(candidate) }
 
-// A saved arrangement is checked each time, since the factory may have changed since it was made.
-fn line_by_hand(candidate: Style) -> Line? {
-  stations = try @saved.value.arrangements.get(candidate.as_sewn())
-  arranged(candidate, @factory, stations) catch _ { return none }
-}
-
-pub fn is_by_hand(candidate: Style) -> Bool { line_by_hand(candidate) is not none }
+pub fn is_by_hand(candidate: Style) -> Bool { @saved.value.line_by_hand(candidate) is not none }
 
 pub fn choose(choice: Choice) {
   @saved.change(job => job.style = choice.applied_to(job.style))

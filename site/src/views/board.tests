@@ -89,3 +89,41 @@ test "a shirt with no pockets has one arrangement, whichever shape was last chos
   for choice in ["One pocket", "Flap pocket", "No pockets"] { tab.click(choice) }
   expect tab.is_visible("Line arranged by hand")
 }
+
+test "a line arranged by hand follows the entered breaks, shift, order and times" {
+  tab = open_tab("/")
+  tab.click("Split station 13")
+  tab.click("Order")
+
+  // The slowest station takes 42.5 seconds, and the line 28 minutes to fill at 80%.
+  entries: List<(Text, Text, Text, Text)> = [
+    ("Minutes of break 1", "120", "457", "27"),  // 405 minutes at 80%
+    ("Shift, with breaks", "8 h", "389", "31"),  // 345 minutes
+    ("Efficiency (%)", "50", "243", "50"),
+    ("Shirts ordered", "2430", "243", "11"),
+  ]
+  for (field, text, shirts, days) in entries {
+    tab.type(field, text)
+    tab.press("enter")
+    expect tab.texts(css(".amount"))[1..3] == [shirts, days]
+  }
+
+  // The automatic line's slowest takes 37.2 seconds.
+  expect tab.texts(css(".arranged"))
+    == ["Arranged by hand, it makes 243 a day. The automatic line makes 278."]
+
+  // The last station now takes 84 ÷ 2 seconds.
+  tab.click("Operation times")
+  tab.type("Seconds to inspect", "44")
+  tab.press("enter")
+  expect tab.texts(css(".amount"))[1] == "246" and tab.is_visible("Line arranged by hand")
+}
+
+test "the quote and the tiles go by each style's own arrangement" {
+  tab = open_tab("/")
+  tab.click("Split station 13")
+  tab.click("Make this the quote")
+  tab.click("One pocket")
+  expect tab.texts(css(".was"))[1] == "from 525" and tab.is_visible("Quote’s line arranged by hand")
+  expect tab.texts(css(".tile:has([aria-label='Two pockets']) .effect")) == ["−121 a day"]
+}
