@@ -1,6 +1,6 @@
 // Changes that a person makes to a line by hand. Each gives a new line, or fails with the rule that
 // it would break.
-import ./balance { staff }
+import ./balance { has_same_work, staff }
 import ./factory { Factory }
 import ./line { Line, Station }
 import ./operation { Operation }
@@ -9,6 +9,7 @@ import ./style { Style }
 // Keeps the grouping, and shares the factory's operators among the stations afresh.
 pub fn arranged(style: Style, factory: Factory, stations: [Station]) -> Line {
   claim if succeeds { result.style == style and identical(result.factory, factory) }
+  claim if succeeds { has_same_work(result.stations, stations) }
 
   smallest = Line(style, factory, stations.map(station => Station { ..station, crew: 1 }))
   Line(style, factory, staff(factory, smallest.stations))

@@ -28,8 +28,17 @@ pub fn balance(style: Style, factory: Factory) -> Line {
   Line(style, factory, best)
 }
 
+// The stations differ in nothing but their crews.
+pub spec fn has_same_work(one: [Station], other: [Station]) -> Bool {
+  one.size == other.size and every at, station in one {
+    station.machine == other[at].machine and station.operations == other[at].operations
+  }
+}
+
 // Keeps these stations as they are, and gives them the crews that make the line fastest.
 pub fn staff(factory: Factory, stations: [Station]) -> List<Station> {
+  claim has_same_work(result, stations)
+
   var best = stations.map(station => Station { ..station, crew: 1 })
   speed_up(edit best, factory, pace => stations.map(station => {
     Station { ..station, crew: u32(pace.crew_to_beat(work_seconds(factory, station))) }

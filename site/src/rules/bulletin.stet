@@ -1,7 +1,7 @@
 // The lists that describe a line on paper: its operations, its machines and its stations.
 import csv
 import fields
-import ./line { Line, machines_in }
+import ./line { Line, machines_in, need_for }
 import ./machine { Machine }
 import ./operation { Operation, Seconds }
 import ./pace { bottlenecks, operation_seconds, pace_of }
@@ -68,7 +68,23 @@ pub data MachineRow { machine: Text, needed: Int, owned: Int }
 
 pub MachineRow is fields.Fields
 
+spec fn is_row_for(row: MachineRow, line: Line, machine: Machine) -> Bool {
+  row.machine == machine.label
+    and row.needed == need_for(line.stations, :machines(machine))
+    and row.owned == (line.factory.machines.get(machine) else 0)
+}
+
 pub fn machine_rows(line: Line) -> List<MachineRow> {
+  // Every kind of machine that the line uses is listed with its count, and no other is.
+  claim every machine: Machine {
+    need_for(line.stations, :machines(machine)) == 0
+      or any row in result { is_row_for(row, line, machine) }
+  }
+
+  claim every row in result {
+    1 <= row.needed <= row.owned and any machine: Machine { is_row_for(row, line, machine) }
+  }
+
   rows = Machine.all.map(machine => MachineRow {
     machine: machine.label,
     needed: machines_in(line.stations, machine),

@@ -1,7 +1,7 @@
 // A sewing line, and the rules that every line keeps. The balancer and a person's own arrangement
 // only propose stations. `Line.new` decides, and it's the only way to make a Line.
 import json { Json }
-import ./factory { Factory, Shortage }
+import ./factory { Factory, Resource, Shortage }
 import ./machine { Machine }
 import ./operation { Operation }
 import ./precedence { depends_on }
@@ -131,9 +131,22 @@ pub fn machines_in(stations: [Station], machine: Machine) -> Int {
   stations.sum(it => if it.machine == machine { Int(it.crew) } else { 0 })
 }
 
+// Each of a crew is one operator, at one of the station's machines.
+pub spec fn need_for(stations: [Station], resource: Resource) -> Int {
+  match resource {
+    :operators => stations.sum(it => Int(it.crew))
+    :machines(machine) => stations.sum(it => if it.machine == machine { Int(it.crew) } else { 0 })
+  }
+}
+
 // Lists all that these stations need more of than the factory has.
 pub fn shortages(factory: Factory, stations: [Station]) -> List<Shortage> {
   claim result.is_empty() == fits_in(factory, stations)
+  claim every it in result {
+    it.needed == need_for(stations, it.resource)
+      and it.available == factory.count_of(it.resource)
+      and it.needed > it.available
+  }
 
   var found = List<Shortage>()
   operators = operators_in(stations)
