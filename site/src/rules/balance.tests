@@ -1,4 +1,4 @@
-import ./factory { Count, example_factory }
+import ./factory { Count, Resource, example_factory }
 import ./line { Fault, operators_in }
 import ./pace { line_pace, pace_of }
 import ./samples { ample_factory, every_style }
@@ -67,6 +67,49 @@ test "adding what's said to be lacking is enough to make a line" (
   }
 
   panic("four operators can't make a shirt")
+}
+
+// The fewest stations in the listed order, with the operations in `by_lockstitch` done on that.
+fn model_smallest(style: Style, by_lockstitch: [Operation]) -> List<Station> {
+  var stations = List<Station>()
+  for operation in operations_for(style) {
+    machine = if by_lockstitch.has(operation) { Machine.lockstitch } else { operation.machine }
+    if not (stations.last() is some(last)
+        and last.machine == machine
+        and last.operations.size < 4) {
+      stations.push(Station { machine, operations: [] })
+    }
+
+    stations[stations.size - 1].operations.push(operation)
+  }
+
+  stations
+}
+
+fn model_can_make(style: Style, factory: Factory) -> Bool {
+  var choices: List<List<Operation>> = [[]]
+  for operation in [Operation.set_placket, :set_pocket, :set_pocket_2, :fell_sides] {
+    choices = choices.flat_map(chosen => [chosen, chosen + [operation]])
+  }
+
+  choices.any(chosen => shortages(factory, model_smallest(style, chosen)).is_empty())
+}
+
+test "a factory is turned away only if no line in the listed order would fit it" (
+  style: Style,
+  factory: Factory,
+  spared: Resource,
+) {
+  // What it's told to add is just enough, so one fewer of something tries the very edge.
+  var enough = copy factory
+  _ = balance(style, factory) catch :short_of(lacking) {
+    expect not model_can_make(style, factory)
+    enough = factory.supplied_with(lacking) else panic("that's within the limits")
+    balance(style, enough)
+  }
+
+  enough.set_count(spared, max(0, enough.count_of(spared) - 1))
+  expect (pace_for(style, enough) is not none) == model_can_make(style, enough)
 }
 
 test "adding what's advised does speed up the line" (style: Style, operators: Crowd) {
