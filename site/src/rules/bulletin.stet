@@ -22,12 +22,30 @@ pub data Entry {
 
 pub Entry is fields.Fields
 
+// The entry names a station that does its operation, and that station's machine.
+spec fn is_placed(entry: Entry, line: Line) -> Bool {
+  station = line.stations.get(entry.station - 1) else return false
+  station.operations.has(entry.operation)
+    and entry.machine == station.machine
+    and entry.machine_name == station.machine.label
+}
+
 // The operations in the order that a shirt meets them. `after` has the steps that each waits for.
 pub fn entries(line: Line) -> List<Entry> {
+  claim result.map(it => it.operation) == line.stations.flat_map(it => it.operations)
+  claim every entry in result { is_placed(entry, line) }
+
   work = line.stations.flat_map(station => station.operations)
   var found = List<Entry>()
   for at, station in line.stations {
-    for operation in station.operations {
+    invariant found.map(it => it.operation) == line.stations[..at].flat_map(it => it.operations)
+    invariant every entry in found { is_placed(entry, line) }
+
+    for done, operation in station.operations {
+      invariant found.map(it => it.operation)
+        == line.stations[..at].flat_map(it => it.operations) + station.operations[..done]
+      invariant every entry in found { is_placed(entry, line) }
+
       steps_before = prerequisites(operation).filter_map(it => work.find(it)).sorted()
       found.push(Entry {
         step: found.size + 1,
