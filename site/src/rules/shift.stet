@@ -29,6 +29,10 @@ pub fn Shift.working_minutes(self) -> Int {
 pub fn Shift.overtime_minutes(self) -> Int { max(0, @minutes - @break_minutes() - normal_minutes) }
 
 pub fn Shift.add_break(edit self) {
+  // Breaks are changed and removed by id, so a shared one would take another break with it.
+  claim @breaks.size == old @breaks.size + 1 and @breaks[..@breaks.size - 1] == old @breaks
+  claim every other in old @breaks { other.id != @breaks[@breaks.size - 1].id }
+
   id = (@breaks.map(it => it.id).max() else 0) + 1
   @breaks.push(Break { id, name: "Break", minutes: 15 })
 }

@@ -117,6 +117,8 @@ test "a line arranged by hand follows the entered breaks, shift, order and times
   tab.type("Seconds to inspect", "44")
   tab.press("enter")
   expect tab.texts(css(".amount"))[1] == "246" and tab.is_visible("Line arranged by hand")
+  tab.click("Sewing line")
+  expect tab.texts(css("[aria-label='Station 18'] .operation > small")) == ["40 s", "44 s"]
 }
 
 test "the quote and the tiles go by each style's own arrangement" {
@@ -126,4 +128,13 @@ test "the quote and the tiles go by each style's own arrangement" {
   tab.click("One pocket")
   expect tab.texts(css(".was"))[1] == "from 525" and tab.is_visible("Quote’s line arranged by hand")
   expect tab.texts(css(".tile:has([aria-label='Two pockets']) .effect")) == ["−121 a day"]
+}
+
+test "Undo gives an arrangement back to its own style, whichever is chosen by then" {
+  tab = open_tab("/")
+  for button in ["Split station 13", "Balance automatically", "One pocket", "Undo", "Two pockets"] {
+    tab.click(button)
+  }
+
+  expect tab.texts(css(".amount"))[1] == "525"
 }

@@ -28,6 +28,29 @@ test "each break comes out of the promised output" {
   expect tab.value("Minutes of break 2") == "45" and shirts_a_day(tab) == "561"
 }
 
+test "removing a break leaves the others, even one that's just like it" {
+  tab = order_tab()
+  for button in ["Remove break 1", "Remove break 1", "Add a break", "Add a break", "Add a break"] {
+    tab.click(button)
+  }
+
+  tab.click("Remove break 1")
+  tab.click("Add a break")
+  enter(tab, "Minutes of break 2", "60")
+  tab.click("Remove break 3")
+  expect tab.count(css(".break")) == 2 and shirts_a_day(tab) == "600"  // 15 + 60 minutes
+}
+
+test "a station's output and the advice allow for the entered breaks too" {
+  tab = order_tab()
+  enter(tab, "Minutes of break 1", "120")
+
+  // 405 minutes at 80% is 19,440 seconds, and the next slowest station takes 36.
+  expect tab.texts(css(".detail p"))[1]
+    == "It can make 522 a day, and so the line can make no more."
+  expect tab.texts(css(".advice")) == ["Add 1 operator for 540 a day"]
+}
+
 test "a long shift promises no more than eight hours' work" {
   tab = order_tab()
   tab.type("Shift, with breaks", "11 h")
@@ -81,6 +104,7 @@ test "the largest order is counted in full, at the highest cost" {
   tab = order_tab()
   tab.type("Shift, with breaks", "12 h")
   enter(tab, "Shirts ordered", "1,000,000")
+  enter(tab, "Sewing starts", "2027-03-01")
   enter(tab, "An operator’s day, with overheads (US$)", "1000")
   tab.click("Factory")
   enter(tab, "Operators", "200")
@@ -89,5 +113,8 @@ test "the largest order is counted in full, at the highest cost" {
   // $200,000 a day.
   expect tab.texts(css(".amount")) == ["21.88", "813", "1,231", "$246.014"]
   tab.click("Style sheet")
-  expect tab.texts(css(".facts dd")).last() == "$246,014,127"
+
+  // The last day is 205 six-day weeks after the first.
+  expect tab.texts(css(".facts dd"))[5..]
+    == ["Mar 1, 2027 to Feb 3, 2031", "$246.014", "$246,014,127"]
 }
