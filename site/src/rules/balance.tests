@@ -86,13 +86,17 @@ fn model_smallest(style: Style, by_lockstitch: [Operation]) -> List<Station> {
   stations
 }
 
-fn model_can_make(style: Style, factory: Factory) -> Bool {
+fn stand_in_choices() -> List<List<Operation>> {
   var choices: List<List<Operation>> = [[]]
   for operation in [Operation.set_placket, :set_pocket, :set_pocket_2, :fell_sides] {
     choices = choices.flat_map(chosen => [chosen, chosen + [operation]])
   }
 
-  choices.any(chosen => shortages(factory, model_smallest(style, chosen)).is_empty())
+  choices
+}
+
+fn model_can_make(style: Style, factory: Factory) -> Bool {
+  stand_in_choices().any(chosen => shortages(factory, model_smallest(style, chosen)).is_empty())
 }
 
 test "a factory is turned away only if no line in the listed order would fit it" (
@@ -203,4 +207,47 @@ test "no way to cut a stretch of the route is faster" (
 
   expected = model_pace(route, factory)
   expect is_no_slower(found, expected) and is_no_slower(expected, found)
+}
+
+// The fewest operators who could do this work on one machine, in order, faster than `pace`.
+fn model_crew(times: [Seconds], pace: Pace) -> Int {
+  var fewest_from = List.filled(times.size + 1, 0)
+  for start in reverse 0..times.size {
+    fewest_from[start] = Int.max_value()
+    for end in start + 1..=min(start + 4, times.size) {
+      var crew = 1
+      while times[start..end].sum(it => Int(it)) * pace.crew >= pace.seconds * crew { crew += 1 }
+      fewest_from[start] = min(fewest_from[start], crew + fewest_from[end])
+    }
+  }
+
+  fewest_from[0]
+}
+
+fn model_can_beat(pace: Pace, stations: [Station], factory: Factory) -> Bool {
+  var needs = Map<Machine, Int>(), times = List<Seconds>()
+  for at, station in stations {
+    times.append(station.operations.filter_map(it => factory.seconds(it, station.machine)))
+    if stations.get(at + 1)?.machine != station.machine {
+      needs.get_or_insert(station.machine, 0) += model_crew(times, pace)
+      times.clear()
+    }
+  }
+
+  needs.values().sum() <= factory.operators
+    and needs.all((machine, count) => count <= factory.owned(machine))
+}
+
+test "no whole line in the listed order is faster, on any choice of machines" (
+  style: Style,
+  operators: Crowd,
+  changes: [(Machine, Few)],
+  times: [(Operation, Seconds)],
+) {
+  var factory = factory_with(operators, [(Machine.pocket_setter, Few(1))] + changes)
+  for (operation, seconds) in times { factory.set_seconds(operation, operation.machine, seconds) }
+  pace = pace_for(style, factory) else return
+  for chosen in stand_in_choices() {
+    expect not model_can_beat(pace, model_smallest(style, chosen), factory)
+  }
 }

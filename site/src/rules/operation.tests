@@ -76,3 +76,25 @@ test "a lockstitch machine stands in for no work but plackets, pockets and felle
   expect others.filter(it => it.seconds_on(:lockstitch) is not none)
     == [:set_placket, :set_pocket, :set_pocket_2, :fell_sides]
 }
+
+test "each part of a shirt takes the time that was added up for it by hand" {
+  for style in every_style() {
+    shape = [0, 20, 80][Int(style.pocket_shape)]
+    totals: List<(Part, Int)> = [
+      (:collar, [170, 216, 274, 300][Int(style.collar)]),
+      (:front, [130, 146, 198][Int(style.front)]),
+      (:cuffs, [40, 216, 236, 276][Int(style.cuffs)]),
+      (:sleeves, if style.cuffs == :short_sleeve { 0 } else { 84 }),
+      (:first_pocket, if style.pockets == :zero { 0 } else { 64 + shape }),
+      (:second_pocket, if style.pockets == :two { 68 + shape } else { 0 }),
+      (:yoke, 118),
+      (:seams, [86, 188, 158, 248][Int(style.seams)]),
+      (:hem, 48),
+      (:finishing, 85),
+    ]
+    work = operations_for(style)
+    for (part, seconds) in totals {
+      expect work.filter(it => it.part == part).sum(it => Int(it.seconds)) == seconds
+    }
+  }
+}

@@ -53,6 +53,8 @@ pub Style is Json
 
 // A shirt with no pockets is the same shirt, whichever shape of pocket was last chosen.
 pub fn Style.as_sewn(self) -> Style {
+  claim every detail: Detail { result.has(detail) == @has(detail) }
+
   if @pockets == :zero { Style { ..self, pocket_shape: :patch } } else { self }
 }
 
