@@ -1,0 +1,55 @@
+import ./estimate { DayRate, Order, outcome_on }
+import ./line { Line }
+import ./samples { ample_factory, one_each }
+import ./shift { example_shift }
+
+// With an operator for each operation, a line makes 360 a day unless its seams are French.
+fn estimate_for(style: Style, day_rate: DayRate = 18, quantity: Int = 12_000) -> Estimate {
+  line = Line(style, ample_factory(operators: 60), one_each(style))
+  outcome_on(line, example_shift(), Order { name: "", quantity, day_rate }).estimate()
+    else panic("there's time")
+}
+
+test "a cost is put down to the second pocket only if that's the one change" {
+  quoted = estimate_for(Style {})
+  expect headline(quoted, estimate_for(Style { pockets: :two })).starts_with("A second pocket ")
+  expect headline(quoted, estimate_for(Style { pockets: :two, seams: :french }))
+    .starts_with("This version adds ")
+  expect headline(estimate_for(Style { pockets: :zero }), estimate_for(Style { pockets: :two }))
+    .starts_with("This version ")
+}
+
+test "even a tenth of a cent is reported" {
+  // The pocket takes the line's filling from 25 minutes to 27. At $1,080 a day, that's $4.65.
+  (one, two) = (Style {}, Style { pockets: :two })
+  expect headline(estimate_for(one, quantity: 4650), estimate_for(two, quantity: 4650))
+    == "A second pocket adds 0.1¢ a shirt."
+  expect headline(estimate_for(one, day_rate: 0), estimate_for(two, day_rate: 0))
+    == "A second pocket leaves the cost of a shirt as it was."
+}
+
+test "a change that costs nothing says so" {
+  expect explanation(estimate_for(Style {}), estimate_for(Style {}))
+    == "It takes as much work as before, and the line makes just as many shirts a day. "
+      + "The order ends on the same day and costs the same."
+}
+
+test "a pocket's shape isn't said to have changed from a pocket that wasn't there" {
+  expect change_list(Style { pockets: :zero }, Style { pocket_shape: :flap })
+    == ["No pockets → One pocket", "Flap pocket"]
+}
+
+test "a refusal says what's lacking, and how much of it to add" {
+  lacking: List<Shortage> = [
+    Shortage { resource: :operators, needed: 17, available: 12 },
+    Shortage { resource: :machines(:iron), needed: 2, available: 1 },
+  ]
+  expect additions(lacking) == "5 operators and 1 iron"
+  expect fault_sentence(:short_of(lacking))
+    == "It needs 17 operators, and the factory has 12. It needs 2 irons, and the factory has 1."
+}
+
+test fault_sentence {
+  :bad_station_size  => "A station takes from 1 to 4 operations."
+  :miscounted(:trim) => "“Trim threads” has to be done exactly once."
+}
