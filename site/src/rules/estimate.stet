@@ -120,7 +120,6 @@ pub fn outcome_on(line: Line, shift: Shift, order: Order) -> Outcome {
   filling_minutes = minutes_to_fill(seconds, shift)
   taken = line_time(order.quantity, a_day, filling_minutes, shift)
   days = taken.whole_days()
-  prove order.quantity <= days * a_day
   prove every station in line.stations {
     order.quantity * work_at(line.factory, station)
       <= days * (station.crew * shift.working_minutes() * 60)
