@@ -39,6 +39,7 @@ The brief leaves these open.
 ## The rules, and how they're kept
 
 The rules are in site/src/rules, which has no vars or views. The state is in site/src/job.stet.
+A proof says nothing of a call that panics or never ends, and none says that there's no such call.
 
 **Proved** for every line that a figure can come from, whether it was balanced, arranged by hand or
 loaded from storage (line.stet):
@@ -49,27 +50,53 @@ loaded from storage (line.stet):
   or machines of any kind, than the factory has.
 
 Those three are checked whenever a line is made. What's proved is that the check accepts exactly the
-lines that keep them, and that there's no other way to make a line. That the balancer always proposes
-such a line, when the factory is large enough, is only tested.
+lines that keep them, and that there's no other way to make a line. It takes the tables of
+operations, machines and dependencies as they're written, and those are only tested.
 
-**Proved** of the promise (shift.stet, promise.stet and estimate.stet), for calls that return:
+**Proved** of every estimate, on any line (estimate.stet):
 
-- The shirts a day are exactly the most that the slowest station can make at the entered efficiency,
-  in the shift less all its breaks, and in no more than eight hours.
-- The days are the fewest in which the line can fill and then make the whole order at that rate.
+- The minutes per shirt add up the line's operations, at the factory's own times where it has any.
+- The shirts a day are exactly the most that the slowest station can make at the efficiency, in the
+  shift less all its breaks, and in no more than eight hours.
+- The days are the fewest in which the line can fill and then make the whole order at that rate. No
+  station has to work through a break or do overtime to finish in them.
+- The cost is that time for all the operators, rounded up to a cent. A shirt's share is to the
+  nearest tenth of a cent.
 
-Looking up and adding a station's times, on which both rest, is only tested.
+**Proved** of what goes into an estimate, and what's listed from it:
+
+- A style's estimate is for that style, and for the job's own factory, shift and order, whether its
+  line is automatic or arranged by hand. If there's a line, there's an estimate, unless the shift
+  has no time for one shirt (inquiry.stet).
+- Sharing out the operators leaves an arrangement's machines and operations as they are
+  (arrange.stet).
+- The stations that are found to be slowest are just those that none is slower than (pace.stet).
+- The list of machines needed has each kind that the line uses, with its count, and no other. The
+  list of operations is the line's, in order, each with its station and machine (bulletin.stet).
+- Entering a time or a count changes that one alone, and adding a break keeps the others.
+
+The proofs stop at the page. That a field stores what was typed, and that a view shows the figure
+that it was given, is only tested.
 
 **Only tested:**
 
-- Which operations each detail calls for, and what each depends on. Tests go through all 1,728
-  styles, and it's proved only that no dependencies form a circle.
-- That the balancer finds the fastest line among those that follow the operations' listed order. It's
-  compared with trying every grouping of short stretches. A line arranged by hand may be faster.
+- Which operations each style calls for, and what each waits for. All 1,728 styles are compared with
+  a second account, in tailor.tests, so a change to the tables has to be made there too. That
+  catches a slip, but neither account has been checked by a factory. It's proved only that no
+  dependencies form a circle. Each operation's machine, and each part's total time, are tested too.
+- That the balancer finds a line whenever one in the operations' listed order fits the factory, and
+  that it's the fastest of those. It's compared with plain models. A line in another order may be
+  faster, or may fit a factory that the page says can't make the shirt.
+- That a move by hand is made as asked unless it breaks a rule, and that a saved arrangement is used
+  for as long as it fits the factory.
 - That on a balanced line, a second pocket never raises the output, and another operator or machine
   never lowers it.
 - That a simulated line finishes within the promised days.
-- The costs, the dates, the advice, and all that the page draws and says.
+- The dates, the advice, the CSV file, and all that the page draws and says.
+
+**Checked as the page runs:** a number that's typed or loaded has to be in its range. One that's
+typed outside it is refused with that range. Text that the field can't read as a number, such as 4.5
+operators, gets only "This isn't valid."
 
 The printed layout was only checked by hand.
 
