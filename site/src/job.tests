@@ -1,6 +1,17 @@
-import test_tabs { open_tab }
+import json
+import test_tabs { BrowserTab, open_tab }
 
 with test_tabs
+
+fn saved_job(tab: BrowserTab) -> Job {
+  json.decode<Job>(tab.stored(:local, "shirt-line") else panic("the job was saved"))
+}
+
+fn enter_time(tab: BrowserTab, field: Str, seconds: Str) {
+  tab.click("Operation times")
+  tab.type(field, seconds)
+  tab.press("enter")
+}
 
 test "undoing a fresh start doesn't erase for good what another tab has entered since" {
   (first, second) = (open_tab("/"), open_tab("/"))
@@ -14,4 +25,63 @@ test "undoing a fresh start doesn't erase for good what another tab has entered 
   expect first.is_visible("Undo also took back your later changes.")
   first.click("Redo")
   expect second.value("Style name") == "Safari" and first.is_checked("Classic collar")
+}
+
+// Each of these is something that a person can make, and that one press can discard.
+type Made = time | arrangement | name
+
+fn make_more(tab: BrowserTab, made: Made) {
+  match made {
+    :time => enter_time(tab, "Seconds to trim threads", "33")
+    :arrangement => {
+      tab.click("Sewing line")
+      tab.click("Split station 2")
+    }
+    :name => {
+      tab.click("Order")
+      tab.type("Style name", "Safari")
+    }
+  }
+}
+
+fn are_same(made: Made, one: Job, other: Job) -> Bool {
+  match made {
+    :time => one.factory.own_times == other.factory.own_times
+    :arrangement => one.arrangements == other.arrangements
+    :name => one.order.name == other.order.name
+  }
+}
+
+fn discard_all(tab: BrowserTab, made: Made) {
+  buttons: List<Text> = match made {
+    :time => ["Operation times", "Reset 1 time of your own"]
+    :arrangement => ["Sewing line", "Balance automatically"]
+    :name => ["Start over"]
+  }
+
+  for button in buttons { tab.click(button) }
+}
+
+test "Undo brings work back, and whatever was made since is kept or can be had again" {
+  set_time_limit(120s)
+  (discarded, made_since) = (each(Made.all), each(Made.all))
+  tab = open_tab("/")
+  other = if each(false, true) { open_tab("/") } else { tab }
+  tab.click("Split station 13")
+  enter_time(tab, "Seconds to inspect", "44")
+  earlier = saved_job(tab)
+  discard_all(tab, discarded)
+  make_more(other, made_since)
+  later = saved_job(tab)
+
+  tab.click("Undo")
+  undone = saved_job(tab)
+  expect are_same(discarded, undone, earlier)
+  expect tab.is_visible("Redo") == not are_same(made_since, undone, later)
+  if not tab.is_visible("Redo") { return }
+
+  tab.click("Redo")
+  expect saved_job(tab) == later
+  tab.click("Undo")
+  expect saved_job(tab) == undone
 }
