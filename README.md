@@ -22,6 +22,8 @@ no server, and saves your work there. It's written in Stet, whose pages are expe
 - **Operation times** takes the factory's own times. Those that come with the page are plausible
   examples and weren't measured, so replace them before you quote a real price.
 - **Style sheet** has the minutes per shirt, the machines needed and the days to finish, to print.
+- A step that discards an arrangement, the times or the whole job offers **Undo** for ten seconds.
+  If that takes back anything entered since, in any tab, it says so and offers **Redo**.
 
 ## What it assumes
 
@@ -74,6 +76,8 @@ operations, machines and dependencies as they're written, and those are only tes
 - The list of machines needed has each kind that the line uses, with its count, and no other. The
   list of operations is the line's, in order, each with its station and machine (bulletin.stet).
 - Entering a time or a count changes that one alone, and adding a break keeps the others.
+- What's set aside for Undo or Redo is enough to have the job back as it was (inquiry.stet). That
+  they're offered is only tested.
 
 The proofs stop at the page. That a field stores what was typed, and that a view shows the figure
 that it was given, is only tested.

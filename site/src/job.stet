@@ -7,8 +7,8 @@ import widgets/toasts
 import ./rules/choice { Choice, differences }
 import ./rules/estimate { Order, Outcome, outcome_for }
 import ./rules/factory { Count, Factory, Resource, Shortage, example_factory }
-import ./rules/inquiry { Job }
-import ./rules/line { Line, Station }
+import ./rules/inquiry { Job, Work }
+import ./rules/line { Line }
 import ./rules/machine { Machine }
 import ./rules/operation { Operation, Seconds }
 import ./rules/shift as shifts { Break, Shift, example_shift }
@@ -68,13 +68,8 @@ pub fn set_seconds(operation: Operation, machine: Machine, seconds: Seconds) {
   @saved.change(job => job.factory.set_seconds(operation, machine, seconds))
 }
 
-pub action reset_times() {
-  overlap if running
-
-  before = @saved.change(job => replace(edit job.factory.own_times, Map()))
-  if await toasts.show_with_button("All the times are back to the examples.", "Undo") {
-    @saved.change(job => job.factory.own_times = copy before)
-  }
+pub fn reset_times() {
+  discard_for(:times(Map()), "All the times are back to the examples.")
 }
 
 pub fn supply(lacking: [Shortage]) {
@@ -92,22 +87,34 @@ pub fn change_break(id: Int, change: fn(edit Break)) {
   })
 }
 
-pub fn keep_arrangement(line: Line) { restore_arrangement(line.style, line.stations) }
-
-pub fn restore_arrangement(owner: Style, stations: List<Station>) {
-  @saved.change(job => job.arrangements[owner.as_sewn()] = copy stations)
+pub fn keep_arrangement(line: Line) {
+  @saved.change(job => job.arrangements[line.style.as_sewn()] = copy line.stations)
 }
 
-pub fn forget_arrangement() -> List<Station>? {
-  @saved.change(job => job.arrangements.swap_remove(job.style.as_sewn()))
+pub fn forget_arrangement() {
+  discard_for(:arrangement(@style, none), "Your arrangement was discarded.")
 }
 
-pub action start_over() {
+pub fn start_over() {
+  discard_for(:everything(example_job()), "Everything is back to the example.")
+}
+
+// Puts `fresh` in place of a person's work, and offers Undo. The job can change while that's on
+// offer, in this tab or another, so Undo may discard work too. It then offers Redo.
+action discard_for(fresh: Work, notice: Text) {
   overlap if running
 
-  before = @saved.change(job => replace(edit job, example_job()))
-  if before == example_job() { return }
-  if await toasts.show_with_button("Everything is back to the example.", "Undo") {
-    @saved.set(before)
+  var earlier = exchange(fresh)
+  if earlier == fresh { return }
+  while await toasts.show_with_button(notice, "Undo") {
+    later = exchange(earlier)
+    if later == fresh { return }
+    if not await toasts.show_with_button("Undo also took back your later changes.", "Redo") {
+      return
+    }
+
+    earlier = exchange(later)
   }
 }
+
+fn exchange(work: Work) -> Work { @saved.change(job => job.exchange(work)) }

@@ -7,11 +7,9 @@ pub const most_of_each = 200
 
 pub type Count = Int where 0 <= it <= most_of_each, "Enter a whole number from 0 to 200."
 
-pub data Factory {
-  operators: Count,
-  machines: Map<Machine, Count>,
-  own_times: Map<(Operation, Machine), Seconds> = Map(),
-}
+pub type OwnTimes = Map<(Operation, Machine), Seconds>
+
+pub data Factory { operators: Count, machines: Map<Machine, Count>, own_times: OwnTimes = Map() }
 
 pub Factory is Json
 

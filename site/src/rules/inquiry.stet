@@ -3,7 +3,7 @@ import json { Json }
 import ./arrange { arranged }
 import ./balance { balance }
 import ./estimate { Order, Outcome, is_for, is_on, outcome_for, outcome_on }
-import ./factory { Factory }
+import ./factory { Factory, OwnTimes }
 import ./line { Line, Station }
 import ./shift { Shift }
 import ./style { Style }
@@ -40,4 +40,35 @@ pub fn Job.line_by_hand(self, style: Style) -> Line? {
 
   stations = try @arrangements.get(style.as_sewn())
   arranged(style, @factory, stations) catch _ { return none }
+}
+
+// A part of the job that one press can discard.
+pub type Work =
+  | everything(Job)
+  | times(OwnTimes)
+  | arrangement(style: Style, stations: List<Station>?)
+
+// Puts this work in the job, and returns what was in its place.
+pub fn Job.exchange(edit self, take work: Work) -> Work {
+  match take work {
+    :everything(job) => :everything(replace(edit self, job))
+    :times(times) => :times(replace(edit @factory.own_times, times))
+    :arrangement(style, stations) => {
+      before = @arrangements.swap_remove(style.as_sewn())
+      if stations is some(kept) { @arrangements[style.as_sewn()] = kept }
+      :arrangement(style, before)
+    }
+  }
+}
+
+spec fn exchanged_and_back(job: Job, work: Work) -> Job {
+  var changed = job
+  removed = changed.exchange(work)
+  _ = changed.exchange(removed)
+  changed
+}
+
+// What an exchange returns is all that's needed to have the job as it was.
+pub proof fn exchange_loses_nothing(job: Job, work: Work) {
+  claim exchanged_and_back(job, work) == job
 }

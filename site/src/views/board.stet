@@ -63,21 +63,11 @@ view Heading() {
       }
     </p>
     if job.has_arrangement {
-      <button class="small" on.click={forget_arrangement()}>
+      <button class="small" on.click={job.forget_arrangement()}>
         <Icon name={icons.wand_sparkles}/>"Balance automatically"
       </button>
     }
   </header>
-}
-
-action forget_arrangement() {
-  overlap if running
-
-  style = job.style
-  stations = job.forget_arrangement() else return
-  if await toasts.show_with_button("Your arrangement was discarded.", "Undo") {
-    job.restore_arrangement(style, stations)
-  }
 }
 
 view CardHeading(line: Line, station: Station, at: Size) {
