@@ -138,3 +138,17 @@ test "Undo gives an arrangement back to its own style, whichever is chosen by th
 
   expect tab.texts(css(".amount"))[1] == "525"
 }
+
+test "a change to the automatic line doesn't wipe out an arrangement that was set aside" {
+  tab = open_tab("/")
+  for button in ["Split station 13", "Split station 1", "Factory", "Fusing press: one fewer"] {
+    tab.click(button)
+  }
+
+  tab.click("Split station 2")
+  expect tab.is_visible("That replaced your earlier arrangement.")
+  tab.click("Undo")
+  tab.click("Fusing press: one more")
+  expect operations_at(tab, 2) == ["Fuse front placket"]
+    and operations_at(tab, 15) == ["Hem bottom"]
+}
