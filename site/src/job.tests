@@ -1,5 +1,5 @@
 import json
-import test_tabs { BrowserTab, open_tab }
+import test_tabs { BrowserTab, css, open_tab }
 
 with test_tabs
 
@@ -84,4 +84,45 @@ test "Undo brings work back, and whatever was made since is kept or can be had a
   expect saved_job(tab) == later
   tab.click("Undo")
   expect saved_job(tab) == undone
+}
+
+type Step = split | drag | fewer_presses | more_presses | one_pocket | two_pockets
+
+fn take_step(tab: BrowserTab, step: Step) {
+  match step {
+    :split => tab.click(css(".workstation:last-child header button"))
+    :drag => {
+      tab.focus("Move Fuse collar")
+      for key in ["space", "down", "space"] { tab.press(key) }
+    }
+    :fewer_presses | :more_presses => {
+      tab.click("Factory")
+      tab.type("Fusing press", if step == :more_presses { "2" } else { "1" })
+      tab.press("enter")
+    }
+    :one_pocket | :two_pockets => {
+      tab.click("Shirt")
+      tab.click(if step == :one_pocket { "One pocket" } else { "Two pockets" })
+    }
+  }
+}
+
+test "an arrangement that isn't on the board is never lost without an Undo" {
+  set_time_limit(120s)
+  steps = [
+    each(Step.fewer_presses, Step.more_presses),
+    each(Step.one_pocket, Step.two_pockets),
+    each(Step.split, Step.drag),
+  ]
+  tab = open_tab("/")
+  tab.click("Split station 1")
+  for step in steps {
+    before = saved_job(tab)
+    shown = if tab.is_visible("Line arranged by hand") { some(before.style) } else { none }
+    take_step(tab, step)
+    if tab.is_visible("Undo") { tab.click("Undo") }
+    for owner, stations in before.arrangements {
+      expect owner == shown or saved_job(tab).arrangements.get(owner) == stations
+    }
+  }
 }
