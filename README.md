@@ -23,7 +23,8 @@ no server, and saves your work there. It's written in Stet, whose pages are expe
   examples and weren't measured, so replace them before you quote a real price.
 - **Style sheet** has the minutes per shirt, the machines needed and the days to finish, to print.
 - A step that discards an arrangement, the times or the whole job offers **Undo** for ten seconds.
-  If that takes back anything entered since, in any tab, it says so and offers **Redo**.
+  If that takes back anything entered since, in any tab, it says so and offers **Redo**. An
+  arrangement that no longer fits the factory is kept until you discard it or make another.
 
 ## What it assumes
 

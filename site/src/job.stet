@@ -88,7 +88,14 @@ pub fn change_break(id: Int, change: fn(edit Break)) {
 }
 
 pub fn keep_arrangement(line: Line) {
-  @saved.change(job => job.arrangements[line.style.as_sewn()] = copy line.stations)
+  arrangement = Work.arrangement(line.style, line.stations)
+
+  // While a saved arrangement doesn't fit the factory, the line being changed is the automatic one.
+  if @has_arrangement and not is_by_hand(line.style) {
+    discard_for(arrangement, "That replaced your earlier arrangement.")
+  } else {
+    _ = exchange(arrangement)
+  }
 }
 
 pub fn forget_arrangement() {
