@@ -76,3 +76,15 @@ test "a count that makes no sense changes nothing" {
     expect tab.texts(css(".amount"))[1] == "600"
   }
 }
+
+test "the advice allows for an arrangement that the addition would bring back" {
+  tab = factory_tab()
+  for button in ["Split station 13", "Split station 1", "Fusing press: one fewer"] {
+    tab.click(button)
+  }
+
+  // With a second press, the automatic line would make 600, but the saved arrangement fits again.
+  expect tab.texts(css(".advice")) == ["Add 1 fusing machine for 525 a day"]
+  tab.click(css(".advice"))
+  expect tab.texts(css(".amount"))[1] == "525"
+}
