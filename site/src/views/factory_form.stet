@@ -2,7 +2,7 @@
 import icons { Icon }
 import ../job
 import ../rules/balance { needs_to_speed_up }
-import ../rules/estimate { Estimate, outcome_for }
+import ../rules/estimate { Estimate }
 import ../rules/factory { Count, Resource, most_of_each }
 import ../rules/line { machines_in, operators_in }
 import ../rules/machine { Machine }
@@ -72,7 +72,7 @@ pub view Advice(estimate: Estimate) {
   live larger = job.factory.supplied_with(@needs)
 
   factory = @larger else return
-  faster = outcome_for(job.style, factory, job.shift, job.order).estimate() else return
+  faster = job.outcome_in(factory).estimate() else return
 
   if faster.shirts_a_day > estimate.shirts_a_day {
     <button class="small advice" on.click={job.supply(@needs)}>
