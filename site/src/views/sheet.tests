@@ -99,3 +99,14 @@ test "an operator with no station isn't counted at one, but is in the cost" {
   expect tab.texts(css(".facts dd"))[2] == "41"
   expect tab.has_text(css(".working"), "for 42 operators")
 }
+
+test "a buyer isn't told that a second pocket costs what a slow arrangement does" {
+  tab = open_tab("/")
+  tab.click("Split station 13")
+  tab.click("See the style sheet")
+
+  // On automatic lines the pocket adds 9.0¢. The split accounts for the rest.
+  expect tab.texts(css(".against-quote")) == [
+    "This version adds 27.0¢ a shirt. One pocket → Two pockets. It takes 1.56 minutes more work, and the line loses 121 shirts a day. The order ends 4 working days later and costs $3,240 more. This line was arranged by hand, which may account for some of that.",
+  ]
+}
