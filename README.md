@@ -14,6 +14,8 @@ no server, and saves your work there. It's written in Stet, whose pages are expe
 
 - **Shirt.** Each tile says how many shirts a day it would gain or lose. The figures are compared
   with the quote, and what's new since then is amber. "Make this the quote" moves that baseline.
+  If either line was arranged by hand, the comparison says so, and doesn't put its cost down to a
+  pocket.
 - **Factory** has the line's operators and machines. **Order** has the quantity, the cost of an
   operator's day, the shift, its breaks and the efficiency.
 - **Sewing line** has a bar for each station, with the slowest in red, and offers the smallest

@@ -20,6 +20,7 @@ pub Order is Json
 // Only this file can make an Estimate, so these claims hold of any that the page shows.
 pub type Estimate {
   pub readonly line: Line,
+  pub readonly is_by_hand: Bool,
   pub readonly shift: Shift,
   pub readonly order: Order,
   pub readonly pace: Pace,
@@ -101,6 +102,7 @@ pub spec fn is_on(outcome: Outcome, line: Line, shift: Shift) -> Bool {
 pub fn outcome_for(style: Style, factory: Factory, shift: Shift, order: Order) -> Outcome {
   claim is_for(result, style, factory, shift, order)
   claim if balance(style, factory) returns line { is_on(result, line, shift) }
+  claim if result is :ready(estimate) { not estimate.is_by_hand }
 
   line = balance(style, factory) catch fault {
     :short_of(lacking) = fault else panic("the balancer broke a rule")
@@ -110,9 +112,10 @@ pub fn outcome_for(style: Style, factory: Factory, shift: Shift, order: Order) -
   outcome_on(line, shift, order)
 }
 
-pub fn outcome_on(line: Line, shift: Shift, order: Order) -> Outcome {
+pub fn outcome_on(line: Line, shift: Shift, order: Order, is_by_hand: Bool = false) -> Outcome {
   claim is_for(result, line.style, line.factory, shift, order)
   claim is_on(result, line, shift)
+  claim if result is :ready(estimate) { estimate.is_by_hand == is_by_hand }
 
   a_day = shirts_a_day(line, shift)
   if a_day < 1 { return :no_time }
@@ -137,6 +140,7 @@ pub fn outcome_on(line: Line, shift: Shift, order: Order) -> Outcome {
   order_cents = taken.cost(line.factory.operators * order.day_rate.units)
   :ready(Estimate {
     line,
+    is_by_hand,
     shift,
     order,
     pace,

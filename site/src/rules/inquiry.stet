@@ -30,7 +30,12 @@ pub fn Job.outcome(self, style: Style) -> Outcome {
     is_on(result, line, @shift)
   }
 
-  if @line_by_hand(style) is some(line) { return outcome_on(line, @shift, @order) }
+  claim if result is :ready(estimate) { estimate.is_by_hand == (@line_by_hand(style) is not none) }
+
+  if @line_by_hand(style) is some(line) {
+    return outcome_on(line, @shift, @order, is_by_hand: true)
+  }
+
   outcome_for(style, @factory, @shift, @order)
 }
 

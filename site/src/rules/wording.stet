@@ -117,11 +117,10 @@ pub fn change_list(quoted: Style, style: Style) -> List<Text> {
 
 pub fn headline(quoted: Estimate, now: Estimate) -> Text {
   (before, after) = (quoted.line.style, now.line.style)
-  subject = if before.pockets == :one and after == Style { ..before, pockets: :two } {
-    "A second pocket"
-  } else {
-    "This version"
-  }
+  is_just_a_pocket = before.pockets == :one
+    and after == Style { ..before, pockets: :two }
+    and not (quoted.is_by_hand or now.is_by_hand)
+  subject = if is_just_a_pocket { "A second pocket" } else { "This version" }
 
   change = now.shirt_mills - quoted.shirt_mills
   if change == 0 { return "{subject} leaves the cost of a shirt as it was." }
@@ -129,7 +128,16 @@ pub fn headline(quoted: Estimate, now: Estimate) -> Text {
 }
 
 pub fn explanation(quoted: Estimate, now: Estimate) -> Text {
-  "{work_clause(quoted, now)}, and {output_clause(quoted, now)}. {order_sentence(quoted, now)}"
+  effect = "{work_clause(quoted, now)}, and {output_clause(quoted, now)}. {order_sentence(quoted, now)}"
+  lines = arranged_lines(quoted.is_by_hand, now.is_by_hand) else return effect
+  "{effect} {lines} arranged by hand, which may account for some of that."
+}
+
+table arranged_lines(is_quote_by_hand: Bool, is_now_by_hand: Bool) -> Str? {
+  false | false => none
+  false | true  => "This line was"
+  true  | false => "The quote’s line was"
+  true  | true  => "Both lines were"
 }
 
 fn work_clause(quoted: Estimate, now: Estimate) -> Text {

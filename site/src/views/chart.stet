@@ -149,7 +149,7 @@ view StationDetail(estimate: Estimate, at: Size, slowest: [Size]) {
       "It can make {capacity(line, station, estimate.shift).with_commas()} a day"
       if slowest.has(at) { ", and so the line can make no more." } else { "." }
     </p>
-    if slowest.has(at) and not job.is_by_hand(job.style) {
+    if slowest.has(at) and not estimate.is_by_hand {
       <div class="remedy"><Advice estimate={estimate}/></div>
     }
   </section>
