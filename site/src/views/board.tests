@@ -152,3 +152,24 @@ test "a change to the automatic line doesn't wipe out an arrangement that was se
   expect operations_at(tab, 2) == ["Fuse front placket"]
     and operations_at(tab, 15) == ["Hem bottom"]
 }
+
+test "a factory that only another order would fit isn't told that it can't make the shirt" {
+  tab = open_board()
+  for button in ["One pocket", "Factory"] { tab.click(button) }
+  tab.type("Operators", "13")
+  tab.press("enter")
+  refusal = tab.texts(css(".answer h2, .answer p"))
+
+  // Two moves close a station, and then 13 operators do make the shirt.
+  tab.click("Add 1 operator")
+  drag(tab, "Hem collar band", "Topstitch collar")
+  drag(tab, "Runstitch collar", "Hem cuffs")
+  tab.click("Operators: one fewer")
+  expect tab.value("Operators") == "13" and tab.texts(css(".amount"))[1] == "90"
+
+  expect refusal == [
+    "The automatic line is too big for this factory.",
+    "It needs 14 operators, and the factory has 13.",
+    "Another order of work may need less. To try one, add what’s lacking, arrange the line by hand, and then put the counts back.",
+  ]
+}
