@@ -51,7 +51,9 @@ fn working_day(number: Int) -> time.Date? { shifts.last_day(try @start, number) 
 pub fn outcome_of(candidate: Style) -> Outcome { @saved.value.outcome(candidate) }
 
 // What the page would show if the factory were this one.
-pub fn outcome_in(other: Factory) -> Outcome { Job { ..@saved.value, factory: other }.outcome(@style) }
+pub fn outcome_in(other: Factory) -> Outcome {
+  Job { ..@saved.value, factory: other }.outcome(@style)
+}
 
 pub fn is_by_hand(candidate: Style) -> Bool { @saved.value.line_by_hand(candidate) is not none }
 

@@ -128,7 +128,8 @@ pub fn headline(quoted: Estimate, now: Estimate) -> Text {
 }
 
 pub fn explanation(quoted: Estimate, now: Estimate) -> Text {
-  effect = "{work_clause(quoted, now)}, and {output_clause(quoted, now)}. {order_sentence(quoted, now)}"
+  effect =
+    "{work_clause(quoted, now)}, and {output_clause(quoted, now)}. {order_sentence(quoted, now)}"
   lines = arranged_lines(quoted.is_by_hand, now.is_by_hand) else return effect
   "{effect} {lines} arranged by hand, which may account for some of that."
 }

@@ -1,6 +1,7 @@
 // The tiles from which a style is put together.
 import ../job
 import ../rules/choice { Choice, Question }
+import ../rules/obstacle { obstacle_to }
 import ../rules/style { Style }
 import ../rules/wording
 import ./shirt { SeamSection, Shirt }
@@ -46,10 +47,12 @@ view Tile(question: Question, choice: Choice) {
 
 // What this style would do to the output of the one that's chosen now.
 view Effect(style: Style) {
-  live output = job.outcome_of(style).estimate()?.shirts_a_day
+  live outcome = job.outcome_of(style)
 
-  match (job.outcome.estimate()?.shirts_a_day, @output) {
-    (_, none) => <span class="loss">"can’t make"</span>
+  match (job.outcome.estimate()?.shirts_a_day, @outcome.estimate()?.shirts_a_day) {
+    (_, none) => if obstacle_to(@outcome) is some(obstacle) {
+      <span class="loss">{obstacle.brief}</span>
+    }
     (none, some(shirts)) => <span class="gain">"{shirts.with_commas()} a day"</span>
     (some(now), some(shirts)) if shirts == now => "no change"
     (some(now), some(shirts)) => <span class={if shirts > now { "gain" } else { "loss" }}>

@@ -1,5 +1,6 @@
 // On a phone the sketch is out of sight while details are chosen, so this strip stands in for it.
 import ../job
+import ../rules/obstacle { obstacle_to }
 import ../rules/wording
 import ./shirt { Shirt }
 
@@ -10,8 +11,8 @@ pub view Ticker() {
       <span><b>{estimate.shirts_a_day.with_commas()}</b>"a day"</span>
       <span><b>{estimate.days.with_commas()}</b>"working days"</span>
       <span><b>{wording.dollars(estimate.shirt_mills)}</b>"a shirt"</span>
-    } else {
-      <span class="danger">"It can’t be made like this."</span>
+    } else if obstacle_to(job.outcome) is some(obstacle) {
+      <span class="danger">{obstacle.heading}</span>
     }
   </div>
 }

@@ -3,6 +3,7 @@ import icons { Icon }
 import ../job
 import ../rules/estimate { Estimate }
 import ../rules/factory { Shortage }
+import ../rules/obstacle { obstacle_to }
 import ../rules/wording
 
 pub view Verdict() {
@@ -23,13 +24,11 @@ pub view Verdict() {
       }
     </ul>
     <div class="answer" aria-live="polite">
+      if obstacle_to(job.outcome) is some(obstacle) { <h2 class="problem">{obstacle.heading}</h2> }
       match job.outcome {
         :ready(estimate) => <Answer now={estimate}/>
         :short_of(lacking) => <Shortages lacking={lacking}/>
-        :no_time => {
-          <h2 class="problem">"The shift has no time for a shirt."</h2>
-          <p>"Shorten the breaks or lengthen the shift, on the Order tab."</p>
-        }
+        :no_time => <p>"Shorten the breaks or lengthen the shift, on the Order tab."</p>
       }
     </div>
     if job.outcome is :ready(estimate) {
@@ -58,14 +57,13 @@ view Answer(now: Estimate) {
     <h2>"This shirt costs {wording.dollars(now.shirt_mills)} to sew."</h2>
     if job.changes.is_empty() {
       <p>"Choose any other detail to see what it would do to the line, the days and the cost."</p>
-    } else {
-      <p>"The factory can’t make the quoted style, so there’s nothing to compare it with."</p>
+    } else if obstacle_to(job.outcome_of(job.quoted)) is some(obstacle) {
+      <p>"{obstacle.of_quote}, so there’s nothing to compare it with."</p>
     }
   }
 }
 
 view Shortages(lacking: [Shortage]) {
-  <h2 class="problem">"The factory can’t make this shirt."</h2>
   for at, shortage in lacking key at { <p>{wording.shortage_sentence(shortage)}</p> }
   <button class="primary remedy" on.click={job.supply(lacking)}>
     "Add {wording.additions(lacking)}"
