@@ -93,7 +93,9 @@ that it was given, is only tested.
   dependencies form a circle. Each operation's machine, and each part's total time, are tested too.
 - That the balancer finds a line whenever one in the operations' listed order fits the factory, and
   that it's the fastest of those. It's compared with plain models. A line in another order may be
-  faster, or may fit a factory that the page says can't make the shirt.
+  faster, or may fit a smaller factory.
+- That the page says "can't make" only if the factory has none at all of something that the shirt
+  needs. Otherwise it says that the automatic line is too big.
 - That a move by hand is made as asked unless it breaks a rule, and that a saved arrangement is used
   for as long as it fits the factory.
 - That on a balanced line, a second pocket never raises the output, and another operator or machine

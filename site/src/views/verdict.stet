@@ -3,7 +3,7 @@ import icons { Icon }
 import ../job
 import ../rules/estimate { Estimate }
 import ../rules/factory { Shortage }
-import ../rules/obstacle { obstacle_to }
+import ../rules/obstacle { Obstacle, obstacle_to }
 import ../rules/wording
 
 pub view Verdict() {
@@ -65,6 +65,12 @@ view Answer(now: Estimate) {
 
 view Shortages(lacking: [Shortage]) {
   for at, shortage in lacking key at { <p>{wording.shortage_sentence(shortage)}</p> }
+  if obstacle_to(job.outcome) == Obstacle.too_small {
+    <p>
+      "Another order of work may need less. To try one, add what’s lacking, arrange the line by hand, "
+      "and then put the counts back."
+    </p>
+  }
   <button class="primary remedy" on.click={job.supply(lacking)}>
     "Add {wording.additions(lacking)}"
   </button>
