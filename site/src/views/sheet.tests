@@ -1,5 +1,5 @@
 import csv
-import test_tabs { BrowserTab, css, open_tab }
+import test_tabs { BrowserTab, css, open_tab, wait }
 
 with test_tabs
 
@@ -109,4 +109,13 @@ test "a buyer isn't told that a second pocket costs what a slow arrangement does
   expect tab.texts(css(".against-quote")) == [
     "This version adds 27.0¢ a shirt. One pocket → Two pockets. It takes 1.56 minutes more work, and the line loses 121 shirts a day. The order ends 4 working days later and costs $3,240 more. This line was arranged by hand, which may account for some of that.",
   ]
+}
+
+// A test's clock starts on Monday, March 1.
+test "a page that was left open doesn't have the sewing start in the past" {
+  tab = open_tab("/")
+  tab.click("See the style sheet")
+  expect tab.texts(css(".facts dd"))[5] == "Mar 1, 2027 to Mar 24, 2027"
+  wait(72h)
+  expect tab.texts(css(".facts dd"))[5] == "Mar 4, 2027 to Mar 28, 2027"
 }
