@@ -1,4 +1,4 @@
-import test_tabs { css, open_tab }
+import test_tabs { css, open_blank_tab, open_tab, wait }
 
 with test_tabs
 
@@ -84,6 +84,23 @@ test "two tabs keep each other's changes" {
   for tab in [first, second] {
     expect tab.texts(css(".sketch .words"))[..3] == ["Band", "Plain", "French"]
   }
+}
+
+test "a page that was left open shows just what a fresh one does, with a start date or without" {
+  set_time_limit(120s)
+  tab = open_blank_tab()
+  tab.set_time_zone(each("Asia/Dhaka", "America/Los_Angeles"))
+  tab.visit("/")
+  tab.click("Order")
+  if each(false, true) { tab.type("Sewing starts", "2027-03-02") }
+  tab.click("Style sheet")
+
+  wait(each(20h, 100h))
+  left_open = tab.screen()
+  tab.reload()
+  tab.click("Order")
+  tab.click("Style sheet")
+  expect left_open == tab.screen()
 }
 
 test "a saved arrangement that has been tampered with is never used" {
