@@ -17,7 +17,8 @@ no server, and saves your work there. It's written in Stet, whose pages are expe
   If either line was arranged by hand, the comparison says so, and doesn't put its cost down to a
   pocket.
 - **Factory** has the line's operators and machines. **Order** has the quantity, the cost of an
-  operator's day, the shift, its breaks and the efficiency.
+  operator's day, the shift, its breaks and the efficiency. Sewing starts today until you enter a
+  date.
 - **Sewing line** has a bar for each station, with the slowest in red, and offers the smallest
   addition that would speed it up. Point at a bar to see its work on the sketch. Below it, drag
   operations between stations. A move that would break a rule is refused, with the reason.

@@ -42,6 +42,14 @@ pub live balanced_output = outcome_for(@style, @factory, @shift, @order).estimat
 
 var today = locale.local_date(Clock.now())
 
+// One long wait for midnight would run late on a laptop that slept through some of it.
+task follow_calendar {
+  loop {
+    await sleep(1m)
+    @today = locale.local_date(Clock.now())
+  }
+}
+
 pub live start = if @order.start is none { @today } else { @order.start }
 pub live first_day = working_day(1)
 pub live last_day = if @outcome is :ready(estimate) { working_day(estimate.days) } else { none }

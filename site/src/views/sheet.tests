@@ -113,6 +113,7 @@ test "a buyer isn't told that a second pocket costs what a slow arrangement does
 
 // A test's clock starts on Monday, March 1.
 test "a page that was left open doesn't have the sewing start in the past" {
+  set_time_limit(120s)
   tab = open_tab("/")
   tab.click("See the style sheet")
   expect tab.texts(css(".facts dd"))[5] == "Mar 1, 2027 to Mar 24, 2027"
