@@ -120,3 +120,13 @@ test "a page that was left open doesn't have the sewing start in the past" {
   wait(72h)
   expect tab.texts(css(".facts dd"))[5] == "Mar 4, 2027 to Mar 28, 2027"
 }
+
+test "the sheet says how much of the last day the cost is for" {
+  tab = open_sheet()
+  tab.type("Shirts ordered", "300")
+  tab.press("enter")
+
+  // 300 ÷ 600 + 28 ÷ 465 is 0.5602 of a day, and a whole day would cost 42 × $18 = $756.
+  expect tab.texts(css(".facts dd"))[4] == "1" and tab.texts(css(".facts dd"))[7] == "$424"
+  expect tab.has_text(css(".working"), "The order keeps the line for 0.561 working days")
+}
