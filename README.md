@@ -66,8 +66,8 @@ operations, machines and dependencies as they're written, and those are only tes
   shift less all its breaks, and in no more than eight hours.
 - The days are the fewest in which the line can fill and then make the whole order at that rate. No
   station has to work through a break or do overtime to finish in them.
-- The cost is that time for all the operators, rounded up to a cent. A shirt's share is to the
-  nearest tenth of a cent.
+- The cost is the time to fill and make the order, for all the operators, rounded up to a cent. Only
+  the part of the last day that's used is counted. A shirt's share is to the nearest tenth of a cent.
 
 **Proved** of what goes into an estimate, and what's listed from it:
 

@@ -60,6 +60,8 @@ pub fn line_time(quantity: Quantity, a_day: Int, filling_minutes: Size, shift: S
 
 pub fn LineTime.whole_days(self) -> Int { @parts.ceil_div(@parts_a_day) }
 
+pub fn LineTime.thousandths(self) -> Int { (1000 * @parts).ceil_div(@parts_a_day) }
+
 pub fn LineTime.cost(self, cents_a_day: Int) -> Int {
   (cents_a_day * @parts).ceil_div(@parts_a_day)
 }

@@ -4,6 +4,7 @@ import ./estimate { Estimate }
 import ./factory { Resource, Shortage }
 import ./line { Fault, most_operations }
 import ./pace { Pace }
+import ./promise { line_time }
 import ./shift { Shift }
 import ./style { Style }
 
@@ -28,9 +29,11 @@ pub fn hours(total_minutes: Int) -> Text {
 
 pub fn whole_dollars(cents: Int) -> Int { (cents + 50) / 100 }
 
-pub fn dollars(mills: Int) -> Text {
-  "${(mills / 1000).with_commas()}.{(mills % 1000).zero_pad(3)}"
+fn from_thousandths(count: Int) -> Text {
+  "{(count / 1000).with_commas()}.{(count % 1000).zero_pad(3)}"
 }
+
+pub fn dollars(mills: Int) -> Text { "${from_thousandths(mills)}" }
 
 // A small sum is easier to read in cents.
 pub fn cents(mills: Int) -> Text {
@@ -87,13 +90,15 @@ pub fn working(estimate: Estimate) -> List<Text> {
   (shift, order) = (estimate.shift, estimate.order)
   shirts = order.quantity.with_noun("shirt", "shirts")
   days = estimate.days.with_noun("working day", "working days")
+  taken = line_time(order.quantity, estimate.shirts_a_day, estimate.filling_minutes, shift)
   [
     "The shift is {hours(shift.minutes)}. {day_sentence(shift)}",
     "The slowest station finishes a shirt every {seconds_each(estimate.pace)}. "
       + "At {shift.efficiency}% efficiency, that’s {estimate.shirts_a_day.with_commas()} a day.",
     "The line takes {hours(estimate.filling_minutes)} to fill, and then makes {shirts}, "
       + "in {days} all told. Fridays are off, and public holidays aren’t counted.",
-    "The cost is that time for {estimate.line.factory.operators} operators at ${order.day_rate} a day. "
+    "The order keeps the line for {from_thousandths(taken.thousandths())} working days. "
+      + "The cost is that time for {estimate.line.factory.operators} operators at ${order.day_rate} a day. "
       + "It leaves out cloth, trims, cutting, pressing and packing.",
   ]
 }

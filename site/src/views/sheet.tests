@@ -27,7 +27,7 @@ test "the sheet has the order's figures, and shows how they're worked out" {
     "The shift is 9 h. That’s 7 h 45 min of sewing and 1 h 15 min of breaks.",
     "The slowest station finishes a shirt every 37.2 s. At 80% efficiency, that’s 600 a day.",
     "The line takes 28 min to fill, and then makes 12,000 shirts, in 21 working days all told. Fridays are off, and public holidays aren’t counted.",
-    "The cost is that time for 42 operators at $18.00 a day. It leaves out cloth, trims, cutting, pressing and packing.",
+    "The order keeps the line for 20.061 working days. The cost is that time for 42 operators at $18.00 a day. It leaves out cloth, trims, cutting, pressing and packing.",
   ]
   expect tab.has_text(
     css(".against-quote"),
