@@ -57,3 +57,14 @@ test "every operation is listed, and the table fits a laptop's screen" {
   expect tab.count(css("tbody tr")) == 45
   expect not tab.overflows_horizontally(css(".panel :has(> table)"))
 }
+
+test "a mistyped time that sends the work to another machine can be mended by itself" {
+  tab = times_for("")
+  enter(tab, "Seconds to inspect", "44")
+  enter(tab, "Seconds to fell side seams", "480")
+  expect tab.value("Seconds to fell side seams") == "108"
+
+  enter(tab, "Seconds to fell side seams (Feed-off-the-arm)", "48")
+  expect tab.value("Seconds to fell side seams") == "48" and tab.value("Seconds to inspect") == "44"
+  expect tab.count(css(".unused")) == 0
+}
