@@ -1,4 +1,8 @@
+import json
 import test_tabs { BrowserTab, css, open_tab }
+import ../rules/inquiry { Job }
+import ../rules/machine { Machine }
+import ../rules/operation { operations_for }
 
 with test_tabs
 
@@ -67,4 +71,32 @@ test "a mistyped time that sends the work to another machine can be mended by it
   enter(tab, "Seconds to fell side seams (Feed-off-the-arm)", "48")
   expect tab.value("Seconds to fell side seams") == "48" and tab.value("Seconds to inspect") == "44"
   expect tab.count(css(".unused")) == 0
+}
+
+test "every time that was entered for this shirt has a field, whichever machine does the work" {
+  set_time_limit(120s)
+  tab = times_for("")
+  enter(tab, "Seconds to inspect", "44")
+  var saved = json.decode<Job>(tab.stored(:local, "shirt-line") else panic("the time was saved"))
+  saved.factory.machines[:pocket_setter] = each(0, 2)
+
+  // No example time is this long, and no two of these are the same.
+  var seconds = 200
+  step = each(1, -1)
+  for operation in operations_for(saved.style) {
+    for machine in Machine.all {
+      if operation.seconds_on(machine) is none { continue }
+      saved.factory.set_seconds(operation, machine, Seconds(seconds))
+      seconds += step
+    }
+  }
+
+  tab.store(:local, "shirt-line", json.encode(saved))
+  expect tab.count(css(".time input")) == saved.factory.own_times.size
+  for (operation, machine), own in saved.factory.own_times {
+    field = "Seconds to {operation.label.lower_ascii()}"
+    expect [field, "{field} ({machine.label})"].any(
+      it => tab.is_visible(it) and tab.value(it) == "{own}"
+    )
+  }
 }
