@@ -23,7 +23,8 @@ no server, and saves your work there. It's written in Stet, whose pages are expe
   addition that would speed it up. Point at a bar to see its work on the sketch. Below it, drag
   operations between stations. A move that would break a rule is refused, with the reason.
 - **Operation times** takes the factory's own times. Those that come with the page are plausible
-  examples and weren't measured, so replace them before you quote a real price.
+  examples and weren't measured, so replace them before you quote a real price. A time of yours for
+  a machine that the line passes over stays in its row, marked as not used.
 - **Style sheet** has the minutes per shirt, the machines needed and the days to finish, to print.
 - A step that discards an arrangement, the times or the whole job offers **Undo** for ten seconds.
   If that takes back anything entered since, in any tab, it says so and offers **Redo**. An

@@ -3,7 +3,8 @@ import extra/data_table { column }
 import ../job
 import ../rules/bulletin { Entry }
 import ../rules/line { Line }
-import ../rules/operation { Seconds }
+import ../rules/machine { Machine }
+import ../rules/operation { Operation, Seconds }
 import ./entry { in_range }
 
 pub view Times(line: Line) {
@@ -39,7 +40,7 @@ pub view Times(line: Line) {
     <data_table.Table table={@table} label="Operations" class="in-pane">
       view cell(entry, field) {
         match field {
-          "seconds" => <TimeField entry={entry}/>
+          "seconds" => <TimeCell entry={entry}/>
           "name" => {
             {entry.name}
             if not job.quoted.has(entry.operation.detail) { " " <mark>"new"</mark> }
@@ -51,29 +52,46 @@ pub view Times(line: Line) {
   </div>
 }
 
-view TimeField(entry: Entry) {
-  live label = "Seconds to {entry.name.lower_ascii()}"
+view TimeCell(entry: Entry) {
+  label = "Seconds to {entry.name.lower_ascii()}"
 
+  <TimeField
+    label={label}
+    operation={entry.operation}
+    machine={entry.machine}
+    seconds={entry.seconds}
+  />
+
+  // A time can send its work to another machine, and still has to be there to mend.
+  for machine in Machine.all if machine != entry.machine {
+    seconds = job.factory.own_times.get((entry.operation, machine)) else continue
+    <div class="unused">
+      <small>"{machine.label}, not used"</small>
+      <TimeField
+        label="{label} ({machine.label})"
+        operation={entry.operation}
+        machine={machine}
+        seconds={seconds}
+      />
+    </div>
+  }
+}
+
+view TimeField(label: Str, operation: Operation, machine: Machine, seconds: Seconds) {
   fn enter(typed: Int) {
-    seconds = in_range<Seconds>(@label, "{typed}") else return
-    job.set_seconds(entry.operation, entry.machine, seconds)
+    job.set_seconds(operation, machine, in_range<Seconds>(label, "{typed}") else return)
   }
 
   <span class="time">
-    if entry.operation.seconds_on(entry.machine) is some(standard) and standard != entry.seconds {
+    if operation.seconds_on(machine) is some(standard) and standard != seconds {
       <button
         class="link"
-        aria-label="Reset {entry.name} to {standard} seconds"
-        on.click={job.set_seconds(entry.operation, entry.machine, standard)}
+        aria-label="Reset {operation.label} to {standard} seconds"
+        on.click={job.set_seconds(operation, machine, standard)}
       >
         "Reset to {standard}"
       </button>
     }
-    <input
-      inputmode="numeric"
-      aria-label={@label}
-      value={Int(entry.seconds)}
-      on.change={enter(value)}
-    />
+    <input inputmode="numeric" aria-label={label} value={Int(seconds)} on.change={enter(value)}/>
   </span>
 }
