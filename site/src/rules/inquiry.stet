@@ -1,7 +1,7 @@
 // All that a merchandiser has entered about a buyer's inquiry, and the figures that follow from it.
 import json { Json }
 import ./arrange { arranged }
-import ./balance { balance }
+import ./balance { balance, has_same_work }
 import ./estimate { Order, Outcome, is_for, is_on, outcome_for, outcome_on }
 import ./factory { Factory, OwnTimes }
 import ./line { Line, Station }
@@ -42,6 +42,11 @@ pub fn Job.outcome(self, style: Style) -> Outcome {
 // A saved arrangement is checked each time, since the factory may have changed since it was made.
 pub fn Job.line_by_hand(self, style: Style) -> Line? {
   claim if result is some(line) { line.style == style and identical(line.factory, @factory) }
+
+  // It's the arrangement that was saved for this style, and not just any line that would do.
+  claim if result is some(line) {
+    @arrangements.get(style.as_sewn()) is some(saved) and has_same_work(line.stations, saved)
+  }
 
   stations = try @arrangements.get(style.as_sewn())
   arranged(style, @factory, stations) catch _ { return none }
