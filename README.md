@@ -109,7 +109,7 @@ that it was given, is only tested.
 typed outside it is refused with that range. Text that the field can't read as a number, such as 4.5
 operators, gets only "This isn't valid."
 
-The printed layout was only checked by hand.
+It's tested that the sheet alone is printed, and fits a page's width. Where its pages break isn't.
 
 ## Stet's parts
 

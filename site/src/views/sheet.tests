@@ -130,3 +130,16 @@ test "the sheet says how much of the last day the cost is for" {
   expect tab.texts(css(".facts dd"))[4] == "1" and tab.texts(css(".facts dd"))[7] == "$424"
   expect tab.has_text(css(".working"), "The order keeps the line for 0.561 working days")
 }
+
+test "the sheet is all that's printed, and it fits the width of a page" {
+  tab = open_sheet()
+  tab.click("Start over")
+  others = [css(".inputs"), css(".masthead"), css(".overview"), "Print", "Sewing line", "Undo"]
+  expect others.all(it => tab.is_visible(it))
+
+  tab.resize(720, 1000)
+  tab.set_printing(true)
+  expect others.filter(it => tab.is_visible(it)) == []
+  boxes = tab.bounding_boxes(css(".sheet :is(table, dd, li, svg.sketch)"))
+  expect boxes.size > 10 and boxes.all(it => it.x >= 0.0 and it.x + it.width <= 720.0)
+}
