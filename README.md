@@ -10,6 +10,23 @@ no server, and saves your work there. It's written in Stet, whose pages are expe
     stet test           # runs the tests, some of which need Chromium
     stet release        # writes the site to site/dist
 
+## Questions for the owner
+
+- **Should the balancer try other orders of work?** It keeps to the listed order, so that an added
+  pocket can never look faster by luck. Other orders can do better. In the example factory, one makes
+  669 one-pocket shirts a day and not 646, and another needs 13 operators and not 14. So a detail's
+  cost depends partly on that order.
+- **Will a factory check the operations, their order and their times?** None has. The buyer's sheet
+  doesn't say which times are still the examples, and could.
+- **Should the order's last day be charged in full?** Only the part that's used is, so the example
+  costs $15,166, where 21 whole days would be $15,876.
+- **Should the advice suggest a kind of machine that the factory has none of?** It doesn't, though a
+  first pocket setter is now and then a smaller addition than the one that's offered.
+- **Are whole seconds enough?** A time such as 4.5 is refused, with only "This isn't valid."
+- **Should a job be saved to a file too?** It's kept only in the browser, which can lose the last
+  minute's changes if it's killed. If what's saved can't be read, the page shows the example without
+  saying why.
+
 ## Using it
 
 - **Shirt.** Each tile says how many shirts a day it would gain or lose. The figures are compared
@@ -20,8 +37,9 @@ no server, and saves your work there. It's written in Stet, whose pages are expe
   operator's day, the shift, its breaks and the efficiency. Sewing starts today until you enter a
   date.
 - **Sewing line** has a bar for each station, with the slowest in red, and offers the smallest
-  addition that would speed it up. Point at a bar to see its work on the sketch. Below it, drag
-  operations between stations. A move that would break a rule is refused, with the reason.
+  addition that would speed it up, of operators and the kinds of machine that the factory has. Point
+  at a bar to see its work on the sketch. Below it, drag operations between stations. A move that
+  would break a rule is refused, with the reason.
 - **Operation times** takes the factory's own times. Those that come with the page are plausible
   examples and weren't measured, so replace them before you quote a real price. A time of yours for
   a machine that the line passes over stays in its row, marked as not used.
@@ -75,6 +93,8 @@ operations, machines and dependencies as they're written, and those are only tes
 - A style's estimate is for that style, and for the job's own factory, shift and order, whether its
   line is automatic or arranged by hand. If there's a line, there's an estimate, unless the shift
   has no time for one shirt (inquiry.stet).
+- A line that's said to be arranged by hand has the machines and operations that were saved for
+  that style (inquiry.stet).
 - Sharing out the operators leaves an arrangement's machines and operations as they are
   (arrange.stet).
 - The stations that are found to be slowest are just those that none is slower than (pace.stet).
@@ -115,4 +135,5 @@ It's tested that the sheet alone is printed, and fits a page's width. Where its 
 
 The page uses the starter's look, icons, tabs, toasts, tooltips, extra/data_table and extra/sortable.
 It leaves out extra/zoomable, since the sketch fits its frame and the tiles are its close-ups, and
-extra/undo, since each step that discards an arrangement, the times or the whole job offers Undo in a toast.
+extra/undo, since each step that discards an arrangement, the times or the whole job offers Undo in a
+toast.

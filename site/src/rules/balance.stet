@@ -15,7 +15,7 @@ data Step { operation: Operation, machine: Machine, seconds: Seconds }
 // One operator beats this pace at any station.
 const crawl = Pace { seconds: 1_000_000, crew: 1 }
 
-// Fails with the least that the factory would have to add, if it can't make the style at all.
+// Fails with the least that the factory would have to add, if no line in that order fits it.
 pub fn balance(style: Style, factory: Factory) -> Line {
   claim if succeeds { result.style == style and identical(result.factory, factory) }
 
@@ -47,7 +47,8 @@ pub fn staff(factory: Factory, stations: [Station]) -> List<Station> {
   best
 }
 
-// The least that the factory would have to add, for a balanced line to go any faster.
+// The least that the factory would have to add, for a balanced line to go any faster. That's never
+// its first of a special machine.
 pub fn needs_to_speed_up(line: Line) -> List<Shortage> {
   pace = slowest_pace(line.factory, line.stations)
   options =
