@@ -124,9 +124,9 @@ pub fn start_over() {
 action discard_for(fresh: Work, notice: Text) {
   overlap if running
 
-  var earlier = exchange(fresh)
+  var earlier = exchange(fresh), latest_notice = copy notice
   if earlier == fresh { return }
-  while await toasts.show_with_button(notice, "Undo") {
+  while await toasts.show_with_button(latest_notice, "Undo") {
     later = exchange(earlier)
     if later == fresh { return }
     if not await toasts.show_with_button("Undo also took back your later changes.", "Redo") {
@@ -134,6 +134,7 @@ action discard_for(fresh: Work, notice: Text) {
     }
 
     earlier = exchange(later)
+    latest_notice = "Your later changes are back."
   }
 }
 

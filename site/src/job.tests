@@ -25,6 +25,7 @@ test "undoing a fresh start doesn't erase for good what another tab has entered 
   expect first.is_visible("Undo also took back your later changes.")
   first.click("Redo")
   expect second.value("Style name") == "Safari" and first.is_checked("Classic collar")
+  expect first.is_visible("Your later changes are back.")
 }
 
 // Each of these is something that a person can make, and that one press can discard.
