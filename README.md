@@ -10,23 +10,6 @@ no server, and saves your work there. It's written in Stet, whose pages are expe
     stet test           # runs the tests, some of which need Chromium
     stet release        # writes the site to site/dist
 
-## Questions for the owner
-
-- **Should the balancer try other orders of work?** It keeps to the listed order, so that an added
-  pocket can never look faster by luck. Other orders can do better. In the example factory, one makes
-  669 one-pocket shirts a day and not 646, and another needs 13 operators and not 14. So a detail's
-  cost depends partly on that order.
-- **Will a factory check the operations, their order and their times?** None has. The buyer's sheet
-  doesn't say which times are still the examples, and could.
-- **Should the order's last day be charged in full?** Only the part that's used is, so the example
-  costs $15,166, where 21 whole days would be $15,876.
-- **Should the advice suggest a kind of machine that the factory has none of?** It doesn't, though a
-  first pocket setter is now and then a smaller addition than the one that's offered.
-- **Are whole seconds enough?** A time such as 4.5 is refused, with only "This isn't valid."
-- **Should a job be saved to a file too?** It's kept only in the browser, which can lose the last
-  minute's changes if it's killed. If what's saved can't be read, the page shows the example without
-  saying why.
-
 ## Using it
 
 - **Shirt.** Each tile says how many shirts a day it would gain or lose. The figures are compared
@@ -60,6 +43,20 @@ The brief leaves these open.
 - The cost is the line's time, for all of its operators, even any who have no station. It leaves out
   cloth, trims, cutting, final pressing and packing.
 - The quote is a style, and not a frozen price. It's worked out for the same factory and order.
+
+The owner has settled these.
+
+- **No factory has checked the operations,** their order or their times.
+- The balancer keeps to the listed order of work, so that an added pocket can never look faster by
+  luck. Other orders can do better. In the example factory, one makes 669 one-pocket shirts a day and
+  not 646, and another needs 13 operators and not 14. So a detail's cost depends partly on that order.
+- Only the used part of the last day is charged. The example costs $15,166, where 21 whole days would
+  be $15,876.
+- The advice offers no kind of machine that the factory has none of, though a first pocket setter is
+  now and then a smaller addition than the one that's offered.
+- Times are whole seconds.
+- A job isn't saved to a file. It's kept only in the browser, which can lose the last minute's changes
+  if it's killed.
 
 ## The rules, and how they're kept
 
