@@ -1,8 +1,13 @@
-// Helpers for the tests of the rules.
-import ./factory { Count, Factory }
+// Helpers for the tests.
+import random
+import ./estimate { Order }
+import ./factory { Count, Factory, example_factory }
+import ./inquiry { Job }
 import ./line { Station }
 import ./machine { Machine }
 import ./operation { operations_for }
+import ./precedence { prerequisites }
+import ./shift { example_shift }
 import ./style { Collar, Cuffs, Front, PocketShape, Pockets, Seams, Style }
 
 pub fn every_style() -> List<Style> {
@@ -22,7 +27,42 @@ pub fn ample_factory(operators: Count = 200) -> Factory {
   Factory { operators, machines: Map.of(Machine.all, machine => (machine, Count(200))) }
 }
 
+// The example factory's job for a style, which is also its quote.
+pub fn job_for(style: Style) -> Job {
+  Job {
+    style,
+    quoted: style,
+    factory: example_factory(),
+    shift: example_shift(),
+    order: Order { name: "", quantity: 12_000, day_rate: 18 },
+  }
+}
+
 // The simplest line there is, with a station and an operator for each operation.
 pub fn one_each(style: Style) -> List<Station> {
   operations_for(style).map(it => Station { machine: it.machine, operations: [it] })
+}
+
+// Takes the operations in any order that's allowed, and fills each station before it opens another.
+pub fn packed_stations(style: Style, seed: u64) -> List<Station> {
+  var rng = random.new(seed), left = operations_for(style), stations = List<Station>()
+  while not left.is_empty() {
+    ready = left.filter(it => not prerequisites(it).any(earlier => left.has(earlier)))
+    fitting = ready.filter(it => {
+      stations.last() is some(last)
+        and last.operations.size < 4
+        and it.seconds_on(last.machine) is not none
+    })
+
+    choices = if fitting.is_empty() { ready } else { fitting }
+    next = choices[rng.below(choices.size)]
+    if fitting.is_empty() {
+      stations.push(Station { machine: next.machine, operations: [] })
+    }
+
+    stations[stations.size - 1].operations.push(next)
+    left.retain(it => it != next)
+  }
+
+  stations
 }

@@ -1,4 +1,10 @@
+import json
+import random
 import test_tabs { BrowserTab, css, open_tab }
+import ../rules/factory { Count }
+import ../rules/inquiry { Job }
+import ../rules/line { operators_in }
+import ../rules/samples { job_for, packed_stations }
 
 with test_tabs
 
@@ -18,4 +24,46 @@ test "a split doesn't make French cuffs look like a gain, or flaps look free" {
 
   tab.click("One pocket")
   expect tab.texts(css(".amount"))[1] == "646" and effect_on(tab, "Two pockets") == "−46 a day"
+}
+
+// `plain` is the same job as `arranged`, before anyone arranged a line.
+fn expected_effect(plain: Job, arranged: Job, style: Style) -> Text {
+  if plain.outcome(plain.style) is :ready(now) and plain.outcome(style) is :ready(other) {
+    gain = other.shirts_a_day - now.shirts_a_day
+    if gain == 0 { return "no change" }
+    return if gain > 0 { "+{gain} a day" } else { "−{-gain} a day" }
+  }
+
+  pressed = arranged.outcome(style)
+  if pressed is :ready(estimate) { return "{estimate.shirts_a_day} a day" }
+  obstacle_to(pressed)?.brief else panic("there's a reason")
+}
+
+test "a tile's gain or loss is that of the automatic lines, whichever lines are arranged" (
+  style: Style,
+  seed: u64,
+  is_short_handed: Bool,
+) {
+  set_time_limit(120s)
+  var plain = job_for(style), rng = random.new(seed)
+
+  // With so few operators, some styles have no line, and some have only one that's made by hand.
+  if is_short_handed {
+    plain.factory.operators = Count(operators_in(packed_stations(style, seed)) + rng.below(2))
+  }
+
+  choices = Question.all.flat_map(question => question.choices())
+  var arranged = copy plain
+  for other in Set.of(choices.map(choice => choice.applied_to(style))) {
+    if rng.below(3) > 0 {
+      arranged.arrangements[other.as_sewn()] = packed_stations(other, seed)
+    }
+  }
+
+  tab = open_tab("/")
+  tab.store(:local, "shirt-line", json.encode(arranged))
+  expect tab.texts(css(".effect")) == choices.map(choice => {
+    other = choice.applied_to(style)
+    if other == style { "chosen" } else { expected_effect(plain, arranged, other) }
+  })
 }
