@@ -12,10 +12,11 @@ no server, and saves your work there. It's written in Stet, whose pages are expe
 
 ## Using it
 
-- **Shirt.** Each tile says how many shirts a day it would gain or lose. The figures are compared
-  with the quote, and what's new since then is amber. "Make this the quote" moves that baseline.
-  If either line was arranged by hand, the comparison says so, and doesn't put its cost down to a
-  pocket.
+- **Shirt.** Each tile says how many shirts a day it would gain or lose, always comparing the two
+  styles' automatic lines. If either has none, the tile gives the shirts a day that pressing it would
+  show, with no sign, or says why there are none. The figures are compared with the quote, and what's
+  new since then is amber. "Make this the quote" moves that baseline. If either line was arranged by
+  hand, that comparison says so, and doesn't put its cost down to a pocket.
 - **Factory** has the line's operators and machines. **Order** has the quantity, the cost of an
   operator's day, the shift, its breaks and the efficiency. Sewing starts today until you enter a
   date.
@@ -92,6 +93,8 @@ operations, machines and dependencies as they're written, and those are only tes
   has no time for one shirt (inquiry.stet).
 - A line that's said to be arranged by hand has the machines and operations that were saved for
   that style (inquiry.stet).
+- Arranging lines by hand never changes a tile's gain or loss, or whether it has one (effect.stet).
+  That the figure is the right one is only tested.
 - Sharing out the operators leaves an arrangement's machines and operations as they are
   (arrange.stet).
 - The stations that are found to be slowest are just those that none is slower than (pace.stet).

@@ -5,7 +5,7 @@ limits site
   may connect to self
 
   // These know nothing of a saved arrangement, so a view has to get its figures from the job.
-  only site/src/rules/, site/src/job may use site/src/rules/estimate.outcome_for
+  only site/src/rules/ may use site/src/rules/estimate.outcome_for
   only site/src/rules/ may use site/src/rules/estimate.outcome_on
 
 ui site/

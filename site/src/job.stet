@@ -5,7 +5,8 @@ import storage
 import time
 import widgets/toasts
 import ./rules/choice { Choice, differences }
-import ./rules/estimate { Order, Outcome, outcome_for }
+import ./rules/effect { Effect, balanced_output_of, effect_of }
+import ./rules/estimate { Order, Outcome }
 import ./rules/factory { Count, Factory, Resource, Shortage, example_factory }
 import ./rules/inquiry { Job, Work }
 import ./rules/line { Line }
@@ -38,7 +39,7 @@ pub live outcome = outcome_of(@style)
 pub live quoted_estimate = outcome_of(@quoted).estimate()
 
 pub live has_arrangement = @saved.value.arrangements.has(@style.as_sewn())
-pub live balanced_output = outcome_for(@style, @factory, @shift, @order).estimate()?.shirts_a_day
+pub live balanced_output = balanced_output_of(@saved.value, @style)
 
 var today = locale.local_date(Clock.now())
 
@@ -57,6 +58,10 @@ pub live last_day = if @outcome is :ready(estimate) { working_day(estimate.days)
 fn working_day(number: Int) -> time.Date? { shifts.last_day(try @start, number) }
 
 pub fn outcome_of(candidate: Style) -> Outcome { @saved.value.outcome(candidate) }
+
+pub fn effect_of_choosing(candidate: Style) -> Effect {
+  effect_of(@saved.value, candidate, @balanced_output)
+}
 
 // What the page would show if the factory were this one.
 pub fn outcome_in(other: Factory) -> Outcome {

@@ -121,13 +121,13 @@ test "a line arranged by hand follows the entered breaks, shift, order and times
   expect tab.texts(css("[aria-label='Station 18'] .operation > small")) == ["40 s", "44 s"]
 }
 
-test "the quote and the tiles go by each style's own arrangement" {
+test "the quote goes by its style's own arrangement, and a tile doesn't" {
   tab = open_tab("/")
   tab.click("Split station 13")
   tab.click("Make this the quote")
   tab.click("One pocket")
   expect tab.texts(css(".was"))[1] == "from 525" and tab.is_visible("Quote’s line arranged by hand")
-  expect tab.texts(css(".tile:has([aria-label='Two pockets']) .effect")) == ["−121 a day"]
+  expect tab.texts(css(".tile:has([aria-label='Two pockets']) .effect")) == ["−46 a day"]
 }
 
 test "Undo gives an arrangement back to its own style, whichever is chosen by then" {
@@ -166,6 +166,11 @@ test "a factory that only another order would fit isn't told that it can't make 
   drag(tab, "Runstitch collar", "Hem cuffs")
   tab.click("Operators: one fewer")
   expect tab.value("Operators") == "13" and tab.texts(css(".amount"))[1] == "90"
+
+  // With no automatic line to compare, a tile gives what pressing it would show.
+  tab.click("Shirt")
+  tab.click("Two pockets")
+  expect tab.texts(css(".tile:has([aria-label='One pocket']) .effect")) == ["90 a day"]
 
   expect refusal == [
     "The automatic line is too big for this factory.",

@@ -1,13 +1,15 @@
 // The tiles from which a style is put together.
 import ../job
 import ../rules/choice { Choice, Question }
-import ../rules/obstacle { obstacle_to }
 import ../rules/style { Style }
 import ../rules/wording
 import ./shirt { SeamSection, Shirt }
 
 pub view Choices() {
-  <p class="hint">"Each tile shows the shirts a day that it would gain or lose."</p>
+  <p class="hint">
+    "Each tile shows the shirts a day that it would gain or lose, comparing the two styles’ "
+    "automatic lines."
+  </p>
   for question in Question.all {
     <fieldset class="question" disabled={not question.applies_to(job.style)}>
       <legend>{question.label}</legend>
@@ -47,17 +49,15 @@ view Tile(question: Question, choice: Choice) {
 
 // What this style would do to the output of the one that's chosen now.
 view Effect(style: Style) {
-  live outcome = job.outcome_of(style)
+  live effect = job.effect_of_choosing(style)
 
-  match (job.outcome.estimate()?.shirts_a_day, @outcome.estimate()?.shirts_a_day) {
-    (_, none) => if obstacle_to(@outcome) is some(obstacle) {
-      <span class="loss">{obstacle.brief}</span>
-    }
-    (none, some(shirts)) => <span class="gain">"{shirts.with_commas()} a day"</span>
-    (some(now), some(shirts)) if shirts == now => "no change"
-    (some(now), some(shirts)) => <span class={if shirts > now { "gain" } else { "loss" }}>
-      "{wording.signed(shirts - now, it => it.with_commas())} a day"
+  match @effect {
+    :gain_or_loss(0) => "no change"
+    :gain_or_loss(shirts) => <span class={if shirts > 0 { "gain" } else { "loss" }}>
+      "{wording.signed(shirts, it => it.with_commas())} a day"
     </span>
+    :whole_output(shirts) => "{shirts.with_commas()} a day"
+    :blocked(obstacle) => <span class="loss">{obstacle.brief}</span>
   }
 }
 

@@ -4,6 +4,7 @@ import test_tabs { BrowserTab, css, open_tab }
 import ../rules/factory { Count }
 import ../rules/inquiry { Job }
 import ../rules/line { operators_in }
+import ../rules/obstacle { obstacle_to }
 import ../rules/samples { job_for, packed_stations }
 
 with test_tabs
@@ -21,6 +22,8 @@ test "a split doesn't make French cuffs look like a gain, or flaps look free" {
   tab.click("Split station 13")
   expect tab.texts(css(".amount"))[1] == "525"
   expect tiles.map(it => effect_on(tab, it)) == effects
+
+  expect tab.has_text(css(".inputs .hint"), "comparing the two styles’ automatic lines.")
 
   tab.click("One pocket")
   expect tab.texts(css(".amount"))[1] == "646" and effect_on(tab, "Two pockets") == "−46 a day"
