@@ -140,6 +140,34 @@ test "the sheet is all that's printed, and it fits the width of a page" {
   tab.resize(720, 1000)
   tab.set_printing(true)
   expect others.filter(it => tab.is_visible(it)) == []
+  expect tab.is_visible(css(".sheet .examples"))
   boxes = tab.bounding_boxes(css(".sheet :is(table, dd, li, svg.sketch)"))
   expect boxes.size > 10 and boxes.all(it => it.x >= 0.0 and it.x + it.width <= 720.0)
+}
+
+fn enter_times(tab: BrowserTab, times: [(Str, Str)]) {
+  tab.click("Operation times")
+  for (work, seconds) in times {
+    tab.type("Seconds to {work}", seconds)
+    tab.press("enter")
+  }
+
+  tab.click("Style sheet")
+}
+
+test "the sheet says how many of its times are examples" {
+  tab = open_sheet()
+  expect tab.texts(css(".sheet .examples"))
+    == ["For this line’s operations, 45 of 45 times are examples, and not the factory’s own."]
+
+  enter_times(tab, [("hem pocket", "15"), ("set second pocket", "50")])
+  expect tab.has_text(css(".examples"), " 43 of 45 ") and tab.texts(css(".facts dd"))[1] == "22.03"
+  tab.click("Shirt")
+  tab.click("One pocket")
+  expect tab.has_text(css(".examples"), " 40 of 41 ")
+
+  // This time is for the feed-off-the-arm machine, and sends its work to a lockstitch one.
+  tab.click("Start over")
+  enter_times(tab, [("fell side seams", "480")])
+  expect tab.has_text(css(".examples"), " 45 of 45 ")
 }
