@@ -1,5 +1,12 @@
 import csv
+import json
+import random
 import test_tabs { BrowserTab, css, open_tab, wait }
+import ../rules/inquiry { Job }
+import ../rules/machine { Machine }
+import ../rules/operation { Operation, Seconds }
+import ../rules/samples { job_for }
+import ../rules/style { Style }
 
 with test_tabs
 
@@ -170,4 +177,47 @@ test "the sheet says how many of its times are examples" {
   tab.click("Start over")
   enter_times(tab, [("fell side seams", "480")])
   expect tab.has_text(css(".examples"), " 45 of 45 ")
+}
+
+fn work_for(style: Style, inquiry: Job) -> List<(Operation, Machine)> {
+  estimate = inquiry.outcome(style).estimate() else panic("the factory can make every style")
+  estimate.line.stations.flat_map(station => station.operations.map(it => (it, station.machine)))
+}
+
+test "the sheet owns up to every example time that it rests on, the quote's included" (
+  style: Style,
+  quoted: Style,
+  seed: u64,
+  is_style_measured: Bool,
+) {
+  set_time_limit(120s)
+  var inquiry = Job { ..job_for(style), quoted }, rng = random.new(seed)
+  var measured = Set<(Operation, Machine)>()
+  for operation in Operation.all {
+    for machine in Machine.all {
+      example = operation.seconds_on(machine) else continue
+      if (is_style_measured and style.has(operation.detail)) or rng.below(4) > 0 {
+        // The long time sends the work to another machine, if there is one.
+        seconds = example + if rng.below(8) == 0 { 400 } else { 1 }
+        inquiry.factory.own_times[(operation, machine)] = Seconds(seconds)
+        measured.add((operation, machine))
+      } else if rng.below(2) == 0 {
+        inquiry.factory.own_times[(operation, machine)] = example
+      }
+    }
+  }
+
+  tab = open_tab("/")
+  tab.store(:local, "shirt-line", json.encode(inquiry))
+  tab.click("Style sheet")
+  said = tab.texts(css(".sheet .examples"))
+
+  work = work_for(style, inquiry)
+  examples = work.count(it => not measured.has(it))
+  others = work_for(quoted, inquiry).count(it => not measured.has(it) and not work.has(it))
+  var due = List<Text>()
+  if examples > 0 { due.push(" {examples} of {work.size} times ") }
+  if others > 0 { due.push(" {others} example time") }
+  expect said.size == due.size
+  for at, words in due { expect said[at].contains(words) }
 }
