@@ -28,6 +28,9 @@ no server, and saves your work there. It's written in Stet, whose pages are expe
   examples and weren't measured, so replace them before you quote a real price. A time of yours for
   a machine that the line passes over stays in its row, marked as not used.
 - **Style sheet** has the minutes per shirt, the machines needed and the days to finish, to print.
+  It says how many of the line's times are examples, if any are. A time of yours counts only if it's
+  for the machine that does the work. One that equals the example still counts as an example, even
+  if you measured it. If the comparison with the quote rests on other example times, it says that too.
 - A step that discards an arrangement, the times or the whole job offers **Undo** for ten seconds.
   If that takes back anything entered since, in any tab, it says so and offers **Redo**. An
   arrangement that no longer fits the factory is kept until you discard it or make another.
@@ -100,6 +103,9 @@ operations, machines and dependencies as they're written, and those are only tes
 - The stations that are found to be slowest are just those that none is slower than (pace.stet).
 - The list of machines needed has each kind that the line uses, with its count, and no other. The
   list of operations is the line's, in order, each with its station and machine (bulletin.stet).
+- An operation is found to have an example time just if the factory has no time for it on its
+  station's machine, or one that equals the example (bulletin.stet). Counting those, and what the
+  sheet says of them, are only tested.
 - Entering a time or a count changes that one alone, and adding a break keeps the others.
 - What's set aside for Undo or Redo is enough to have the job back as it was (inquiry.stet). That
   they're offered is only tested.

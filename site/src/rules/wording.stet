@@ -1,8 +1,9 @@
 // Puts figures and findings into the words that the page shows.
+import ./bulletin { example_work, work_of }
 import ./choice { differences }
 import ./estimate { Estimate }
 import ./factory { Resource, Shortage }
-import ./line { Fault, most_operations }
+import ./line { Fault, Line, most_operations }
 import ./pace { Pace }
 import ./promise { line_time }
 import ./shift { Shift }
@@ -101,6 +102,24 @@ pub fn working(estimate: Estimate) -> List<Text> {
       + "The cost is that time for {estimate.line.factory.operators} operators at ${order.day_rate} a day. "
       + "It leaves out cloth, trims, cutting, pressing and packing.",
   ]
+}
+
+// Returns none if all of the line's times are the factory's own.
+pub fn examples_sentence(line: Line) -> Text? {
+  count = example_work(line).size
+  if count == 0 { return none }
+  are = if count == 1 { "is an example" } else { "are examples" }
+  "For this line’s operations, {count} of {work_of(line).size} times {are}, and not the factory’s own."
+}
+
+// A comparison rests on the quote's line too, which may have examples that this one's count leaves
+// out. Returns none if it has none.
+pub fn quoted_examples_sentence(quoted: Line, now: Line) -> Text? {
+  counted = example_work(now)
+  count = example_work(quoted).count(it => not counted.has(it))
+  if count == 0 { return none }
+  times = count.with_noun("example time", "example times")
+  "That comparison rests on {times} that only the quote’s line uses."
 }
 
 pub fn bottleneck_sentence(slowest: [Size]) -> Text {

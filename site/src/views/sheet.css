@@ -14,6 +14,7 @@ dt { color: var(--muted-foreground); font-weight: 400 }
 dd { margin: 0; font-weight: 650; text-align: end }
 
 .against-quote { margin: 0; padding: 0.7rem 1rem; border-radius: var(--radius); background: var(--new-soft) }
+.examples { margin: 0; padding-left: 0.75rem; border-left: 3px solid var(--ink); font-weight: 550 }
 .working { margin: 0; padding-left: 1.2rem }
 .working li { margin: 0.5rem 0 }
 .slowest { color: var(--slow) }

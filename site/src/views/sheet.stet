@@ -33,11 +33,17 @@ pub view Sheet(estimate: Estimate) {
       <Sketch style={job.style} quoted={job.quoted}/>
       <Facts estimate={estimate}/>
     </div>
+    if wording.examples_sentence(estimate.line) is some(sentence) {
+      <p class="examples">{sentence}</p>
+    }
     if not job.changes.is_empty() and job.quoted_estimate is some(quoted) {
       <p class="against-quote">
         <b>{wording.headline(quoted, estimate)}</b>
         " {wording.change_list(job.quoted, job.style).join("; ")}. {wording.explanation(quoted, estimate)}"
       </p>
+      if wording.quoted_examples_sentence(quoted.line, estimate.line) is some(sentence) {
+        <p class="examples">{sentence}</p>
+      }
     }
     <div class="pair">
       <section><h3>"Machines needed"</h3><Machines line={estimate.line}/></section>
