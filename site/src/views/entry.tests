@@ -90,3 +90,18 @@ test "a number at either end of its range is taken" {
     }
   }
 }
+
+test "a fraction is refused with what the field wants, and doesn't stay in the field" {
+  tab = open_tab("/")
+  tab.click("Order")
+  tab.type("Efficiency (%)", "62.5")
+  tab.press("enter")
+  expect tab.value("Efficiency (%)") == "80" and tab.texts(css(".amount"))[1] == "600"
+  expect tab.is_visible("Efficiency (%): Enter a whole number from 20 to 100.")
+
+  tab.click("Operation times")
+  tab.type("Seconds to hem pocket", "37.5")
+  tab.press("tab")
+  expect tab.value("Seconds to hem pocket") == "12"
+  expect tab.is_visible("Seconds to hem pocket: Enter a whole number from 1 to 600.")
+}
