@@ -1,4 +1,4 @@
-import test_tabs { css, open_tab }
+import test_tabs { BrowserTab, css, open_blank_tab, open_tab }
 
 with test_tabs
 
@@ -11,28 +11,28 @@ const ranges: List<Range> = [
     field: "Efficiency (%)",
     ends: ["20", "100"],
     beyond: ["19", "101"],
-    refusal: "Efficiency (%): Enter from 20 to 100.",
+    refusal: "Efficiency (%): Enter a whole number from 20 to 100.",
   },
   Range {
     screen: "Order",
     field: "Minutes of break 2",
     ends: ["0", "240"],
     beyond: ["-1", "241"],
-    refusal: "Minutes of break 2: Enter from 0 to 240 minutes.",
+    refusal: "Minutes of break 2: Enter a whole number from 0 to 240.",
   },
   Range {
     screen: "Order",
     field: "Shirts ordered",
     ends: ["1", "1000000"],
     beyond: ["0", "1,000,001"],
-    refusal: "Shirts ordered: Enter from 1 to 1,000,000 shirts.",
+    refusal: "Shirts ordered: Enter a whole number from 1 to 1,000,000.",
   },
   Range {
     screen: "Order",
     field: "An operator’s day, with overheads (US$)",
     ends: ["0.00", "1000.00"],
     beyond: ["-0.01", "1000.01"],
-    refusal: "An operator’s day: Enter from 0 to 1,000 dollars.",
+    refusal: "An operator’s day, with overheads (US$): Enter dollars and cents from 0 to 1,000.",
   },
   Range {
     screen: "Factory",
@@ -53,7 +53,7 @@ const ranges: List<Range> = [
     field: "Seconds to inspect",
     ends: ["1", "600"],
     beyond: ["0", "601"],
-    refusal: "Seconds to inspect: Enter from 1 to 600 seconds.",
+    refusal: "Seconds to inspect: Enter a whole number from 1 to 600.",
   },
 ]
 
@@ -104,4 +104,86 @@ test "a fraction is refused with what the field wants, and doesn't stay in the f
   tab.press("tab")
   expect tab.value("Seconds to hem pocket") == "12"
   expect tab.is_visible("Seconds to hem pocket: Enter a whole number from 1 to 600.")
+}
+
+type Ending = enter | tab | click
+
+fn expect_refusal(tab: BrowserTab, field: Str, text: Str, ending: Ending, refusal: Str) {
+  shown = tab.value(field)
+  tab.type(field, text)
+  if ending == :click { tab.click(css("h1")) } else { tab.press(ending.name) }
+  expect tab.value(field) == shown and tab.is_focused(field) == (ending == :enter)
+  expect tab.is_visible(refusal) and not tab.has_text(css("body"), "valid")
+  tab.click("Dismiss")
+}
+
+test "whatever a field can't take is refused with what it wants, however the entry ends" {
+  set_time_limit(120s)
+  ending = each(Ending.all)
+  tab = open_tab("/")
+  for range in ranges {
+    tab.click(range.screen)
+    for text in ["37.1255", "", "many", "3 7", "99999999999999999999", range.beyond[1]] {
+      expect_refusal(tab, range.field, text, ending, range.refusal)
+    }
+  }
+
+  expect tab.stored(:local, "shirt-line") is none
+}
+
+// This finds the fields on the page, so that it tries one that's added later too.
+test "every number field names itself, its range and its kind of number" {
+  set_time_limit(120s)
+  tab = open_tab("/")
+  for screen in ["Factory", "Order", "Operation times"] {
+    tab.click(screen)
+    area = if screen == "Operation times" { ".results" } else { ".inputs" }
+    expect tab.count(css("{area} input[inputmode]")) >= 5
+    tab.focus(screen)
+    var left = tab.count(css("{area} input[inputmode]"))
+    while left > 0 {
+      tab.press("tab")
+      mode = tab.attribute(css(":focus"), "inputmode") else continue
+      field = tab.name_of(css(":focus"))
+      shown = tab.value(field)
+      tab.type(field, "1.2345")
+      tab.press("enter")
+      kind = if mode == "decimal" { "dollars and cents" } else { "a whole number" }
+      expect tab.has_text(css(".toasts"), "{field}: Enter {kind} from ")
+      expect tab.value(field) == shown
+      left -= 1
+    }
+  }
+}
+
+test "a number reads with its commas, and in the digits and decimal mark of the person's language" {
+  (quantity, rate) = ("Shirts ordered", "An operator’s day, with overheads (US$)")
+  cases: List<(Text, Text, Text, Text)> = [
+    ("en-US", quantity, "15,000", "15,000 shirts"),
+    ("en-US", quantity, " 1,50,000 ", "150,000 shirts"),
+    ("bn-BD", quantity, "১,৫০,০০০", "150,000 shirts"),
+    ("en-US", rate, "1,000.00", "at $1000.00 a day"),
+    ("bn-BD", rate, "১৫.৫", "at $15.50 a day"),
+    ("de", rate, "15,5", "at $15.50 a day"),
+  ]
+  (language, field, text, on_sheet) = cases[each(0..cases.size)]
+  tab = open_blank_tab()
+  tab.set_language(language)
+  tab.visit("/")
+  for screen in ["Order", "Style sheet"] { tab.click(screen) }
+  tab.type(field, text)
+  tab.press("enter")
+  expect tab.has_text(css(".sheet"), on_sheet) and tab.count(css(".toast")) == 0
+}
+
+test "a field follows another tab, but not while something is being typed in it" {
+  (first, second) = (open_tab("/"), open_tab("/"))
+  field = each("Efficiency (%)", "An operator’s day, with overheads (US$)")
+  for tab in [first, second] { tab.click("Order") }
+  first.type(field, "65")
+  second.type(field, "70")
+  second.press("enter")
+  expect first.value(field) == "65"
+  first.press("enter")
+  expect second.value(field).to_float() == 65.0
 }
