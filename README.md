@@ -31,6 +31,8 @@ no server, and saves your work there. It's written in Stet, whose pages are expe
   It says how many of the line's times are examples, if any are. A time of yours counts only if it's
   for the machine that does the work. One that equals the example still counts as an example, even
   if you measured it. If the comparison with the quote rests on other example times, it says that too.
+- A number field refuses what it can't take by naming itself, its range, and whether it wants a whole
+  number or dollars and cents. It then shows the value that the figures use.
 - A step that discards an arrangement, the times or the whole job offers **Undo** for ten seconds.
   If that takes back anything entered since, in any tab, it says so and offers **Redo**. An
   arrangement that no longer fits the factory is kept until you discard it or make another.
@@ -131,9 +133,7 @@ that it was given, is only tested.
 - That a simulated line finishes within the promised days.
 - The dates, the advice, the CSV file, and all that the page draws and says.
 
-**Checked as the page runs:** a number that's typed or loaded has to be in its range. One that's
-typed outside it is refused with that range. Text that the field can't read as a number, such as 4.5
-operators, gets only "This isn't valid."
+**Checked as the page runs:** a number that's typed or loaded has to be in its range.
 
 It's tested that the sheet alone is printed, and fits a page's width. Where its pages break isn't.
 

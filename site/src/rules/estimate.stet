@@ -10,7 +10,7 @@ import ./shift { Shift }
 import ./style { Style }
 
 pub type Usd = Decimal(2)
-pub type DayRate = Usd where 0 <= it <= 1000, "Enter from 0 to 1,000 dollars."
+pub type DayRate = Usd where 0 <= it <= 1000, "Enter dollars and cents from 0 to 1,000."
 
 // `day_rate` is what one operator costs for a day, with overheads.
 pub data Order { name: Text, quantity: Quantity, day_rate: DayRate, start: time.Date? = none }

@@ -4,7 +4,7 @@ import json { Json }
 import ./machine { Machine }
 import ./style { Detail, Style }
 
-pub type Seconds = Int where 1 <= it <= 600, "Enter from 1 to 600 seconds."
+pub type Seconds = Int where 1 <= it <= 600, "Enter a whole number from 1 to 600."
 
 pub table Part  | label: Str {
   collar        | "Collar"

@@ -3,7 +3,7 @@ import ./line { Line, Station }
 import ./pace { work_at, work_seconds }
 import ./shift { Shift }
 
-pub type Quantity = Int where 1 <= it <= 1_000_000, "Enter from 1 to 1,000,000 shirts."
+pub type Quantity = Int where 1 <= it <= 1_000_000, "Enter a whole number from 1 to 1,000,000."
 
 // Whether a station's crew has the time for this many shirts in a day, at the shift's efficiency.
 spec fn has_time_for(shirts: Int, line: Line, station: Station, shift: Shift) -> Bool {

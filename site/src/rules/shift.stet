@@ -8,8 +8,8 @@ pub const normal_minutes = 480
 const friday = 5
 
 pub type ShiftMinutes = Int where 240 <= it <= 720
-pub type BreakMinutes = Int where 0 <= it <= 240, "Enter from 0 to 240 minutes."
-pub type Percent = Int where 20 <= it <= 100, "Enter from 20 to 100."
+pub type BreakMinutes = Int where 0 <= it <= 240, "Enter a whole number from 0 to 240."
+pub type Percent = Int where 20 <= it <= 100, "Enter a whole number from 20 to 100."
 
 pub data Break { key id: Int, name: Text, minutes: BreakMinutes }
 

@@ -1,11 +1,59 @@
-// Takes a number that was typed, or says what range it has to be in.
+// The fields for numbers. Each is given a type with a range, whose sentence says what it wants.
 import json { Json }
 import widgets/toasts
+import ../rules/estimate { DayRate, Usd }
 
-// A field that's given a ranged type only says "This isn't valid." of a number outside the range.
-// So the fields take any number, and it's read here as JSON, which gives the type's own sentence.
-pub fn in_range<T: Json + Owned>(label: Str, number: Str) -> T? {
-  json.decode<T>(number) catch refusal {
+pub view WholeField<T: Json + Shown + Copy + Owned>(label: Str, number: T, on.enter: T) {
+  live in_use = "{number}".to_int()
+  var typed = @in_use
+
+  <Field
+    aria-label={label}
+    inputmode="numeric"
+    value={edit @typed}
+    typed={edit @typed}
+    in_use={@in_use}
+    on.finish={on.enter(in_range<T, Int>(label, @typed) else return)}
+  />
+}
+
+pub view DollarField(label: Str, number: DayRate, on.enter: DayRate) {
+  live in_use: Usd? = number
+  var typed = @in_use
+
+  <Field
+    aria-label={label}
+    inputmode="decimal"
+    value={edit @typed}
+    typed={edit @typed}
+    in_use={@in_use}
+    on.finish={on.enter(in_range<DayRate, Usd>(label, @typed) else return)}
+  />
+}
+
+// Shows the number that's in use, except while another is being typed. Only a field that's tied to
+// a var hears of text that doesn't read, as none. Its caller ties it, since a generic view can't.
+view Field<N: Number>(edit typed: N?, in_use: N?, on.finish, ...input) {
+  var is_typing = false
+
+  task follow_job {
+    restart on in_use, @is_typing
+
+    if not @is_typing { @typed = in_use }
+  }
+
+  fn finish() {
+    on.finish()
+    @is_typing = false
+  }
+
+  <input on.input={@is_typing = true} on.change={finish()} on.blur={@is_typing = false} .../>
+}
+
+// Reading the number as JSON gives the type's own sentence. No field takes a negative number, so
+// -1 gets that sentence for text that didn't read.
+fn in_range<T: Json + Owned, N: Number>(label: Str, typed: N?) -> T? {
+  json.decode<T>(if typed is some(number) { "{number}" } else { "-1" }) catch refusal {
     toasts.show("{label}: {refusal.reason}", kind: :error, duration: 8s)
     return none
   }

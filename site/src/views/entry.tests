@@ -138,21 +138,26 @@ test "every number field names itself, its range and its kind of number" {
   for screen in ["Factory", "Order", "Operation times"] {
     tab.click(screen)
     area = if screen == "Operation times" { ".results" } else { ".inputs" }
-    expect tab.count(css("{area} input[inputmode]")) >= 5
+    (fields, focused) = (css("{area} [inputmode]"), css("{area} [inputmode]:focus"))
     tab.focus(screen)
-    var left = tab.count(css("{area} input[inputmode]"))
-    while left > 0 {
+    var tried = 0
+    for press in 0..100 {
+      if tried == tab.count(fields) { break }
       tab.press("tab")
-      mode = tab.attribute(css(":focus"), "inputmode") else continue
-      field = tab.name_of(css(":focus"))
-      shown = tab.value(field)
+      if tab.count(focused) == 0 { continue }
+      (field, shown) = (tab.name_of(focused), tab.value(focused))
       tab.type(field, "1.2345")
       tab.press("enter")
-      kind = if mode == "decimal" { "dollars and cents" } else { "a whole number" }
+      is_money = tab.attribute(field, "inputmode") == "decimal"
+      kind = if is_money { "dollars and cents" } else { "a whole number" }
       expect tab.has_text(css(".toasts"), "{field}: Enter {kind} from ")
       expect tab.value(field) == shown
-      left -= 1
+      tab.click("Dismiss")
+      tab.focus(field)
+      tried += 1
     }
+
+    expect tried == tab.count(fields) and tried >= 5
   }
 }
 

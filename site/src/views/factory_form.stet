@@ -7,7 +7,7 @@ import ../rules/factory { Count, Resource, most_of_each }
 import ../rules/line { machines_in, operators_in }
 import ../rules/machine { Machine }
 import ../rules/wording
-import ./entry { in_range }
+import ./entry { WholeField }
 
 pub view FactoryForm() {
   live stations = job.outcome.estimate()?.line.stations
@@ -37,9 +37,6 @@ view ResourceRow(label: Str, resource: Resource, used: Int?) {
   live count: Count = job.factory.count_of(resource)
 
   fn step(by: Int) { job.set_count(resource, Count.of(@count + by) else return) }
-  fn enter(typed: Int) {
-    job.set_count(resource, in_range<Count>(label, "{typed}") else return)
-  }
 
   <li>
     <div>
@@ -54,7 +51,7 @@ view ResourceRow(label: Str, resource: Resource, used: Int?) {
     >
       <Icon name={icons.minus}/>
     </button>
-    <input inputmode="numeric" aria-label={label} value={Int(@count)} on.change={enter(value)}/>
+    <WholeField label={label} number={@count} on.enter={job.set_count(resource, value)}/>
     <button
       class="icon small"
       aria-label="{label}: one more"

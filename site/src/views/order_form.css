@@ -8,7 +8,7 @@
   background: var(--card);
 }
 .group label { margin: 0 }
-.group input, .group select { width: 100%; min-width: 0 }
+.group :global(input), .group select { width: 100%; min-width: 0 }
 .whole { grid-column: 1 / -1 }
 
 .breaks { display: grid; justify-items: start; gap: 0.4rem; outline: none }

@@ -3,28 +3,12 @@ import icons { Icon }
 import locale
 import time
 import ../job
-import ../rules/estimate { DayRate, Estimate, Usd }
-import ../rules/promise { Quantity }
-import ../rules/shift { Break, BreakMinutes, Percent, Shift, ShiftMinutes }
+import ../rules/estimate { Estimate }
+import ../rules/shift { Break, Shift, ShiftMinutes }
 import ../rules/wording
-import ./entry { in_range }
+import ./entry { DollarField, WholeField }
 
 const most_breaks = 6
-
-fn set_quantity(typed: Int) {
-  quantity = in_range<Quantity>("Shirts ordered", "{typed}") else return
-  job.change_order(it => it.quantity = quantity)
-}
-
-fn set_day_rate(typed: Usd) {
-  day_rate = in_range<DayRate>("An operator’s day", "{typed}") else return
-  job.change_order(it => it.day_rate = day_rate)
-}
-
-fn set_efficiency(typed: Int) {
-  efficiency = in_range<Percent>("Efficiency (%)", "{typed}") else return
-  job.change_shift(it => it.efficiency = efficiency)
-}
 
 pub view OrderForm() {
   <section class="group">
@@ -38,12 +22,20 @@ pub view OrderForm() {
     </label>
     <label>
       "Shirts ordered"
-      <input inputmode="numeric" value={Int(job.order.quantity)} on.change={set_quantity(value)}/>
+      <WholeField
+        label="Shirts ordered"
+        number={job.order.quantity}
+        on.enter={job.change_order(it => it.quantity = value)}
+      />
     </label>
     <StartDate/>
     <label class="whole">
       "An operator’s day, with overheads (US$)"
-      <input inputmode="decimal" value={Usd(job.order.day_rate)} on.change={set_day_rate(value)}/>
+      <DollarField
+        label="An operator’s day, with overheads (US$)"
+        number={job.order.day_rate}
+        on.enter={job.change_order(it => it.day_rate = value)}
+      />
     </label>
   </section>
   <section class="group">
@@ -57,10 +49,10 @@ pub view OrderForm() {
     </label>
     <label>
       "Efficiency (%)"
-      <input
-        inputmode="numeric"
-        value={Int(job.shift.efficiency)}
-        on.change={set_efficiency(value)}
+      <WholeField
+        label="Efficiency (%)"
+        number={job.shift.efficiency}
+        on.enter={job.change_shift(it => it.efficiency = value)}
       />
     </label>
     <Breaks/>
@@ -111,11 +103,6 @@ view Breaks() {
 }
 
 view BreakRow(pause: Break, number: Int) {
-  fn set_minutes(typed: Int) {
-    minutes = in_range<BreakMinutes>("Minutes of break {number}", "{typed}") else return
-    job.change_break(pause.id, it => it.minutes = minutes)
-  }
-
   <div class="break">
     <input
       aria-label="Name of break {number}"
@@ -123,11 +110,10 @@ view BreakRow(pause: Break, number: Int) {
       value={pause.name}
       on.input={job.change_break(pause.id, it => it.name = copy value)}
     />
-    <input
-      aria-label="Minutes of break {number}"
-      inputmode="numeric"
-      value={Int(pause.minutes)}
-      on.change={set_minutes(value)}
+    <WholeField
+      label="Minutes of break {number}"
+      number={pause.minutes}
+      on.enter={job.change_break(pause.id, it => it.minutes = value)}
     />
     <span class="hint">"min"</span>
     <button

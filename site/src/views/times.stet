@@ -5,7 +5,7 @@ import ../rules/bulletin { Entry }
 import ../rules/line { Line }
 import ../rules/machine { Machine }
 import ../rules/operation { Operation, Seconds }
-import ./entry { in_range }
+import ./entry { WholeField }
 
 pub view Times(line: Line) {
   // One page has room for every operation.
@@ -78,10 +78,6 @@ view TimeCell(entry: Entry) {
 }
 
 view TimeField(label: Str, operation: Operation, machine: Machine, seconds: Seconds) {
-  fn enter(typed: Int) {
-    job.set_seconds(operation, machine, in_range<Seconds>(label, "{typed}") else return)
-  }
-
   <span class="time">
     if operation.seconds_on(machine) is some(standard) and standard != seconds {
       <button
@@ -92,6 +88,10 @@ view TimeField(label: Str, operation: Operation, machine: Machine, seconds: Seco
         "Reset to {standard}"
       </button>
     }
-    <input inputmode="numeric" aria-label={label} value={Int(seconds)} on.change={enter(value)}/>
+    <WholeField
+      label={label}
+      number={seconds}
+      on.enter={job.set_seconds(operation, machine, value)}
+    />
   </span>
 }
