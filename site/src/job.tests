@@ -127,3 +127,18 @@ test "an arrangement that isn't on the board is never lost without an Undo" {
     }
   }
 }
+
+const unread_notice = "The saved job couldn’t be read, so this is the example."
+
+test "a saved job that can't be read doesn't become the example without a word" {
+  tab = open_tab("/")
+  expect not tab.has_text(css("body"), unread_notice)
+  tab.store(:local, "shirt-line", "[1,2")
+  tab.reload()
+  expect tab.has_text(css("body"), unread_notice) and tab.texts(css(".amount"))[1] == "600"
+
+  tab.click("One pocket")
+  expect not tab.has_text(css("body"), unread_notice)
+  tab.reload()
+  expect not tab.has_text(css("body"), unread_notice) and tab.is_checked("One pocket")
+}
