@@ -142,3 +142,37 @@ test "a saved job that can't be read doesn't become the example without a word" 
   tab.reload()
   expect not tab.has_text(css("body"), unread_notice) and tab.is_checked("One pocket")
 }
+
+type Damage = emptied | cut_short | other_shape | out_of_range | unknown_name | missing_part
+
+fn damaged(saved: Str, damage: Damage) -> Text {
+  match damage {
+    :emptied => ""
+    :cut_short => saved.first_bytes(saved.size / 2)
+    :other_shape => "null"
+    :out_of_range => saved.replace(`"operators":42`, `"operators":420`)
+    :unknown_name => saved.replace(`"band"`, `"wing"`)
+    :missing_part => saved.replace(`"factory"`, `"mill"`)
+  }
+}
+
+test "the page says so for just as long as the example stands in for a saved job" {
+  set_time_limit(120s)
+  (damage, made) = (each(Damage.all), each(Made.all))
+  (tab, other) = (open_tab("/"), open_tab("/"))
+  tab.click("Band collar")
+  tab.reload()
+  expect not tab.has_text(css("body"), unread_notice)
+
+  tab.store(:local, "shirt-line", damaged(tab.stored(:local, "shirt-line") else "", damage))
+  expect tab.has_text(css("body"), unread_notice) and tab.is_checked("Classic collar")
+
+  // None of these changes the job.
+  tab.reload()
+  enter_time(tab, "Seconds to inspect", "4.5")
+  tab.click("See the style sheet")
+  expect tab.has_text(css("body"), unread_notice)
+
+  make_more(tab, made)
+  for it in [tab, other] { expect not it.has_text(css("body"), unread_notice) }
+}
