@@ -33,6 +33,7 @@ no server, and saves your work there. It's written in Stet, whose pages are expe
   if you measured it. If the comparison with the quote rests on other example times, it says that too.
 - A number field refuses what it can't take by naming itself, its range, and whether it wants a whole
   number or dollars and cents. It then shows the value that the figures use.
+- If the saved job can't be read, the page shows the example and says so, until you change something.
 - A step that discards an arrangement, the times or the whole job offers **Undo** for ten seconds.
   If that takes back anything entered since, in any tab, it says so and offers **Redo**. An
   arrangement that no longer fits the factory is kept until you discard it or make another.

@@ -44,6 +44,8 @@ h2 { font-family: var(--font-heading) }
 .masthead h1 { margin: 0; font-size: 1.4rem }
 .masthead p { margin: 0.2rem auto 0 0.5rem; color: var(--muted-foreground) }
 
+.unread { grid-column: 1 / -1; margin: 0 0 0.75rem }
+
 .inputs { position: sticky; top: 0; max-height: 100dvh; margin: 0 -0.4rem; padding: 0 0.4rem 0.5rem; overflow-y: auto; scrollbar-width: thin }
 .inputs .stack { --gap: 0.6rem; margin: 0; padding: 0.6rem 0 0 }
 
@@ -101,6 +103,6 @@ mark { padding: 0 0.35em; border-radius: 1em; background: var(--new); color: #2b
   html { background: none }
   .app { display: block; padding: 0 }
   .inputs, .masthead button, [role="tablist"] { display: none }
-  .app:has(.sheet) :is(.masthead, .overview) { display: none }
+  .app:has(.sheet) :is(.masthead, .unread, .overview) { display: none }
   .panel { padding: 0; border: 0 }
 }

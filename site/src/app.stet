@@ -36,6 +36,13 @@ view Page() {
         <Icon name={icons.file_text}/>"See the style sheet"
       </button>
     </header>
+    if job.is_example_standing_in {
+      <p class="alert warning unread" role="alert">
+        <Icon name={icons.triangle_alert}/>
+        "The saved job couldn’t be read, so this is the example. Check its factory, times and order "
+        "before you quote from it."
+      </p>
+    }
     <Inputs/>
     <main>
       <div class="overview">

@@ -28,6 +28,10 @@ fn example_job() -> Job {
 
 live saved = storage.slot("shirt-line", example_job())
 
+// Unreadable text alone isn't enough, since a tab that was already open keeps the job that it had,
+// and a change may have been made that couldn't be saved.
+pub live is_example_standing_in = @saved.is_unreadable and @saved.value == example_job()
+
 pub live style = @saved.value.style
 pub live quoted = @saved.value.quoted
 pub live factory = @saved.value.factory

@@ -164,15 +164,29 @@ test "the page says so for just as long as the example stands in for a saved job
   tab.reload()
   expect not tab.has_text(css("body"), unread_notice)
 
+  // A tab that's open keeps the job that it had, and so mustn't call that the example.
   tab.store(:local, "shirt-line", damaged(tab.stored(:local, "shirt-line") else "", damage))
-  expect tab.has_text(css("body"), unread_notice) and tab.is_checked("Classic collar")
+  expect not tab.has_text(css("body"), unread_notice) and tab.is_checked("Band collar")
+  for it in [tab, other] {
+    it.reload()
+    expect it.has_text(css("body"), unread_notice) and it.is_checked("Classic collar")
+  }
 
-  // None of these changes the job.
-  tab.reload()
+  // Neither of these changes the job.
   enter_time(tab, "Seconds to inspect", "4.5")
   tab.click("See the style sheet")
   expect tab.has_text(css("body"), unread_notice)
 
   make_more(tab, made)
   for it in [tab, other] { expect not it.has_text(css("body"), unread_notice) }
+}
+
+test "a change ends the notice about the example, even if it can't be saved" {
+  tab = open_tab("/")
+  tab.store(:local, "shirt-line", "[1,2")
+  tab.reload()
+  tab.set_storage_full(true)
+  expect tab.has_text(css("body"), unread_notice)
+  tab.click("One pocket")
+  expect not tab.has_text(css("body"), unread_notice)
 }
