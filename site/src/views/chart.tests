@@ -58,3 +58,12 @@ test "a bar is divided in proportion to its operations' times" {
     expect (tab.attribute(slice, "style") else "").contains("flex-grow: {seconds}")
   }
 }
+
+test "Tab goes from the last bar to the advice" {
+  tab = open_tab("/")
+  tab.focus("Station 17, Work table, 28.3 s")
+  tab.press("tab")
+  expect tab.is_focused("Add 1 operator for 620 a day")
+  tab.press("enter")
+  expect tab.texts(css(".amount"))[1] == "620"
+}
