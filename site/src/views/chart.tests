@@ -67,3 +67,22 @@ test "Tab goes from the last bar to the advice" {
   tab.press("enter")
   expect tab.texts(css(".amount"))[1] == "620"
 }
+
+test "Tab stops at each of the sewing line's buttons, in sight, wherever the pointer rests" {
+  set_time_limit(120s)
+  tab = open_tab("/")
+  tab.resize(1440, 2200)
+  tab.click(each("Two pockets", "Short sleeves"))
+  buttons = ".panel button:not(:disabled, [tabindex='-1'])"
+  count = tab.count(css(buttons))
+  expect tab.count(css(".advice")) == 1
+
+  tab.hover(css(each("h1", ".station:first-of-type")))
+  tab.focus(css(".station:first-of-type"))
+  for stop in 0..count {
+    expect tab.bounding_box(css("{buttons}:focus")).width > 10.0
+    tab.press("tab")
+  }
+
+  expect tab.count(css("{buttons}:focus")) == 0
+}
