@@ -149,8 +149,10 @@ view StationDetail(estimate: Estimate, at: Size, slowest: [Size]) {
       "It can make {capacity(line, station, estimate.shift).with_commas()} a day"
       if slowest.has(at) { ", and so the line can make no more." } else { "." }
     </p>
-    if slowest.has(at) and not estimate.is_by_hand {
-      <div class="remedy"><Advice estimate={estimate}/></div>
+    // Beside any other station the advice is only out of sight, so that Tab can reach it from a
+    // bar.
+    if not estimate.is_by_hand {
+      <div class="remedy" class.tucked={not slowest.has(at)}><Advice estimate={estimate}/></div>
     }
   </section>
 }

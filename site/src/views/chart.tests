@@ -86,3 +86,14 @@ test "Tab stops at each of the sewing line's buttons, in sight, wherever the poi
 
   expect tab.count(css("{buttons}:focus")) == 0
 }
+
+test "the advice is in sight only beside a slowest station, or while it has the focus" {
+  tab = open_tab("/")
+  tab.resize(1440, 2200)
+  advice = css(".detail .remedy")
+  expect tab.bounding_box(advice).height > 10.0
+  tab.hover("Station 12, Feed-off-the-arm, 25.0 s")
+  expect tab.bounding_box(advice).height <= 1.0
+  tab.focus("Add 1 operator for 620 a day")
+  expect tab.bounding_box(advice).height > 10.0
+}
