@@ -97,6 +97,9 @@ operations, machines and dependencies as they're written, and those are only tes
 - A style's estimate is for that style, and for the job's own factory, shift and order, whether its
   line is automatic or arranged by hand. If there's a line, there's an estimate, unless the shift
   has no time for one shirt (inquiry.stet).
+- A line that doesn't fit is refused with everything that it needs more of (line.stet), and the
+  automatic line's outcome has that whole list (estimate.stet). That the page shows it all, and that
+  one press of "Add" then gives a line, is only tested.
 - A line that's said to be arranged by hand has the machines and operations that were saved for
   that style (inquiry.stet).
 - Arranging lines by hand never changes a tile's gain or loss, or whether it has one (effect.stet).

@@ -104,6 +104,11 @@ pub fn outcome_for(style: Style, factory: Factory, shift: Shift, order: Order) -
   claim if balance(style, factory) returns line { is_on(result, line, shift) }
   claim if result is :ready(estimate) { not estimate.is_by_hand }
 
+  // All that the balancer found lacking is passed on.
+  claim if balance(style, factory) fails :short_of(lacking) {
+    result is :short_of(listed) and listed == lacking
+  }
+
   line = balance(style, factory) catch fault {
     :short_of(lacking) = fault else panic("the balancer broke a rule")
     return :short_of(lacking)

@@ -76,6 +76,8 @@ pub fn Line.new(take style: Style, take factory: Factory, take stations: List<St
     result.style == style and identical(result.factory, factory) and result.stations == stations
   }
 
+  claim if fails :short_of(lacking) { lacking == shortages(factory, stations) }
+
   check_counts(style, stations)
   check_order(stations)
   check_stations(stations)
@@ -146,6 +148,11 @@ pub fn shortages(factory: Factory, stations: [Station]) -> List<Shortage> {
     it.needed == need_for(stations, it.resource)
       and it.available == factory.count_of(it.resource)
       and it.needed > it.available
+  }
+
+  claim every resource: Resource {
+    need_for(stations, resource) <= factory.count_of(resource)
+      or any it in result { it.resource == resource }
   }
 
   var found = List<Shortage>()

@@ -1,4 +1,8 @@
+import json
 import test_tabs { BrowserTab, css, open_tab }
+import ../rules/inquiry { Job }
+import ../rules/samples { job_for }
+import ../rules/style { Style }
 
 with test_tabs
 
@@ -87,4 +91,48 @@ test "the advice allows for an arrangement that the addition would bring back" {
   expect tab.texts(css(".advice")) == ["Add 1 fusing machine for 525 a day"]
   tab.click(css(".advice"))
   expect tab.texts(css(".amount"))[1] == "525"
+}
+
+test "three missing machines are all listed, and one press adds them" {
+  tab = factory_tab()
+  for field in ["Buttonhole", "Button sewer", "Fusing press"] { enter(tab, field, "0") }
+  expect tab.texts(css(".answer p")) == [
+    "It needs 1 buttonhole machine, and the factory has none.",
+    "It needs 1 button sewer, and the factory has none.",
+    "It needs 1 fusing machine, and the factory has none.",
+  ]
+  tab.click("Add 1 buttonhole machine, 1 button sewer and 1 fusing machine")
+  expect tab.count(css(".amount")) == 4 and tab.count(css(".station")) > 0
+}
+
+type Few = Int where 0 <= it <= 3
+
+test "whatever a factory lacks, one press gives a line, and adds just what was listed" (
+  style: Style,
+  operators: Few,
+  counts: [Few; 10],
+) {
+  set_time_limit(120s)
+  var before = job_for(style)
+  before.factory.operators = operators
+  for at, machine in Machine.all { before.factory.machines[machine] = counts[at] }
+  tab = open_tab("/")
+  tab.store(:local, "shirt-line", json.encode(before))
+  (sentences, offer) = (tab.texts(css(".answer p")), tab.texts(css(".answer button"))[0])
+
+  tab.click(offer)
+  expect tab.count(css(".amount")) == 4
+
+  after = json.decode<Job>(tab.stored(:local, "shirt-line") else panic("the job was saved"))
+  var changed: List<(Text, Int, Int)> = [("operator", operators, after.factory.operators)]
+  for at, machine in Machine.all {
+    has = after.factory.owned(machine)
+    if has != counts[at] { changed.push((machine.noun, counts[at], has)) }
+  }
+
+  expect sentences.count(it => it.starts_with("It needs")) == changed.size
+  for (noun, had, has) in changed {
+    expect sentences.any(it => it.starts_with("It needs {has} {noun}"))
+    expect offer.contains(" {has - had} {noun}")
+  }
 }
