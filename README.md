@@ -100,6 +100,8 @@ operations, machines and dependencies as they're written, and those are only tes
 - A line that doesn't fit is refused with everything that it needs more of (line.stet), and the
   automatic line's outcome has that whole list (estimate.stet). That the page shows it all, and that
   one press of "Add" then gives a line, is only tested.
+- If that list has anything that the factory has none of, the obstacle is "can't make"
+  (obstacle.stet).
 - A line that's said to be arranged by hand has the machines and operations that were saved for
   that style (inquiry.stet).
 - Arranging lines by hand never changes a tile's gain or loss, or whether it has one (effect.stet).
@@ -128,7 +130,7 @@ that it was given, is only tested.
 - That the balancer finds a line whenever one in the operations' listed order fits the factory, and
   that it's the fastest of those. It's compared with plain models. A line in another order may be
   faster, or may fit a smaller factory.
-- That the page says "can't make" only if the factory has none at all of something that the shirt
+- That the page says "can't make" just if the factory has none at all of something that the shirt
   needs. Otherwise it says that the automatic line is too big.
 - That a move by hand is made as asked unless it breaks a rule, and that a saved arrangement is used
   for as long as it fits the factory.

@@ -9,6 +9,11 @@ pub table Obstacle | heading: Str                                      | brief: 
 
 // Returns none if there's an estimate.
 pub fn obstacle_to(outcome: Outcome) -> Obstacle? {
+  // However much else is lacking, nobody is sent to try another order of work that can't help.
+  claim if outcome is :short_of(lacking) {
+    every it in lacking { it.available != 0 or result == Obstacle.impossible }
+  }
+
   match outcome {
     :ready(_) => none
     // The balancer tries only the listed order, and another may need less. But no order can do

@@ -38,3 +38,19 @@ test "a factory is told that it can't make a shirt that has work for none of its
 
   expect (obstacle_for(style, factory) == Obstacle.impossible) == not is_possible
 }
+
+test "a factory is told that it can't make a shirt just if it has none of something needed" (
+  style: Style,
+  operators: Count,
+  lacked: List<Machine>,
+  scarce: List<Machine>,
+) {
+  var factory = Factory { ..example_factory(), operators }
+  for machine in scarce { factory.machines[machine] = 1 }
+  for machine in lacked { factory.machines[machine] = 0 }
+  is_possible = operators > 0 and operations_for(style).all(operation => {
+    Machine.all.any(it => factory.owned(it) > 0 and operation.seconds_on(it) is not none)
+  })
+
+  expect (obstacle_for(style, factory) == Obstacle.impossible) == not is_possible
+}

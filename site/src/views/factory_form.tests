@@ -105,6 +105,16 @@ test "three missing machines are all listed, and one press adds them" {
   expect tab.count(css(".amount")) == 4 and tab.count(css(".station")) > 0
 }
 
+test "a factory with none of two machines isn't sent to try another order of work" {
+  tab = factory_tab()
+  for field in ["Buttonhole", "Button sewer"] { enter(tab, field, "0") }
+  expect tab.texts(css(".answer h2, .answer p")) == [
+    "The factory can’t make this shirt.",
+    "It needs 1 buttonhole machine, and the factory has none.",
+    "It needs 1 button sewer, and the factory has none.",
+  ]
+}
+
 type Few = Int where 0 <= it <= 3
 
 test "whatever a factory lacks, one press gives a line, and adds just what was listed" (
@@ -118,6 +128,7 @@ test "whatever a factory lacks, one press gives a line, and adds just what was l
   for at, machine in Machine.all { before.factory.machines[machine] = counts[at] }
   tab = open_tab("/")
   tab.store(:local, "shirt-line", json.encode(before))
+  heading = tab.texts(css(".answer h2"))[0]
   (sentences, offer) = (tab.texts(css(".answer p")), tab.texts(css(".answer button"))[0])
 
   tab.click(offer)
@@ -135,4 +146,8 @@ test "whatever a factory lacks, one press gives a line, and adds just what was l
     expect sentences.any(it => it.starts_with("It needs {has} {noun}"))
     expect offer.contains(" {has - had} {noun}")
   }
+
+  had_none = changed.any(((_, had, _)) => had == 0)
+  expect (heading == "The factory can’t make this shirt.") == had_none
+  expect sentences.any(it => it.starts_with("Another order of work")) == not had_none
 }
