@@ -133,7 +133,7 @@ that it was given, is only tested.
 - That the page says "can't make" just if the factory has none at all of something that the shirt
   needs. Otherwise it says that the automatic line is too big.
 - That a move by hand is made as asked unless it breaks a rule, and that a saved arrangement is used
-  for as long as it fits the factory.
+  for as long as it fits the factory. One that's in use can always be discarded.
 - That on a balanced line, a second pocket never raises the output, and another operator or machine
   never lowers it.
 - That a simulated line finishes within the promised days.

@@ -1,4 +1,8 @@
+import json
 import test_tabs { BrowserTab, css, open_tab }
+import ../rules/balance { balance }
+import ../rules/samples { job_for }
+import ../rules/style { Style }
 
 with test_tabs
 
@@ -177,4 +181,23 @@ test "a factory that only another order would fit isn't told that it can't make 
     "It needs 14 operators, and the factory has 13.",
     "Another order of work may need less. To try one, add what’s lacking, arrange the line by hand, and then put the counts back.",
   ]
+}
+
+test "an arrangement can be discarded on a shirt that had flaps before it lost its pockets" {
+  tab = open_tab("/")
+  for button in ["Flap pocket", "No pockets", "Split station 1"] { tab.click(button) }
+  expect tab.texts(css(".amount"))[1] == "620" and tab.is_visible("Line arranged by hand")
+  tab.click("Balance automatically")
+  expect tab.texts(css(".amount"))[1] == "727" and not tab.is_visible("Line arranged by hand")
+}
+
+test "an arrangement that's in use can be discarded, whatever the style" (style: Style) {
+  set_time_limit(5m)
+  var inquiry = job_for(style)
+  inquiry.arrangements[style.as_sewn()] = balance(style, inquiry.factory).stations
+  tab = open_tab("/")
+  tab.store(:local, "shirt-line", json.encode(inquiry))
+  expect tab.is_visible("Line arranged by hand")
+  tab.click("Balance automatically")
+  expect not tab.is_visible("Line arranged by hand") and not tab.is_visible("Balance automatically")
 }
