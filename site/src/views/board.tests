@@ -201,3 +201,19 @@ test "an arrangement that's in use can be discarded, whatever the style" (style:
   tab.click("Balance automatically")
   expect not tab.is_visible("Line arranged by hand") and not tab.is_visible("Balance automatically")
 }
+
+test "an arrangement that leaves no time for a shirt can be discarded" {
+  tab = open_tab("/")
+  for button in ["Split station 13", "Order", "Remove break 2"] { tab.click(button) }
+  tab.type("Shift, with breaks", "4 h")
+  entries: List<(Text, Text)> = [("Minutes of break 1", "239"), ("Efficiency (%)", "65")]
+  for (field, text) in entries {
+    tab.type(field, text)
+    tab.press("enter")
+  }
+
+  // A minute at 65% is 39 seconds. This line takes 42.5 a shirt, and the automatic one 37.2.
+  expect tab.is_visible("The shift has no time for a shirt.")
+  tab.click("Balance automatically")
+  expect tab.texts(css(".amount"))[1] == "1"
+}
