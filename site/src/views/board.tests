@@ -1,7 +1,9 @@
 import json
 import test_tabs { BrowserTab, css, open_tab }
 import ../rules/balance { balance }
+import ../rules/inquiry { Job }
 import ../rules/samples { job_for }
+import ../rules/shift { Shift }
 import ../rules/style { Style }
 
 with test_tabs
@@ -191,9 +193,12 @@ test "an arrangement can be discarded on a shirt that had flaps before it lost i
   expect tab.texts(css(".amount"))[1] == "727" and not tab.is_visible("Line arranged by hand")
 }
 
-test "an arrangement that's in use can be discarded, whatever the style" (style: Style) {
+test "an arrangement that's in use can be discarded, whatever the style and shift" (
+  style: Style,
+  shift: Shift,
+) {
   set_time_limit(5m)
-  var inquiry = job_for(style)
+  var inquiry = Job { ..job_for(style), shift }
   inquiry.arrangements[style.as_sewn()] = balance(style, inquiry.factory).stations
   tab = open_tab("/")
   tab.store(:local, "shirt-line", json.encode(inquiry))
