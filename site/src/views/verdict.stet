@@ -28,7 +28,7 @@ pub view Verdict() {
       match job.outcome {
         :ready(estimate) => <Answer now={estimate}/>
         :short_of(lacking) => <Shortages lacking={lacking}/>
-        :no_time => <p>"Shorten the breaks or lengthen the shift, on the Order tab."</p>
+        :no_time => <NoTime/>
       }
     </div>
     if job.outcome is :ready(estimate) {
@@ -74,6 +74,17 @@ view Shortages(lacking: [Shortage]) {
   <button class="primary remedy" on.click={job.supply(lacking)}>
     "Add {wording.additions(lacking)}"
   </button>
+}
+
+view NoTime() {
+  <p>"Shorten the breaks or lengthen the shift, on the Order tab."</p>
+
+  // The board has this button too, but isn't drawn without an estimate.
+  if job.is_by_hand(job.style) {
+    <button class="remedy" on.click={job.forget_arrangement()}>
+      <Icon name={icons.wand_sparkles}/>"Balance automatically"
+    </button>
+  }
 }
 
 view Figures(now: Estimate, quoted: Estimate) {
