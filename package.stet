@@ -7,5 +7,6 @@ limits site
   // These know nothing of a saved arrangement, so a view has to get its figures from the job.
   only site/src/rules/ may use site/src/rules/estimate.outcome_for
   only site/src/rules/ may use site/src/rules/estimate.outcome_on
+  only site/src/rules/, site/src/job may use site/src/rules/effect.balanced_output_of
 
 ui site/
