@@ -36,7 +36,8 @@ no server, and saves your work there. It's written in Stet, whose pages are expe
 - If the saved job can't be read, the page shows the example and says so, until you change something.
 - A step that discards an arrangement, the times or the whole job offers **Undo** for ten seconds.
   If that takes back anything entered since, in any tab, it says so and offers **Redo**. An
-  arrangement that no longer fits the factory is kept until you discard it or make another.
+  arrangement that no longer fits the factory is kept until you discard it or make another. One
+  that's in use can always be discarded, even if the shift has no time for a shirt.
 
 ## What it assumes
 
@@ -97,11 +98,10 @@ operations, machines and dependencies as they're written, and those are only tes
 - A style's estimate is for that style, and for the job's own factory, shift and order, whether its
   line is automatic or arranged by hand. If there's a line, there's an estimate, unless the shift
   has no time for one shirt (inquiry.stet).
-- A line that doesn't fit is refused with everything that it needs more of (line.stet), and the
-  automatic line's outcome has that whole list (estimate.stet). That the page shows it all, and that
-  one press of "Add" then gives a line, is only tested.
-- If that list has anything that the factory has none of, the obstacle is "can't make"
-  (obstacle.stet).
+- A line that doesn't fit is refused with everything that it needs more of (line.stet), and nothing
+  that the balancer reports as lacking is dropped (estimate.stet). That the page lists it all, and
+  that one press of "Add" then gives a line, is only tested.
+- If the factory has none of something on that list, the answer is "can't make" (obstacle.stet).
 - A line that's said to be arranged by hand has the machines and operations that were saved for
   that style (inquiry.stet).
 - Arranging lines by hand never changes a tile's gain or loss, or whether it has one (effect.stet).
