@@ -23,6 +23,14 @@ pub fn every_style() -> List<Style> {
 
 expect every_style().size == 1728
 
+// A page test is too slow to be given 200 generated styles, so it takes one for each of a few
+// seeds.
+pub fn drawn_style(seed: u64) -> Style {
+  var rng = random.new(seed)
+  styles = every_style()
+  styles[rng.below(styles.size)]
+}
+
 pub fn ample_factory(operators: Count = 200) -> Factory {
   Factory { operators, machines: Map.of(Machine.all, machine => (machine, Count(200))) }
 }

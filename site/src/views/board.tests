@@ -1,10 +1,8 @@
 import json
 import test_tabs { BrowserTab, css, open_tab }
 import ../rules/balance { balance }
-import ../rules/inquiry { Job }
-import ../rules/samples { job_for }
-import ../rules/shift { Shift }
-import ../rules/style { Style }
+import ../rules/samples { drawn_style, job_for }
+import ../rules/style { PocketShape, Pockets, Style }
 
 with test_tabs
 
@@ -193,12 +191,16 @@ test "an arrangement can be discarded on a shirt that had flaps before it lost i
   expect tab.texts(css(".amount"))[1] == "727" and not tab.is_visible("Line arranged by hand")
 }
 
-test "an arrangement that's in use can be discarded, whatever the style and shift" (
-  style: Style,
-  shift: Shift,
-) {
-  set_time_limit(5m)
-  var inquiry = Job { ..job_for(style), shift }
+test "an arrangement that's in use can be discarded, whatever the style and shift" {
+  set_time_limit(120s)
+  (pockets, pocket_shape, has_time) = (each(Pockets.all), each(PocketShape.all), each(true, false))
+  style = Style { ..drawn_style(u64(3 * Int(pockets) + Int(pocket_shape))), pockets, pocket_shape }
+  var inquiry = job_for(style)
+  if not has_time {
+    inquiry.shift.minutes = 240
+    inquiry.shift.breaks[0].minutes = 240
+  }
+
   inquiry.arrangements[style.as_sewn()] = balance(style, inquiry.factory).stations
   tab = open_tab("/")
   tab.store(:local, "shirt-line", json.encode(inquiry))

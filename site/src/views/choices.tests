@@ -5,7 +5,7 @@ import ../rules/factory { Count }
 import ../rules/inquiry { Job }
 import ../rules/line { operators_in }
 import ../rules/obstacle { obstacle_to }
-import ../rules/samples { job_for, packed_stations }
+import ../rules/samples { drawn_style, job_for, packed_stations }
 
 with test_tabs
 
@@ -42,12 +42,10 @@ fn expected_effect(plain: Job, arranged: Job, style: Style) -> Text {
   obstacle_to(pressed)?.brief else panic("there's a reason")
 }
 
-test "a tile's gain or loss is that of the automatic lines, whichever lines are arranged" (
-  style: Style,
-  seed: u64,
-  is_short_handed: Bool,
-) {
+test "a tile's gain or loss is that of the automatic lines, whichever lines are arranged" {
   set_time_limit(120s)
+  (seed, is_short_handed) = (u64(each(0..16)), each(false, true))
+  style = drawn_style(seed)
   var plain = job_for(style), rng = random.new(seed)
 
   // With so few operators, some styles have no line, and some have only one that's made by hand.

@@ -1,8 +1,8 @@
 import json
+import random
 import test_tabs { BrowserTab, css, open_tab }
 import ../rules/inquiry { Job }
-import ../rules/samples { job_for }
-import ../rules/style { Style }
+import ../rules/samples { drawn_style, job_for }
 
 with test_tabs
 
@@ -115,15 +115,12 @@ test "a factory with none of two machines isn't sent to try another order of wor
   ]
 }
 
-type Few = Int where 0 <= it <= 3
-
-test "whatever a factory lacks, one press gives a line, and adds just what was listed" (
-  style: Style,
-  operators: Few,
-  counts: [Few; 10],
-) {
+test "whatever a factory lacks, one press gives a line, and adds just what was listed" {
   set_time_limit(120s)
-  var before = job_for(style)
+  (seed, fewest) = (u64(each(0..12)), each(0, 1))
+  var before = job_for(drawn_style(seed)), rng = random.new(seed)
+  operators = fewest + rng.below(3)
+  counts = Machine.all.map(_ => fewest + rng.below(3))
   before.factory.operators = operators
   for at, machine in Machine.all { before.factory.machines[machine] = counts[at] }
   tab = open_tab("/")

@@ -5,7 +5,7 @@ import test_tabs { BrowserTab, css, open_tab, wait }
 import ../rules/inquiry { Job }
 import ../rules/machine { Machine }
 import ../rules/operation { Operation, Seconds }
-import ../rules/samples { job_for }
+import ../rules/samples { drawn_style, job_for }
 import ../rules/style { Style }
 
 with test_tabs
@@ -184,13 +184,10 @@ fn work_for(style: Style, inquiry: Job) -> List<(Operation, Machine)> {
   estimate.line.stations.flat_map(station => station.operations.map(it => (it, station.machine)))
 }
 
-test "the sheet owns up to every example time that it rests on, the quote's included" (
-  style: Style,
-  quoted: Style,
-  seed: u64,
-  is_style_measured: Bool,
-) {
+test "the sheet owns up to every example time that it rests on, the quote's included" {
   set_time_limit(120s)
+  (seed, is_style_measured) = (u64(each(0..12)), each(false, true))
+  (style, quoted) = (drawn_style(seed), drawn_style(seed + 100))
   var inquiry = Job { ..job_for(style), quoted }, rng = random.new(seed)
   var measured = Set<(Operation, Machine)>()
   for operation in Operation.all {
