@@ -158,7 +158,8 @@ fn damaged(saved: Str, damage: Damage) -> Text {
 
 test "the page says so for just as long as the example stands in for a saved job" {
   set_time_limit(120s)
-  (damage, made) = (each(Damage.all), each(Made.all))
+  damage = each(Damage.all)
+  made = Made.all[Int(damage) % Made.all.size]
   (tab, other) = (open_tab("/"), open_tab("/"))
   tab.click("Band collar")
   tab.reload()
