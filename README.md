@@ -19,7 +19,7 @@ no server, and saves your work there. It's written in Stet, whose pages are expe
   hand, that comparison says so, and doesn't put its cost down to a pocket.
 - **Factory** has the line's operators and machines. **Order** has the quantity, the cost of an
   operator's day, the shift, its breaks and the efficiency. Sewing starts today until you enter a
-  date.
+  date. Order also takes holidays, learning days and a due date, which the quote shares.
 - **Sewing line** has a bar for each station, with the slowest in red, and offers the smallest
   addition that would speed it up, of operators and the kinds of machine that the factory has. Point
   at a bar to see its work on the sketch. Below it, drag operations between stations. A move that
@@ -39,6 +39,38 @@ no server, and saves your work there. It's written in Stet, whose pages are expe
   arrangement that no longer fits the factory is kept until you discard it or make another. One
   that's in use can always be discarded, even if the shift has no time for a shirt.
 
+## Will it be on time?
+
+- **Holidays.** Enter up to 20, each with a name, a first day and a last day, both included. They may
+  overlap. A last day before the first is refused, whichever of the two was changed. A working day is
+  neither a Friday nor in a holiday. Nothing is sewn or charged on other days, and a start on one
+  moves to the next working day.
+- **Learning days.** Enter up to 10 whole percentages, from 10 to 100, for the first working days in
+  order. Such a day does that share of a full day's work, filling the line included, but its hours
+  cost as much as any day's. "Shirts a day" and the tiles' gains stay at full pace.
+- **Sewing due** is optional. The order is on time if sewing ends on or before it. The main answer
+  and the sheet give the working days to spare, or the working days late and the shirts sewn by then.
+  They give the latest start that meets the date, even if it has passed, and say so if just one of
+  this style and the quote is late. A style with no estimate is neither late nor on time.
+- A tile that isn't chosen is marked "late" just if pressing it would show a late order. Unlike its
+  gain, that goes by the style's arrangement, if it has one in use.
+- A late order gets an offer of the fewest extra operators, up to 200 in all, with which the page
+  would say on time. It adds no machine and discards no arrangement. If no number would do, the page
+  says so.
+- **The daily plan,** on the sheet, has each working day's date, shirts and total so far. The total is
+  the full days' work done, less the filling, times the shirts a day, rounded down and kept between 0
+  and the order. It marks the learning days, the due date, and the holidays between its first day and
+  its last. Past 60 working days it lists the first 60 and the last, and says how many are left out,
+  if any are.
+
+These must always hold:
+
+- The page says "on time" just if the whole order is sewn by the due date, on working days alone.
+- The days' shirts add up to exactly the order, and no day has more than the slowest station can make
+  in a normal shift less its breaks.
+- With none of the three entered, every figure is as it was before they could be, and a job that was
+  saved then still opens.
+
 ## What it assumes
 
 The brief leaves these open.
@@ -46,7 +78,8 @@ The brief leaves these open.
 - A station has one kind of machine and up to four operations. Each of its operators has a machine,
   and does all of those operations on a share of the shirts.
 - A normal shift has at most eight hours of work, and Fridays are off. Overtime is never counted on.
-  Public holidays, learning a new style and rework aren't modeled, other than by the efficiency.
+  The page knows only the holidays and learning days that you enter. Rework isn't modeled, other than
+  by the efficiency.
 - Shirts move one at a time, and the order's days include the wait for the first to come through.
 - The cost is the line's time, for all of its operators, even any who have no station. It leaves out
   cloth, trims, cutting, final pressing and packing.
