@@ -12,8 +12,9 @@ import ./rules/inquiry { Job, Work }
 import ./rules/line { Line }
 import ./rules/machine { Machine }
 import ./rules/operation { Operation, Seconds }
-import ./rules/shift as shifts { Break, Shift, example_shift }
+import ./rules/shift { Break, Shift, example_shift }
 import ./rules/style { Style }
+import ./rules/workdays
 
 // A first visit opens on the buyer's question: the quote has one pocket, and they'd like two.
 fn example_job() -> Job {
@@ -59,7 +60,7 @@ pub live start = if @order.start is none { @today } else { @order.start }
 pub live first_day = working_day(1)
 pub live last_day = if @outcome is :ready(estimate) { working_day(estimate.days) } else { none }
 
-fn working_day(number: Int) -> time.Date? { shifts.last_day(try @start, number) }
+fn working_day(number: Int) -> time.Date? { workdays.last_day(try @start, number, @order.holidays) }
 
 pub fn outcome_of(candidate: Style) -> Outcome { @saved.value.outcome(candidate) }
 

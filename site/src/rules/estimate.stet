@@ -8,12 +8,19 @@ import ./pace { Pace, is_slowest_pace, line_pace, seconds_a_shirt, work_at }
 import ./promise { Quantity, is_most_a_day, line_time, minutes_to_fill, shirts_a_day }
 import ./shift { Shift }
 import ./style { Style }
+import ./workdays { Holidays }
 
 pub type Usd = Decimal(2)
 pub type DayRate = Usd where 0 <= it <= 1000, "Enter dollars and cents from 0 to 1,000."
 
 // `day_rate` is what one operator costs for a day, with overheads.
-pub data Order { name: Text, quantity: Quantity, day_rate: DayRate, start: time.Date? = none }
+pub data Order {
+  name: Text,
+  quantity: Quantity,
+  day_rate: DayRate,
+  start: time.Date? = none,
+  holidays: Holidays = [],
+}
 
 pub Order is Json
 

@@ -1,5 +1,6 @@
 // Helpers for the tests.
 import random
+import time { Date }
 import ./estimate { Order }
 import ./factory { Count, Factory, example_factory }
 import ./inquiry { Job }
@@ -9,6 +10,7 @@ import ./operation { operations_for }
 import ./precedence { prerequisites }
 import ./shift { example_shift }
 import ./style { Collar, Cuffs, Front, PocketShape, Pockets, Seams, Style }
+import ./workdays { Holiday, Holidays, most_holidays }
 
 pub fn every_style() -> List<Style> {
   var styles = [Style {}].list()
@@ -73,4 +75,24 @@ pub fn packed_stations(style: Style, seed: u64) -> List<Station> {
   }
 
   stations
+}
+
+// A day of March 2027, which may run on into the months before and after.
+pub fn march(day: Int) -> Date {
+  Date.of(2027, 3, 1)?.plus_days(day - 1) else panic("that's a date")
+}
+
+pub data Spell { begins: u8, length: u8 }
+
+// Holidays in the spring of 2027, in any order, which often touch or overlap.
+pub fn holidays_from(spells: [Spell]) -> Holidays {
+  List.filled_by(min(spells.size, most_holidays), at => {
+    first = Int(spells[at].begins) % 120 - 20
+    last = first + Int(spells[at].length) % 12
+    Holiday { id: at, name: "Holiday {at}", first: march(first), last: march(last) }
+  })
+}
+
+pub fn is_day_off(day: Date, holidays: [Holiday]) -> Bool {
+  day.weekday() == 5 or holidays.any(it => it.first <= day <= it.last)
 }

@@ -1,11 +1,8 @@
-// A day's shift, and the days of the week that are worked.
+// A day's shift.
 import json { Json }
-import time
 
 // A normal day's work is eight hours. Anything more is overtime, which a promise never counts on.
 pub const normal_minutes = 480
-
-const friday = 5
 
 pub type ShiftMinutes = Int where 240 <= it <= 720
 pub type BreakMinutes = Int where 0 <= it <= 240, "Enter a whole number from 0 to 240."
@@ -46,14 +43,4 @@ pub fn example_shift() -> Shift {
     ],
     efficiency: 80,
   }
-}
-
-// The last of so many working days from `start`, with Fridays off. It's none after the year 9999.
-pub fn last_day(start: time.Date, days: Int) -> time.Date? {
-  require days >= 1
-
-  first = if start.weekday() == friday { try start.plus_days(1) } else { start }
-  days_since_saturday = (first.weekday() + 1) % 7
-  fridays = (days_since_saturday + days - 1) / 6
-  first.plus_days(days - 1 + fridays)
 }

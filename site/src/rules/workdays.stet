@@ -1,0 +1,74 @@
+// The days that are worked, which are neither Fridays nor holidays. A `day` here is a date's day
+// number. Nothing steps through the days, since an order or a holiday can last for centuries.
+import json { Json }
+import time { Date }
+
+pub const most_holidays = 20
+
+// These are the first day of the year 0, and the day after the last of 9999.
+pub const calendar_start = -719_528
+pub const calendar_end = 2_932_897
+
+pub data Holiday { key id: Int, name: Text, first: Date, last: Date }
+  where first.day_number() <= last.day_number()
+
+pub Holiday is Json
+
+pub type Holidays = List<Holiday> where it.size <= most_holidays
+
+// Day 1 is January 2, 1970, which was a Friday.
+pub spec fn is_worked(day: Int, holidays: [Holiday]) -> Bool {
+  day.floor_mod(7) != 1 and every holiday in holidays {
+    not (holiday.first.day_number() <= day <= holiday.last.day_number())
+  }
+}
+
+pub proof fn fridays_are_off(date: Date) {
+  claim is_worked(date.day_number(), []) == (date.weekday() != 5)
+}
+
+// The working days from `from` up to but not including `to`, counted one at a time.
+pub spec fn days_worked(from: Int, to: Int, holidays: [Holiday]) -> Int {
+  if to <= from { return 0 }
+  days_worked(from, to - 1, holidays) + if is_worked(to - 1, holidays) { 1 } else { 0 }
+}
+
+// Each holiday cuts the stretch in two, so those that overlap aren't taken off twice.
+pub fn count_between(from: Int, to: Int, holidays: [Holiday]) -> Int {
+  claim result == days_worked(from, to, holidays)
+
+  if to <= from { return 0 }
+  holiday = holidays.first() else return to - from - (fridays_before(to) - fridays_before(from))
+  count_between(from, min(to, holiday.first.day_number()), holidays[1..])
+    + count_between(max(from, holiday.last.day_number() + 1), to, holidays[1..])
+}
+
+fn fridays_before(day: Int) -> Int { (day + 5).floor_div(7) }
+
+// The working day that has this many before it in the calendar, if there is one.
+fn day_at(place: Int, holidays: [Holiday]) -> Date? {
+  if not (0 <= place < count_between(calendar_start, calendar_end, holidays)) { return none }
+  var low = calendar_start, high = calendar_end
+  while high - low > 1 {
+    middle = low + (high - low) / 2
+    if count_between(calendar_start, middle, holidays) <= place {
+      low = middle
+    } else {
+      high = middle
+    }
+  }
+
+  Date.from_day_number(low)
+}
+
+// The last of so many working days from `start`. It's none after the year 9999.
+pub fn last_day(start: Date, days: Int, holidays: [Holiday]) -> Date? {
+  require days >= 1
+  claim (result is none) == (days_worked(start.day_number(), calendar_end, holidays) < days)
+  claim if result is some(last) {
+    is_worked(last.day_number(), holidays)
+      and days_worked(start.day_number(), last.day_number() + 1, holidays) == days
+  }
+
+  day_at(count_between(calendar_start, start.day_number(), holidays) + days - 1, holidays)
+}
