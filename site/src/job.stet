@@ -14,7 +14,7 @@ import ./rules/machine { Machine }
 import ./rules/operation { Operation, Seconds }
 import ./rules/shift { Break, Shift, example_shift }
 import ./rules/style { Style }
-import ./rules/workdays
+import ./rules/workdays { Holiday }
 
 // A first visit opens on the buyer's question: the quote has one pocket, and they'd like two.
 fn example_job() -> Job {
@@ -107,6 +107,15 @@ pub fn change_shift(change: fn(edit Shift)) { @saved.change(job => change(edit j
 pub fn change_break(id: Int, change: fn(edit Break)) {
   change_shift(it => {
     if edit it.breaks.first_where(pause => pause.id == id) is some(pause) { change(edit pause) }
+  })
+}
+
+// Does nothing if another tab has removed the holiday.
+pub fn change_holiday(id: Int, change: fn(edit Holiday)) {
+  change_order(it => {
+    if edit it.holidays.first_where(other => other.id == id) is some(holiday) {
+      change(edit holiday)
+    }
   })
 }
 

@@ -1,4 +1,5 @@
 // Puts figures and findings into the words that the page shows.
+import time { Date }
 import ./bulletin { example_work, work_of }
 import ./choice { differences }
 import ./estimate { Estimate }
@@ -8,6 +9,7 @@ import ./pace { Pace }
 import ./promise { line_time }
 import ./shift { Shift }
 import ./style { Style }
+import ./workdays { Holiday }
 
 // Standard minutes are given to two places.
 pub fn hundredths(seconds: Int) -> Int { (seconds * 100 + 30) / 60 }
@@ -86,8 +88,25 @@ pub fn day_sentence(shift: Shift) -> Text {
   "{day} The other {hours(shift.overtime_minutes())} would be overtime, which isn’t counted."
 }
 
+// Such as "Eid (Mar 8, 2027 to Mar 14, 2027)".
+pub fn holiday_title(holiday: Holiday, show: fn(Date) -> Text) -> Text {
+  name = if holiday.name.is_blank() { "Holiday" } else { holiday.name.trim() }
+  until = if holiday.last == holiday.first { "" } else { " to {show(holiday.last)}" }
+  "{name} ({show(holiday.first)}{until})"
+}
+
+fn days_off_sentences(holidays: [Holiday], show: fn(Date) -> Text) -> Text {
+  if holidays.is_empty() {
+    return "Fridays are off, and public holidays aren’t counted."
+  }
+
+  titles = holidays.sorted_by(it => it.first.day_number()).map(it => holiday_title(it, show))
+  "Fridays are off, and so {if titles.size == 1 { "is" } else { "are" }} {listed(titles)}. "
+    + "Nothing is sewn or charged on those days, so they move the dates and not the cost."
+}
+
 // The steps from the shift to the cost, for a buyer who wants to check them.
-pub fn working(estimate: Estimate) -> List<Text> {
+pub fn working(estimate: Estimate, show: fn(Date) -> Text) -> List<Text> {
   (shift, order) = (estimate.shift, estimate.order)
   shirts = order.quantity.with_noun("shirt", "shirts")
   days = estimate.days.with_noun("working day", "working days")
@@ -97,7 +116,7 @@ pub fn working(estimate: Estimate) -> List<Text> {
     "The slowest station finishes a shirt every {seconds_each(estimate.pace)}. "
       + "At {shift.efficiency}% efficiency, that’s {estimate.shirts_a_day.with_commas()} a day.",
     "The line takes {hours(estimate.filling_minutes)} to fill, and then makes {shirts}, "
-      + "in {days} all told. Fridays are off, and public holidays aren’t counted.",
+      + "in {days} all told. {days_off_sentences(order.holidays, show)}",
     "The order keeps the line for {from_thousandths(taken.thousandths())} working days. "
       + "The cost is that time for {estimate.line.factory.operators} operators at ${order.day_rate} a day. "
       + "It leaves out cloth, trims, cutting, pressing and packing.",

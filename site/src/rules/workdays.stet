@@ -72,3 +72,19 @@ pub fn last_day(start: Date, days: Int, holidays: [Holiday]) -> Date? {
 
   day_at(count_between(calendar_start, start.day_number(), holidays) + days - 1, holidays)
 }
+
+// Does nothing if the list is full, as it may be once another tab has added one.
+pub fn add_holiday(edit holidays: Holidays, name: Str, first: Date, last: Date) {
+  require first.day_number() <= last.day_number()
+
+  // Holidays are changed and removed by id, so a shared one would take another holiday with it.
+  claim if old holidays.size < most_holidays {
+    holidays.size == old holidays.size + 1
+      and holidays[..holidays.size - 1] == old holidays
+      and every other in old holidays { other.id != holidays[holidays.size - 1].id }
+  }
+
+  if holidays.size == most_holidays { return }
+  id = (holidays.map(it => it.id).max() else 0) + 1
+  holidays.push(Holiday { id, name, first, last })
+}

@@ -9,6 +9,7 @@
 }
 .group label { margin: 0 }
 .group :global(input), .group select { width: 100%; min-width: 0 }
+.group h2 { margin: 0; font-size: 1.05rem }
 .whole { grid-column: 1 / -1 }
 
 .breaks { display: grid; justify-items: start; gap: 0.4rem; outline: none }

@@ -7,6 +7,7 @@ import ../rules/estimate { Estimate }
 import ../rules/shift { Break, Shift, ShiftMinutes }
 import ../rules/wording
 import ./entry { DollarField, WholeField }
+import ./holidays { Holidays }
 
 const most_breaks = 6
 
@@ -57,6 +58,10 @@ pub view OrderForm() {
     </label>
     <Breaks/>
     <Day shift={job.shift}/>
+  </section>
+  <section class="group">
+    <h2 class="whole">"Holidays"</h2>
+    <div class="whole"><Holidays/></div>
   </section>
   if job.outcome is :ready(estimate) { <Timing estimate={estimate}/> }
 }
@@ -144,6 +149,11 @@ view Timing(estimate: Estimate) {
     } else {
       "Sewing takes "
     }
-    "{estimate.days.with_noun("working day", "working days")}. Fridays are off, and public holidays would add to that."
+    "{estimate.days.with_noun("working day", "working days")}. "
+    if job.order.holidays.is_empty() {
+      "Fridays are off, and public holidays would add to that."
+    } else {
+      "Fridays and the holidays are off."
+    }
   </p>
 }

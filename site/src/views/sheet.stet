@@ -77,7 +77,7 @@ view Fact(label: Str, figure: Str) {
 
 view Working(estimate: Estimate) {
   <ol class="working">
-    for step in wording.working(estimate) { <li>{step}</li> }
+    for step in wording.working(estimate, day => locale.date(day)) { <li>{step}</li> }
   </ol>
 }
 

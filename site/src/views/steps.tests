@@ -1,0 +1,24 @@
+// Steps on the Order tab, for the page tests. A test's clock starts on Monday, March 1, 2027.
+import test_tabs { BrowserTab, css, open_tab }
+
+// The Order tab and the sheet are side by side.
+pub fn open_order() -> BrowserTab {
+  tab = open_tab("/")
+  for screen in ["Order", "Style sheet"] { tab.click(screen) }
+  tab
+}
+
+pub fn enter(tab: BrowserTab, field: Str, text: Str) {
+  tab.type(field, text)
+  tab.press("enter")
+}
+
+pub fn enter_holiday(tab: BrowserTab, name: Str, first: Str, last: Str) {
+  tab.type("New holiday", name)
+  tab.type("First day", first)
+  tab.type("Last day", last)
+  tab.click("Add the holiday")
+}
+
+// The sheet's working days, sewing dates, cost a shirt and cost of the order.
+pub fn days_and_cost(tab: BrowserTab) -> List<Text> { tab.texts(css(".facts dd"))[4..] }
