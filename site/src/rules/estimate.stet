@@ -5,7 +5,9 @@ import ./balance { balance }
 import ./factory { Factory, Shortage }
 import ./line { Line }
 import ./pace { Pace, is_slowest_pace, line_pace, seconds_a_shirt, work_at }
-import ./promise { Quantity, is_most_a_day, line_time, minutes_to_fill, shirts_a_day }
+import ./promise {
+  Learning, Quantity, is_most_a_day, line_time, minutes_to_fill, shirts_a_day, work_in,
+}
 import ./shift { Shift }
 import ./style { Style }
 import ./workdays { Holidays }
@@ -20,6 +22,7 @@ pub data Order {
   day_rate: DayRate,
   start: time.Date? = none,
   holidays: Holidays = [],
+  learning: Learning = [],
 }
 
 pub Order is Json
@@ -60,13 +63,39 @@ pub type Estimate {
   claim pays_for_order(@order_cents, self) and not pays_for_order(@order_cents - 1, self)
   claim 2 * (@shirt_mills * @order.quantity - @order_cents * 10).abs() <= @order.quantity
 
-spec fn makes_order(days: Int, estimate: Estimate) -> Bool {
+  // With no learning days, the days and the cost are those of full pace from the first morning.
+  claim if @order.learning.is_empty() {
+    makes_order_at_full_pace(@days, self)
+      and not makes_order_at_full_pace(@days - 1, self)
+      and pays_for_full_pace(@order_cents, self)
+      and not pays_for_full_pace(@order_cents - 1, self)
+  }
+
+pub spec fn makes_order(days: Int, estimate: Estimate) -> Bool {
+  day = estimate.shift.working_minutes()
+  (work_in(days, estimate.order.learning) * day - 100 * estimate.filling_minutes)
+      * estimate.shirts_a_day
+    >= 100 * estimate.order.quantity * day
+}
+
+// Whether this keeps all the operators for every day but the last, however little is done in it,
+// and for the part of the last day that the rest of the work takes at that day's pace.
+spec fn pays_for_order(cents: Int, estimate: Estimate) -> Bool {
+  (day, a_day) = (estimate.shift.working_minutes(), estimate.shirts_a_day)
+  payroll = estimate.line.factory.operators * estimate.order.day_rate.units
+  needed = 100 * (estimate.order.quantity * day + estimate.filling_minutes * a_day)
+  before = work_in(estimate.days - 1, estimate.order.learning) * (a_day * day)
+  last = work_in(estimate.days, estimate.order.learning) * (a_day * day) - before
+  cents * last >= payroll * ((estimate.days - 1) * last + needed - before)
+}
+
+spec fn makes_order_at_full_pace(days: Int, estimate: Estimate) -> Bool {
   day = estimate.shift.working_minutes()
   (days * day - estimate.filling_minutes) * estimate.shirts_a_day >= estimate.order.quantity * day
 }
 
 // Whether this keeps all the operators for as long as the line takes to fill and make the order.
-spec fn pays_for_order(cents: Int, estimate: Estimate) -> Bool {
+spec fn pays_for_full_pace(cents: Int, estimate: Estimate) -> Bool {
   (day, a_day) = (estimate.shift.working_minutes(), estimate.shirts_a_day)
   payroll = estimate.line.factory.operators * estimate.order.day_rate.units
   cents * a_day * day
@@ -133,7 +162,7 @@ pub fn outcome_on(line: Line, shift: Shift, order: Order, is_by_hand: Bool = fal
   if a_day < 1 { return :no_time }
   (pace, seconds) = (line_pace(line), seconds_a_shirt(line))
   filling_minutes = minutes_to_fill(seconds, shift)
-  taken = line_time(order.quantity, a_day, filling_minutes, shift)
+  taken = line_time(order.quantity, a_day, filling_minutes, shift).slowed_by(order.learning)
   days = taken.whole_days()
   prove every station in line.stations {
     order.quantity * work_at(line.factory, station)

@@ -1,5 +1,6 @@
 import ./factory { example_factory }
 import ./pace { bottlenecks, work_seconds }
+import ./promise { Share }
 import ./samples { ample_factory, one_each }
 import ./shift { Break, example_shift }
 import ./style { Pockets }
@@ -85,4 +86,31 @@ test "a slower line doesn't seem to fill sooner, even in a day of one minute" {
   })
 
   expect days[0] <= days[1]
+}
+
+test "learning days add to the days and the cost, but the last is charged only for its hours" {
+  line = Line(Style {}, ample_factory(operators: 50), one_each(Style {}))
+  figures = [50, 200, 12_000].map(quantity => {
+    terms = Order { ..order, quantity, learning: [25, 50] }
+    estimate = outcome_on(line, example_shift(), terms).estimate() else panic("there's time")
+    (estimate.shirts_a_day, estimate.days, estimate.order_cents)
+  })
+
+  // At full pace those take 0.19265, 0.60932 and 33.38710 days, at $900 a day. So here they take
+  // 0.19265 ÷ 0.25, then 1 + (0.60932 − 0.25) ÷ 0.5, and then 2 + 33.38710 − 0.75.
+  expect figures == [(360, 1, 69_355), (360, 2, 154_678), (360, 35, 3_117_339)]
+}
+
+test "a learning day of 100% changes nothing, and a slower one never saves time or money" (
+  shift: Shift,
+  terms: Order,
+) {
+  line = Line(Style {}, ample_factory(), one_each(Style {}))
+  plain = outcome_on(line, shift, Order { ..terms, learning: [] }).estimate() else return
+  [slowed, full] = [terms.learning, terms.learning.map(_ => Share(100))].map(learning => {
+    outcome_on(line, shift, Order { ..terms, learning }).estimate() else panic("there's time")
+  }) else panic("there are two")
+
+  expect full.days == plain.days and full.order_cents == plain.order_cents
+  expect slowed.days >= plain.days and slowed.order_cents >= plain.order_cents
 }

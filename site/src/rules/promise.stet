@@ -5,6 +5,12 @@ import ./shift { Shift }
 
 pub type Quantity = Int where 1 <= it <= 1_000_000, "Enter a whole number from 1 to 1,000,000."
 
+pub const most_learning_days = 10
+
+// The percentage of a full day's work that's done on each of the first working days.
+pub type Share = Int where 10 <= it <= 100, "Enter a whole number from 10 to 100."
+pub type Learning = List<Share> where it.size <= most_learning_days
+
 // Whether a station's crew has the time for this many shirts in a day, at the shift's efficiency.
 spec fn has_time_for(shirts: Int, line: Line, station: Station, shift: Shift) -> Bool {
   shirts * work_at(line.factory, station) * 100
@@ -56,6 +62,24 @@ pub fn line_time(quantity: Quantity, a_day: Int, filling_minutes: Size, shift: S
 
   minutes = shift.working_minutes()
   LineTime { parts: quantity * minutes + filling_minutes * a_day, parts_a_day: a_day * minutes }
+}
+
+// The work that's done in the first so many working days, in hundredths of a full day's.
+pub spec fn work_in(days: Int, learning: [Share]) -> Int {
+  if days <= 0 { return 0 }
+  work_in(days - 1, learning) + if days <= learning.size { Int(learning[days - 1]) } else { 100 }
+}
+
+// The time that this much work at full pace takes a line that's still learning.
+pub fn LineTime.slowed_by(self, learning: [Share]) -> LineTime {
+  var left = 100 * @parts
+  for done, share in learning {
+    parts_a_day = share * @parts_a_day
+    if left <= parts_a_day { return LineTime { parts: done * parts_a_day + left, parts_a_day } }
+    left -= parts_a_day
+  }
+
+  LineTime { parts: learning.size * 100 * @parts_a_day + left, parts_a_day: 100 * @parts_a_day }
 }
 
 pub fn LineTime.whole_days(self) -> Int { @parts.ceil_div(@parts_a_day) }

@@ -6,7 +6,7 @@ import ./estimate { Estimate }
 import ./factory { Resource, Shortage }
 import ./line { Fault, Line, most_operations }
 import ./pace { Pace }
-import ./promise { line_time }
+import ./promise { Share, line_time }
 import ./shift { Shift }
 import ./style { Style }
 import ./workdays { Holiday }
@@ -110,17 +110,36 @@ pub fn working(estimate: Estimate, show: fn(Date) -> Text) -> List<Text> {
   (shift, order) = (estimate.shift, estimate.order)
   shirts = order.quantity.with_noun("shirt", "shirts")
   days = estimate.days.with_noun("working day", "working days")
-  taken = line_time(order.quantity, estimate.shirts_a_day, estimate.filling_minutes, shift)
-  [
+  work = line_time(order.quantity, estimate.shirts_a_day, estimate.filling_minutes, shift)
+  taken = work.slowed_by(order.learning)
+  var steps: List<Text> = [
     "The shift is {hours(shift.minutes)}. {day_sentence(shift)}",
     "The slowest station finishes a shirt every {seconds_each(estimate.pace)}. "
       + "At {shift.efficiency}% efficiency, that’s {estimate.shirts_a_day.with_commas()} a day.",
     "The line takes {hours(estimate.filling_minutes)} to fill, and then makes {shirts}, "
       + "in {days} all told. {days_off_sentences(order.holidays, show)}",
+  ]
+  if not order.learning.is_empty() {
+    steps.push(
+      "At full pace that would take {from_thousandths(work.thousandths())} days. "
+        + "{learning_sentences(order.learning[..min(order.learning.size, estimate.days)])} "
+        + "That adds {from_thousandths(taken.thousandths() - work.thousandths())} days, "
+        + "counting only the hours used on the last."
+    )
+  }
+
+  steps.push(
     "The order keeps the line for {from_thousandths(taken.thousandths())} working days. "
       + "The cost is that time for {estimate.line.factory.operators} operators at ${order.day_rate} a day. "
-      + "It leaves out cloth, trims, cutting, pressing and packing.",
-  ]
+      + "It leaves out cloth, trims, cutting, pressing and packing."
+  )
+  steps
+}
+
+fn learning_sentences(shares: [Share]) -> Text {
+  days = if shares.size == 1 { "day does" } else { "{shares.size} days do" }
+  "While the line learns, its first {days} {listed(shares.map(it => "{it}%"))} of a full day’s work, "
+    + "filling included. Those hours cost as much as any others."
 }
 
 // Returns none if all of the line's times are the factory's own.

@@ -76,7 +76,7 @@ test "a buyer who follows the working comes to the order's cost" (
   line = Line(style, ample_factory(operators: 70), one_each(style))
   estimate = outcome_on(line, shift, order).estimate() else return
   steps = working(estimate, day => "{day}")
-  time_and_cost = "{steps[2]} {steps[3]}"
+  time_and_cost = steps[2..].join(" ")
   day_cost = figure_before("operators", time_and_cost) * figure_before("a", time_and_cost)
   checked = figure_before("working", time_and_cost) * day_cost
 

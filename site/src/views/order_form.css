@@ -12,8 +12,8 @@
 .group h2 { margin: 0; font-size: 1.05rem }
 .whole { grid-column: 1 / -1 }
 
-.breaks { display: grid; justify-items: start; gap: 0.4rem; outline: none }
-.break { display: grid; grid-template-columns: 1fr 4rem auto auto; align-items: center; gap: 0.4rem; width: 100% }
+.breaks, .learning { display: grid; justify-items: start; gap: 0.4rem; outline: none }
+.break, .learning-day { display: grid; grid-template-columns: 1fr 4rem auto auto; align-items: center; gap: 0.4rem; width: 100% }
 
 .strip { display: flex; height: 0.6rem; margin-bottom: 0.35rem; overflow: hidden; border-radius: 1rem }
 .working { background: var(--bar) }

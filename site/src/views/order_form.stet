@@ -4,6 +4,7 @@ import locale
 import time
 import ../job
 import ../rules/estimate { Estimate }
+import ../rules/promise { Share, most_learning_days }
 import ../rules/shift { Break, Shift, ShiftMinutes }
 import ../rules/wording
 import ./entry { DollarField, WholeField }
@@ -62,6 +63,10 @@ pub view OrderForm() {
   <section class="group">
     <h2 class="whole">"Holidays"</h2>
     <div class="whole"><Holidays/></div>
+  </section>
+  <section class="group">
+    <h2 class="whole">"Learning days"</h2>
+    <LearningDays/>
   </section>
   if job.outcome is :ready(estimate) { <Timing estimate={estimate}/> }
 }
@@ -139,6 +144,40 @@ view Day(shift: Shift) {
       <span class="overtime" style.flex-grow={shift.overtime_minutes()}></span>
     </div>
     <p class="hint">{wording.day_sentence(shift)}</p>
+  </div>
+}
+
+view LearningDays() {
+  fn add() {
+    job.change_order(it => if it.learning.size < most_learning_days { it.learning.push(50) })
+  }
+
+  <div class="whole learning" tabindex="-1">
+    <p class="hint">"How much of a full day’s work is done on each of the first working days."</p>
+    for at, share in job.order.learning key at { <LearningRow share={share} at={at}/> }
+    <button class="small" disabled={job.order.learning.size >= most_learning_days} on.click={add()}>
+      <Icon name={icons.plus}/>"Add a learning day"
+    </button>
+  </div>
+}
+
+// Another tab may have shortened the list since this was drawn.
+view LearningRow(share: Share, at: Size) {
+  <div class="learning-day">
+    <span>"Day {at + 1}"</span>
+    <WholeField
+      label="Learning day {at + 1} (%)"
+      number={share}
+      on.enter={job.change_order(it => if at < it.learning.size { it.learning[at] = value })}
+    />
+    <span class="hint">"%"</span>
+    <button
+      class="icon small ghost"
+      aria-label="Remove learning day {at + 1}"
+      on.click={job.change_order(it => if at < it.learning.size { _ = it.learning.remove(at) })}
+    >
+      <Icon name={icons.x}/>
+    </button>
   </div>
 }
 

@@ -22,3 +22,10 @@ pub fn enter_holiday(tab: BrowserTab, name: Str, first: Str, last: Str) {
 
 // The sheet's working days, sewing dates, cost a shirt and cost of the order.
 pub fn days_and_cost(tab: BrowserTab) -> List<Text> { tab.texts(css(".facts dd"))[4..] }
+
+pub fn enter_learning(tab: BrowserTab, shares: [Str]) {
+  for at, share in shares {
+    tab.click("Add a learning day")
+    enter(tab, "Learning day {at + 1} (%)", share)
+  }
+}
