@@ -5,8 +5,9 @@ import storage
 import time
 import widgets/toasts
 import ./rules/choice { Choice, differences }
+import ./rules/deadline { Deadline, deadline_for }
 import ./rules/effect { Effect, balanced_output_of, effect_of }
-import ./rules/estimate { Order, Outcome }
+import ./rules/estimate { Estimate, Order, Outcome }
 import ./rules/factory { Count, Factory, Resource, Shortage, example_factory }
 import ./rules/inquiry { Job, Work }
 import ./rules/line { Line }
@@ -59,6 +60,11 @@ task follow_calendar {
 pub live start = if @order.start is none { @today } else { @order.start }
 pub live first_day = working_day(1)
 pub live last_day = if @outcome is :ready(estimate) { working_day(estimate.days) } else { none }
+
+pub live deadline = deadline_of(@outcome.estimate())
+pub live quoted_deadline = deadline_of(@quoted_estimate)
+
+fn deadline_of(estimate: Estimate?) -> Deadline? { deadline_for(try estimate, try @start) }
 
 fn working_day(number: Int) -> time.Date? { workdays.last_day(try @start, number, @order.holidays) }
 

@@ -23,6 +23,7 @@ pub data Order {
   start: time.Date? = none,
   holidays: Holidays = [],
   learning: Learning = [],
+  due: time.Date? = none,
 }
 
 pub Order is Json
@@ -100,6 +101,24 @@ spec fn pays_for_full_pace(cents: Int, estimate: Estimate) -> Bool {
   payroll = estimate.line.factory.operators * estimate.order.day_rate.units
   cents * a_day * day
     >= payroll * (estimate.order.quantity * day + estimate.filling_minutes * a_day)
+}
+
+// The full days' work done, less the filling, times the shirts a day. It's rounded down, and kept
+// between 0 and the order.
+pub spec fn total_after(days: Int, estimate: Estimate) -> Int {
+  day = estimate.shift.working_minutes()
+  sewing = work_in(days, estimate.order.learning) * day - 100 * estimate.filling_minutes
+  max(0, min((sewing * estimate.shirts_a_day).floor_div(100 * day), estimate.order.quantity))
+}
+
+// The shirts that are sewn in the first so many working days.
+pub fn Estimate.shirts_after(self, days: Int) -> Int {
+  require days >= 0
+  claim result == total_after(days, self)
+
+  (day, learning) = (@shift.working_minutes(), min(days, @order.learning.size))
+  work = @order.learning[..learning].sum(it => Int(it)) + 100 * (days - learning)
+  ((work * day - 100 * @filling_minutes) * @shirts_a_day).floor_div(100 * day).clamp(0, @order.quantity)
 }
 
 pub type Outcome = ready(Estimate) | short_of(List<Shortage>) | no_time

@@ -1,7 +1,7 @@
 // Helpers for the tests.
 import random
 import time { Date }
-import ./estimate { Order }
+import ./estimate { Estimate, Order }
 import ./factory { Count, Factory, example_factory }
 import ./inquiry { Job }
 import ./line { Station }
@@ -77,6 +77,8 @@ pub fn packed_stations(style: Style, seed: u64) -> List<Station> {
   stations
 }
 
+pub fn date(text: Str) -> Date { Date.parse(text) else panic("that's a date") }
+
 // A day of March 2027, which may run on into the months before and after.
 pub fn march(day: Int) -> Date {
   Date.of(2027, 3, 1)?.plus_days(day - 1) else panic("that's a date")
@@ -95,4 +97,24 @@ pub fn holidays_from(spells: [Spell]) -> Holidays {
 
 pub fn is_day_off(day: Date, holidays: [Holiday]) -> Bool {
   day.weekday() == 5 or holidays.any(it => it.first <= day <= it.last)
+}
+
+// Sews the order a day at a time, and gives each working day with its total so far.
+pub fn model_days(estimate: Estimate, start: Date) -> List<(Date, Int)> {
+  (order, minutes) = (estimate.order, estimate.shift.working_minutes())
+  var days = List<(Date, Int)>(), day = start, total = 0
+
+  // This is in hundredths of a minute at full pace.
+  var sewing = -100 * estimate.filling_minutes
+  while total < order.quantity {
+    if not is_day_off(day, order.holidays) {
+      sewing += (order.learning.get(days.size) else 100) * minutes
+      total = min(max(sewing, 0) * estimate.shirts_a_day / (100 * minutes), order.quantity)
+      days.push((day, total))
+    }
+
+    day = day.plus_days(1) else panic("that's a date")
+  }
+
+  days
 }

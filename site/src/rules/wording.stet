@@ -2,6 +2,7 @@
 import time { Date }
 import ./bulletin { example_work, work_of }
 import ./choice { differences }
+import ./deadline { Deadline }
 import ./estimate { Estimate }
 import ./factory { Resource, Shortage }
 import ./line { Fault, Line, most_operations }
@@ -231,6 +232,20 @@ fn order_sentence(quoted: Estimate, now: Estimate) -> Text {
   }
 
   "The order {timing} and costs {price}."
+}
+
+pub fn deadline_headline(deadline: Deadline) -> Text {
+  days = deadline.spare_days.abs().with_noun("working day", "working days")
+  if deadline.is_late() { return "The order is {days} late." }
+  "The order is on time, with {if deadline.spare_days == 0 { "no working days" } else { days }} to spare."
+}
+
+pub fn deadline_details(deadline: Deadline, show: fn(Date) -> Text) -> Text {
+  shirts = deadline.shirts_sewn
+  sewn = if shirts == 0 { "no shirts" } else { shirts.with_noun("shirt", "shirts") }
+  progress = if deadline.is_late() { ", with {sewn} sewn by then" } else { "" }
+  start = if deadline.latest_start is some(day) { show(day) } else { "before the year 1" }
+  "It’s due on {show(deadline.due)}{progress}. The latest start that meets the date is {start}."
 }
 
 expect minutes(1193) == "19.88" and minutes(61) == "1.02"

@@ -73,6 +73,18 @@ pub fn last_day(start: Date, days: Int, holidays: [Holiday]) -> Date? {
   day_at(count_between(calendar_start, start.day_number(), holidays) + days - 1, holidays)
 }
 
+// The first of so many working days up to and including `end`. It's none before the year 0.
+pub fn first_day(end: Date, days: Int, holidays: [Holiday]) -> Date? {
+  require days >= 1
+  claim (result is none) == (days_worked(calendar_start, end.day_number() + 1, holidays) < days)
+  claim if result is some(first) {
+    is_worked(first.day_number(), holidays)
+      and days_worked(first.day_number(), end.day_number() + 1, holidays) == days
+  }
+
+  day_at(count_between(calendar_start, end.day_number() + 1, holidays) - days, holidays)
+}
+
 // Does nothing if the list is full, as it may be once another tab has added one.
 pub fn add_holiday(edit holidays: Holidays, name: Str, first: Date, last: Date) {
   require first.day_number() <= last.day_number()

@@ -1,4 +1,4 @@
-import ./samples { Spell, holidays_from, is_day_off, march }
+import ./samples { Spell, date, holidays_from, is_day_off, march }
 
 test "the last day is found by counting days that are neither Fridays nor holidays" (
   offset: u8,
@@ -16,8 +16,6 @@ test "the last day is found by counting days that are neither Fridays nor holida
 
   expect last_day(start, Int(length) + 1, holidays) == day
 }
-
-fn date(text: Str) -> Date { Date.parse(text) else panic("that's a date") }
 
 expect last_day(date("9999-12-01"), 100, []) is none
 

@@ -30,7 +30,12 @@ pub view OrderForm() {
         on.enter={job.change_order(it => it.quantity = value)}
       />
     </label>
-    <StartDate/>
+    <DateField
+      label="Sewing starts"
+      in_use={job.start}
+      on.enter={job.change_order(it => it.start = value)}
+    />
+    <DueDate/>
     <label class="whole">
       "An operator’s day, with overheads (US$)"
       <DollarField
@@ -72,31 +77,47 @@ pub view OrderForm() {
 }
 
 // The field has a var of its own, so that a half-typed date isn't disturbed.
-view StartDate() {
-  var start: time.Date? = job.start
+view DateField(label: Str, in_use: time.Date?, on.enter: time.Date?) {
+  var day = in_use
   var is_typing = false
 
   task follow_order {
-    restart on job.start, @is_typing
+    restart on in_use, @is_typing
 
-    if not @is_typing { @start = job.start }
-  }
-
-  fn save() {
-    entered = @start
-    job.change_order(it => it.start = entered)
+    if not @is_typing { @day = in_use }
   }
 
   <label>
-    "Sewing starts"
+    {label}
     <input
       type="date"
-      value={edit @start}
-      on.change={save()}
+      value={edit @day}
+      on.change={on.enter(@day)}
       on.focus={@is_typing = true}
       on.blur={@is_typing = false}
     />
   </label>
+}
+
+view DueDate() {
+  <div class="whole due-date" tabindex="-1">
+    <DateField
+      label="Sewing due"
+      in_use={job.order.due}
+      on.enter={job.change_order(it => it.due = value)}
+    />
+    if job.order.due is none {
+      <span class="hint">"Optional"</span>
+    } else {
+      <button
+        class="ghost"
+        aria-label="Clear the due date"
+        on.click={job.change_order(it => it.due = none)}
+      >
+        <Icon name={icons.x}/>"Clear"
+      </button>
+    }
+  </div>
 }
 
 view Breaks() {

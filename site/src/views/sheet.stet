@@ -8,6 +8,7 @@ import ../rules/bulletin
 import ../rules/estimate { Estimate }
 import ../rules/line { Line, operators_in }
 import ../rules/wording
+import ./due { Due }
 import ./sketch { Sketch }
 
 pub view Sheet(estimate: Estimate) {
@@ -33,6 +34,7 @@ pub view Sheet(estimate: Estimate) {
       <Sketch style={job.style} quoted={job.quoted}/>
       <Facts estimate={estimate}/>
     </div>
+    <Due/>
     if wording.examples_sentence(estimate.line) is some(sentence) {
       <p class="examples">{sentence}</p>
     }

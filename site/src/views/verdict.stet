@@ -5,6 +5,7 @@ import ../rules/estimate { Estimate }
 import ../rules/factory { Shortage }
 import ../rules/obstacle { Obstacle, obstacle_to }
 import ../rules/wording
+import ./due { Due }
 
 pub view Verdict() {
   // When there are many changes, what each was before would crowd out the answer.
@@ -30,6 +31,7 @@ pub view Verdict() {
         :short_of(lacking) => <Shortages lacking={lacking}/>
         :no_time => <NoTime/>
       }
+      <Due/>
     </div>
     if job.outcome is :ready(estimate) {
       <Figures now={estimate} quoted={job.quoted_estimate else estimate}/>

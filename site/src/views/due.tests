@@ -1,0 +1,113 @@
+import test_tabs { BrowserTab, css, open_tab }
+import ./steps { days_and_cost, enter, enter_holiday, enter_learning, open_order }
+
+with test_tabs
+
+// What the main answer says of the due date, which the sheet has to say too.
+fn said(tab: BrowserTab) -> Text {
+  sentences = tab.texts(css(".answer .due :is(b, span)"))
+  expect tab.texts(css(".sheet .due :is(b, span)")) == sentences
+  sentences.join(" ")
+}
+
+fn says_late_or_on_time(tab: BrowserTab) -> Bool {
+  screen = tab.screen().lower_ascii().replace("later", "")
+  screen.contains("late") or screen.contains(" on time")
+}
+
+test "a late order says by how much, what's sewn by then, and when it would have to start" {
+  tab = open_order()
+  enter(tab, "Sewing due", "2027-03-22")
+  expect said(tab)
+    == "The order is 2 working days late. "
+      + "It’s due on Mar 22, 2027, with 11,363 shirts sewn by then. "
+      + "The latest start that meets the date is Feb 27, 2027. The quote would be on time."
+
+  enter(tab, "Sewing due", "2027-03-10")
+  expect said(tab)
+    == "The order is 12 working days late. "
+      + "It’s due on Mar 10, 2027, with 5,363 shirts sewn by then. "
+      + "The latest start that meets the date is Feb 15, 2027."
+
+  enter(tab, "Sewing due", "2027-02-27")
+  expect said(tab)
+    == "The order is 22 working days late. "
+      + "It’s due on Feb 27, 2027, with no shirts sewn by then. "
+      + "The latest start that meets the date is Feb 3, 2027."
+}
+
+test "an order that's on time says how many days it has to spare, until the date is cleared" {
+  tab = open_order()
+  expect not says_late_or_on_time(tab) and not tab.is_visible("Clear the due date")
+  enter(tab, "Sewing due", "2027-03-26")
+  expect said(tab)
+    == "The order is on time, with 1 working day to spare. "
+      + "It’s due on Mar 26, 2027. The latest start that meets the date is Mar 2, 2027."
+  enter(tab, "Sewing due", "2027-03-24")
+  expect said(tab).starts_with("The order is on time, with no working days to spare.")
+  expect says_late_or_on_time(tab)
+
+  if each(false, true) { tab.click("Clear the due date") } else { enter(tab, "Sewing due", "") }
+  expect not says_late_or_on_time(tab) and tab.value("Sewing due") == ""
+}
+
+test "the quote is said to be late only if it has a line, and this style isn't late" {
+  tab = open_order()
+  enter(tab, "Sewing due", "2027-03-22")
+  for button in ["Shirt", "Overlocked seams", "French cuffs", "Make this the quote"] {
+    tab.click(button)
+  }
+
+  expect said(tab).contains("late.") and not said(tab).contains("quote")
+  for button in ["One pocket", "Barrel cuffs", "Flat-felled seams"] { tab.click(button) }
+  expect said(tab).starts_with("The order is on time")
+  expect said(tab).ends_with("The quote would be late.")
+
+  tab.click("Factory")
+  enter(tab, "Overlock", "0")
+  expect said(tab).starts_with("The order is on time") and not said(tab).contains("quote")
+}
+
+test "all three entries work together, outlast a reload, and go and come back with the job" {
+  tab = open_order()
+  enter(tab, "Sewing starts", "2027-03-06")
+  enter_holiday(tab, "Eid", "2027-03-08", "2027-03-14")
+  enter_learning(tab, ["40", "60", "80"])
+  enter(tab, "Sewing due", "2027-04-04")
+  expect days_and_cost(tab)[1] == "Mar 6, 2027 to Apr 6, 2027"
+  expect said(tab)
+    == "The order is 2 working days late. "
+      + "It’s due on Apr 4, 2027, with 11,243 shirts sewn by then. "
+      + "The latest start that meets the date is Mar 3, 2027. The quote would be on time."
+
+  entered = tab.screen()
+  tab.reload()
+  for screen in ["Order", "Style sheet"] { tab.click(screen) }
+  expect tab.screen() == entered
+
+  sheet = tab.texts(css(".sheet"))
+  tab.click("Start over")
+  expect tab.count(css(".due, .learning-day, .naming")) == 0 and tab.value("Sewing due") == ""
+  tab.click("Undo")
+  expect tab.texts(css(".sheet")) == sheet and tab.value("Sewing due") == "2027-04-04"
+}
+
+// This is the text that the page saved before it had the three entries.
+const earlier_job =
+  `{"style":{"collar":"classic","front":"placket","cuffs":"barrel","pockets":"two",`
+    + `"pocket_shape":"patch","seams":"felled"},"quoted":{"collar":"classic","front":"placket",`
+    + `"cuffs":"barrel","pockets":"one","pocket_shape":"patch","seams":"felled"},`
+    + `"factory":{"operators":42,"machines":[["lockstitch",32],["overlock",4],["feed_off_arm",2],`
+    + `["placket",1],["buttonhole",4],["button",3],["fusing",2],["iron",6],["hand",6]],`
+    + `"own_times":[]},"shift":{"minutes":540,"breaks":[{"id":1,"name":"Lunch","minutes":60},`
+    + `{"id":2,"name":"Tea","minutes":15}],"efficiency":80},"order":{"name":"Men’s oxford shirt",`
+    + `"quantity":12000,"day_rate":18.00,"start":"2027-03-09"},"arrangements":[]}`
+
+test "a job that was saved before the three entries opens with none of them" {
+  tab = open_tab("/")
+  tab.store(:local, "shirt-line", earlier_job)
+  tab.reload()
+  tab.click("Style sheet")
+  expect days_and_cost(tab) == ["21", "Mar 9, 2027 to Apr 1, 2027", "$1.264", "$15,166"]
+  expect not says_late_or_on_time(tab) and tab.count(css(".unread")) == 0
+}
