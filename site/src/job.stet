@@ -74,6 +74,11 @@ pub fn effect_of_choosing(candidate: Style) -> Effect {
   effect_of(@saved.value, candidate, @balanced_output)
 }
 
+// Without a due date, this doesn't go to the trouble of making a line.
+pub fn would_be_late(candidate: Style) -> Bool {
+  @order.due is not none and deadline_of(outcome_of(candidate).estimate())?.is_late() == true
+}
+
 // What the page would show if the factory were this one.
 pub fn outcome_in(other: Factory) -> Outcome {
   Job { ..@saved.value, factory: other }.outcome(@style)

@@ -27,6 +27,8 @@ legend { margin: 0 0 0.3rem; padding: 0; font-size: 0.8rem; font-weight: 650 }
 .tile input { position: absolute; inset: 0; width: 100%; height: 100%; margin: 0; opacity: 0; cursor: pointer }
 .tile svg { width: 100%; height: 3.1rem; margin-bottom: 0.2rem; background: var(--paper) }
 .name { font-size: 0.75rem; font-weight: 550; white-space: nowrap }
+.notes { display: grid }
 .effect { color: var(--muted-foreground); font-size: 0.72rem; font-weight: 400; white-space: nowrap }
+.late { position: absolute; top: 0.2rem; right: 0.2rem; padding: 0 0.4em; border-radius: 1em; background: var(--slow); color: var(--card); font-size: 0.7rem; font-weight: 650; pointer-events: none }
 .gain { color: var(--good) }
 .loss { color: var(--slow) }

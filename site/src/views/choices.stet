@@ -9,6 +9,7 @@ pub view Choices() {
   <p class="hint">
     "Each tile shows the shirts a day that it would gain or lose, comparing the two styles’ "
     "automatic lines."
+    if job.order.due is not none { " It’s marked if choosing it would miss the due date." }
   </p>
   for question in Question.all {
     <fieldset class="question" disabled={not question.applies_to(job.style)}>
@@ -22,6 +23,7 @@ pub view Choices() {
 
 view Tile(question: Question, choice: Choice) {
   live is_chosen = question.answer_in(job.style) == choice
+  live is_late = not @is_chosen and job.would_be_late(choice.applied_to(job.style))
   live effect_id: HtmlName = "effect-{question.name}-{question.choices().find(choice) else 0}"
 
   <label class="tile">
@@ -41,8 +43,11 @@ view Tile(question: Question, choice: Choice) {
       }
     </svg>
     <span class="name">{choice.label()}</span>
-    <span class="effect" id={@effect_id}>
-      if @is_chosen { "chosen" } else { <Effect style={choice.applied_to(job.style)}/> }
+    <span class="notes" id={@effect_id}>
+      <span class="effect">
+        if @is_chosen { "chosen" } else { <Effect style={choice.applied_to(job.style)}/> }
+      </span>
+      if @is_late { " " <span class="late">"late"</span> }
     </span>
   </label>
 }

@@ -5,7 +5,8 @@ import ../rules/factory { Count }
 import ../rules/inquiry { Job }
 import ../rules/line { operators_in }
 import ../rules/obstacle { obstacle_to }
-import ../rules/samples { drawn_style, job_for, packed_stations }
+import ../rules/samples { drawn_style, job_for, march, packed_stations }
+import ./steps { enter }
 
 with test_tabs
 
@@ -67,4 +68,57 @@ test "a tile's gain or loss is that of the automatic lines, whichever lines are 
     other = choice.applied_to(style)
     if other == style { "chosen" } else { expected_effect(plain, arranged, other) }
   })
+}
+
+fn late_tiles(tab: BrowserTab) -> List<Text> { tab.texts(css(".tile:has(.late) .name")) }
+
+test "the tiles that would make the order late are marked, going by any arrangement" {
+  tab = open_tab("/")
+  expect late_tiles(tab) == []
+  tab.click("Order")
+  enter(tab, "Sewing due", "2027-03-24")
+  tab.click("Shirt")
+  expect late_tiles(tab) == ["French", "Pleated", "Flap", "Topstitched", "French"]
+  expect tab.texts(css(".tile:has([aria-label='French cuffs']) .late")) == ["late"]
+
+  tab.click("Split station 13")
+  expect tab.texts(css(".amount"))[1] == "525" and not late_tiles(tab).has("Two")
+  expect tab.has_text(css(".due"), "2 working days late.")
+  expect tab.has_text(css(".due"), " 10,993 shirts sewn")
+
+  tab.click("One pocket")
+  expect effect_on(tab, "Two pockets") == "−46 a day" and late_tiles(tab).has("Two")
+}
+
+test "a tile is marked late just if pressing it shows a late order" {
+  set_time_limit(120s)
+  seed = u64(each(0..3))
+  style = Style { ..drawn_style(seed), pockets: :two }
+  choices = Question.all.flat_map(question => question.choices())
+  var inquiry = job_for(style), rng = random.new(seed)
+  for choice in choices {
+    other = choice.applied_to(style)
+    if other != style and rng.below(3) == 0 {
+      inquiry.arrangements[other.as_sewn()] = packed_stations(other, seed)
+    }
+  }
+
+  // This is the last day of sewing, or a little before it. Some seams can't be made at all.
+  inquiry.factory.machines[:overlock] = if style.has(:overlocking) { 4 } else { 0 }
+  days = inquiry.outcome(style).estimate()?.days else panic("the factory can make it")
+  inquiry.order.due = march(days + (days + 1) / 6 - Int(seed))
+  tab = open_tab("/")
+  tab.store(:local, "shirt-line", json.encode(inquiry))
+  expect not late_tiles(tab).is_empty()
+  for choice in choices {
+    is_marked = tab.count(css(".tile:has([aria-label='{choice.title()}']) .late")) == 1
+    if choice.applied_to(style) == style {
+      expect not is_marked
+      continue
+    }
+
+    tab.click(choice.title())
+    expect is_marked == (tab.count(css(".due.late")) == 1)
+    tab.click("Back to the quote")
+  }
 }
