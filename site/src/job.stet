@@ -9,6 +9,7 @@ import ./rules/deadline { Deadline, deadline_for }
 import ./rules/effect { Effect, balanced_output_of, effect_of }
 import ./rules/estimate { Estimate, Order, Outcome }
 import ./rules/factory { Count, Factory, Resource, Shortage, example_factory }
+import ./rules/hiring
 import ./rules/inquiry { Job, Work }
 import ./rules/line { Line }
 import ./rules/machine { Machine }
@@ -78,6 +79,8 @@ pub fn effect_of_choosing(candidate: Style) -> Effect {
 pub fn would_be_late(candidate: Style) -> Bool {
   @order.due is not none and deadline_of(outcome_of(candidate).estimate())?.is_late() == true
 }
+
+pub fn operators_needed() -> Count? { hiring.operators_needed(@saved.value, try @start) }
 
 // What the page would show if the factory were this one.
 pub fn outcome_in(other: Factory) -> Outcome {

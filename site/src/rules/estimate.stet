@@ -118,7 +118,8 @@ pub fn Estimate.shirts_after(self, days: Int) -> Int {
 
   (day, learning) = (@shift.working_minutes(), min(days, @order.learning.size))
   work = @order.learning[..learning].sum(it => Int(it)) + 100 * (days - learning)
-  ((work * day - 100 * @filling_minutes) * @shirts_a_day).floor_div(100 * day).clamp(0, @order.quantity)
+  ((work * day - 100 * @filling_minutes) * @shirts_a_day).floor_div(100 * day)
+    .clamp(0, @order.quantity)
 }
 
 pub type Outcome = ready(Estimate) | short_of(List<Shortage>) | no_time

@@ -75,7 +75,10 @@ pub fn LineTime.slowed_by(self, learning: [Share]) -> LineTime {
   var left = 100 * @parts
   for done, share in learning {
     parts_a_day = share * @parts_a_day
-    if left <= parts_a_day { return LineTime { parts: done * parts_a_day + left, parts_a_day } }
+    if left <= parts_a_day {
+      return LineTime { parts: done * parts_a_day + left, parts_a_day }
+    }
+
     left -= parts_a_day
   }
 

@@ -29,6 +29,9 @@ test "a late order says by how much, what's sewn by then, and when it would have
       + "It’s due on Mar 10, 2027, with 5,363 shirts sewn by then. "
       + "The latest start that meets the date is Feb 15, 2027."
 
+  expect tab.texts(css("p.hiring")) == ["Operators alone can’t meet the date."]
+  expect tab.count(css("button.hiring")) == 0
+
   enter(tab, "Sewing due", "2027-02-27")
   expect said(tab)
     == "The order is 22 working days late. "
@@ -80,6 +83,8 @@ test "all three entries work together, outlast a reload, and go and come back wi
       + "It’s due on Apr 4, 2027, with 11,243 shirts sewn by then. "
       + "The latest start that meets the date is Mar 3, 2027. The quote would be on time."
 
+  expect tab.is_visible("Add 4 operators to meet the date")
+
   entered = tab.screen()
   tab.reload()
   for screen in ["Order", "Style sheet"] { tab.click(screen) }
@@ -90,6 +95,33 @@ test "all three entries work together, outlast a reload, and go and come back wi
   expect tab.count(css(".due, .learning-day, .naming")) == 0 and tab.value("Sewing due") == ""
   tab.click("Undo")
   expect tab.texts(css(".sheet")) == sheet and tab.value("Sewing due") == "2027-04-04"
+}
+
+test "a late order is offered the fewest operators that put it on time" {
+  tab = open_order()
+  enter(tab, "Sewing due", "2027-03-22")
+  tab.click("Add 2 operators to meet the date")
+  expect said(tab).starts_with("The order is on time, with no working days to spare.")
+  expect tab.texts(css(".amount"))[1..] == ["637", "19", "$1.247"]
+  expect tab.count(css(".hiring")) == 0
+
+  tab.click("Factory")
+  expect tab.value("Operators") == "44"
+  tab.click("Operators: one fewer")
+  expect tab.is_visible("Add 1 operator to meet the date")
+}
+
+test "the offer keeps a line that's arranged by hand, and adds no machine" {
+  tab = open_tab("/")
+  tab.click("Order")
+  enter(tab, "Sewing due", "2027-03-24")
+  for button in ["Split station 13", "Shirt", "One pocket", "Two pockets"] { tab.click(button) }
+  before = tab.stored(:local, "shirt-line") else panic("the job was saved")
+
+  tab.click("Add 1 operator to meet the date")
+  expect tab.stored(:local, "shirt-line") == before.replace(`"operators":42`, `"operators":43`)
+  expect tab.is_visible("Line arranged by hand") and tab.texts(css(".amount"))[1] == "620"
+  expect tab.is_visible("The order is on time, with 1 working day to spare.")
 }
 
 // This is the text that the page saved before it had the three entries.

@@ -15,6 +15,7 @@
 h2 { margin: 0 0 0.5rem; font-size: clamp(1.5rem, 2.4vw, 2.2rem); line-height: 1.12 }
 .problem { color: var(--slow) }
 .answer :global(.due) { margin-top: 0.7rem }
+.answer p.hiring { margin-top: 0.6rem; color: var(--slow); font-weight: 550 }
 .answer p { margin: 0 0 0.25rem; color: var(--muted-foreground); font-size: 1.02rem }
 
 .figures {

@@ -32,6 +32,7 @@ pub view Verdict() {
         :no_time => <NoTime/>
       }
       <Due/>
+      if job.deadline?.is_late() == true { <Hiring/> }
     </div>
     if job.outcome is :ready(estimate) {
       <Figures now={estimate} quoted={job.quoted_estimate else estimate}/>
@@ -62,6 +63,19 @@ view Answer(now: Estimate) {
     } else if obstacle_to(job.outcome_of(job.quoted)) is some(obstacle) {
       <p>"{obstacle.of_quote}, so there’s nothing to compare it with."</p>
     }
+  }
+}
+
+view Hiring() {
+  live needed = job.operators_needed()
+
+  if @needed is some(operators) {
+    <button class="remedy hiring" on.click={job.set_count(:operators, operators)}>
+      <Icon name={icons.user_plus}/>
+      "Add {(operators - job.factory.operators).with_noun("operator", "operators")} to meet the date"
+    </button>
+  } else {
+    <p class="hiring">"Operators alone can’t meet the date."</p>
   }
 }
 
