@@ -16,7 +16,7 @@ dd { margin: 0; font-weight: 650; text-align: end }
 .against-quote { margin: 0; padding: 0.7rem 1rem; border-radius: var(--radius); background: var(--new-soft) }
 .examples { margin: 0; padding-left: 0.75rem; border-left: 3px solid var(--ink); font-weight: 550 }
 .working { margin: 0; padding-left: 1.2rem }
-.working li { margin: 0.5rem 0 }
+.working li { margin: 0.5rem 0; overflow-wrap: anywhere }
 .slowest { color: var(--slow) }
 
 .sheet :global(td), .sheet :global(th) { height: auto; padding-block: 0.3rem }
@@ -26,4 +26,8 @@ dd { margin: 0; font-weight: 650; text-align: end }
   .sheet { gap: 0.9rem; padding: 0; font-size: 9.5pt; print-color-adjust: exact }
   .screen-only { display: none }
   .pair, .sheet > section { break-inside: avoid }
+
+  /* The plan can be longer than a page. */
+  .sheet > .daily { break-inside: auto }
+  h3 { break-after: avoid }
 }

@@ -8,6 +8,7 @@ import ../rules/bulletin
 import ../rules/estimate { Estimate }
 import ../rules/line { Line, operators_in }
 import ../rules/wording
+import ./daily { DailyPlan }
 import ./due { Due }
 import ./sketch { Sketch }
 
@@ -52,6 +53,12 @@ pub view Sheet(estimate: Estimate) {
       <section><h3>"How it’s worked out"</h3><Working estimate={estimate}/></section>
     </div>
     <section><h3>"Workstations"</h3><Stations line={estimate.line}/></section>
+    if job.start is some(start) {
+      <section class="daily">
+        <h3>"Daily plan"</h3>
+        <DailyPlan estimate={estimate} start={start}/>
+      </section>
+    }
   </article>
 }
 
