@@ -6,7 +6,8 @@ import ./factory { Factory, Shortage }
 import ./line { Line }
 import ./pace { Pace, is_slowest_pace, line_pace, seconds_a_shirt, work_at }
 import ./promise {
-  Learning, Quantity, is_most_a_day, line_time, minutes_to_fill, shirts_a_day, work_in,
+  Learning, Quantity, is_most_a_day, line_time, minutes_to_fill, shirts_a_day, work_adds_up,
+  work_grows, work_in,
 }
 import ./shift { Shift }
 import ./style { Style }
@@ -72,7 +73,7 @@ pub type Estimate {
       and not pays_for_full_pace(@order_cents - 1, self)
   }
 
-pub spec fn makes_order(days: Int, estimate: Estimate) -> Bool {
+spec fn makes_order(days: Int, estimate: Estimate) -> Bool {
   day = estimate.shift.working_minutes()
   (work_in(days, estimate.order.learning) * day - 100 * estimate.filling_minutes)
       * estimate.shirts_a_day
@@ -111,11 +112,26 @@ pub spec fn total_after(days: Int, estimate: Estimate) -> Int {
   max(0, min((sewing * estimate.shirts_a_day).floor_div(100 * day), estimate.order.quantity))
 }
 
+// The whole order is sewn once the estimate's days have been worked, and not before.
+pub proof fn finished_just_after(days: Int, estimate: Estimate) {
+  claim (total_after(days, estimate) == estimate.order.quantity) == (days >= estimate.days)
+
+  spec learning = estimate.order.learning
+  if days >= estimate.days {
+    work_grows(estimate.days, days, learning)
+  } else {
+    work_grows(days, estimate.days - 1, learning)
+  }
+
+  prove makes_order(days, estimate) == (days >= estimate.days)
+}
+
 // The shirts that are sewn in the first so many working days.
 pub fn Estimate.shirts_after(self, days: Int) -> Int {
   require days >= 0
   claim result == total_after(days, self)
 
+  proof work_adds_up(days, @order.learning)
   (day, learning) = (@shift.working_minutes(), min(days, @order.learning.size))
   work = @order.learning[..learning].sum(it => Int(it)) + 100 * (days - learning)
   ((work * day - 100 * @filling_minutes) * @shirts_a_day).floor_div(100 * day)
@@ -182,8 +198,16 @@ pub fn outcome_on(line: Line, shift: Shift, order: Order, is_by_hand: Bool = fal
   if a_day < 1 { return :no_time }
   (pace, seconds) = (line_pace(line), seconds_a_shirt(line))
   filling_minutes = minutes_to_fill(seconds, shift)
-  taken = line_time(order.quantity, a_day, filling_minutes, shift).slowed_by(order.learning)
+  work = line_time(order.quantity, a_day, filling_minutes, shift)
+  taken = work.slowed_by(order.learning)
   days = taken.whole_days()
+  spec day = shift.working_minutes()
+  spec before = work_in(days - 1, order.learning)
+  spec after = work_in(days, order.learning)
+  proof in_shirts(before, order.quantity, a_day, filling_minutes, day)
+  proof in_shirts(after, order.quantity, a_day, filling_minutes, day)
+  prove order.quantity * 100 <= after * a_day
+  prove order.quantity <= days * a_day
   prove every station in line.stations {
     order.quantity * work_at(line.factory, station)
       <= days * (station.crew * shift.working_minutes() * 60)
@@ -199,6 +223,25 @@ pub fn outcome_on(line: Line, shift: Shift, order: Order, is_by_hand: Bool = fal
 
   // All of the line's operators are paid for as long as the order takes, even one with no station.
   order_cents = taken.cost(line.factory.operators * order.day_rate.units)
+  spec payroll = line.factory.operators * order.day_rate.units
+  prove (order_cents - 1) * taken.parts_a_day
+    < payroll * taken.parts
+    <= order_cents * taken.parts_a_day
+  prove taken.parts_a_day == after * (a_day * day) - before * (a_day * day)
+  prove taken.parts
+    == (days - 1) * taken.parts_a_day
+      + 100 * (order.quantity * day + filling_minutes * a_day)
+      - before * (a_day * day)
+  proof work_adds_up(days - 1, order.learning)
+  prove if order.learning.is_empty() { before == 100 * (days - 1) and after == 100 * days }
+  prove if order.learning.is_empty() {
+    taken.parts == 100 * work.parts and taken.parts_a_day == 100 * work.parts_a_day
+  }
+
+  prove if order.learning.is_empty() {
+    (order_cents - 1) * work.parts_a_day < payroll * work.parts <= order_cents * work.parts_a_day
+  }
+
   :ready(Estimate {
     line,
     is_by_hand,
@@ -212,6 +255,15 @@ pub fn outcome_on(line: Line, shift: Shift, order: Order, is_by_hand: Bool = fal
     order_cents,
     shirt_mills: (order_cents * 10 + order.quantity / 2) / order.quantity,
   })
+}
+
+// So much work covers the order's time just if, less the filling, it makes the order's shirts.
+proof fn in_shirts(work: Int, quantity: Int, a_day: Int, filling: Int, day: Int) {
+  require a_day >= 1 and day >= 1 and filling >= 0
+
+  spec is_enough = 100 * (quantity * day + filling * a_day) <= work * (a_day * day)
+  claim is_enough == ((work * day - 100 * filling) * a_day >= 100 * quantity * day)
+  claim if is_enough { quantity * 100 <= work * a_day }
 }
 
 // If a day's shirts fit in a day's seconds, then the order fits in as many days as it takes.

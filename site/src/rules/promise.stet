@@ -66,23 +66,83 @@ pub fn line_time(quantity: Quantity, a_day: Int, filling_minutes: Size, shift: S
 
 // The work that's done in the first so many working days, in hundredths of a full day's.
 pub spec fn work_in(days: Int, learning: [Share]) -> Int {
+  claim 0 <= result <= 100 * max(0, days)
+
   if days <= 0 { return 0 }
   work_in(days - 1, learning) + if days <= learning.size { Int(learning[days - 1]) } else { 100 }
 }
 
+pub proof fn work_adds_up(days: Int, learning: [Share]) {
+  require days >= 0
+  claim work_in(days, learning)
+    == learning[..min(days, learning.size)].sum(it => Int(it)) + 100 * max(0, days - learning.size)
+
+  if days > 0 { work_adds_up(days - 1, learning) }
+}
+
+pub proof fn work_grows(days: Int, later: Int, learning: [Share]) {
+  require days <= later
+  decreases later - days
+  claim work_in(days, learning) <= work_in(later, learning)
+
+  if days < later { work_grows(days, later - 1, learning) }
+}
+
+// The work is finished on this day and no sooner. `taken` is all of the days before it, and the
+// part of it that the rest of the work takes at its pace.
+pub spec fn ends_on(day: Int, work: LineTime, learning: [Share], taken: LineTime) -> Bool {
+  before = work_in(day - 1, learning) * work.parts_a_day
+  after = work_in(day, learning) * work.parts_a_day
+  day >= 1
+    and before < 100 * work.parts <= after
+    and taken.parts_a_day == after - before
+    and taken.parts == (day - 1) * taken.parts_a_day + 100 * work.parts - before
+}
+
 // The time that this much work at full pace takes a line that's still learning.
 pub fn LineTime.slowed_by(self, learning: [Share]) -> LineTime {
+  require @parts >= 1
+  claim ends_on(result.parts.ceil_div(result.parts_a_day), self, learning, result)
+
   var left = 100 * @parts
   for done, share in learning {
+    invariant left >= 1 and left == 100 * @parts - work_in(done, learning) * @parts_a_day
+
     parts_a_day = share * @parts_a_day
     if left <= parts_a_day {
+      prove (done * parts_a_day + left).ceil_div(parts_a_day) == done + 1
+      prove work_in(done + 1, learning) * @parts_a_day
+        == work_in(done, learning) * @parts_a_day + parts_a_day
       return LineTime { parts: done * parts_a_day + left, parts_a_day }
     }
 
     left -= parts_a_day
   }
 
-  LineTime { parts: learning.size * 100 * @parts_a_day + left, parts_a_day: 100 * @parts_a_day }
+  taken = LineTime {
+    parts: learning.size * 100 * @parts_a_day + left,
+    parts_a_day: 100 * @parts_a_day,
+  }
+
+  proof ends_at_full_pace(taken.parts.ceil_div(taken.parts_a_day), self, learning, taken)
+  taken
+}
+
+proof fn ends_at_full_pace(day: Int, work: LineTime, learning: [Share], taken: LineTime) {
+  spec left = 100 * work.parts - work_in(learning.size, learning) * work.parts_a_day
+
+  require left >= 1 and taken.parts_a_day == 100 * work.parts_a_day
+  require taken.parts == learning.size * taken.parts_a_day + left
+  require (day - 1) * taken.parts_a_day < taken.parts <= day * taken.parts_a_day
+
+  claim ends_on(day, work, learning, taken)
+
+  prove day > learning.size
+  work_adds_up(learning.size, learning)
+  work_adds_up(day - 1, learning)
+  prove work_in(day - 1, learning)
+    == work_in(learning.size, learning) + 100 * (day - 1 - learning.size)
+  prove work_in(day, learning) == work_in(day - 1, learning) + 100
 }
 
 pub fn LineTime.whole_days(self) -> Int { @parts.ceil_div(@parts_a_day) }

@@ -29,8 +29,49 @@ pub proof fn fridays_are_off(date: Date) {
 
 // The working days from `from` up to but not including `to`, counted one at a time.
 pub spec fn days_worked(from: Int, to: Int, holidays: [Holiday]) -> Int {
+  decreases max(0, to - from)
+  claim result >= 0
+
   if to <= from { return 0 }
   days_worked(from, to - 1, holidays) + if is_worked(to - 1, holidays) { 1 } else { 0 }
+}
+
+pub proof fn stretches_add_up(from: Int, middle: Int, to: Int, holidays: [Holiday]) {
+  require from <= middle <= to
+  decreases to - middle
+  claim days_worked(from, to, holidays)
+    == days_worked(from, middle, holidays) + days_worked(middle, to, holidays)
+
+  if middle < to { stretches_add_up(from, middle, to - 1, holidays) }
+}
+
+// The working days going forward round any three days are as many as those going back.
+pub proof fn both_ways_round(a: Int, b: Int, c: Int, holidays: [Holiday]) {
+  claim days_worked(a, b, holidays) + days_worked(b, c, holidays) + days_worked(c, a, holidays)
+    == days_worked(b, a, holidays) + days_worked(c, b, holidays) + days_worked(a, c, holidays)
+
+  spec low = min(a, min(b, c))
+  spec high = max(a, max(b, c))
+  stretches_add_up(low, a + b + c - low - high, high, holidays)
+}
+
+proof fn without_holidays(from: Int, to: Int, holidays: [Holiday]) {
+  require from <= to and holidays.is_empty()
+  decreases to - from
+  claim days_worked(from, to, holidays)
+    == to - from - ((to + 5).floor_div(7) - (from + 5).floor_div(7))
+
+  if from < to { without_holidays(from, to - 1, holidays) }
+}
+
+proof fn around_first_holiday(from: Int, to: Int, holidays: [Holiday]) {
+  require not holidays.is_empty()
+  decreases max(0, to - from)
+  claim days_worked(from, to, holidays)
+    == days_worked(from, min(to, holidays[0].first.day_number()), holidays[1..])
+      + days_worked(max(from, holidays[0].last.day_number() + 1), to, holidays[1..])
+
+  if from < to { around_first_holiday(from, to - 1, holidays) }
 }
 
 // Each holiday cuts the stretch in two, so those that overlap aren't taken off twice.
@@ -38,7 +79,13 @@ pub fn count_between(from: Int, to: Int, holidays: [Holiday]) -> Int {
   claim result == days_worked(from, to, holidays)
 
   if to <= from { return 0 }
-  holiday = holidays.first() else return to - from - (fridays_before(to) - fridays_before(from))
+  if holidays.is_empty() {
+    proof without_holidays(from, to, holidays)
+    return to - from - (fridays_before(to) - fridays_before(from))
+  }
+
+  proof around_first_holiday(from, to, holidays)
+  holiday = holidays[0]
   count_between(from, min(to, holiday.first.day_number()), holidays[1..])
     + count_between(max(from, holiday.last.day_number() + 1), to, holidays[1..])
 }
@@ -47,9 +94,19 @@ fn fridays_before(day: Int) -> Int { (day + 5).floor_div(7) }
 
 // The working day that has this many before it in the calendar, if there is one.
 fn day_at(place: Int, holidays: [Holiday]) -> Date? {
+  claim (result is not none) == (0 <= place < days_worked(calendar_start, calendar_end, holidays))
+  claim if result is some(day) {
+    is_worked(day.day_number(), holidays)
+      and days_worked(calendar_start, day.day_number(), holidays) == place
+  }
+
   if not (0 <= place < count_between(calendar_start, calendar_end, holidays)) { return none }
   var low = calendar_start, high = calendar_end
   while high - low > 1 {
+    invariant calendar_start <= low < high <= calendar_end
+    invariant days_worked(calendar_start, low, holidays) <= place
+    invariant place < days_worked(calendar_start, high, holidays)
+
     middle = low + (high - low) / 2
     if count_between(calendar_start, middle, holidays) <= place {
       low = middle
@@ -58,6 +115,7 @@ fn day_at(place: Int, holidays: [Holiday]) -> Date? {
     }
   }
 
+  proof time.date_round_trip_from_day(low)
   Date.from_day_number(low)
 }
 
@@ -70,7 +128,11 @@ pub fn last_day(start: Date, days: Int, holidays: [Holiday]) -> Date? {
       and days_worked(start.day_number(), last.day_number() + 1, holidays) == days
   }
 
-  day_at(count_between(calendar_start, start.day_number(), holidays) + days - 1, holidays)
+  from = start.day_number()
+  proof stretches_add_up(calendar_start, from, calendar_end, holidays)
+  last = try day_at(count_between(calendar_start, from, holidays) + days - 1, holidays)
+  proof counted_from_start(from, last.day_number() + 1, holidays)
+  last
 }
 
 // The first of so many working days up to and including `end`. It's none before the year 0.
@@ -82,7 +144,20 @@ pub fn first_day(end: Date, days: Int, holidays: [Holiday]) -> Date? {
       and days_worked(first.day_number(), end.day_number() + 1, holidays) == days
   }
 
-  day_at(count_between(calendar_start, end.day_number() + 1, holidays) - days, holidays)
+  to = end.day_number() + 1
+  first = try day_at(count_between(calendar_start, to, holidays) - days, holidays)
+  proof counted_from_start(first.day_number(), to, holidays)
+  first
+}
+
+proof fn counted_from_start(from: Int, to: Int, holidays: [Holiday]) {
+  require calendar_start <= from and calendar_start <= to
+  claim days_worked(from, to, holidays) == max(
+    0,
+    days_worked(calendar_start, to, holidays) - days_worked(calendar_start, from, holidays),
+  )
+
+  stretches_add_up(calendar_start, min(from, to), max(from, to), holidays)
 }
 
 // Does nothing if the list is full, as it may be once another tab has added one.
