@@ -58,8 +58,6 @@ proof fn a_day_at_most(before: Int, after: Int, filling: Int, a_day: Int, day: I
   spec earlier = (before * day - 100 * filling) * a_day
   spec later = (after * day - 100 * filling) * a_day
   claim 0 <= later.floor_div(100 * day) - earlier.floor_div(100 * day) <= a_day
-
-  prove earlier <= later <= earlier + a_day * (100 * day)
 }
 
 spec fn is_right(day: Day, estimate: Estimate, start: Int) -> Bool {

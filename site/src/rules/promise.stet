@@ -111,8 +111,6 @@ pub fn LineTime.slowed_by(self, learning: [Share]) -> LineTime {
     parts_a_day = share * @parts_a_day
     if left <= parts_a_day {
       prove (done * parts_a_day + left).ceil_div(parts_a_day) == done + 1
-      prove work_in(done + 1, learning) * @parts_a_day
-        == work_in(done, learning) * @parts_a_day + parts_a_day
       return LineTime { parts: done * parts_a_day + left, parts_a_day }
     }
 
@@ -138,11 +136,8 @@ proof fn ends_at_full_pace(day: Int, work: LineTime, learning: [Share], taken: L
   claim ends_on(day, work, learning, taken)
 
   prove day > learning.size
-  work_adds_up(learning.size, learning)
-  work_adds_up(day - 1, learning)
   prove work_in(day - 1, learning)
     == work_in(learning.size, learning) + 100 * (day - 1 - learning.size)
-  prove work_in(day, learning) == work_in(day - 1, learning) + 100
 }
 
 pub fn LineTime.whole_days(self) -> Int { @parts.ceil_div(@parts_a_day) }

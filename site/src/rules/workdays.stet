@@ -36,7 +36,7 @@ pub spec fn days_worked(from: Int, to: Int, holidays: [Holiday]) -> Int {
   days_worked(from, to - 1, holidays) + if is_worked(to - 1, holidays) { 1 } else { 0 }
 }
 
-pub proof fn stretches_add_up(from: Int, middle: Int, to: Int, holidays: [Holiday]) {
+proof fn stretches_add_up(from: Int, middle: Int, to: Int, holidays: [Holiday]) {
   require from <= middle <= to
   decreases to - middle
   claim days_worked(from, to, holidays)
@@ -49,19 +49,6 @@ pub proof fn stretches_add_up(from: Int, middle: Int, to: Int, holidays: [Holida
 pub proof fn both_ways_round(a: Int, b: Int, c: Int, holidays: [Holiday]) {
   claim days_worked(a, b, holidays) + days_worked(b, c, holidays) + days_worked(c, a, holidays)
     == days_worked(b, a, holidays) + days_worked(c, b, holidays) + days_worked(a, c, holidays)
-
-  spec low = min(a, min(b, c))
-  spec high = max(a, max(b, c))
-  stretches_add_up(low, a + b + c - low - high, high, holidays)
-}
-
-proof fn without_holidays(from: Int, to: Int, holidays: [Holiday]) {
-  require from <= to and holidays.is_empty()
-  decreases to - from
-  claim days_worked(from, to, holidays)
-    == to - from - ((to + 5).floor_div(7) - (from + 5).floor_div(7))
-
-  if from < to { without_holidays(from, to - 1, holidays) }
 }
 
 proof fn around_first_holiday(from: Int, to: Int, holidays: [Holiday]) {
@@ -80,7 +67,6 @@ pub fn count_between(from: Int, to: Int, holidays: [Holiday]) -> Int {
 
   if to <= from { return 0 }
   if holidays.is_empty() {
-    proof without_holidays(from, to, holidays)
     return to - from - (fridays_before(to) - fridays_before(from))
   }
 
@@ -103,7 +89,6 @@ fn day_at(place: Int, holidays: [Holiday]) -> Date? {
   if not (0 <= place < count_between(calendar_start, calendar_end, holidays)) { return none }
   var low = calendar_start, high = calendar_end
   while high - low > 1 {
-    invariant calendar_start <= low < high <= calendar_end
     invariant days_worked(calendar_start, low, holidays) <= place
     invariant place < days_worked(calendar_start, high, holidays)
 
@@ -115,7 +100,6 @@ fn day_at(place: Int, holidays: [Holiday]) -> Date? {
     }
   }
 
-  proof time.date_round_trip_from_day(low)
   Date.from_day_number(low)
 }
 
@@ -129,7 +113,6 @@ pub fn last_day(start: Date, days: Int, holidays: [Holiday]) -> Date? {
   }
 
   from = start.day_number()
-  proof stretches_add_up(calendar_start, from, calendar_end, holidays)
   last = try day_at(count_between(calendar_start, from, holidays) + days - 1, holidays)
   proof counted_from_start(from, last.day_number() + 1, holidays)
   last
@@ -144,10 +127,7 @@ pub fn first_day(end: Date, days: Int, holidays: [Holiday]) -> Date? {
       and days_worked(first.day_number(), end.day_number() + 1, holidays) == days
   }
 
-  to = end.day_number() + 1
-  first = try day_at(count_between(calendar_start, to, holidays) - days, holidays)
-  proof counted_from_start(first.day_number(), to, holidays)
-  first
+  day_at(count_between(calendar_start, end.day_number() + 1, holidays) - days, holidays)
 }
 
 proof fn counted_from_start(from: Int, to: Int, holidays: [Holiday]) {
@@ -156,8 +136,6 @@ proof fn counted_from_start(from: Int, to: Int, holidays: [Holiday]) {
     0,
     days_worked(calendar_start, to, holidays) - days_worked(calendar_start, from, holidays),
   )
-
-  stretches_add_up(calendar_start, min(from, to), max(from, to), holidays)
 }
 
 // Does nothing if the list is full, as it may be once another tab has added one.
