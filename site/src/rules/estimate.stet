@@ -201,6 +201,8 @@ pub fn outcome_on(line: Line, shift: Shift, order: Order, is_by_hand: Bool = fal
   work = line_time(order.quantity, a_day, filling_minutes, shift)
   taken = work.slowed_by(order.learning)
   days = taken.whole_days()
+
+  // The work that's done before the last day falls short of the order, and with that day it doesn't.
   spec day = shift.working_minutes()
   spec before = work_in(days - 1, order.learning)
   spec after = work_in(days, order.learning)
@@ -232,6 +234,8 @@ pub fn outcome_on(line: Line, shift: Shift, order: Order, is_by_hand: Bool = fal
     == (days - 1) * taken.parts_a_day
       + 100 * (order.quantity * day + filling_minutes * a_day)
       - before * (a_day * day)
+
+  // With no learning days, that's the same fraction as at full pace.
   proof work_adds_up(days - 1, order.learning)
   prove if order.learning.is_empty() { before == 100 * (days - 1) and after == 100 * days }
   prove if order.learning.is_empty() {

@@ -36,15 +36,6 @@ pub spec fn days_worked(from: Int, to: Int, holidays: [Holiday]) -> Int {
   days_worked(from, to - 1, holidays) + if is_worked(to - 1, holidays) { 1 } else { 0 }
 }
 
-proof fn stretches_add_up(from: Int, middle: Int, to: Int, holidays: [Holiday]) {
-  require from <= middle <= to
-  decreases to - middle
-  claim days_worked(from, to, holidays)
-    == days_worked(from, middle, holidays) + days_worked(middle, to, holidays)
-
-  if middle < to { stretches_add_up(from, middle, to - 1, holidays) }
-}
-
 // The working days going forward round any three days are as many as those going back.
 pub proof fn both_ways_round(a: Int, b: Int, c: Int, holidays: [Holiday]) {
   claim days_worked(a, b, holidays) + days_worked(b, c, holidays) + days_worked(c, a, holidays)
