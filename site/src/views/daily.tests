@@ -1,6 +1,7 @@
 import json
 import test_tabs { BrowserTab, css }
-import ../rules/samples { job_for, march }
+import ../rules/operation { Operation }
+import ../rules/samples { ample_factory, job_for, march }
 import ../rules/style { Style }
 import ../rules/workdays { add_holiday }
 import ./steps { enter, enter_holiday, enter_learning, open_order }
@@ -107,4 +108,35 @@ test "the longest plan fits a phone with the Order tab, and is printed whole" {
   boxes = tab.bounding_boxes(css(".plan tbody tr"))
   expect boxes.size == 83 and boxes.all(it => it.height > 0.0 and it.x + it.width <= 720.0)
   expect tab.is_visible(css(".sheet .due"))
+}
+
+test "the largest order is counted in full on the fastest line and on the slowest" {
+  var inquiry = job_for(Style {})
+  inquiry.order.quantity = 1_000_000
+  inquiry.order.day_rate = 1000
+  inquiry.order.due = march(2)
+  inquiry.order.learning = List.filled(10, 10)
+  tab = open_order()
+
+  var fastest = copy inquiry
+  fastest.factory = ample_factory()
+  for operation in Operation.all { fastest.factory.set_seconds(operation, operation.machine, 1) }
+  tab.store(:local, "shirt-line", json.encode(fastest))
+
+  // 1,000,000 ÷ 106,020 + 1 ÷ 465 + 9 is 18.43433 days, at $200,000 a day.
+  expect tab.texts(css(".facts dd"))[3..]
+    == ["106,020", "19", "Mar 1, 2027 to Mar 22, 2027", "$3.687", "$3,686,867"]
+  expect plan_rows(tab)[19..] == ["Mar 22 | 46,048 | 1,000,000"]
+
+  // A day of one minute makes one shirt. Filling takes 26 of them, and learning loses 9.
+  inquiry.shift.minutes = 240
+  inquiry.shift.breaks[0].minutes = 224
+  tab.store(:local, "shirt-line", json.encode(inquiry))
+  expect tab.is_visible("The order is 1,000,033 working days late.")
+  expect tab.has_text(
+    css(".sheet .due"),
+    "The latest start that meets the date is before the year 1.",
+  )
+  expect plan_rows(tab)[60..]
+    == ["May 9 | 1 | 25", "999,974 working days are left out", "Jun 30, 5221 | 1 | 1,000,000"]
 }
