@@ -27,10 +27,11 @@ no server, and saves your work there. It's written in Stet, whose pages are expe
 - **Operation times** takes the factory's own times. Those that come with the page are plausible
   examples and weren't measured, so replace them before you quote a real price. A time of yours for
   a machine that the line passes over stays in its row, marked as not used.
-- **Style sheet** has the minutes per shirt, the machines needed and the days to finish, to print.
-  It says how many of the line's times are examples, if any are. A time of yours counts only if it's
-  for the machine that does the work. One that equals the example still counts as an example, even
-  if you measured it. If the comparison with the quote rests on other example times, it says that too.
+- **Style sheet** has the minutes per shirt, the machines needed, the days to finish and a daily
+  plan, to print. It says how many of the line's times are examples, if any are. A time of yours
+  counts only if it's for the machine that does the work. One that equals the example still counts as
+  an example, even if you measured it. If the comparison with the quote rests on other example times,
+  it says that too.
 - A number field refuses what it can't take by naming itself, its range, and whether it wants a whole
   number or dollars and cents. It then shows the value that the figures use.
 - If the saved job can't be read, the page shows the example and says so, until you change something.
@@ -42,9 +43,10 @@ no server, and saves your work there. It's written in Stet, whose pages are expe
 ## Will it be on time?
 
 - **Holidays.** Enter up to 20, each with a name, a first day and a last day, both included. They may
-  overlap. A last day before the first is refused, whichever of the two was changed. A working day is
-  neither a Friday nor in a holiday. Nothing is sewn or charged on other days, and a start on one
-  moves to the next working day.
+  overlap. A last day before the first is refused, whichever of the two was changed, so to move a
+  holiday later, change its last day first. A day that's typed is taken at Enter, or when you leave
+  the field. A working day is neither a Friday nor in a holiday. Nothing is sewn or charged on other
+  days, and a start on one moves to the next working day.
 - **Learning days.** Enter up to 10 whole percentages, from 10 to 100, for the first working days in
   order. Such a day does that share of a full day's work, filling the line included, but its hours
   cost as much as any day's. "Shirts a day" and the tiles' gains stay at full pace.
@@ -121,10 +123,31 @@ operations, machines and dependencies as they're written, and those are only tes
 - The minutes per shirt add up the line's operations, at the factory's own times where it has any.
 - The shirts a day are exactly the most that the slowest station can make at the efficiency, in the
   shift less all its breaks, and in no more than eight hours.
-- The days are the fewest in which the line can fill and then make the whole order at that rate. No
-  station has to work through a break or do overtime to finish in them.
-- The cost is the time to fill and make the order, for all the operators, rounded up to a cent. Only
-  the part of the last day that's used is counted. A shirt's share is to the nearest tenth of a cent.
+- The days are the fewest in which the line can fill and then make the whole order at that rate, with
+  each learning day doing only its share. No station has to work through a break or do overtime to
+  finish in them.
+- The cost is the time to fill and make the order, for all the operators, rounded up to a cent. A
+  learning day's hours cost as much as any other's. Only the part of the last day that's used is
+  counted. A shirt's share is to the nearest tenth of a cent.
+- With no learning days, the days and the cost are those of full pace from the first morning.
+
+**Proved** of the dates, for any estimate, start and holidays:
+
+- Working days are counted exactly, however the holidays overlap. Sewing ends on a working day, just
+  the estimate's number of them from the start (workdays.stet).
+- An order is found to be on time just if all of it is sewn in the working days up to the due date,
+  and so just if sewing ends by then. The shirts sewn by then follow the plan's rule. The latest start
+  is a working day that leaves just the days needed (deadline.stet).
+- The days to spare, or the days late, are the working days between the last day and the due date.
+  For sewing that would end after the year 9999, that number is only tested (deadline.stet).
+- The days' shirts add up to exactly the order, counting those that the plan leaves out. No day has
+  more than any station can make in a normal shift less its breaks. The days that are picked for the
+  plan are the first 60 and the last, each with its right date, shirts and total (plan.stet). Putting
+  them in order with the holidays, the due date and the count left out is only tested, as is marking
+  the learning days.
+- With the operators that are offered the order is found to be on time, and with no fewer extra ones.
+  There's no offer only if no number up to 200 would do (hiring.stet). Every number is tried each
+  time, on the job's own machines and arrangements.
 
 **Proved** of what goes into an estimate, and what's listed from it:
 
@@ -147,7 +170,8 @@ operations, machines and dependencies as they're written, and those are only tes
 - An operation is found to have an example time just if the factory has no time for it on its
   station's machine, or one that equals the example (bulletin.stet). Counting those, and what the
   sheet says of them, are only tested.
-- Entering a time or a count changes that one alone, and adding a break keeps the others.
+- Entering a time or a count changes that one alone. Adding a break keeps the others, and so does
+  adding a holiday, if there's room for it.
 - What's set aside for Undo or Redo is enough to have the job back as it was (inquiry.stet). That
   they're offered is only tested.
 
@@ -170,9 +194,12 @@ that it was given, is only tested.
 - That on a balanced line, a second pocket never raises the output, and another operator or machine
   never lowers it.
 - That a simulated line finishes within the promised days.
-- The dates, the advice, the CSV file, and all that the page draws and says.
+- That a tile is marked late just if pressing it shows a late order, and what's said of the quote.
+- That a job that was saved before there were holidays, learning days and a due date still opens.
+- The advice, the CSV file, and all that the page draws and says.
 
-**Checked as the page runs:** a number that's typed or loaded has to be in its range.
+**Checked as the page runs:** a number that's typed or loaded has to be in its range, and a holiday
+can't end before it begins.
 
 It's tested that the sheet alone is printed, and fits a page's width. Where its pages break isn't.
 
