@@ -146,8 +146,8 @@ operations, machines and dependencies as they're written, and those are only tes
   them in order with the holidays, the due date and the count left out is only tested, as is marking
   the learning days.
 - With the operators that are offered the order is found to be on time, and with no fewer extra ones.
-  There's no offer only if no number up to 200 would do (hiring.stet). Every number is tried each
-  time, on the job's own machines and arrangements.
+  There's no offer only if no number up to 200 would do (hiring.stet). That each number is tried on
+  the job's own machines and arrangements, and that the button changes nothing else, are only tested.
 
 **Proved** of what goes into an estimate, and what's listed from it:
 
