@@ -202,7 +202,8 @@ pub fn outcome_on(line: Line, shift: Shift, order: Order, is_by_hand: Bool = fal
   taken = work.slowed_by(order.learning)
   days = taken.whole_days()
 
-  // The work that's done before the last day falls short of the order, and with that day it doesn't.
+  // The work that's done before the last day falls short of the order, and with that day it
+  // doesn't.
   spec day = shift.working_minutes()
   spec before = work_in(days - 1, order.learning)
   spec after = work_in(days, order.learning)
