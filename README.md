@@ -73,6 +73,30 @@ These must always hold:
 - With none of the three entered, every figure is as it was before they could be, and a job that was
   saved then still opens.
 
+## Work done before the line
+
+- **The ticks.** On Operation times, each operation has a box, "Done before the line". The ticks are
+  the factory's, so they're saved with the job and shared by the quote and every style. "Start over"
+  clears them, and resetting the times doesn't. They can be reached even when the style has no line.
+- Such work has no station. It's left out of the minutes per shirt, the filling and the count of
+  example times, and the line is balanced without it. Unticking puts it back, with any time of yours.
+- It keeps its row and its step on Operation times and in the CSV, with "before" for its station. The
+  sheet lists this style's above the workstations, and says that the minutes and the cost leave it out.
+- **A tick can't put work ahead of what it waits for.** A ticked operation stays on the line for as
+  long as something that it waits for in this style is on the line, and its row says what. The tick
+  is kept, and counts as soon as that work is done before the line too.
+- An arrangement is for the work that was on the line when it was made. While the ticks leave other
+  work there, it's set aside like any that doesn't fit, and the automatic line is used.
+- If all of a style's work is ticked, it has no line and no estimate, and the page says why.
+
+These must always hold:
+
+- Work that's done before the line takes none of the line's time, operators or machines, and the
+  sheet names all of it.
+- No operation comes before one that it depends on, whatever is ticked.
+- With nothing ticked, every figure is as it was before there were ticks, and a job that was saved
+  then still opens.
+
 ## What it assumes
 
 The brief leaves these open.
