@@ -2,10 +2,11 @@
 //
 // The search is exact among lines that follow the bulletin's order. That matters for a quote, since
 // with a rule of thumb an added detail could make the line look faster by luck.
+import ./before { line_work }
 import ./factory { Factory, Shortage }
-import ./line { Line, Station, most_operations, shortages }
+import ./line { Fault, Line, Station, most_operations, shortages }
 import ./machine { Machine }
-import ./operation { Operation, Seconds, operations_for }
+import ./operation { Operation, Seconds }
 import ./pace { Pace, slowest_pace, work_seconds }
 import ./style { Style }
 
@@ -20,6 +21,7 @@ pub fn balance(style: Style, factory: Factory) -> Line {
   claim if succeeds { result.style == style and identical(result.factory, factory) }
 
   choices = routes(style, factory)
+  if choices[0].is_empty() { fail Fault.no_work }
   var best = choices
       .map(route => group(route, crawl))
       .min_by(it => shortfall(shortages(factory, it)))
@@ -62,7 +64,7 @@ fn shortfall(lacking: [Shortage]) -> Int { lacking.sum(it => it.needed - it.avai
 // tried. The routes with the least work come first, and so win ties.
 fn routes(style: Style, factory: Factory) -> List<List<Step>> {
   var found: List<List<Step>> = [[]]
-  for operation in operations_for(style) {
+  for operation in line_work(style, factory) {
     steps = ways_to_do(operation, factory)
     found = found.flat_map(route => steps.map(step => route + [step]))
   }

@@ -1,7 +1,9 @@
 import ./factory { Count, Resource, example_factory }
 import ./line { Fault, operators_in }
+import ./operation { operations_for }
 import ./pace { line_pace, pace_of }
-import ./samples { ample_factory, every_style }
+import ./samples { Ticks, ample_factory, every_style }
+import ./tailor
 
 type Few = Int where 0 <= it <= 4
 type Crowd = Int where 20 <= it <= 70
@@ -70,9 +72,11 @@ test "adding what's said to be lacking is enough to make a line" (
 }
 
 // The fewest stations in the listed order, with the operations in `by_lockstitch` done on that.
-fn model_smallest(style: Style, by_lockstitch: [Operation]) -> List<Station> {
+fn model_smallest(style: Style, factory: Factory, by_lockstitch: [Operation]) -> List<Station> {
+  before = tailor.done_first(style, factory.ticked)
   var stations = List<Station>()
   for operation in operations_for(style) {
+    if before.has(operation) { continue }
     machine = if by_lockstitch.has(operation) { Machine.lockstitch } else { operation.machine }
     if not (stations.last() is some(last)
         and last.machine == machine
@@ -96,7 +100,8 @@ fn stand_in_choices() -> List<List<Operation>> {
 }
 
 fn model_can_make(style: Style, factory: Factory) -> Bool {
-  stand_in_choices().any(chosen => shortages(factory, model_smallest(style, chosen)).is_empty())
+  stand_in_choices()
+    .any(chosen => shortages(factory, model_smallest(style, factory, chosen)).is_empty())
 }
 
 test "a factory is turned away only if no line in the listed order would fit it" (
@@ -248,6 +253,29 @@ test "no whole line in the listed order is faster, on any choice of machines" (
   for (operation, seconds) in times { factory.set_seconds(operation, operation.machine, seconds) }
   pace = pace_for(style, factory) else return
   for chosen in stand_in_choices() {
-    expect not model_can_beat(pace, model_smallest(style, chosen), factory)
+    expect not model_can_beat(pace, model_smallest(style, factory, chosen), factory)
   }
+}
+
+test "with work done before it, a line is still the fastest, and the advice still speeds it up" (
+  style: Style,
+  operators: Crowd,
+  ticks: Ticks,
+) {
+  var factory = Factory { ..factory_with(operators, []), ticked: ticks.operations() }
+  factory.set_ticked(:inspect, false)
+  line = balance(style, factory)
+  for chosen in stand_in_choices() {
+    expect not model_can_beat(line_pace(line), model_smallest(style, factory, chosen), factory)
+  }
+
+  supplied = factory.supplied_with(needs_to_speed_up(line)) else panic("that's within the limits")
+  expect line_pace(line).is_slower_than(line_pace(balance(style, supplied)))
+}
+
+test "whatever is ticked, a second pocket never speeds up a line" (style: Style, ticks: Ticks) {
+  var factory = Factory { ..example_factory(), ticked: ticks.operations() }
+  factory.set_ticked(:inspect, false)
+  one = pace_for(Style { ..style, pockets: :one }, factory)
+  expect is_no_slower(one, pace_for(Style { ..style, pockets: :two }, factory))
 }

@@ -138,7 +138,7 @@ pub fn Estimate.shirts_after(self, days: Int) -> Int {
     .clamp(0, @order.quantity)
 }
 
-pub type Outcome = ready(Estimate) | short_of(List<Shortage>) | no_time
+pub type Outcome = ready(Estimate) | short_of(List<Shortage>) | no_time | no_work
 
 pub fn Outcome.estimate(self) -> Estimate? {
   claim identical(result, if self is :ready(estimate) { some(estimate) } else { none })
@@ -167,7 +167,7 @@ pub spec fn is_on(outcome: Outcome, line: Line, shift: Shift) -> Bool {
   match outcome {
     :ready(estimate) => identical(estimate.line, line)
     :no_time => is_most_a_day(0, line, shift)
-    :short_of(_) => false
+    :short_of(_) | :no_work => false
   }
 }
 
@@ -182,6 +182,7 @@ pub fn outcome_for(style: Style, factory: Factory, shift: Shift, order: Order) -
   }
 
   line = balance(style, factory) catch fault {
+    if fault is :no_work { return :no_work }
     :short_of(lacking) = fault else panic("the balancer broke a rule")
     return :short_of(lacking)
   }

@@ -9,7 +9,14 @@ pub type Count = Int where 0 <= it <= most_of_each, "Enter a whole number from 0
 
 pub type OwnTimes = Map<(Operation, Machine), Seconds>
 
-pub data Factory { operators: Count, machines: Map<Machine, Count>, own_times: OwnTimes = Map() }
+pub data Factory {
+  operators: Count,
+  machines: Map<Machine, Count>,
+  own_times: OwnTimes = Map(),
+
+  // The operations that are ticked as done before the line, in any style that has them.
+  ticked: Set<Operation> = Set(),
+}
 
 pub Factory is Json
 
@@ -28,7 +35,7 @@ pub fn Factory.set_count(edit self, resource: Resource, count: Count) {
     @count_of(other) == if other == resource { count } else { old @count_of(other) }
   }
 
-  claim identical(@own_times, old @own_times)
+  claim identical(@own_times, old @own_times) and identical(@ticked, old @ticked)
 
   match resource {
     :operators => @operators = count
@@ -51,12 +58,23 @@ pub fn Factory.set_seconds(edit self, operation: Operation, machine: Machine, se
   }
 
   claim @operators == old @operators and identical(@machines, old @machines)
+  claim identical(@ticked, old @ticked)
 
   if operation.seconds_on(machine) == seconds {
     _ = @own_times.swap_remove((operation, machine))
   } else {
     @own_times[(operation, machine)] = seconds
   }
+}
+
+pub fn Factory.set_ticked(edit self, operation: Operation, is_ticked: Bool) {
+  claim every other: Operation {
+    @ticked.has(other) == if other == operation { is_ticked } else { (old @ticked).has(other) }
+  }
+
+  claim identical(self, Factory { ..old self, ticked: @ticked })
+
+  if is_ticked { @ticked.add(operation) } else { @ticked.swap_remove(operation) }
 }
 
 // Returns none if that would take more of something than the page allows.

@@ -1,6 +1,7 @@
 // A sewing line, and the rules that every line keeps. The balancer and a person's own arrangement
 // only propose stations. `Line.new` decides, and it's the only way to make a Line.
 import json { Json }
+import ./before { is_done_before, is_line_work, work_before }
 import ./factory { Factory, Resource, Shortage }
 import ./machine { Machine }
 import ./operation { Operation }
@@ -21,23 +22,46 @@ pub type Fault =
   | too_early(operation: Operation, needs: Operation)
   | wrong_machine(operation: Operation, machine: Machine)
   | bad_station_size
+  | no_work
   | short_of(List<Shortage>)
 
 pub type Line {
   pub readonly style: Style,
   pub readonly factory: Factory,
+  pub readonly before: List<Operation>,
   pub readonly stations: List<Station>,
 }
-  claim assigns_each_once(@style, @stations)
+  claim assigns_each_once(@style, @factory, @stations)
+  claim not @stations.is_empty()
   claim keeps_order(@stations)
   claim can_be_worked(@stations)
   claim fits_in(@factory, @stations)
+  claim every operation: Operation {
+    @before.count(it => it == operation)
+      == if is_done_before(operation, @style, @factory) { 1 } else { 0 }
+  }
 
-// Every operation that the style requires is assigned exactly once, and no other is.
-spec fn assigns_each_once(style: Style, stations: [Station]) -> Bool {
+// Whatever is ticked, no work is lost or done twice, and none leaves the line unless it's ticked.
+pub proof fn all_work_is_done_once(line: Line, operation: Operation) {
+  spec work = line.stations.flat_map(it => it.operations)
+  claim line.before.count(it => it == operation) + work.count(it => it == operation)
+    == if line.style.has(operation.detail) { 1 } else { 0 }
+  claim if line.before.has(operation) { line.factory.ticked.has(operation) }
+}
+
+// Work that's done before the line is at no station, and doesn't wait for anything that is.
+pub proof fn work_before_needs_no_station(line: Line, operation: Operation) {
+  require line.before.has(operation)
+  claim every station in line.stations {
+    every other in station.operations { other != operation and not depends_on(operation, other) }
+  }
+}
+
+// Every operation that the style leaves for the line is assigned exactly once, and no other is.
+spec fn assigns_each_once(style: Style, factory: Factory, stations: [Station]) -> Bool {
   every operation: Operation {
     stations.flat_map(it => it.operations).count(it => it == operation)
-      == if style.has(operation.detail) { 1 } else { 0 }
+      == if is_line_work(operation, style, factory) { 1 } else { 0 }
   }
 }
 
@@ -68,7 +92,8 @@ spec fn fits_in(factory: Factory, stations: [Station]) -> Bool {
 
 pub fn Line.new(take style: Style, take factory: Factory, take stations: List<Station>) -> Line {
   claim succeeds
-    == (assigns_each_once(style, stations)
+    == (assigns_each_once(style, factory, stations)
+      and not stations.is_empty()
       and keeps_order(stations)
       and can_be_worked(stations)
       and fits_in(factory, stations))
@@ -78,26 +103,28 @@ pub fn Line.new(take style: Style, take factory: Factory, take stations: List<St
 
   claim if fails :short_of(lacking) { lacking == shortages(factory, stations) }
 
-  check_counts(style, stations)
+  check_counts(style, factory, stations)
+  if stations.is_empty() { fail Fault.no_work }
   check_order(stations)
   check_stations(stations)
   lacking = shortages(factory, stations)
   if not lacking.is_empty() { fail Fault.short_of(lacking) }
-  Line { style, factory, stations }
+  Line { before: work_before(style, factory), style, factory, stations }
 }
 
-fn check_counts(style: Style, stations: [Station]) {
-  claim succeeds == assigns_each_once(style, stations)
+fn check_counts(style: Style, factory: Factory, stations: [Station]) {
+  claim succeeds == assigns_each_once(style, factory, stations)
 
+  before = work_before(style, factory)
   work = stations.flat_map(it => it.operations)
   for at, operation in Operation.all {
     invariant every done: Operation {
       if Int(done) < at {
-        work.count(it => it == done) == if style.has(done.detail) { 1 } else { 0 }
+        work.count(it => it == done) == if is_line_work(done, style, factory) { 1 } else { 0 }
       }
     }
 
-    wanted = if style.has(operation.detail) { 1 } else { 0 }
+    wanted = if style.has(operation.detail) and not before.has(operation) { 1 } else { 0 }
     if work.count(it => it == operation) != wanted { fail Fault.miscounted(operation) }
   }
 }

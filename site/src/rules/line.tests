@@ -55,3 +55,16 @@ test "machines are counted over all the stations, and for each of a crew" {
     Shortage { resource: :machines(:button), needed: 3, available: 2 },
   ]
 }
+
+test "work that's done before the line can't have a station, and other ticked work must" {
+  factory = Factory { ..ample_factory(), ticked: Set.of([Operation.fuse_collar, :inspect]) }
+  stations = one_each(Style {})
+  expect Line(Style {}, factory, stations) fails Fault.miscounted(:fuse_collar)
+  expect Line(Style {}, factory, stations[1..]).before == [:fuse_collar]
+  expect Line(Style {}, factory, stations[1..stations.size - 1]) fails Fault.miscounted(:inspect)
+}
+
+test "there's no line without a station, even if no work is left" {
+  factory = Factory { ..ample_factory(), ticked: Set.of(Operation.all) }
+  expect Line(Style {}, factory, []) fails Fault.no_work
+}

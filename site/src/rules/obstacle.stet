@@ -5,6 +5,7 @@ pub table Obstacle | heading: Str                                      | brief: 
   impossible       | "The factory can’t make this shirt."              | "can’t make" | "The factory can’t make the quoted style"
   too_small        | "The automatic line is too big for this factory." | "needs more" | "The quote’s automatic line is too big for this factory"
   no_time          | "The shift has no time for a shirt."              | "no time"    | "The shift has no time for the quoted style"
+  no_work          | "No work is left for the line."                   | "no work"    | "The quoted style leaves no work for the line"
 }
 
 // Returns none if there's an estimate.
@@ -24,5 +25,6 @@ pub fn obstacle_to(outcome: Outcome) -> Obstacle? {
       :too_small
     }
     :no_time => :no_time
+    :no_work => :no_work
   }
 }

@@ -6,7 +6,7 @@ import ./factory { Count, Factory, example_factory }
 import ./inquiry { Job }
 import ./line { Station }
 import ./machine { Machine }
-import ./operation { operations_for }
+import ./operation { Operation, operations_for }
 import ./precedence { prerequisites }
 import ./shift { example_shift }
 import ./style { Collar, Cuffs, Front, PocketShape, Pockets, Seams, Style }
@@ -35,6 +35,17 @@ pub fn drawn_style(seed: u64) -> Style {
 
 pub fn ample_factory(operators: Count = 200) -> Factory {
   Factory { operators, machines: Map.of(Machine.all, machine => (machine, Count(200))) }
+}
+
+pub const fusing_work: List<Operation> = [:fuse_collar, :fuse_band, :fuse_cuffs, :fuse_placket]
+
+// Ticks drawn one at a time would seldom reach past the first operations. So this ticks the whole
+// list up to some point, and then flips a few.
+pub data Ticks { first: u8, flipped: List<Operation> }
+
+pub fn Ticks.operations(self) -> Set<Operation> {
+  count = Int(@first) % (Operation.all.size + 1)
+  Set.of(Operation.all.filter(it => (Int(it) < count) != @flipped.has(it)))
 }
 
 // The example factory's job for a style, which is also its quote.

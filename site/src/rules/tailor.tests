@@ -112,3 +112,19 @@ fn second_pocket_work(shape: PocketShape) -> List<Sequence> {
     ]
   }
 }
+
+// Starts with all the ticked work, and takes back whatever a tailor couldn't have done by then.
+pub fn done_first(style: Style, ticked: Set<Operation>) -> Set<Operation> {
+  all = sequences(style)
+  var done = Set.of(all.flat_map(it => it).filter(it => ticked.has(it)))
+  loop {
+    size = done.size
+    for sequence in all {
+      for at in 1..sequence.size {
+        if not done.has(sequence[at - 1]) { done.swap_remove(sequence[at]) }
+      }
+    }
+
+    if done.size == size { return done }
+  }
+}

@@ -79,6 +79,7 @@ pub fn fault_sentence(fault: Fault) -> Text {
     :wrong_machine(operation, machine) =>
       "“{operation.label}” can’t be done at this station’s {machine.noun}."
     :bad_station_size => "A station takes from 1 to {most_operations} operations."
+    :no_work => "A line needs some work to do."
     :short_of(lacking) => lacking.map(it => shortage_sentence(it)).join(" ")
   }
 }

@@ -30,6 +30,9 @@ pub view Verdict() {
         :ready(estimate) => <Answer now={estimate}/>
         :short_of(lacking) => <Shortages lacking={lacking}/>
         :no_time => <NoTime/>
+        :no_work => <p>
+          "All of this shirt’s work is done before the line. Untick some, on Operation times."
+        </p>
       }
       <Due/>
       if job.deadline?.is_late() == true { <Hiring/> }
