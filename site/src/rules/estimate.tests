@@ -1,4 +1,5 @@
 import ./factory { example_factory }
+import ./operation { Operation }
 import ./pace { bottlenecks, work_seconds }
 import ./promise { Share }
 import ./samples { ample_factory, one_each }
@@ -113,4 +114,21 @@ test "a learning day of 100% changes nothing, and a slower one never saves time 
 
   expect full.days == plain.days and full.order_cents == plain.order_cents
   expect slowed.days >= plain.days and slowed.order_cents >= plain.order_cents
+}
+
+test "the largest order is costed on a line that has just one second of work left" {
+  var factory = Factory { ..ample_factory(), ticked: Set.of(Operation.all) }
+  factory.set_ticked(:inspect, false)
+  factory.set_seconds(:inspect, :hand, 1)
+  terms = Order { ..order, quantity: 1_000_000, day_rate: 1000, learning: List.filled(10, 10) }
+  shift = Shift { minutes: 480, breaks: [], efficiency: 100 }
+  figures = [34, 200].map(tables => {
+    factory.machines[:hand] = tables
+    estimate = outcome_for(Style {}, factory, shift, terms).estimate() else panic("there's time")
+    (estimate.shirts_a_day, estimate.days, estimate.order_cents)
+  })
+
+  // At $200,000 a day, those take 9 + 1,000,000 ÷ 979,200 + 1 ÷ 480 days, and then
+  // (1,000,000 ÷ 5,760,000 + 1 ÷ 480) ÷ 0.1.
+  expect figures == [(979_200, 11, 200_466_504), (5_760_000, 2, 35_138_889)]
 }

@@ -144,6 +144,7 @@ pub fn LineTime.whole_days(self) -> Int { @parts.ceil_div(@parts_a_day) }
 
 pub fn LineTime.thousandths(self) -> Int { (1000 * @parts).ceil_div(@parts_a_day) }
 
+// A line with little work is so fast that its day has too many parts for this to fit an Int.
 pub fn LineTime.cost(self, cents_a_day: Int) -> Int {
-  (cents_a_day * @parts).ceil_div(@parts_a_day)
+  Int((i128(cents_a_day) * @parts + @parts_a_day - 1).floor_div(@parts_a_day))
 }
