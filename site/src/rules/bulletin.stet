@@ -1,13 +1,15 @@
 // The lists that describe a line on paper: its operations, its machines and its stations.
 import csv
 import fields
+import ./factory { Factory }
 import ./line { Line, machines_in, need_for }
 import ./machine { Machine }
-import ./operation { Operation, Seconds }
-import ./pace { bottlenecks, operation_seconds, pace_of }
+import ./operation { Operation, Seconds, lockstitch_seconds }
+import ./pace { bottlenecks, pace_of }
 import ./precedence { prerequisites }
 import ./wording
 
+// `station` is none for work that's done before the line, and for any other if there's no line.
 pub data Entry {
   step: Int,
   operation: Operation,
@@ -15,53 +17,105 @@ pub data Entry {
   name: Text,
   part: Text,
   machine_name: Text,
-  station: Int,
+  station: Int?,
+  is_before: Bool,
   after: Text,
   seconds: Seconds,
 }
 
 pub Entry is fields.Fields
 
-// The entry names a station that does its operation, and that station's machine.
-spec fn is_placed(entry: Entry, line: Line) -> Bool {
-  station = line.stations.get(entry.station - 1) else return false
-  station.operations.has(entry.operation)
-    and entry.machine == station.machine
-    and entry.machine_name == station.machine.label
+pub fn Entry.station_text(self) -> Text {
+  if @is_before { return "before" }
+  if @station is some(number) { "{number}" } else { "" }
 }
 
-// The operations in the order that a shirt meets them. `after` has the steps that each waits for.
-pub fn entries(line: Line) -> List<Entry> {
-  claim result.map(it => it.operation) == line.stations.flat_map(it => it.operations)
-  claim every entry in result { is_placed(entry, line) }
+// Where an operation is done, and on what.
+data Place { operation: Operation, machine: Machine, station: Int?, is_before: Bool }
 
-  work = line.stations.flat_map(station => station.operations)
-  var found = List<Entry>()
+// That station does the operation, on that machine.
+spec fn is_at(number: Int?, operation: Operation, machine: Machine, line: Line) -> Bool {
+  station = line.stations.get((number else 0) - 1) else return false
+  station.operations.has(operation) and machine == station.machine
+}
+
+// The line's operations in the order that a shirt meets them, and among them those that are done
+// before it. `after` has the steps that each waits for.
+pub fn entries(line: Line) -> List<Entry> {
+  claim result.filter(it => not it.is_before).map(it => it.operation)
+    == line.stations.flat_map(it => it.operations)
+  claim every operation: Operation {
+    result.count(it => it.is_before and it.operation == operation)
+      == line.before.count(it => it == operation)
+  }
+
+  claim every it in result {
+    it.machine_name == it.machine.label
+      and if it.is_before {
+        it.station is none
+      } else {
+        is_at(it.station, it.operation, it.machine, line)
+      }
+  }
+
+  var places = places_on(line)
+
+  // Each goes where the listed order has it, so that a tick doesn't move its row. That's ahead of
+  // all that waits for it.
+  for operation in line.before {
+    at = places.find_where(it => Int(it.operation) > Int(operation)) else places.size
+    places.insert(at, unplaced(operation, line.factory, is_before: true))
+  }
+
+  numbered(places, line.factory)
+}
+
+fn places_on(line: Line) -> List<Place> {
+  claim result.map(it => it.operation) == line.stations.flat_map(it => it.operations)
+  claim every it in result {
+    not it.is_before and is_at(it.station, it.operation, it.machine, line)
+  }
+
+  var found = List<Place>()
   for at, station in line.stations {
     invariant found.map(it => it.operation) == line.stations[..at].flat_map(it => it.operations)
-    invariant every entry in found { is_placed(entry, line) }
-
-    for done, operation in station.operations {
-      invariant found.map(it => it.operation)
-        == line.stations[..at].flat_map(it => it.operations) + station.operations[..done]
-      invariant every entry in found { is_placed(entry, line) }
-
-      steps_before = prerequisites(operation).filter_map(it => work.find(it)).sorted()
-      found.push(Entry {
-        step: found.size + 1,
-        operation,
-        machine: station.machine,
-        name: operation.label,
-        part: operation.part.label,
-        machine_name: station.machine.label,
-        station: at + 1,
-        after: steps_before.map(it => "{it + 1}").join(", "),
-        seconds: operation_seconds(line.factory, station, operation),
-      })
+    invariant every it in found {
+      not it.is_before and is_at(it.station, it.operation, it.machine, line)
     }
+
+    found.append(station.operations.map(operation => {
+      Place { operation, machine: station.machine, station: at + 1, is_before: false }
+    }))
   }
 
   found
+}
+
+// Work with no station is listed on its own machine, unless lockstitch would have to stand in.
+fn unplaced(operation: Operation, factory: Factory, is_before: Bool) -> Place {
+  stands_in = factory.owned(operation.machine) == 0 and lockstitch_seconds(operation) is not none
+  machine = if stands_in { Machine.lockstitch } else { operation.machine }
+  Place { operation, machine, station: none, is_before }
+}
+
+fn numbered(places: [Place], factory: Factory) -> List<Entry> {
+  work = places.map(it => it.operation)
+  List.filled_by(places.size, at => {
+    Place { operation, machine, station, is_before } = places[at]
+    steps_before = prerequisites(operation).filter_map(it => work.find(it)).sorted()
+    Entry {
+      step: at + 1,
+      operation,
+      machine,
+      name: operation.label,
+      part: operation.part.label,
+      machine_name: machine.label,
+      station,
+      is_before,
+      after: steps_before.map(it => "{it + 1}").join(", "),
+      seconds: factory.seconds(operation, machine) else panic("that machine can do this"),
+    }
+  })
 }
 
 // The work that the line does at an example's time. A factory's time counts as its own only if it's
@@ -93,7 +147,7 @@ pub fn as_csv(line: Line) -> Text {
       it.name,
       it.part,
       it.machine_name,
-      "{it.station}",
+      it.station_text(),
       it.after,
       "{it.seconds}",
     ])

@@ -1,6 +1,10 @@
+import ./arrange { arranged }
 import ./balance { balance }
 import ./factory { example_factory }
+import ./operation { operations_for }
+import ./samples { Ticks, ample_factory, packed_stations }
 import ./style { Style }
+import ./tailor
 
 // The example factory has no pocket setter, so its pockets are set on another machine.
 fn line_for(style: Style) -> Line {
@@ -51,4 +55,61 @@ test "the sheet has each station's own machine, crew and operations" (style: Sty
     expect row.machine == station.machine.label
     expect row.operations == station.operations.map(it => it.label).join(" · ")
   }
+}
+
+data TickedRow { name: Text, station: Text, after: Text }
+
+TickedRow is csv.Csv {
+  name as "Operation"
+  station as "Station"
+  after as "After steps"
+}
+
+fn factory_ticking(ticks: Ticks) -> Factory {
+  var factory = Factory { ..ample_factory(operators: 70), ticked: ticks.operations() }
+  factory.set_ticked(:inspect, false)
+  factory
+}
+
+test "work that's done before the line keeps its row and its step in the CSV" (
+  style: Style,
+  ticks: Ticks,
+) {
+  line = balance(style, factory_ticking(ticks))
+  rows = csv.decode<TickedRow>(as_csv(line), ',')
+  unticked = csv.decode<TickedRow>(as_csv(line_for(style)), ',')
+  expect rows.map(it => (it.name, it.after)) == unticked.map(it => (it.name, it.after))
+
+  before = tailor.done_first(style, line.factory.ticked)
+  for at, operation in operations_for(style) {
+    station = line.stations.find_where(it => it.operations.has(operation))
+    expect rows[at].station
+      == if before.has(operation) { "before" } else { "{(station else -9) + 1}" }
+  }
+}
+
+test "in any arrangement, no step is listed ahead of one that it waits for" (
+  style: Style,
+  ticks: Ticks,
+  seed: u64,
+) {
+  factory = factory_ticking(ticks)
+  before = tailor.done_first(style, factory.ticked)
+  var stations = packed_stations(style, seed)
+  for edit station in stations { station.operations.retain(it => not before.has(it)) }
+  stations.retain(it => not it.operations.is_empty())
+
+  work = entries(arranged(style, factory, stations)).map(it => it.operation)
+  for sequence in tailor.sequences(style) { expect work.filter(it => sequence.has(it)) == sequence }
+}
+
+test "work that's done before the line is listed on a machine that would do it, at your time" {
+  var factory = Factory { ..example_factory(), ticked: Set.of(Operation.all) }
+  factory.set_ticked(:inspect, false)
+  factory.set_seconds(:set_pocket, :lockstitch, 50)
+  factory.machines[:fusing] = 0
+  listed =
+    entries(balance(Style {}, factory)).map(it => (it.operation, it.machine, Int(it.seconds)))
+  expect listed.has((:set_pocket, :lockstitch, 50)) and listed.has((:set_placket, :placket, 26))
+  expect listed.has((:fuse_cuffs, :fusing, 14))
 }

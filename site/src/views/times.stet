@@ -41,6 +41,7 @@ pub view Times(line: Line) {
       view cell(entry, field) {
         match field {
           "seconds" => <TimeCell entry={entry}/>
+          "station" => "{entry.station_text()}"
           "name" => {
             {entry.name}
             if not job.quoted.has(entry.operation.detail) { " " <mark>"new"</mark> }
