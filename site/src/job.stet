@@ -4,6 +4,7 @@ import locale
 import storage
 import time
 import widgets/toasts
+import ./rules/before { work_before }
 import ./rules/choice { Choice, differences }
 import ./rules/deadline { Deadline, deadline_for }
 import ./rules/effect { Effect, balanced_output_of, effect_of }
@@ -42,6 +43,7 @@ pub live shift = @saved.value.shift
 pub live order = @saved.value.order
 
 pub live changes = differences(@quoted, @style)
+pub live done_before = work_before(@style, @factory)
 pub live outcome = outcome_of(@style)
 pub live quoted_estimate = outcome_of(@quoted).estimate()
 
@@ -103,6 +105,10 @@ pub fn set_count(resource: Resource, count: Count) {
 
 pub fn set_seconds(operation: Operation, machine: Machine, seconds: Seconds) {
   @saved.change(job => job.factory.set_seconds(operation, machine, seconds))
+}
+
+pub fn set_ticked(operation: Operation, is_ticked: Bool) {
+  @saved.change(job => job.factory.set_ticked(operation, is_ticked))
 }
 
 pub fn reset_times() {

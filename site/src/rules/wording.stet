@@ -6,6 +6,7 @@ import ./deadline { Deadline }
 import ./estimate { Estimate }
 import ./factory { Resource, Shortage }
 import ./line { Fault, Line, most_operations }
+import ./operation { Operation }
 import ./pace { Pace }
 import ./promise { Share, line_time }
 import ./shift { Shift }
@@ -82,6 +83,11 @@ pub fn fault_sentence(fault: Fault) -> Text {
     :no_work => "A line needs some work to do."
     :short_of(lacking) => lacking.map(it => shortage_sentence(it)).join(" ")
   }
+}
+
+// Why a ticked operation still has to be done on the line.
+pub fn waiting_sentence(awaited: [Operation]) -> Text {
+  "Still on the line, as it waits for {listed(awaited.map(it => "“{it.label}”"))}."
 }
 
 pub fn day_sentence(shift: Shift) -> Text {

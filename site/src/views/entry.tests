@@ -141,7 +141,7 @@ test "every number field names itself, its range and its kind of number" {
     (fields, focused) = (css("{area} [inputmode]"), css("{area} [inputmode]:focus"))
     tab.focus(screen)
     var tried = 0
-    for press in 0..100 {
+    for press in 0..150 {
       if tried == tab.count(fields) { break }
       tab.press("tab")
       if tab.count(focused) == 0 { continue }

@@ -1,4 +1,4 @@
-// Steps on the Order tab, for the page tests. A test's clock starts on Monday, March 1, 2027.
+// Steps for the page tests. A test's clock starts on Monday, March 1, 2027.
 import test_tabs { BrowserTab, css, open_tab }
 
 // The Order tab and the sheet are side by side.
@@ -28,4 +28,14 @@ pub fn enter_learning(tab: BrowserTab, shares: [Str]) {
     tab.click("Add a learning day")
     enter(tab, "Learning day {at + 1} (%)", share)
   }
+}
+
+pub const the_four: List<Text> = ["Fuse collar", "Fuse collar band", "Fuse cuffs", "Fuse front placket"]
+
+pub fn box_for(operation: Str) -> Text { "Done before the line: {operation}" }
+
+// Ticks or unticks each of these, and leaves Operation times open.
+pub fn toggle(tab: BrowserTab, operations: [Text]) {
+  tab.click("Operation times")
+  for operation in operations { tab.click(box_for(operation)) }
 }

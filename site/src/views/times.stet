@@ -1,10 +1,13 @@
-// The operation bulletin, in which a factory can put its own times.
+// The operation bulletin, in which a factory can put its own times and tick what's done before the
+// line.
 import extra/data_table { column }
 import ../job
+import ../rules/before { awaited_on_line }
 import ../rules/bulletin { Entry }
 import ../rules/line { Line }
 import ../rules/machine { Machine }
 import ../rules/operation { Operation, Seconds }
+import ../rules/wording
 import ./entry { WholeField }
 
 pub view Times(line: Line) {
@@ -18,6 +21,7 @@ pub view Times(line: Line) {
     column("station", "Station", numeric: true, searchable: false),
     column("after", "After steps", sortable: false, searchable: false),
     column("seconds", "Seconds", numeric: true, searchable: false),
+    column("is_before", "Done before the line", sortable: false, searchable: false),
   ]
   live table = data_table.table(
     bulletin.entries(line),
@@ -36,11 +40,16 @@ pub view Times(line: Line) {
         </button>
       }
     </p>
+    <p class="hint">
+      "Tick work that’s done before the line, as in the cutting room, and it gets no station and "
+      "isn’t charged. The ticks count for every style."
+    </p>
     <data_table.Toolbar table={@table}/>
     <data_table.Table table={@table} label="Operations" class="in-pane">
       view cell(entry, field) {
         match field {
           "seconds" => <TimeCell entry={entry}/>
+          "is_before" => <TickCell operation={entry.operation}/>
           "station" => "{entry.station_text()}"
           "name" => {
             {entry.name}
@@ -51,6 +60,30 @@ pub view Times(line: Line) {
       }
     </data_table.Table>
   </div>
+}
+
+view TickCell(operation: Operation) {
+  live is_ticked = job.factory.ticked.has(operation)
+  live note_id: HtmlName = "waiting-{operation.name}"
+  live awaited = if @is_ticked {
+    awaited_on_line(operation, job.style, job.done_before)
+  } else {
+    []
+  }
+
+  <label class="tick">
+    <input
+      type="checkbox"
+      aria-label="Done before the line: {operation.label}"
+      aria-describedby={if @awaited.is_empty() { none } else { @note_id }}
+      checked={@is_ticked}
+      on.change={job.set_ticked(operation, checked)}
+    />
+    <span>"Done before the line"</span>
+  </label>
+  if not @awaited.is_empty() {
+    <small class="waiting" id={@note_id}>{wording.waiting_sentence(@awaited)}</small>
+  }
 }
 
 view TimeCell(entry: Entry) {

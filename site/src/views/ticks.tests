@@ -1,0 +1,167 @@
+// The ticks for work that's done before the line, and the figures that follow them.
+import test_tabs { BrowserTab, css, open_blank_tab, open_tab, wait }
+import ./steps { box_for, enter, open_order, the_four, toggle }
+
+with test_tabs
+
+const with_the_four: List<Text> = ["21.12", "637", "19", "$1.190"]
+
+fn figures(tab: BrowserTab) -> List<Text> { tab.texts(css(".amount")) }
+
+fn effect_of(tab: BrowserTab, tile: Str) -> Text {
+  tab.texts(css(".tile:has([aria-label='{tile}']) .effect"))[0]
+}
+
+fn stations(tab: BrowserTab) -> List<Text> { tab.texts(css("tbody td:nth-child(5)")) }
+
+fn tick_count(tab: BrowserTab) -> Int { tab.count(css(".tick input:checked")) }
+
+test "a tick takes its work off this line and the quote's, until it's unticked" {
+  tab = open_tab("/")
+  tab.click("Operation times")
+  unticked = tab.screen()
+  expect figures(tab)[..2] == ["21.88", "600"] and tick_count(tab) == 0
+
+  toggle(tab, ["Fuse collar"])
+  expect figures(tab) == ["21.68", "620", "20", "$1.223"]
+  expect tab.texts(css(".was")) == ["from 20.12", "from 656", "from 19", "from $1.156"]
+  expect stations(tab)[..2] == ["before", "1"] and stations(tab).size == 45
+
+  toggle(tab, ["Fuse collar"])
+  expect tab.screen() == unticked
+}
+
+test "with the fusing done before the line, the answer, the tiles and the line follow" {
+  tab = open_tab("/")
+  toggle(tab, the_four)
+  expect figures(tab) == with_the_four
+  expect tab.texts(css(".was")) == ["from 19.55", "from 697", "from 18", "from $1.088"]
+  expect tab.is_visible("A second pocket adds 10.2¢ a shirt.")
+  expect effect_of(tab, "One pocket") == "+60 a day"
+    and effect_of(tab, "Flap pocket") == "−70 a day"
+
+  tab.click("Sewing line")
+  on_line = tab.texts(css(".operation > span"))
+  expect on_line.size == 41 and not on_line.any(it => the_four.has(it))
+  offer = tab.texts(css(".advice"))[0]
+  tab.click(offer)
+  expect offer.ends_with(" for {figures(tab)[1]} a day") and figures(tab)[1] != "637"
+}
+
+test "a time of yours outlasts a tick, and the ticks outlast a reset of the times" {
+  tab = open_tab("/")
+  tab.click("Operation times")
+  enter(tab, "Seconds to fuse cuffs", "40")
+  toggle(tab, the_four)
+  expect figures(tab) == with_the_four
+
+  toggle(tab, ["Fuse cuffs"])
+  expect tab.value("Seconds to fuse cuffs") == "40" and figures(tab)[..2] == ["21.78", "600"]
+  tab.click("Reset 1 time of your own")
+  expect tick_count(tab) == 3 and figures(tab)[..2] == ["21.35", "620"]
+}
+
+test "the due date and the offer of operators follow the ticks" {
+  tab = open_order()
+  enter(tab, "Sewing due", "2027-03-21")
+  expect tab.texts(css(".answer .due b")) == ["The order is 3 working days late."]
+  expect tab.is_visible("Add 5 operators to meet the date")
+
+  toggle(tab, the_four)
+  expect tab.texts(css(".answer .due b")) == ["The order is 1 working day late."]
+  expect tab.has_text(css(".answer .due"), "with 11,429 shirts sewn by then")
+  expect tab.is_visible("The quote would be on time.")
+  tab.click("Add 3 operators to meet the date")
+  expect figures(tab)[1] == "697"
+  expect tab.is_visible("The order is on time, with no working days to spare.")
+}
+
+test "the ticks outlast a reload, and go and come back with the job" {
+  tab = open_tab("/")
+  toggle(tab, the_four)
+  tab.reload()
+  tab.click("Operation times")
+  expect the_four.all(it => tab.is_checked(box_for(it))) and figures(tab)[1] == "637"
+
+  tab.click("Start over")
+  expect tick_count(tab) == 0 and figures(tab)[1] == "600"
+  tab.click("Undo")
+  expect the_four.all(it => tab.is_checked(box_for(it))) and figures(tab)[1] == "637"
+}
+
+test "two tabs keep each other's ticks" {
+  (first, second) = (open_tab("/"), open_tab("/"))
+  for at, operation in the_four {
+    toggle(if at % 2 == 0 { first } else { second }, [operation])
+  }
+
+  for tab in [first, second] {
+    expect tick_count(tab) == 4 and figures(tab) == with_the_four
+  }
+}
+
+test "ticked work stays on the line while what it waits for does, and its row says so" {
+  tab = open_tab("/")
+  toggle(tab, ["Join yoke to back"])
+  note = "Still on the line, as it waits for “Sew label to yoke”."
+  expect figures(tab)[..2] == ["21.88", "600"] and not stations(tab).has("before")
+  expect tab.texts(css(".waiting")) == [note]
+
+  // The two take 18 and 34 seconds.
+  toggle(tab, ["Sew label to yoke"])
+  expect figures(tab)[0] == "21.02" and stations(tab)[26..28] == ["before", "before"]
+  expect tab.count(css(".waiting")) == 0
+
+  toggle(tab, ["Sew label to yoke"])
+  expect figures(tab)[..2] == ["21.88", "600"] and tab.texts(css(".waiting")) == [note]
+}
+
+test "a tick that counts in one style can have to wait in another" {
+  tab = open_tab("/")
+  toggle(tab, ["Hem pocket"])
+  expect stations(tab).count(it => it == "before") == 1
+  tab.click("Pleated pocket")
+  expect not stations(tab).has("before") and tab.is_checked(box_for("Hem pocket"))
+  expect tab.texts(css(".waiting")) == ["Still on the line, as it waits for “Pleat pocket”."]
+}
+
+test "on a phone each tick has its words, and is large enough for a finger" {
+  tab = open_blank_tab()
+  tab.add_touch_screen()
+  tab.resize(360, 740)
+  tab.visit("/")
+  tab.click("Operation times")
+  boxes = tab.bounding_boxes(css(".tick"))
+  expect boxes.size == 45
+  expect boxes.all(it => it.height >= 44.0 and it.width >= 150.0 and it.x + it.width <= 360.0)
+
+  // Each is scrolled to the same place, where a second tap at once would be taken for a slip.
+  for row in [1, 2, 3, 4, 7, 44] {
+    tab.tap(css("tbody tr:nth-child({row}) .tick span"))
+    wait(1s)
+  }
+
+  expect stations(tab).count(it => it == "before") == 5
+  expect tab.is_visible(css(".waiting")) and not tab.overflows_horizontally(css("html"))
+}
+
+// This is the text that the page saved before it had ticks.
+const earlier_job =
+  `{"style":{"collar":"classic","front":"placket","cuffs":"barrel","pockets":"two",`
+    + `"pocket_shape":"patch","seams":"felled"},"quoted":{"collar":"classic","front":"placket",`
+    + `"cuffs":"barrel","pockets":"one","pocket_shape":"patch","seams":"felled"},`
+    + `"factory":{"operators":42,"machines":[["lockstitch",32],["overlock",4],["feed_off_arm",2],`
+    + `["placket",1],["buttonhole",4],["button",3],["fusing",2],["iron",6],["hand",6]],`
+    + `"own_times":[[["inspect","hand"],44]]},"shift":{"minutes":540,"breaks":[{"id":1,`
+    + `"name":"Lunch","minutes":60},{"id":2,"name":"Tea","minutes":15}],"efficiency":80},`
+    + `"order":{"name":"Men’s oxford shirt","quantity":12000,"day_rate":18.00,"holidays":[],`
+    + `"learning":[]},"arrangements":[]}`
+
+test "a job that was saved before there were ticks opens with none" {
+  tab = open_tab("/")
+  tab.store(:local, "shirt-line", earlier_job)
+  tab.reload()
+  tab.click("Operation times")
+  expect figures(tab)[..3] == ["21.87", "600", "21"]
+  expect tick_count(tab) == 0 and tab.count(css(".unread")) == 0
+}
