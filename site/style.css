@@ -75,6 +75,7 @@ main { display: grid; grid-template-columns: minmax(0, 1fr); gap: 0.5rem; paddin
 .results > .stack { --gap: 1rem; margin: 0; padding: 0.6rem 0 0 }
 
 .panel tr { --row-background: var(--card) }
+.no-figures { margin: 0; color: var(--muted-foreground) }
 .panel { padding: 1rem 1.25rem; border: 1px solid var(--border); border-radius: 12px; background: var(--card) }
 
 mark { padding: 0 0.35em; border-radius: 1em; background: var(--new); color: #2b1c00; font-size: 0.72rem; font-weight: 600 }

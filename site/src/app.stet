@@ -51,7 +51,7 @@ view Page() {
         </div>
         <Verdict/>
       </div>
-      if job.outcome is :ready(estimate) { <Results estimate={estimate}/> }
+      <Results estimate={job.outcome.estimate()}/>
     </main>
     <toasts.ToastList/>
     <tooltips.Tooltips/>
@@ -94,7 +94,6 @@ table ResultTab | label: Str {
   sheet         | "Style sheet"
 }
 
-// This outlasts the results, which go for as long as the factory can't make the shirt.
 var open_result = ResultTab.line
 
 action show_sheet() {
@@ -105,7 +104,7 @@ action show_sheet() {
   Window.scroll_to("results-area")
 }
 
-view Results(estimate: Estimate) {
+view Results(estimate: Estimate?) {
   <div class="results" id="results-area">
     <tabs.Tabs
       id="results"
@@ -117,13 +116,21 @@ view Results(estimate: Estimate) {
       view label(tab) { {tab.label} }
     </tabs.Tabs>
     <tabs.Panel id="results" class="stack">
-      match @open_result {
-        :line => {
-          <div class="panel"><Chart estimate={estimate}/></div>
-          <div class="panel"><Board line={estimate.line}/></div>
+      // The table stays as it is when a tick makes or loses the line, and so keeps its focus.
+      if @open_result == :times {
+        <div class="panel"><Times line={estimate?.line}/></div>
+      } else if estimate is some(ready) {
+        if @open_result == :line {
+          <div class="panel"><Chart estimate={ready}/></div>
+          <div class="panel"><Board line={ready.line}/></div>
+        } else {
+          <div class="panel"><Sheet estimate={ready}/></div>
         }
-        :times => <div class="panel"><Times line={estimate.line}/></div>
-        :sheet => <div class="panel"><Sheet estimate={estimate}/></div>
+      } else {
+        <p class="panel no-figures">
+          "This style has no figures to show. Its times, and the ticks for work that’s done before "
+          "the line, are still on Operation times."
+        </p>
       }
     </tabs.Panel>
   </div>

@@ -1,12 +1,14 @@
 // The lists that describe a line on paper: its operations, its machines and its stations.
 import csv
 import fields
+import ./before { is_done_before, work_before }
 import ./factory { Factory }
 import ./line { Line, machines_in, need_for }
 import ./machine { Machine }
-import ./operation { Operation, Seconds, lockstitch_seconds }
+import ./operation { Operation, Seconds, lockstitch_seconds, operations_for }
 import ./pace { bottlenecks, pace_of }
 import ./precedence { prerequisites }
+import ./style { Style }
 import ./wording
 
 // `station` is none for work that's done before the line, and for any other if there's no line.
@@ -68,6 +70,18 @@ pub fn entries(line: Line) -> List<Entry> {
   }
 
   numbered(places, line.factory)
+}
+
+// A style that has no line still has times and ticks to change.
+pub fn entries_without_line(style: Style, factory: Factory) -> List<Entry> {
+  claim result.map(it => it.operation) == operations_for(style)
+  claim every it in result {
+    it.station is none and it.is_before == is_done_before(it.operation, style, factory)
+  }
+
+  before = work_before(style, factory)
+  places = operations_for(style).map(it => unplaced(it, factory, is_before: before.has(it)))
+  numbered(places, factory)
 }
 
 fn places_on(line: Line) -> List<Place> {

@@ -1,5 +1,9 @@
 // The ticks for work that's done before the line, and the figures that follow them.
+import json
 import test_tabs { BrowserTab, css, open_blank_tab, open_tab, wait }
+import ../rules/operation { operations_for }
+import ../rules/samples { job_for }
+import ../rules/style { Style }
 import ./steps { box_for, enter, open_order, the_four, toggle }
 
 with test_tabs
@@ -46,6 +50,76 @@ test "with the fusing done before the line, the answer, the tiles and the line f
   offer = tab.texts(css(".advice"))[0]
   tab.click(offer)
   expect offer.ends_with(" for {figures(tab)[1]} a day") and figures(tab)[1] != "637"
+}
+
+test "a factory with no fusing press can make the shirt once the fusing is ticked" {
+  tab = open_tab("/")
+  tab.click("Factory")
+  enter(tab, "Fusing press", "0")
+  expect tab.is_visible("The factory can’t make this shirt.") and tab.is_visible(css(".no-figures"))
+  toggle(tab, the_four)
+  expect figures(tab) == with_the_four
+
+  toggle(tab, ["Fuse cuffs"])
+  expect tab.texts(css(".answer :is(h2, p)")) == [
+    "The factory can’t make this shirt.",
+    "It needs 1 fusing machine, and the factory has none.",
+  ]
+  expect stations(tab)[..4] == ["before", "before", "", "before"]
+  expect stations(tab)[4..] == List<Text>.filled(41, "")
+  tab.click("Shirt")
+  expect effect_of(tab, "Short sleeves") == "787 a day"
+  toggle(tab, ["Fuse cuffs"])
+  expect figures(tab)[1] == "637"
+}
+
+test "the table keeps its search and its focus while the line comes and goes" {
+  tab = open_tab("/")
+  tab.click("Factory")
+  enter(tab, "Fusing press", "0")
+  toggle(tab, the_four)
+  tab.type(css("input[type=search]"), "fuse")
+  for figure_count in [0, 4] {
+    tab.click(box_for("Fuse cuffs"))
+    expect figures(tab).size == figure_count and stations(tab).size == 4
+    expect tab.is_focused(box_for("Fuse cuffs"))
+  }
+}
+
+test "the ticks can be reached with too few operators, or no time for a shirt" {
+  var inquiry = job_for(Style {})
+  if each(false, true) {
+    inquiry.factory.operators = 5
+  } else {
+    inquiry.shift.minutes = 240
+    inquiry.shift.breaks[0].minutes = 240
+  }
+
+  tab = open_tab("/")
+  tab.store(:local, "shirt-line", json.encode(inquiry))
+  toggle(tab, ["Sew label to yoke"])
+  expect figures(tab) == [] and stations(tab).size == 41 and stations(tab)[22] == "before"
+}
+
+fn open_all_ticked() -> BrowserTab {
+  var inquiry = job_for(Style {})
+  inquiry.factory.ticked = Set.of(operations_for(Style {}))
+  tab = open_tab("/")
+  tab.store(:local, "shirt-line", json.encode(inquiry))
+  tab
+}
+
+test "a style whose work is all ticked has no figures, and the page says why" {
+  tab = open_all_ticked()
+  expect tab.texts(css(".answer h2")) == ["No work is left for the line."] and figures(tab) == []
+  tab.click("Two pockets")
+  expect figures(tab).size == 4 and effect_of(tab, "One pocket") == "no work"
+  expect tab.has_text(css(".answer"), "The quoted style leaves no work for the line")
+
+  // The six work tables can each inspect a shirt in 45 seconds.
+  tab.click("One pocket")
+  toggle(tab, ["Inspect"])
+  expect figures(tab)[..2] == ["0.75", "2,976"]
 }
 
 test "a time of yours outlasts a tick, and the ticks outlast a reset of the times" {

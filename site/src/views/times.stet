@@ -10,7 +10,7 @@ import ../rules/operation { Operation, Seconds }
 import ../rules/wording
 import ./entry { WholeField }
 
-pub view Times(line: Line) {
+pub view Times(line: Line?) {
   // One page has room for every operation.
   var query = data_table.Query { page_size: 100 }
   live columns = [
@@ -23,8 +23,14 @@ pub view Times(line: Line) {
     column("seconds", "Seconds", numeric: true, searchable: false),
     column("is_before", "Done before the line", sortable: false, searchable: false),
   ]
+  live entries = if line is some(made) {
+    bulletin.entries(made)
+  } else {
+    bulletin.entries_without_line(job.style, job.factory)
+  }
+
   live table = data_table.table(
-    bulletin.entries(line),
+    @entries,
     entry => entry.operation.name,
     @columns,
     @query,
