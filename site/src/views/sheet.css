@@ -17,6 +17,9 @@ dd { margin: 0; font-weight: 650; text-align: end }
 .examples { margin: 0; padding-left: 0.75rem; border-left: 3px solid var(--ink); font-weight: 550 }
 .working { margin: 0; padding-left: 1.2rem }
 .working li { margin: 0.5rem 0; overflow-wrap: anywhere }
+.before ul { margin: 0; padding-left: 1.2rem; columns: 13rem }
+.before li { margin: 0; break-inside: avoid }
+.before p { margin: 0.4rem 0 0 }
 .slowest { color: var(--slow) }
 
 .sheet :global(td), .sheet :global(th) { height: auto; padding-block: 0.3rem }

@@ -52,6 +52,7 @@ pub view Sheet(estimate: Estimate) {
       <section><h3>"Machines needed"</h3><Machines line={estimate.line}/></section>
       <section><h3>"How it’s worked out"</h3><Working estimate={estimate}/></section>
     </div>
+    if not estimate.line.before.is_empty() { <WorkBefore line={estimate.line}/> }
     <section><h3>"Workstations"</h3><Stations line={estimate.line}/></section>
     if job.start is some(start) {
       <section class="daily">
@@ -99,6 +100,16 @@ view Machines(line: Line) {
   live table = data_table.table(bulletin.machine_rows(line), row => row.machine, @columns)
 
   <data_table.Table table={@table} label="Machines needed" cards={false} class="machines"/>
+}
+
+view WorkBefore(line: Line) {
+  <section class="before">
+    <h3>"Done before the line"</h3>
+    <ul>
+      for operation in line.before { <li>{operation.label}</li> }
+    </ul>
+    <p>"The minutes per shirt and the cost leave this work out."</p>
+  </section>
 }
 
 view Stations(line: Line) {

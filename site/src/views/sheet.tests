@@ -7,6 +7,7 @@ import ../rules/machine { Machine }
 import ../rules/operation { Operation, Seconds }
 import ../rules/samples { drawn_style, job_for }
 import ../rules/style { Style }
+import ./steps { open_order, the_four, toggle }
 
 with test_tabs
 
@@ -217,4 +218,76 @@ test "the sheet owns up to every example time that it rests on, the quote's incl
   if others > 0 { due.push(" {others} example time") }
   expect said.size == due.size
   for at, words in due { expect said[at].contains(words) }
+}
+
+fn listed_before(tab: BrowserTab) -> List<Text> {
+  tab.click("Style sheet")
+  tab.texts(css(".sheet .before li"))
+}
+
+test "the sheet lists work that's done before the line only while there is some" {
+  tab = open_order()
+  expect not tab.has_text(css(".sheet"), "before the line")
+  toggle(tab, ["Fuse collar"])
+  expect listed_before(tab) == ["Fuse collar"] and tab.has_text(css(".sheet"), "before the line")
+
+  // The second tick has to wait for the first, which is taken back.
+  toggle(tab, ["Runstitch collar", "Fuse collar"])
+  expect listed_before(tab) == [] and not tab.has_text(css(".sheet"), "before the line")
+}
+
+data Stationed { name: Text, station: Text }
+
+Stationed is csv.Csv {
+  name as "Operation"
+  station as "Station"
+}
+
+test "the sheet and the download leave the fusing out of the line, and name it" {
+  tab = open_order()
+  toggle(tab, the_four)
+  expect listed_before(tab) == the_four
+  expect tab.texts(css(".before p")) == ["The minutes per shirt and the cost leave this work out."]
+  expect tab.texts(css(".facts dd"))[1..]
+    == ["21.12", "42", "637", "19", "Mar 1, 2027 to Mar 22, 2027", "$1.190", "$14,286"]
+  expect tab.has_text(css(".working"), "The line takes 27 min to fill")
+  expect tab.texts(css(".daily tbody td"))[..3] == ["Mar 1, 2027", "600", "600"]
+  expect not tab.has_text(css(".machines"), "Fusing") and not tab.has_text(css(".stations"), "Fus")
+  expect tab.has_text(css(".examples"), " 41 of 41 times are examples")
+
+  tab.click("Operations as CSV")
+  rows = csv.decode<Stationed>(tab.downloads()[0].text(), ',')
+  expect rows.size == 45
+  expect rows.filter(it => it.station == "before").map(it => it.name) == the_four
+}
+
+test "the sheet lists just this style's work before the line" {
+  tab = open_tab("/")
+  five = the_four + ["Sew label to yoke"]
+  toggle(tab, five)
+  expect tab.texts(css(".amount"))[..2] == ["20.82", "637"]
+  expect tab.texts(css(".was"))[1] == "from 720"
+
+  for tile in ["Plain front", "Short sleeves"] { tab.click(tile) }
+  expect tab.texts(css(".amount"))[..2] == ["16.62", "787"]
+  expect listed_before(tab) == ["Fuse collar", "Fuse collar band", "Sew label to yoke"]
+
+  for tile in ["Box placket", "Barrel cuffs"] { tab.click(tile) }
+  expect listed_before(tab) == five
+}
+
+test "the longest list of work before the line is above the workstations, on a phone and on paper" {
+  style = Style { collar: :button_down, cuffs: :two_button, pockets: :two, pocket_shape: :flap }
+  var inquiry = job_for(style)
+  inquiry.factory.ticked = Set.of(Operation.all.filter(it => it != :inspect))
+  tab = open_order()
+  tab.store(:local, "shirt-line", json.encode(inquiry))
+  for (width, is_printing) in [(360, false), (720, true)] {
+    tab.resize(width, 1000)
+    tab.set_printing(is_printing)
+    top = tab.bounding_box(css(".stations")).y
+    boxes = tab.bounding_boxes(css(".before :is(li, p)"))
+    expect boxes.size == 59
+    expect boxes.all(it => it.height > 0.0 and it.y < top and it.x + it.width <= F64(width))
+  }
 }
