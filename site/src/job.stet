@@ -48,6 +48,7 @@ pub live outcome = outcome_of(@style)
 pub live quoted_estimate = outcome_of(@quoted).estimate()
 
 pub live has_arrangement = @saved.value.arrangements.has(@style.as_sewn())
+pub live is_arranged_for_other_work = @saved.value.is_arranged_for_other_work(@style)
 pub live balanced_output = balanced_output_of(@saved.value, @style)
 
 var today = locale.local_date(Clock.now())

@@ -2,6 +2,7 @@
 import json { Json }
 import ./arrange { arranged }
 import ./balance { balance, has_same_work }
+import ./before { line_work }
 import ./estimate { Order, Outcome, is_for, is_on, outcome_for, outcome_on }
 import ./factory { Factory, OwnTimes }
 import ./line { Line, Station }
@@ -50,6 +51,12 @@ pub fn Job.line_by_hand(self, style: Style) -> Line? {
 
   stations = try @arrangements.get(style.as_sewn())
   arranged(style, @factory, stations) catch _ { return none }
+}
+
+// Whether the ticks now leave other work for the line than the style's arrangement has.
+pub fn Job.is_arranged_for_other_work(self, style: Style) -> Bool {
+  stations = @arrangements.get(style.as_sewn()) else return false
+  Set.of(stations.flat_map(it => it.operations)) != Set.of(line_work(style, @factory))
 }
 
 // A part of the job that one press can discard.

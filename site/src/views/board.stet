@@ -56,6 +56,9 @@ view Heading() {
         if job.balanced_output is some(shirts) {
           " The automatic line makes {shirts.with_commas()}."
         }
+      } else if job.is_arranged_for_other_work {
+        "Your own arrangement was made with other work done before the line, so this is the "
+        "automatic line. It’s kept in case you put the ticks back."
       } else if job.has_arrangement {
         "Your own arrangement no longer fits the factory, so this is the automatic line."
       } else {

@@ -3,6 +3,7 @@ import test_tabs { BrowserTab, css, open_tab }
 import ../rules/balance { balance }
 import ../rules/samples { drawn_style, job_for }
 import ../rules/style { PocketShape, Pockets, Style }
+import ./steps { the_four, toggle }
 
 with test_tabs
 
@@ -223,4 +224,33 @@ test "an arrangement that leaves no time for a shirt can be discarded" {
   expect tab.is_visible("The shift has no time for a shirt.")
   tab.click("Balance automatically")
   expect tab.texts(css(".amount"))[1] == "1"
+}
+
+fn toggle_and_return(tab: BrowserTab, operations: [Text]) {
+  toggle(tab, operations)
+  tab.click("Sewing line")
+}
+
+test "an arrangement is set aside while a tick takes away some of its work" {
+  tab = open_tab("/")
+  tab.click("Split station 13")
+  toggle_and_return(tab, ["Fuse collar"])
+  expect tab.has_text(css(".arranged"), "was made with other work done before the line")
+  expect tab.texts(css(".amount"))[..2] == ["21.68", "620"] and operations_at(tab, 1).size == 3
+
+  // The second tick has to wait, and so leaves the line's work as it was.
+  toggle_and_return(tab, ["Fuse collar", "Inspect"])
+  expect tab.is_visible("Line arranged by hand") and tab.texts(css(".amount"))[1] == "525"
+}
+
+test "a line can be arranged without the work before it, but unticking never leaves that undone" {
+  tab = open_tab("/")
+  toggle_and_return(tab, the_four)
+  tab.click("Split station 1")
+  expect tab.is_visible("Line arranged by hand") and tab.texts(css(".amount"))[0] == "21.12"
+
+  toggle_and_return(tab, ["Fuse cuffs"])
+  expect operations_at(tab, 1) == ["Fuse cuffs"] and not tab.is_visible("Line arranged by hand")
+  toggle_and_return(tab, ["Fuse cuffs"])
+  expect tab.is_visible("Line arranged by hand")
 }
