@@ -118,6 +118,7 @@ pub fn working(estimate: Estimate, show: fn(Date) -> Text) -> List<Text> {
   (shift, order) = (estimate.shift, estimate.order)
   shirts = order.quantity.with_noun("shirt", "shirts")
   days = estimate.days.with_noun("working day", "working days")
+  operators = estimate.line.factory.operators.with_noun("operator", "operators")
   work = line_time(order.quantity, estimate.shirts_a_day, estimate.filling_minutes, shift)
   taken = work.slowed_by(order.learning)
   var steps: List<Text> = [
@@ -138,7 +139,7 @@ pub fn working(estimate: Estimate, show: fn(Date) -> Text) -> List<Text> {
 
   steps.push(
     "The order keeps the line for {from_thousandths(taken.thousandths())} working days. "
-      + "The cost is that time for {estimate.line.factory.operators} operators at ${order.day_rate} a day. "
+      + "The cost is that time for {operators} at ${order.day_rate} a day. "
       + "It leaves out cloth, trims, cutting, pressing and packing."
   )
   steps

@@ -56,7 +56,8 @@ view Heading(line: Line, slowest: [Size]) {
   <header>
     <h2>{wording.bottleneck_sentence(slowest)}</h2>
     <p class="hint staffing">
-      "Seconds a shirt at {line.stations.size} stations, with {operators_in(line.stations)} operators."
+      "Seconds a shirt at {line.stations.size.with_noun("station", "stations")}, "
+      "with {operators_in(line.stations).with_noun("operator", "operators")}."
       if spare > 0 {
         " {spare} more can’t speed it up, but {if spare == 1 { "is" } else { "are" }} still paid."
       }

@@ -122,6 +122,18 @@ test "a style whose work is all ticked has no figures, and the page says why" {
   expect figures(tab)[..2] == ["0.75", "2,976"]
 }
 
+test "a line can be one operator at one station" {
+  tab = open_all_ticked()
+  toggle(tab, ["Inspect"])
+  tab.click("Factory")
+  enter(tab, "Operators", "1")
+  tab.click("Sewing line")
+  expect tab.texts(css(".staffing")) == ["Seconds a shirt at 1 station, with 1 operator."]
+  expect tab.texts(css(".advice")) == ["Add 1 operator for 992 a day"]
+  tab.click("Style sheet")
+  expect tab.has_text(css(".working"), "for 1 operator at $18.00 a day")
+}
+
 test "a time of yours outlasts a tick, and the ticks outlast a reset of the times" {
   tab = open_tab("/")
   tab.click("Operation times")
