@@ -118,7 +118,7 @@ view Results(estimate: Estimate?) {
     <tabs.Panel id="results" class="stack">
       // The table stays as it is when a tick makes or loses the line, and so keeps its focus.
       if @open_result == :times {
-        <div class="panel"><Times line={estimate?.line}/></div>
+        <div class="panel"><Times estimate={estimate}/></div>
       } else if estimate is some(ready) {
         if @open_result == :line {
           <div class="panel"><Chart estimate={ready}/></div>

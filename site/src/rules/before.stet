@@ -27,7 +27,17 @@ pub fn work_before(style: Style, factory: Factory) -> List<Operation> {
   }
 
   var done = List<Operation>()
-  for operation in Operation.all {
+  for at, operation in Operation.all {
+    invariant every other: Operation {
+      done.count(it => it == other)
+        == if Int(other) < at and is_done_before(other, style, factory) { 1 } else { 0 }
+    }
+
+    prove every earlier in prerequisites(operation) { Int(earlier) < at }
+    prove every earlier in prerequisites(operation) {
+      done.has(earlier) == is_done_before(earlier, style, factory)
+    }
+
     if factory.ticked.has(operation)
         and style.has(operation.detail)
         and awaited_on_line(operation, style, done).is_empty() {

@@ -64,12 +64,41 @@ pub fn entries(line: Line) -> List<Entry> {
 
   // Each goes where the listed order has it, so that a tick doesn't move its row. That's ahead of
   // all that waits for it.
-  for operation in line.before {
+  for done, operation in line.before {
+    invariant places.filter(it => not it.is_before).map(it => it.operation)
+      == line.stations.flat_map(it => it.operations)
+    invariant every other: Operation {
+      places.count(it => it.is_before and it.operation == other)
+        == line.before[..done].count(it => it == other)
+    }
+
+    invariant every it in places {
+      if it.is_before {
+        it.station is none
+      } else {
+        is_at(it.station, it.operation, it.machine, line)
+      }
+    }
+
     at = places.find_where(it => Int(it.operation) > Int(operation)) else places.size
     places.insert(at, unplaced(operation, line.factory, is_before: true))
   }
 
-  numbered(places, line.factory)
+  listed = numbered(places, line.factory)
+  proof same_line_work(listed, places)
+  listed
+}
+
+proof fn same_line_work(listed: [Entry], places: [Place]) {
+  require listed.size == places.size
+  require every at, it in listed {
+    it.operation == places[at].operation and it.is_before == places[at].is_before
+  }
+
+  claim listed.filter(it => not it.is_before).map(it => it.operation)
+    == places.filter(it => not it.is_before).map(it => it.operation)
+
+  if listed.size > 0 { same_line_work(listed[1..], places[1..]) }
 }
 
 // A style that has no line still has times and ticks to change.
@@ -114,11 +143,11 @@ fn unplaced(operation: Operation, factory: Factory, is_before: Bool) -> Place {
 
 fn numbered(places: [Place], factory: Factory) -> List<Entry> {
   work = places.map(it => it.operation)
-  List.filled_by(places.size, at => {
-    Place { operation, machine, station, is_before } = places[at]
+  places.map(place => {
+    Place { operation, machine, station, is_before } = place
     steps_before = prerequisites(operation).filter_map(it => work.find(it)).sorted()
     Entry {
-      step: at + 1,
+      step: (work.find(operation) else panic("it has a place")) + 1,
       operation,
       machine,
       name: operation.label,

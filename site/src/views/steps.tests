@@ -30,7 +30,9 @@ pub fn enter_learning(tab: BrowserTab, shares: [Str]) {
   }
 }
 
-pub const the_four: List<Text> = ["Fuse collar", "Fuse collar band", "Fuse cuffs", "Fuse front placket"]
+pub const the_four: List<Text> = [
+  "Fuse collar", "Fuse collar band", "Fuse cuffs", "Fuse front placket",
+]
 
 pub fn box_for(operation: Str) -> Text { "Done before the line: {operation}" }
 

@@ -4,13 +4,13 @@ import extra/data_table { column }
 import ../job
 import ../rules/before { awaited_on_line }
 import ../rules/bulletin { Entry }
-import ../rules/line { Line }
+import ../rules/estimate { Estimate }
 import ../rules/machine { Machine }
 import ../rules/operation { Operation, Seconds }
 import ../rules/wording
 import ./entry { WholeField }
 
-pub view Times(line: Line?) {
+pub view Times(estimate: Estimate?) {
   // One page has room for every operation.
   var query = data_table.Query { page_size: 100 }
   live columns = [
@@ -23,8 +23,8 @@ pub view Times(line: Line?) {
     column("seconds", "Seconds", numeric: true, searchable: false),
     column("is_before", "Done before the line", sortable: false, searchable: false),
   ]
-  live entries = if line is some(made) {
-    bulletin.entries(made)
+  live entries = if estimate is some(ready) {
+    bulletin.entries(ready.line)
   } else {
     bulletin.entries_without_line(job.style, job.factory)
   }
