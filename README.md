@@ -26,7 +26,8 @@ no server, and saves your work there. It's written in Stet, whose pages are expe
   would break a rule is refused, with the reason.
 - **Operation times** takes the factory's own times. Those that come with the page are plausible
   examples and weren't measured, so replace them before you quote a real price. A time of yours for
-  a machine that the line passes over stays in its row, marked as not used.
+  a machine that the line passes over stays in its row, marked as not used. It also has the ticks for
+  work that's done before the line.
 - **Style sheet** has the minutes per shirt, the machines needed, the days to finish and a daily
   plan, to print. It says how many of the line's times are examples, if any are. A time of yours
   counts only if it's for the machine that does the work. One that equals the example still counts as
@@ -81,13 +82,14 @@ These must always hold:
 - Such work has no station. It's left out of the minutes per shirt, the filling and the count of
   example times, and the line is balanced without it. Unticking puts it back, with any time of yours.
 - It keeps its row and its step on Operation times and in the CSV, with "before" for its station. The
-  sheet lists this style's above the workstations, and says that the minutes and the cost leave it out.
+  row has its own machine, or lockstitch if that would have to stand in. The sheet lists this style's
+  work before the line above the workstations, and says that the minutes and the cost leave it out.
 - **A tick can't put work ahead of what it waits for.** A ticked operation stays on the line for as
   long as something that it waits for in this style is on the line, and its row says what. The tick
   is kept, and counts as soon as that work is done before the line too.
 - An arrangement is for the work that was on the line when it was made. While the ticks leave other
   work there, it's set aside like any that doesn't fit, and the automatic line is used.
-- If all of a style's work is ticked, it has no line and no estimate, and the page says why.
+- If all of a style's work is ticked, it has no line, no estimate and no sheet, and the page says why.
 
 These must always hold:
 
@@ -133,14 +135,20 @@ A proof says nothing of a call that panics or never ends, and none says that the
 **Proved** for every line that a figure can come from, whether it was balanced, arranged by hand or
 loaded from storage (line.stet):
 
-- Every operation that the style requires is assigned exactly once, and no other is.
-- No operation comes before one that it depends on.
+- Every operation that the style requires is assigned exactly once, to a station or to before the
+  line, and no other is.
+- No operation at a station comes before one that it depends on, and none that's done before the line
+  depends on one at a station.
 - Each station's machine can do its operations, and the stations together need no more operators,
   or machines of any kind, than the factory has.
 
 Those three are checked whenever a line is made. What's proved is that the check accepts exactly the
 lines that keep them, and that there's no other way to make a line. It takes the tables of
 operations, machines and dependencies as they're written, and those are only tested.
+
+It's also proved that an operation is done before the line just if it's ticked, the style has it, and
+all that it waits for in that style is done before the line too (before.stet). Such work is at no
+station, and the minutes, operators and machines are counted from the stations alone.
 
 **Proved** of every estimate, on any line (estimate.stet):
 
@@ -190,12 +198,14 @@ operations, machines and dependencies as they're written, and those are only tes
   (arrange.stet).
 - The stations that are found to be slowest are just those that none is slower than (pace.stet).
 - The list of machines needed has each kind that the line uses, with its count, and no other. The
-  list of operations is the line's, in order, each with its station and machine (bulletin.stet).
+  list of operations is the line's, in order, each with its station and machine, and has each one
+  that's done before the line once, with no station (bulletin.stet). Where those go in the list is
+  only tested.
 - An operation is found to have an example time just if the factory has no time for it on its
   station's machine, or one that equals the example (bulletin.stet). Counting those, and what the
   sheet says of them, are only tested.
-- Entering a time or a count changes that one alone. Adding a break keeps the others, and so does
-  adding a holiday, if there's room for it.
+- Entering a time, a count or a tick changes that one alone. Adding a break keeps the others, and so
+  does adding a holiday, if there's room for it.
 - What's set aside for Undo or Redo is enough to have the job back as it was (inquiry.stet). That
   they're offered is only tested.
 
@@ -219,7 +229,10 @@ that it was given, is only tested.
   never lowers it.
 - That a simulated line finishes within the promised days.
 - That a tile is marked late just if pressing it shows a late order, and what's said of the quote.
-- That a job that was saved before there were holidays, learning days and a due date still opens.
+- That the sheet names all the work that's done before the line, that ticking more never slows a
+  balanced line, and that the page says no work is left just if all of the style's is ticked.
+- That with nothing ticked the figures are as they were, and that a job that was saved before there
+  were ticks, or holidays, learning days and a due date, still opens.
 - The advice, the CSV file, and all that the page draws and says.
 
 **Checked as the page runs:** a number that's typed or loaded has to be in its range, and a holiday

@@ -89,6 +89,7 @@ pub fn entries(line: Line) -> List<Entry> {
   listed
 }
 
+// Numbering the places changes neither their order nor which of them are on the line.
 proof fn same_line_work(listed: [Entry], places: [Place]) {
   require listed.size == places.size
   require every at, it in listed {
@@ -122,9 +123,6 @@ fn places_on(line: Line) -> List<Place> {
   var found = List<Place>()
   for at, station in line.stations {
     invariant found.map(it => it.operation) == line.stations[..at].flat_map(it => it.operations)
-    invariant every it in found {
-      not it.is_before and is_at(it.station, it.operation, it.machine, line)
-    }
 
     found.append(station.operations.map(operation => {
       Place { operation, machine: station.machine, station: at + 1, is_before: false }

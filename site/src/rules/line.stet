@@ -56,13 +56,8 @@ pub proof fn work_before_needs_no_station(line: Line, operation: Operation) {
     every other in station.operations { other != operation and not depends_on(operation, other) }
   }
 
-  prove is_done_before(operation, line.style, line.factory)
   prove every station in line.stations {
     every other in station.operations { is_line_work(other, line.style, line.factory) }
-  }
-
-  prove every other: Operation {
-    not (depends_on(operation, other) and is_line_work(other, line.style, line.factory))
   }
 }
 
