@@ -29,7 +29,7 @@ pub Entry is fields.Fields
 
 pub fn Entry.station_text(self) -> Text {
   if @is_before { return "before" }
-  if @station is some(number) { "{number}" } else { "" }
+  if @station is some(number) { "{number}" } else { "—" }
 }
 
 // Where an operation is done, and on what.

@@ -65,8 +65,8 @@ test "a factory with no fusing press can make the shirt once the fusing is ticke
     "The factory can’t make this shirt.",
     "It needs 1 fusing machine, and the factory has none.",
   ]
-  expect stations(tab)[..4] == ["before", "before", "", "before"]
-  expect stations(tab)[4..] == List<Text>.filled(41, "")
+  expect stations(tab)[..4] == ["before", "before", "—", "before"]
+  expect stations(tab)[4..] == List<Text>.filled(41, "—")
   tab.click("Shirt")
   expect effect_of(tab, "Short sleeves") == "787 a day"
   toggle(tab, ["Fuse cuffs"])
@@ -229,6 +229,20 @@ test "on a phone each tick has its words, and is large enough for a finger" {
 
   expect stations(tab).count(it => it == "before") == 5
   expect tab.is_visible(css(".waiting")) and not tab.overflows_horizontally(css("html"))
+}
+
+test "on a phone a tick stays under the finger when it makes or loses the line" {
+  tab = open_tab("/")
+  tab.resize(360, 740)
+  tab.click("Factory")
+  enter(tab, "Fusing press", "0")
+  toggle(tab, the_four)
+  box = box_for("Fuse front placket")
+  top = tab.bounding_box(box).y
+  for figure_count in [0, 4] {
+    tab.click(box)
+    expect figures(tab).size == figure_count and (tab.bounding_box(box).y - top).abs() < 2.0
+  }
 }
 
 // This is the text that the page saved before it had ticks.
