@@ -130,7 +130,10 @@ The owner has settled these.
 ## The rules, and how they're kept
 
 The rules are in site/src/rules, which has no vars or views. The state is in site/src/job.stet.
-A proof says nothing of a call that panics or never ends, and none says that there's no such call.
+
+The proofs cover the rules, and stop at the page. It's only tested that a field stores what was typed,
+that the page gives the rules the right job and start date, and that it rounds, words and shows their
+answers rightly. Nor is it proved that the rules always give an answer, and never crash or hang.
 
 **Proved** for every line that a figure can come from, whether it was balanced, arranged by hand or
 loaded from storage (line.stet):
@@ -148,7 +151,8 @@ operations, machines and dependencies as they're written, and those are only tes
 
 It's also proved that an operation is done before the line just if it's ticked, the style has it, and
 all that it waits for in that style is done before the line too (before.stet). Such work is at no
-station, and the minutes, operators and machines are counted from the stations alone.
+station, so it takes none of the line's minutes, operators or machines. The cost still pays every
+operator that you entered.
 
 **Proved** of every estimate, on any line (estimate.stet):
 
@@ -156,8 +160,8 @@ station, and the minutes, operators and machines are counted from the stations a
 - The shirts a day are exactly the most that the slowest station can make at the efficiency, in the
   shift less all its breaks, and in no more than eight hours.
 - The days are the fewest in which the line can fill and then make the whole order at that rate, with
-  each learning day doing only its share. No station has to work through a break or do overtime to
-  finish in them.
+  each learning day doing only its share. Filling is rounded up to a minute. No station has to work
+  through a break or do overtime to finish in those days.
 - The cost is the time to fill and make the order, for all the operators, rounded up to a cent. A
   learning day's hours cost as much as any other's. Only the part of the last day that's used is
   counted. A shirt's share is to the nearest tenth of a cent.
@@ -165,8 +169,8 @@ station, and the minutes, operators and machines are counted from the stations a
 
 **Proved** of the dates, for any estimate, start and holidays:
 
-- Working days are counted exactly, however the holidays overlap. Sewing ends on a working day, just
-  the estimate's number of them from the start (workdays.stet).
+- Working days are counted exactly, however the holidays overlap. An order of 20 working days ends on
+  the 20th working day from its start, and so on (workdays.stet).
 - An order is found to be on time just if all of it is sewn in the working days up to the due date,
   and so just if sewing ends by then. The shirts sewn by then follow the plan's rule. The latest start
   is a working day that leaves just the days needed (deadline.stet).
@@ -177,18 +181,18 @@ station, and the minutes, operators and machines are counted from the stations a
   plan are the first 60 and the last, each with its right date, shirts and total (plan.stet). Putting
   them in order with the holidays, the due date and the count left out is only tested, as is marking
   the learning days.
-- With the operators that are offered the order is found to be on time, and with no fewer extra ones.
-  There's no offer only if no number up to 200 would do (hiring.stet). That each number is tried on
-  the job's own machines and arrangements, and that the button changes nothing else, are only tested.
+- A late order is offered the fewest extra operators that pass a trial, and gets no offer only if no
+  total up to 200 passes (hiring.stet). The trial asks whether the job would then be on time. That it
+  answers rightly, and so that pressing the offer meets the date and changes nothing else, is only
+  tested.
 
 **Proved** of what goes into an estimate, and what's listed from it:
 
 - A style's estimate is for that style, and for the job's own factory, shift and order, whether its
   line is automatic or arranged by hand. If there's a line, there's an estimate, unless the shift
   has no time for one shirt (inquiry.stet).
-- A line that doesn't fit is refused with everything that it needs more of (line.stet), and nothing
-  that the balancer reports as lacking is dropped (estimate.stet). That the page lists it all, and
-  that one press of "Add" then gives a line, is only tested.
+- A line that's too big for the factory is refused with a full list of the operators and machines
+  that it lacks (line.stet, estimate.stet). That one press of "Add" then gives a line is only tested.
 - If the factory has none of something on that list, the answer is "can't make" (obstacle.stet).
 - A line that's said to be arranged by hand has the machines and operations that were saved for
   that style (inquiry.stet).
@@ -197,20 +201,18 @@ station, and the minutes, operators and machines are counted from the stations a
 - Sharing out the operators leaves an arrangement's machines and operations as they are
   (arrange.stet).
 - The stations that are found to be slowest are just those that none is slower than (pace.stet).
-- The list of machines needed has each kind that the line uses, with its count, and no other. The
-  list of operations is the line's, in order, each with its station and machine, and has each one
-  that's done before the line once, with no station (bulletin.stet). Where those go in the list is
-  only tested.
+- The list of machines needed has each kind that the line uses, with its count, and no other
+  (bulletin.stet).
+- The list behind Operation times and the CSV has the line's operations in order, each with its
+  station and machine. Work that's done before the line is in it once, with no station
+  (bulletin.stet). Where that work is listed, and each row's steps and seconds, are only tested.
 - An operation is found to have an example time just if the factory has no time for it on its
   station's machine, or one that equals the example (bulletin.stet). Counting those, and what the
   sheet says of them, are only tested.
 - Entering a time, a count or a tick changes that one alone. Adding a break keeps the others, and so
   does adding a holiday, if there's room for it.
-- What's set aside for Undo or Redo is enough to have the job back as it was (inquiry.stet). That
-  they're offered is only tested.
-
-The proofs stop at the page. That a field stores what was typed, and that a view shows the figure
-that it was given, is only tested.
+- Undo and Redo keep all that's needed to put the job back as it was (inquiry.stet). That they're
+  offered is only tested.
 
 **Only tested:**
 
@@ -218,9 +220,11 @@ that it was given, is only tested.
   a second account, in tailor.tests, so a change to the tables has to be made there too. That
   catches a slip, but neither account has been checked by a factory. It's proved only that no
   dependencies form a circle. Each operation's machine, and each part's total time, are tested too.
-- That the balancer finds a line whenever one in the operations' listed order fits the factory, and
+- That there's an automatic line whenever one in the operations' listed order fits the factory, and
   that it's the fastest of those. It's compared with plain models. A line in another order may be
   faster, or may fit a smaller factory.
+- The comparison with the quote, such as what a second pocket adds. Its two estimates are proved, but
+  the differences between them aren't.
 - That the page says "can't make" just if the factory has none at all of something that the shirt
   needs. Otherwise it says that the automatic line is too big.
 - That a move by hand is made as asked unless it breaks a rule, and that a saved arrangement is used
@@ -228,12 +232,13 @@ that it was given, is only tested.
 - That on a balanced line, a second pocket never raises the output, and another operator or machine
   never lowers it.
 - That a simulated line finishes within the promised days.
-- That a tile is marked late just if pressing it shows a late order, and what's said of the quote.
+- That a tile is marked late just if pressing it shows a late order, and whether the quote is said to
+  be late.
 - That the sheet names all the work that's done before the line, that ticking more never slows a
   balanced line, and that the page says no work is left just if all of the style's is ticked.
 - That with nothing ticked the figures are as they were, and that a job that was saved before there
   were ticks, or holidays, learning days and a due date, still opens.
-- The advice, the CSV file, and all that the page draws and says.
+- The advice, the sheet's table of workstations, the CSV file, and all that the page draws and says.
 
 **Checked as the page runs:** a number that's typed or loaded has to be in its range, and a holiday
 can't end before it begins.
