@@ -68,3 +68,83 @@ These look deliberate, but could hurt someone.
 - Speed: with 200 of each machine and a date that can't be met, a change takes under 0.2 seconds.
 
 I didn't try a real phone, a browser other than Chromium, or where the printed pages break.
+
+## January 9, 2027, at ddcb953, a second look
+
+The code is as it was for the review above, so its bugs still stand. I drove the built page in
+Chromium where that review didn't go, and found four more. Each starts from the example, on January 9.
+
+### Bugs, worst first
+
+**1. On a narrow screen, an earlier notice hides Undo, and the job is lost.**
+
+- Input: in a window 390 px wide, on Order, set Shirts ordered to 5000. Type `02292027`, which doesn't
+  exist, in Sewing due, and click another field. Leave its black notice, which doesn't go by itself.
+  Press "Start over".
+- Right: Undo can be seen and pressed, since README.md says that discarding the job "offers Undo for
+  ten seconds".
+- Seen: the notice about the date covers all of the offer, and nothing shows that there is one. Ten
+  seconds later it has run out, and the order is back to 12,000. Dismissing the notice in time does
+  uncover it.
+- Undo is also covered at widths of 500, 600 and 683, but not from 800 up. On a phone whose storage is
+  full, "Your changes couldn't be saved on this device" hides it in the same way, with no mistyping.
+
+**2. A start of today that's picked in the calendar isn't kept, so the order slips a day each day.**
+
+- Input: on Order, set Sewing due to 02/01/2027. Open the calendar of Sewing starts, and pick today,
+  January 9, with Enter. The order is "on time, with no working days to spare". Open the page again
+  with the clock three days on.
+- Right: sewing still starts on January 9, and is on time. README.md says that it starts today only
+  "until you enter a date". Typing `01092027` does keep it, and so does picking January 10.
+- Seen: the start is January 12, and the order is "3 working days late", with no notice. The field
+  looks the same whether its date is kept or is following the clock.
+
+**3. On a laptop, Print or "Make this the quote" does nothing just after a number is typed that makes
+the order late.**
+
+- Input: in a window 1366 px wide, set Sewing starts to 03/01/2027 and Sewing due to 03/25/2027, and
+  open Style sheet. Type 20000 for Shirts ordered. Without pressing Enter, click the middle of Print,
+  or of "Make this the quote".
+- Right: the sheet is printed for 20,000 shirts, as it is with no due date, or the style becomes the
+  quote.
+- Seen: the button drops 37 px during the click, which is lost. Nothing is printed, or the quote stays
+  at one pocket. A second click on Print works.
+- Both clicks are also lost at a width of 1440, and neither is at 1920. This is like bug 2 above, but
+  it's the main answer that moves, and not the table of times.
+
+**4. Against a quote with no pockets, the list of changes can leave out a flap that's charged for.**
+
+- Input: choose Flap, then no pockets, and press "Make this the quote". Choose One pocket, which still
+  has the flap.
+- Right: the sheet says "No pockets → One pocket; Flap pocket", as it does if Patch was chosen before
+  no pockets. The two quotes are the same shirt, and a patch pocket would add just 13.1¢.
+- Seen: "This version adds 18.0¢ a shirt. No pockets → One pocket." The main answer leaves the flap
+  out too, though the sketch has it. Choose Patch, and that is listed as a change.
+
+### For the owner to decide
+
+- **An added detail can be said to take less work.** Press "Back to the quote", set Operators to 28,
+  and choose Button-down, which only adds two operations. The buyer's sheet says "It takes 0.07 minutes
+  less work", where with 42 operators it's 0.43 more. Likewise a second pocket takes 1.06 minutes more,
+  and not 1.56. The figures are true of the two lines, since only the quote's sets the placket on
+  lockstitch, but the comparison doesn't say so.
+- **A move by hand can't always be taken back.** Drag "Set front placket" to station 2. The placket
+  machine's station goes, and the line falls from 600 a day to 525. There's no Undo, and no move or
+  split can bring that machine back. The only way is to discard the whole arrangement.
+
+### What else I tried, and found right
+
+- Printing to A4 PDFs: the example, and a sheet of six pages with 20 holidays and 10 learning days,
+  from a phone's width in dark mode. I looked at all but the ends of them. No row was cut or lost,
+  headings repeated, and notices weren't printed.
+- About 3,000 random clicks, taps, entries and moves by keyboard, comparing the page with a fresh load
+  of its saved job after every ten. Nothing crashed or became unreadable, and no figure was stale.
+- 120 random jobs, 51 of them arranged by hand, for what README.md calls only tested. I pressed 600
+  tiles, "Add" for a factory that's too small 47 times, the advice 109 times and the offer of operators
+  17 times. Each gave what it had said, "late" marks included.
+- Typing times and ticking in a sorted table, its search and filters, and dragging by touch.
+- Seven browser languages, Bengali typed through an input method, blocked storage, going Back to the
+  page after another tab changed the job, and two Undos on offer at once.
+- A due date in 9999, a line of one shirt a day, and widths from 320 px with a very long holiday name.
+
+I didn't try a real phone, a screen reader, or a browser other than Chromium.
