@@ -1,5 +1,5 @@
 // Steps for the page tests. A test's clock starts on Monday, March 1, 2027.
-import test_tabs { BrowserTab, css, open_tab }
+import test_tabs { BrowserTab, css, open_tab, wait }
 
 // The Order tab and the sheet are side by side.
 pub fn open_order() -> BrowserTab {
@@ -11,6 +11,15 @@ pub fn open_order() -> BrowserTab {
 pub fn enter(tab: BrowserTab, field: Str, text: Str) {
   tab.type(field, text)
   tab.press("enter")
+}
+
+// Opens the field's calendar, presses these arrow keys in it, and picks the day that they reach.
+pub fn pick(tab: BrowserTab, field: Str, arrows: [Str] = []) {
+  tab.press_in(field, "space")
+  wait(1s)
+  for key in arrows { tab.press(key) }
+  tab.press("enter")
+  wait(1s)
 }
 
 pub fn enter_holiday(tab: BrowserTab, name: Str, first: Str, last: Str) {
