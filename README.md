@@ -18,8 +18,10 @@ no server, and saves your work there. It's written in Stet, whose pages are expe
   new since then is amber. "Make this the quote" moves that baseline. If either line was arranged by
   hand, that comparison says so, and doesn't put its cost down to a pocket.
 - **Factory** has the line's operators and machines. **Order** has the quantity, the cost of an
-  operator's day, the shift, its breaks and the efficiency. Sewing starts today until you enter a
-  date. Order also takes holidays, learning days and a due date, which the quote shares.
+  operator's day, the shift, its breaks and the efficiency. Until you enter a start, its field is
+  blank, and Order says that sewing starts today, whichever day that is. A start that you pick or
+  type is kept, today included, and its Clear button goes back to that. Order also takes holidays,
+  learning days and a due date, which the quote shares.
 - **Sewing line** has a bar for each station, with the slowest in red, and offers the smallest
   addition that would speed it up, of operators and the kinds of machine that the factory has. Point
   at a bar to see its work on the sketch. Below it, drag operations between stations. A move that

@@ -12,8 +12,8 @@
 .group h2 { margin: 0; font-size: 1.05rem }
 .whole { grid-column: 1 / -1 }
 
-.due-date { display: grid; grid-template-columns: minmax(0, 1fr) 5.5rem; align-items: end; gap: 0.4rem; outline: none }
-.due-date .hint { padding: 0.5rem }
+.optional-date { display: grid; grid-template-columns: minmax(0, 1fr) 6.5rem; align-items: end; gap: 0.4rem; outline: none }
+.optional-date .hint { display: flex; align-items: center; min-height: 2.25rem; padding-left: 0.3rem; line-height: 1.2 }
 
 .breaks, .learning { display: grid; justify-items: start; gap: 0.4rem; outline: none }
 .break, .learning-day { display: grid; grid-template-columns: 1fr 4rem auto auto; align-items: center; gap: 0.4rem; width: 100% }

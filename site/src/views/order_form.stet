@@ -22,7 +22,7 @@ pub view OrderForm() {
         on.input={job.change_order(it => it.name = copy value)}
       />
     </label>
-    <label>
+    <label class="whole">
       "Shirts ordered"
       <WholeField
         label="Shirts ordered"
@@ -30,12 +30,21 @@ pub view OrderForm() {
         on.enter={job.change_order(it => it.quantity = value)}
       />
     </label>
-    <DateField
+    // This is blank while sewing starts today, or picking today wouldn't be a change.
+    <OptionalDate
       label="Sewing starts"
-      in_use={job.start}
-      on.enter={job.change_order(it => it.start = value)}
+      noun="start date"
+      hint="Sewing starts today, whichever day that is."
+      in_use={job.order.start}
+      on.set={job.change_order(it => it.start = value)}
     />
-    <DueDate/>
+    <OptionalDate
+      label="Sewing due"
+      noun="due date"
+      hint="Optional"
+      in_use={job.order.due}
+      on.set={job.change_order(it => it.due = value)}
+    />
     <label class="whole">
       "An operator’s day, with overheads (US$)"
       <DollarField
@@ -99,21 +108,14 @@ view DateField(label: Str, in_use: time.Date?, on.enter: time.Date?) {
   </label>
 }
 
-view DueDate() {
-  <div class="whole due-date" tabindex="-1">
-    <DateField
-      label="Sewing due"
-      in_use={job.order.due}
-      on.enter={job.change_order(it => it.due = value)}
-    />
-    if job.order.due is none {
-      <span class="hint">"Optional"</span>
+// The hint stands where Clear would, while there's no date.
+view OptionalDate(label: Str, noun: Str, hint: Str, in_use: time.Date?, on.set: time.Date?) {
+  <div class="whole optional-date" tabindex="-1">
+    <DateField label={label} in_use={in_use} on.enter={on.set(value)}/>
+    if in_use is none {
+      <span class="hint">{hint}</span>
     } else {
-      <button
-        class="ghost"
-        aria-label="Clear the due date"
-        on.click={job.change_order(it => it.due = none)}
-      >
+      <button class="ghost" aria-label="Clear the {noun}" on.click={on.set(none)}>
         <Icon name={icons.x}/>"Clear"
       </button>
     }
