@@ -1,7 +1,7 @@
 // The dates on Order. Today is Saturday, January 9, 2027.
 import clock { FakeClock }
 import test_tabs { BrowserTab, css, wait }
-import ./steps { days_and_cost, enter, open_order, pick }
+import ./steps { days_and_cost, enter, open_order, pick, type_date }
 
 with test_tabs, Clock = FakeClock { ms: 1_799_485_200_000 }
 
@@ -55,4 +55,72 @@ test "a day that's picked or typed stays, and the dates move just if Order says 
   tab = reopened(tab, later: 72h)
   expect tab.value(field) == day
   expect said_today == (days_and_cost(tab) != earlier) and said_today == (field != "Sewing starts")
+}
+
+fn open_late_order() -> BrowserTab {
+  tab = open_order()
+  for (field, keys) in [("Sewing starts", "04102027"), ("Sewing due", "04202027")] {
+    type_date(tab, field, keys)
+    tab.press("enter")
+  }
+
+  tab
+}
+
+const eleven_late: List<Text> = [
+  "Apr 10, 2027 to May 3, 2027",
+  "The order is 11 working days late.",
+]
+
+type Ending = enter | tab | click
+
+fn finish(tab: BrowserTab, ending: Ending) {
+  if ending == :click { tab.click("See the style sheet") } else { tab.press(ending.name) }
+}
+
+// What each notice names, whether it's the page's own or Stet's. They're then dismissed.
+fn named_in_notices(tab: BrowserTab) -> List<Text> {
+  names: List<Text> = tab.texts(css(".toast, #notices p")).map(it => "{it.cut(':').0}")
+  if names.size == 1 { tab.click("Dismiss") }
+  names
+}
+
+test "a mistyped start is refused by name, and the order is as late as it was" {
+  set_time_limit(120s)
+  ending = each(Ending.all)
+  var tab = open_late_order()
+  expect timing(tab) == eleven_late and tab.has_text(css(".answer"), "with 5,963 shirts sewn")
+  for keys in ["0431", "041027", "041020277", "<><><"] {
+    type_date(tab, "Sewing starts", keys)
+    finish(tab, ending)
+    expect timing(tab) == eleven_late and tab.value("Sewing starts") == "2027-04-10"
+    expect named_in_notices(tab) == ["Sewing starts"]
+  }
+
+  tab = reopened(tab)
+  expect timing(tab) == eleven_late and tab.value("Sewing starts") == "2027-04-10"
+  type_date(tab, "Sewing starts", "0412")
+  finish(tab, ending)
+  expect timing(tab)[1] == "The order is 13 working days late." and named_in_notices(tab) == []
+}
+
+test "a mistyped due date is refused by name, and only Clear removes one" {
+  set_time_limit(120s)
+  tab = open_late_order()
+  for keys in ["0431", "<><><"] {
+    type_date(tab, "Sewing due", keys)
+    tab.click("Style name")
+    expect timing(tab) == eleven_late and tab.value("Sewing due") == "2027-04-20"
+    expect named_in_notices(tab) == ["Sewing due"]
+  }
+
+  tab.click("Clear the due date")
+  expect timing(tab) == eleven_late[..1] and named_in_notices(tab) == []
+  type_date(tab, "Sewing due", "02292027")
+  tab.click("Style name")
+  expect timing(tab) == eleven_late[..1] and named_in_notices(tab) == ["Sewing due"]
+
+  // Nothing of the entry is left in the field, to be refused again.
+  tab.press_in("Sewing due", "enter")
+  expect named_in_notices(tab) == []
 }

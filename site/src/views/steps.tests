@@ -13,6 +13,22 @@ pub fn enter(tab: BrowserTab, field: Str, text: Str) {
   tab.press("enter")
 }
 
+// Clicks a date's month, and presses a key for each digit. "<" is Backspace, ">" is the right arrow
+// and "^" is the up arrow.
+pub fn type_date(tab: BrowserTab, field: Str, keys: Str) {
+  tab.point_at(field, 18.0, 16.0)
+  tab.pointer_down()
+  tab.pointer_up()
+  for key in keys.chars {
+    tab.press(match key {
+      '<' => "backspace"
+      '>' => "right"
+      '^' => "up"
+      else => "{key}"
+    })
+  }
+}
+
 // Opens the field's calendar, presses these arrow keys in it, and picks the day that they reach.
 pub fn pick(tab: BrowserTab, field: Str, arrows: [Str] = []) {
   tab.press_in(field, "space")
