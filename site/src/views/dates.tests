@@ -1,7 +1,11 @@
 // The dates on Order. Today is Saturday, January 9, 2027.
 import clock { FakeClock }
+import json
+import random
 import test_tabs { BrowserTab, css, wait }
-import ./steps { days_and_cost, enter, open_order, pick, type_date }
+import time { Date }
+import ../rules/inquiry { Job }
+import ./steps { days_and_cost, enter, enter_holiday, open_order, pick, type_date }
 
 with test_tabs, Clock = FakeClock { ms: 1_799_485_200_000 }
 
@@ -123,4 +127,66 @@ test "a mistyped due date is refused by name, and only Clear removes one" {
   // Nothing of the entry is left in the field, to be refused again.
   tab.press_in("Sewing due", "enter")
   expect named_in_notices(tab) == []
+}
+
+// Each date that's saved as it's entered, with its field's label and what a notice calls it.
+table Dated | field: Str               | named: Str {
+  start     | "Sewing starts"          | "Sewing starts"
+  due       | "Sewing due"             | "Sewing due"
+  first_day | "First day of holiday 1" | "Holiday 1"
+  last_day  | "Last day of holiday 1"  | "Holiday 1"
+}
+
+fn saved_job(tab: BrowserTab) -> Job {
+  json.decode<Job>(tab.stored(:local, "shirt-line") else panic("the job was saved"))
+}
+
+// The job with this as one of its dates, or none if it can't be.
+fn entered(take job: Job, dated: Dated, text: Str) -> Job? {
+  if text.size != "yyyy-mm-dd".size or text.starts_with("0") { return none }
+  day = try Date.parse(text)
+  edit holiday = job.order.holidays[0]
+  match dated {
+    :start => job.order.start = day
+    :due => job.order.due = day
+    :first_day if day <= holiday.last => holiday.first = day
+    :last_day if day >= holiday.first => holiday.last = day
+    else => return none
+  }
+
+  job
+}
+
+test "whatever keys are pressed, a date changes only at the end, and to the whole one that's shown" {
+  set_time_limit(180s)
+  dated = each(Dated.all)
+  tab = open_late_order()
+  enter_holiday(tab, "Eid", "2027-01-31", "2027-08-31")
+  expect tab.count(css("[type=date]:not(form *)")) == Dated.all.size
+
+  var rng = random.new(u64(Int(dated))), outcomes = Set<Bool>()
+  for round in 0..10 {
+    (before, shown) = (saved_job(tab), tab.value(dated.field))
+    keys = [
+      ["02", "04", "11", "^>", "<>", ">"][rng.below(6)],
+      ["05", "29", "31", "^>", "0>", ">"][rng.below(6)],
+      ["", "", "2028", "^", "27", "20277"][rng.below(6)],
+    ]
+    type_date(tab, dated.field, keys.join(""))
+    expect saved_job(tab) == before and named_in_notices(tab) == []
+
+    typed = tab.value(dated.field)
+    finish(tab, if round % 2 == 0 { :enter } else { :click })
+    outcome = (saved_job(tab), tab.value(dated.field), named_in_notices(tab))
+    wanted = entered(before, dated, typed)
+    if wanted is some(job) {
+      expect outcome == (job, typed, [])
+    } else {
+      expect outcome == (before, shown, [dated.named])
+    }
+
+    outcomes.add(wanted is none)
+  }
+
+  expect outcomes.size == 2
 }
