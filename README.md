@@ -37,6 +37,9 @@ no server, and saves your work there. It's written in Stet, whose pages are expe
   it says that too.
 - A number field refuses what it can't take by naming itself, its range, and whether it wants a whole
   number or dollars and cents. It then shows the value that the figures use.
+- A date that's picked is taken at once, and one that's typed is taken at Enter, or when you leave the
+  field. One that doesn't exist, is incomplete or emptied, or hasn't a year of four digits is refused,
+  with a notice that names the field. Only a Clear button removes the start or the due date.
 - If the saved job can't be read, the page shows the example and says so, until you change something.
 - A step that discards an arrangement, the times or the whole job offers **Undo** for ten seconds.
   If that takes back anything entered since, in any tab, it says so and offers **Redo**. An
@@ -47,9 +50,8 @@ no server, and saves your work there. It's written in Stet, whose pages are expe
 
 - **Holidays.** Enter up to 20, each with a name, a first day and a last day, both included. They may
   overlap. A last day before the first is refused, whichever of the two was changed, so to move a
-  holiday later, change its last day first. A day that's typed is taken at Enter, or when you leave
-  the field. A working day is neither a Friday nor in a holiday. Nothing is sewn or charged on other
-  days, and a start on one moves to the next working day.
+  holiday later, change its last day first. A working day is neither a Friday nor in a holiday.
+  Nothing is sewn or charged on other days, and a start on one moves to the next working day.
 - **Learning days.** Enter up to 10 whole percentages, from 10 to 100, for the first working days in
   order. Such a day does that share of a full day's work, filling the line included, but its hours
   cost as much as any day's. "Shirts a day" and the tiles' gains stay at full pace.
@@ -70,6 +72,8 @@ no server, and saves your work there. It's written in Stet, whose pages are expe
 
 These must always hold:
 
+- A date that you entered stays until you enter another, clear it or discard the job, and a refused
+  entry changes nothing.
 - The page says "on time" just if the whole order is sewn by the due date, on working days alone.
 - The days' shirts add up to exactly the order, and no day has more than the slowest station can make
   in a normal shift less its breaks.

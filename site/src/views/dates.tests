@@ -190,3 +190,30 @@ test "whatever keys are pressed, a date changes only at the end, and to the whol
 
   expect outcomes.size == 2
 }
+
+test "a date that's picked after some typing is taken at once" {
+  set_time_limit(120s)
+  tab = open_late_order()
+  type_date(tab, "Sewing starts", "0411")
+  if each(true, false) {
+    tab.press("space")
+  } else {
+    tab.point_at("Sewing starts", tab.bounding_box("Sewing starts").width - 18.0, 16.0)
+    tab.pointer_down()
+    tab.pointer_up()
+  }
+
+  wait(1s)
+  for key in ["right", "enter"] { tab.press(key) }
+  wait(1s)
+  expect timing(tab)[1] == "The order is 13 working days late."
+}
+
+test "a field that's left doesn't take back another tab's date, and a refusal doesn't either" {
+  set_time_limit(120s)
+  (first, second) = (open_late_order(), open_order())
+  type_date(first, "Sewing starts", each(">", "0431"))
+  enter(second, "Sewing starts", "2027-04-12")
+  first.click("Style name")
+  for tab in [first, second] { expect tab.value("Sewing starts") == "2027-04-12" }
+}

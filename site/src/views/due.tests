@@ -50,7 +50,9 @@ test "an order that's on time says how many days it has to spare, until the date
   expect said(tab).starts_with("The order is on time, with no working days to spare.")
   expect says_late_or_on_time(tab)
 
-  if each(false, true) { tab.click("Clear the due date") } else { enter(tab, "Sewing due", "") }
+  enter(tab, "Sewing due", "")
+  expect says_late_or_on_time(tab) and tab.value("Sewing due") == "2027-03-24"
+  tab.click("Clear the due date")
   expect not says_late_or_on_time(tab) and tab.value("Sewing due") == ""
 }
 

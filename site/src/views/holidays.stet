@@ -4,6 +4,9 @@ import time { Date }
 import widgets/toasts
 import ../job
 import ../rules/workdays { Holiday, add_holiday, most_holidays }
+import ./date_field { DateField }
+
+const wants_both_days = "Enter its first day and its last day."
 
 pub view Holidays() {
   <div class="holidays" tabindex="-1">
@@ -17,8 +20,10 @@ pub view Holidays() {
 }
 
 view HolidayRow(holiday: Holiday, number: Int) {
-  fn move(first: Date?, last: Date?) {
-    (from, to) = in_order("Holiday {number}", first, last) else return
+  live named = "Holiday {number}"
+
+  fn move(first: Date, last: Date) {
+    (from, to) = in_order(@named, first, last) else return
     job.change_holiday(holiday.id, it => it = Holiday { ..it, first: from, last: to })
   }
 
@@ -37,47 +42,21 @@ view HolidayRow(holiday: Holiday, number: Int) {
         <Icon name={icons.x}/>
       </button>
     </div>
-    <DayField
+    <DateField
       aria-label="First day of holiday {number}"
+      named={@named}
+      wants={wants_both_days}
       in_use={holiday.first}
       on.enter={move(value, holiday.last)}
     />
-    <DayField
+    <DateField
       aria-label="Last day of holiday {number}"
+      named={@named}
+      wants={wants_both_days}
       in_use={holiday.last}
       on.enter={move(holiday.first, value)}
     />
   </div>
-}
-
-// A date that's picked is entered at once. One that's typed waits for Enter or for the focus to
-// leave, since on the way to the 20th the field holds the 2nd, which mustn't be kept or refused.
-view DayField(in_use: Date, on.enter: Date?, ...input) {
-  var day: Date? = in_use
-  var is_typing = false
-  var entries = 0
-
-  // After an entry that's refused, nothing else has changed that would put the field back.
-  task follow_job {
-    restart on in_use, @is_typing, @entries
-
-    if not @is_typing { @day = in_use }
-  }
-
-  fn finish() {
-    if @day != in_use { on.enter(@day) }
-    @is_typing = false
-    @entries += 1
-  }
-
-  <input
-    type="date"
-    value={edit @day}
-    on.keydown={if event.key == "Enter" { finish() } else { @is_typing = true }}
-    on.change={if not @is_typing { finish() }}
-    on.blur={finish()}
-    ...
-  />
 }
 
 view NewHoliday() {
@@ -102,7 +81,7 @@ view NewHoliday() {
 
 // Returns none if these can't be a holiday's days, and says why.
 fn in_order(label: Str, first: Date?, last: Date?) -> (Date, Date)? {
-  var reason = "Enter its first day and its last day."
+  var reason = wants_both_days
   if first is some(from) and last is some(to) {
     if from <= to { return (from, to) }
     reason = "The last day can’t be before the first."

@@ -7,6 +7,7 @@ import ../rules/estimate { Estimate }
 import ../rules/promise { Share, most_learning_days }
 import ../rules/shift { Break, Shift, ShiftMinutes }
 import ../rules/wording
+import ./date_field { DateField }
 import ./entry { DollarField, WholeField }
 import ./holidays { Holidays }
 
@@ -85,33 +86,18 @@ pub view OrderForm() {
   if job.outcome is :ready(estimate) { <Timing estimate={estimate}/> }
 }
 
-// The field has a var of its own, so that a half-typed date isn't disturbed.
-view DateField(label: Str, in_use: time.Date?, on.enter: time.Date?) {
-  var day = in_use
-  var is_typing = false
-
-  task follow_order {
-    restart on in_use, @is_typing
-
-    if not @is_typing { @day = in_use }
-  }
-
-  <label>
-    {label}
-    <input
-      type="date"
-      value={edit @day}
-      on.change={on.enter(@day)}
-      on.focus={@is_typing = true}
-      on.blur={@is_typing = false}
-    />
-  </label>
-}
-
 // The hint stands where Clear would, while there's no date.
 view OptionalDate(label: Str, noun: Str, hint: Str, in_use: time.Date?, on.set: time.Date?) {
   <div class="whole optional-date" tabindex="-1">
-    <DateField label={label} in_use={in_use} on.enter={on.set(value)}/>
+    <label>
+      {label}
+      <DateField
+        named={label}
+        wants="Enter a date that exists, with its day, month and year."
+        in_use={in_use}
+        on.enter={on.set(value)}
+      />
+    </label>
     if in_use is none {
       <span class="hint">{hint}</span>
     } else {

@@ -89,6 +89,7 @@ test "the download has every operation, and its times add up to the shirt's" {
 test "sewing that's due to start on a Friday starts on Saturday" {
   tab = open_sheet()
   tab.type("Sewing starts", "2027-01-08")
+  tab.press("enter")
   expect tab.texts(css(".facts dd"))[5] == "Jan 9, 2027 to Feb 1, 2027"
 }
 

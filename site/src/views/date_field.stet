@@ -1,0 +1,67 @@
+// The field for a date that's saved as it's entered. It can change the date, but never remove it.
+import browser
+import time { Date }
+import widgets/toasts
+
+// A date that's picked is entered at once. One that's typed waits for Enter or for the focus to
+// leave, since on the way to the 20th the field holds the 2nd, which mustn't be kept or refused.
+// A refusal begins with `named`, and says what the field `wants` unless only the year is wrong.
+pub view DateField(named: Str, wants: Str, in_use: Date?, on.enter: Date, ...input) {
+  live kept = if in_use is some(day) { "{day}" } else { "" }
+  var text = copy @kept
+  var is_typing = false
+  var entries = 0
+
+  // After an entry that its parent refuses, nothing else has changed that would put the field back.
+  task follow_job {
+    restart on @kept, @entries
+
+    @text = copy @kept
+  }
+
+  fn finish(field: HTMLInputElement) {
+    @is_typing = false
+
+    // The text is blank for a date that's incomplete or doesn't exist, as it is for none.
+    if @text == @kept and not field.validity.bad_input { return }
+    if Date.parse(@text) is some(day) and day.year >= 1000 {
+      on.enter(day)
+    } else {
+      reason = if @text.is_empty() { wants } else { "Enter a year of four digits." }
+      toasts.show("{named}: {reason}", kind: :error, duration: 8s)
+      field.value = @kept
+    }
+
+    @entries += 1
+  }
+
+  // Tab stops at the calendar's button, without a blur, though the person has left the date.
+  fn finish_if_left(field: HTMLInputElement) {
+    if not field.matches(":focus") { finish(field) }
+  }
+
+  <input
+    type="date"
+    value={edit @text}
+    on.keydown={
+      if event.key == "Enter" {
+        finish(field_of(event.handle))
+      } else {
+        @is_typing = not opens_calendar(event)
+      }
+    }
+    on.click={@is_typing = false}
+    on.change={if not @is_typing { finish(field_of(event.handle)) }}
+    on.keyup={if event.key == "Tab" { finish_if_left(field_of(event.handle)) }}
+    on.blur={finish(field_of(event.handle))}
+    ...
+  />
+}
+
+fn opens_calendar(key: KeyEvent) -> Bool {
+  key.key is " " | "F4" or (key.alt and key.key == "ArrowDown")
+}
+
+fn field_of(handle: EventHandle) -> HTMLInputElement {
+  event_of(handle)?.target?.as<HTMLInputElement>() else panic("the event is the field's")
+}
