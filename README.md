@@ -45,6 +45,9 @@ no server, and saves your work there. It's written in Stet, whose pages are expe
   If that takes back anything entered since, in any tab, it says so and offers **Redo**. An
   arrangement that no longer fits the factory is kept until you discard it or make another. One
   that's in use can always be discarded, even if the shift has no time for a shirt.
+- Whenever Undo or Redo is offered, it can be seen and pressed, at any width. The offers stay at the
+  foot of the window, with any refusals above them, in a list that scrolls if it has to. A notice such
+  as "Your changes couldn't be saved" moves to the top meanwhile.
 
 ## Will it be on time?
 

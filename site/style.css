@@ -80,6 +80,25 @@ main { display: grid; grid-template-columns: minmax(0, 1fr); gap: 0.5rem; paddin
 
 mark { padding: 0 0.35em; border-radius: 1em; background: var(--new); color: #2b1c00; font-size: 0.72rem; font-weight: 600 }
 
+/* Nothing may hide an offer of Undo. While there are toasts, Stet's own notices move to the top of
+   the window, below the masthead. The offers keep the foot of the list, which can scroll. */
+@media screen {
+  .toast-area:has(.toast) ~ #notices { inset-block: 3.75rem auto; max-height: 25dvh }
+
+  .toasts:has(.toast) {
+    --toasts-inset: auto 0.5rem 0.5rem auto;
+    display: flex;
+    flex-direction: column-reverse;
+    box-sizing: content-box;
+    max-height: calc(75dvh - 5rem) !important; /* The widget sets its own in a style attribute. */
+    padding: 0 0.5rem 0.5rem;
+    overflow-y: auto;
+    scrollbar-width: thin;
+  }
+  .toast { flex: none }
+  .toast:has(button:not(.toast-dismiss)) { order: -1 }
+}
+
 @media screen and (width <= 78rem) {
   .app { grid-template-columns: 21.5rem minmax(0, 1fr); gap: 0 1rem; padding-inline: 1rem }
   .masthead p { display: none }

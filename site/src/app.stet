@@ -53,9 +53,11 @@ view Page() {
       </div>
       <Results estimate={job.outcome.estimate()}/>
     </main>
-    <toasts.ToastList/>
     <tooltips.Tooltips/>
   </div>
+
+  // This is beside Stet's own notices, so that style.css can keep the two apart.
+  <div class="toast-area"><toasts.ToastList/></div>
 }
 
 table InputTab | label: Str {
