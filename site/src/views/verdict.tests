@@ -55,3 +55,24 @@ test "many changes are listed briefly" {
   tab.click("French seams")
   expect tab.texts(css(".changes li")) == ["Band collar", "Two pockets", "French seams"]
 }
+
+test "against a quote with no pockets, a shape is named just if it isn't Patch" {
+  set_time_limit(120s)
+  earlier = each("Flap pocket", "Patch pocket", "Pleated pocket")
+  tab = open_tab("/")
+  for button in ["Style sheet", earlier, "No pockets", "Make this the quote", "One pocket"] {
+    tab.click(button)
+  }
+
+  cases: List<(Text, Text, List<Text>)> = [
+    ("Flap pocket", "18.0¢", ["No pockets → One pocket", "Flap pocket"]),
+    ("Pleated pocket", "14.7¢", ["No pockets → One pocket", "Pleated pocket"]),
+    ("Patch pocket", "13.1¢", ["No pockets → One pocket"]),
+  ]
+  for (shape, cost, changes) in cases {
+    tab.click(shape)
+    expect tab.texts(css(".changes li")) == changes
+    expect tab.texts(css(".against-quote"))[0]
+      .starts_with("This version adds {cost} a shirt. {changes.join("; ")}. It takes ")
+  }
+}
