@@ -1,5 +1,5 @@
 // One option that a merchandiser can pick, and the question that it answers.
-import ./style { Collar, Cuffs, Front, PocketShape, Pockets, Seams, Style }
+import ./style { Collar, Cuffs, Detail, Front, PocketShape, Pockets, Seams, Style }
 
 pub table Question | label: Str {
   collar           | "Collar"
@@ -84,9 +84,25 @@ pub fn Choice.title(self) -> Text {
 
 // The questions whose answers make `style` a different shirt from `quoted`.
 pub fn differences(quoted: Style, style: Style) -> List<Question> {
+  claim result.is_empty() == is_same_shirt(quoted, style)
+
+  // A pocket that's new is taken to be a patch, unless its shape is named.
+  claim if quoted.pockets == :zero {
+    result.has(:pocket_shape) == (style.pockets != :zero and style.pocket_shape != :patch)
+  }
+
   Question.all.filter(question => {
     question.applies_to(style) and question.answer_in(style) != question.answer_in(quoted)
   })
+}
+
+spec fn is_same_shirt(one: Style, other: Style) -> Bool {
+  every detail: Detail { one.has(detail) == other.has(detail) }
+}
+
+// Nothing that was chosen on the way to a quote, and isn't in its shirt, can show in a comparison.
+pub proof fn same_shirts_compare_alike(quoted: Style, other: Style, style: Style) {
+  claim if is_same_shirt(quoted, other) { differences(quoted, style) == differences(other, style) }
 }
 
 test "a choice changes its own answer, and no other" (style: Style, question: Question) {
