@@ -16,7 +16,9 @@ no server, and saves your work there. It's written in Stet, whose pages are expe
   styles' automatic lines. If either has none, the tile gives the shirts a day that pressing it would
   show, with no sign, or says why there are none. The figures are compared with the quote, and what's
   new since then is amber. "Make this the quote" moves that baseline. If either line was arranged by
-  hand, that comparison says so, and doesn't put its cost down to a pocket.
+  hand, that comparison says so, and doesn't put its cost down to a pocket. Two quotes that are the
+  same shirt give the same comparison, so against one with no pockets, a pocket's shape is named just
+  if it isn't Patch.
 - **Factory** has the line's operators and machines. **Order** has the quantity, the cost of an
   operator's day, the shift, its breaks and the efficiency. Until you enter a start, its field is
   blank, and Order says that sewing starts today, whichever day that is. A start that you pick or
@@ -218,6 +220,10 @@ operator that you entered.
 - An operation is found to have an example time just if the factory has no time for it on its
   station's machine, or one that equals the example (bulletin.stet). Counting those, and what the
   sheet says of them, are only tested.
+- Some choice is found to differ from the quote just if the two are different shirts, and the same
+  ones are found against any two quotes that are the same shirt. Against a quote with no pockets, a
+  pocket's shape is among them just if it isn't Patch (choice.stet). Which of the other choices are
+  found, and how they're all worded, are only tested.
 - Entering a time, a count or a tick changes that one alone. Adding a break keeps the others, and so
   does adding a holiday, if there's room for it.
 - Undo and Redo keep all that's needed to put the job back as it was (inquiry.stet). That they're

@@ -91,25 +91,43 @@ pub fn differences(quoted: Style, style: Style) -> List<Question> {
     result.has(:pocket_shape) == (style.pockets != :zero and style.pocket_shape != :patch)
   }
 
-  Question.all.filter(question => {
-    question.applies_to(style) and question.answer_in(style) != question.answer_in(quoted)
-  })
+  proof same_shirts_are_sewn_alike(quoted, style)
+  sewn = quoted.as_sewn()
+  Question.all.filter(it => it.applies_to(style) and it.answer_in(style) != it.answer_in(sewn))
 }
 
 spec fn is_same_shirt(one: Style, other: Style) -> Bool {
   every detail: Detail { one.has(detail) == other.has(detail) }
 }
 
+proof fn same_shirts_are_sewn_alike(one: Style, other: Style) {
+  claim is_same_shirt(one, other) == (one.as_sewn() == other.as_sewn())
+
+  if is_same_shirt(one, other) {
+    prove other.has(:collar(one.collar)) and other.has(:front(one.front))
+    prove other.has(:cuffs(one.cuffs)) and other.has(:seams(one.seams))
+    prove one.has(:first_pocket) == other.has(:first_pocket)
+    prove one.has(:second_pocket) == other.has(:second_pocket)
+    prove one.has(:first_shaped(one.pocket_shape)) == other.has(:first_shaped(one.pocket_shape))
+  }
+}
+
 // Nothing that was chosen on the way to a quote, and isn't in its shirt, can show in a comparison.
 pub proof fn same_shirts_compare_alike(quoted: Style, other: Style, style: Style) {
   claim if is_same_shirt(quoted, other) { differences(quoted, style) == differences(other, style) }
+
+  proof same_shirts_are_sewn_alike(quoted, other)
 }
 
 test "a choice changes its own answer, and no other" (style: Style, question: Question) {
   for choice in question.choices() {
     chosen = choice.applied_to(style)
     expect question.answer_in(chosen) == choice
-    expect differences(style, chosen).all(changed => changed == question)
+    expect Question.all.all(it => it == question or it.answer_in(chosen) == it.answer_in(style))
+
+    // A shape that's remembered while there are no pockets comes back with them, as a change.
+    sewn = style.as_sewn()
+    expect differences(sewn, choice.applied_to(sewn)).all(changed => changed == question)
   }
 }
 
