@@ -42,6 +42,8 @@ no server, and saves your work there. It's written in Stet, whose pages are expe
 - A date that's picked is taken at once, and one that's typed is taken at Enter, or when you leave the
   field. One that doesn't exist, is incomplete or emptied, or hasn't a year of four digits is refused,
   with a notice that names the field. Only a Clear button removes the start or the due date.
+- One click both takes a number or a date that's just been typed and presses its control. The entry
+  waits for the mouse's button to come up, for three seconds at most, so that nothing moves meanwhile.
 - If the saved job can't be read, the page shows the example and says so, until you change something.
 - A step that discards an arrangement, the times or the whole job offers **Undo** for ten seconds.
   If that takes back anything entered since, in any tab, it says so and offers **Redo**. An

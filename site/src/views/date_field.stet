@@ -2,6 +2,7 @@
 import browser
 import time { Date }
 import widgets/toasts
+import ./press
 
 // A date that's picked is entered at once. One that's typed waits for Enter or for the focus to
 // leave, since on the way to the 20th the field holds the 2nd, which mustn't be kept or refused.
@@ -19,17 +20,23 @@ pub view DateField(named: Str, wants: Str, in_use: Date?, on.enter: Date, ...inp
     @text = copy @kept
   }
 
-  fn finish(field: HTMLInputElement) {
+  action finish(field: HTMLInputElement) {
+    queue if running
+
     @is_typing = false
 
     // The text is blank for a date that's incomplete or doesn't exist, as it is for none.
     if @text == @kept and not field.validity.bad_input { return }
     if Date.parse(@text) is some(day) and day.year >= 1000 {
-      on.enter(day)
+      await press.until_over()
+      await on.enter(day)
     } else {
       reason = if @text.is_empty() { wants } else { "Enter a year of four digits." }
-      toasts.show("{named}: {reason}", kind: :error, duration: 8s)
+
+      // This can't wait, or Stet would refuse the entry too, in words of its own.
       field.value = @kept
+      await press.until_over()
+      toasts.show("{named}: {reason}", kind: :error, duration: 8s)
     }
 
     @entries += 1

@@ -2,6 +2,7 @@
 import json { Json }
 import widgets/toasts
 import ../rules/estimate { DayRate, Usd }
+import ./press
 
 pub view WholeField<T: Json + Shown + Copy + Owned>(label: Str, number: T, on.enter: T) {
   live in_use = "{number}".to_int()
@@ -13,7 +14,7 @@ pub view WholeField<T: Json + Shown + Copy + Owned>(label: Str, number: T, on.en
     value={edit @typed}
     typed={edit @typed}
     in_use={@in_use}
-    on.finish={on.enter(in_range<T, Int>(label, @typed) else return)}
+    on.finish={on.enter(in_range<T, Int>(label, value) else return)}
   />
 }
 
@@ -27,23 +28,30 @@ pub view DollarField(label: Str, number: DayRate, on.enter: DayRate) {
     value={edit @typed}
     typed={edit @typed}
     in_use={@in_use}
-    on.finish={on.enter(in_range<DayRate, Usd>(label, @typed) else return)}
+    on.finish={on.enter(in_range<DayRate, Usd>(label, value) else return)}
   />
 }
 
 // Shows the number that's in use, except while another is being typed. Only a field that's tied to
 // a var hears of text that doesn't read, as none. Its caller ties it, since a generic view can't.
-view Field<N: Number>(edit typed: N?, in_use: N?, on.finish, ...input) {
+view Field<N: Number>(edit typed: N?, in_use: N?, on.finish: N?, ...input) {
   var is_typing = false
+  live is_entering = @is_typing or finish.running
 
   task follow_job {
-    restart on in_use, @is_typing
+    restart on in_use, @is_entering
 
-    if not @is_typing { @typed = in_use }
+    if not @is_entering { @typed = in_use }
   }
 
-  fn finish() {
-    on.finish()
+  action finish() {
+    queue if running
+
+    // Text that doesn't read can't stay while this waits, or Stet would refuse it in its own words.
+    entry = @typed
+    if entry is none { @typed = in_use }
+    await press.until_over()
+    await on.finish(entry)
     @is_typing = false
   }
 
