@@ -129,6 +129,17 @@ test "a mistyped due date is refused by name, and only Clear removes one" {
   expect named_in_notices(tab) == []
 }
 
+test "a month or a day that's left at 0 is refused, though the browser would make it 1" {
+  set_time_limit(120s)
+  tab = open_late_order()
+  for keys in ["0", "040"] {
+    type_date(tab, "Sewing starts", keys)
+    tab.click("Style name")
+    expect timing(tab) == eleven_late and tab.value("Sewing starts") == "2027-04-10"
+    expect named_in_notices(tab) == ["Sewing starts"]
+  }
+}
+
 // Each date that's saved as it's entered, with its field's label and what a notice calls it.
 table Dated | field: Str               | named: Str {
   start     | "Sewing starts"          | "Sewing starts"
