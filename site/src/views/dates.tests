@@ -175,19 +175,25 @@ test "whatever keys are pressed, a date changes only at the end, and to the whol
   enter_holiday(tab, "Eid", "2027-01-31", "2027-08-31")
   expect tab.count(css("[type=date]:not(form *)")) == Dated.all.size
 
+  // A date is broken off at each of its keys, and the other entries are drawn.
+  var entries = List.filled_by(7, at => ("{"05092028".first_bytes(at + 1)}", Ending.click))
   var rng = random.new(u64(Int(dated))), outcomes = Set<Bool>()
   for round in 0..10 {
-    (before, shown) = (saved_job(tab), tab.value(dated.field))
-    keys = [
+    parts = [
       ["02", "04", "11", "^>", "<>", ">"][rng.below(6)],
       ["05", "29", "31", "^>", "0>", ">"][rng.below(6)],
       ["", "", "2028", "^", "27", "20277"][rng.below(6)],
     ]
-    type_date(tab, dated.field, keys.join(""))
+    entries.push((parts.join(""), if round % 2 == 0 { :enter } else { :click }))
+  }
+
+  for (keys, ending) in entries {
+    (before, shown) = (saved_job(tab), tab.value(dated.field))
+    type_date(tab, dated.field, keys)
     expect saved_job(tab) == before and named_in_notices(tab) == []
 
     typed = tab.value(dated.field)
-    finish(tab, if round % 2 == 0 { :enter } else { :click })
+    finish(tab, ending)
     outcome = (saved_job(tab), tab.value(dated.field), named_in_notices(tab))
     wanted = entered(before, dated, typed)
     if wanted is some(job) {
