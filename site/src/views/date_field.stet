@@ -4,13 +4,17 @@ import time { Date }
 import widgets/toasts
 import ./press
 
+// Typing is `incomplete` if its last key left no date. That has to be noted then, since a browser
+// turns a month or a day of 0 into 1 as the focus leaves.
+type Typing = idle | under_way | incomplete
+
 // A date that's picked is entered at once. One that's typed waits for Enter or for the focus to
 // leave, since on the way to the 20th the field holds the 2nd, which mustn't be kept or refused.
 // A refusal begins with `named`, and says what the field `wants` unless only the year is wrong.
 pub view DateField(named: Str, wants: Str, in_use: Date?, on.enter: Date, ...input) {
   live kept = if in_use is some(day) { "{day}" } else { "" }
   var text = copy @kept
-  var is_typing = false
+  var typing = Typing.idle
   var entries = 0
 
   // After an entry that its parent refuses, nothing else has changed that would put the field back.
@@ -23,15 +27,15 @@ pub view DateField(named: Str, wants: Str, in_use: Date?, on.enter: Date, ...inp
   action finish(field: HTMLInputElement) {
     queue if running
 
-    @is_typing = false
+    is_incomplete = @typing == :incomplete or field.validity.bad_input
+    @typing = :idle
+    if @text == @kept and not is_incomplete { return }
 
-    // The text is blank for a date that's incomplete or doesn't exist, as it is for none.
-    if @text == @kept and not field.validity.bad_input { return }
-    if Date.parse(@text) is some(day) and day.year >= 1000 {
+    if not is_incomplete and Date.parse(@text) is some(day) and day.year >= 1000 {
       await press.until_over()
       await on.enter(day)
     } else {
-      reason = if @text.is_empty() { wants } else { "Enter a year of four digits." }
+      reason = if is_incomplete or @text.is_empty() { wants } else { "Enter a year of four digits." }
 
       // This can't wait, or Stet would refuse the entry too, in words of its own.
       field.value = @kept
@@ -42,9 +46,11 @@ pub view DateField(named: Str, wants: Str, in_use: Date?, on.enter: Date, ...inp
     @entries += 1
   }
 
-  // Tab stops at the calendar's button, without a blur, though the person has left the date.
-  fn finish_if_left(field: HTMLInputElement) {
-    if not field.matches(":focus") { finish(field) }
+  fn after_key(key: Str, field: HTMLInputElement) {
+    if @typing == :under_way and field.validity.bad_input { @typing = :incomplete }
+
+    // Tab stops at the calendar's button, without a blur, though the person has left the date.
+    if key == "Tab" and not field.matches(":focus") { finish(field) }
   }
 
   <input
@@ -54,12 +60,12 @@ pub view DateField(named: Str, wants: Str, in_use: Date?, on.enter: Date, ...inp
       if event.key == "Enter" {
         finish(field_of(event.handle))
       } else {
-        @is_typing = not opens_calendar(event)
+        @typing = if opens_calendar(event) { :idle } else { :under_way }
       }
     }
-    on.click={@is_typing = false}
-    on.change={if not @is_typing { finish(field_of(event.handle)) }}
-    on.keyup={if event.key == "Tab" { finish_if_left(field_of(event.handle)) }}
+    on.click={@typing = :idle}
+    on.change={if @typing == :idle { finish(field_of(event.handle)) }}
+    on.keyup={after_key(event.key, field_of(event.handle))}
     on.blur={finish(field_of(event.handle))}
     ...
   />
