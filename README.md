@@ -25,9 +25,10 @@ no server, and saves your work there. It's written in Stet, whose pages are expe
   type is kept, today included, and its Clear button goes back to that. Order also takes holidays,
   learning days and a due date, which the quote shares.
 - **Sewing line** has a bar for each station, with the slowest in red, and offers the smallest
-  addition that would speed it up, of operators and the kinds of machine that the factory has. Point
-  at a bar to see its work on the sketch. Below it, drag operations between stations. A move that
-  would break a rule is refused, with the reason.
+  addition that would speed it up, of operators and the kinds of machine that the factory has. Now
+  and then it offers none, though one would help (REVIEWS.md). Point at a bar to see its work on the
+  sketch. Below it, drag operations between stations. A move that would break a rule is refused, with
+  the reason.
 - **Operation times** takes the factory's own times. Those that come with the page are plausible
   examples and weren't measured, so replace them before you quote a real price. A time of yours for
   a machine that the line passes over stays in its row, marked as not used. It also has the ticks for
@@ -50,8 +51,8 @@ no server, and saves your work there. It's written in Stet, whose pages are expe
   arrangement that no longer fits the factory is kept until you discard it or make another. One
   that's in use can always be discarded, even if the shift has no time for a shirt.
 - Whenever Undo or Redo is offered, it can be seen and pressed, at any width. The offers stay at the
-  foot of the window, with any refusals above them, in a list that scrolls if it has to. A notice such
-  as "Your changes couldn't be saved" moves to the top meanwhile.
+  foot of the window, with any refusals above them, in a list that scrolls if it has to. While that
+  list shows, a notice such as "Your changes couldn't be saved" moves to the top.
 
 ## Will it be on time?
 
@@ -121,6 +122,8 @@ The brief leaves these open.
 - A normal shift has at most eight hours of work, and Fridays are off. Overtime is never counted on.
   The page knows only the holidays and learning days that you enter. Rework isn't modeled, other than
   by the efficiency.
+- A date is judged as its field shows it. A browser may correct one as it's typed, as when Chromium
+  makes month 13 into 12.
 - Shirts move one at a time, and the order's days include the wait for the first to come through.
 - The cost is the line's time, for all of its operators, even any who have no station. It leaves out
   cloth, trims, cutting, final pressing and packing.
@@ -139,6 +142,14 @@ The owner has settled these.
 - Times are whole seconds.
 - A job isn't saved to a file. It's kept only in the browser, which can lose the last minute's changes
   if it's killed.
+- Only its row on Operation times says why ticked work is still on the line. The sheet doesn't.
+- Only Sewing line says that an arrangement is set aside. Elsewhere the figures are just the automatic
+  line's.
+- The sheet lists only this style's work before the line, and not the quote's, though the comparison
+  leaves both out.
+- The comparison with the quote is of two whole lines, whose machines may differ. So an added detail
+  can be said to take less work.
+- A move by hand has no Undo. If no other move takes it back, discard the arrangement.
 
 ## The rules, and how they're kept
 
@@ -255,6 +266,9 @@ operator that you entered.
   balanced line, and that the page says no work is left just if all of the style's is ticked.
 - That with nothing ticked the figures are as they were, and that a job that was saved before there
   were ticks, or holidays, learning days and a due date, still opens.
+- That a date is kept or refused as it should be, that Undo and Redo are in sight, and that a click
+  just after an entry isn't lost. These are tested in Chromium, and in no other browser. For Print,
+  it's tested that the click lands and the sheet is up to date, but not what the printer is sent.
 - The advice, the sheet's table of workstations, the CSV file, and all that the page draws and says.
 
 **Checked as the page runs:** a number that's typed or loaded has to be in its range, and a holiday
