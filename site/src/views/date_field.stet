@@ -35,7 +35,11 @@ pub view DateField(named: Str, wants: Str, in_use: Date?, on.enter: Date, ...inp
       await press.until_over()
       await on.enter(day)
     } else {
-      reason = if is_incomplete or @text.is_empty() { wants } else { "Enter a year of four digits." }
+      reason = if is_incomplete or @text.is_empty() {
+        wants
+      } else {
+        "Enter a year of four digits."
+      }
 
       // This can't wait, or Stet would refuse the entry too, in words of its own.
       field.value = @kept

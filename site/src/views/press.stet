@@ -1,5 +1,5 @@
-// A field's entry ends as the mouse goes down elsewhere, but the click only comes when it's released
-// on the same control. Taking the entry can move that control, so a field waits here first.
+// A field's entry ends as the mouse goes down elsewhere, but there's only a click if it comes up on
+// the same control. Taking the entry can move that control, so a field waits here first.
 import browser
 
 // The click is heard on its way down, so the entry is taken before the control's own handler runs.
