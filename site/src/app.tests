@@ -1,4 +1,5 @@
 import test_tabs { css, open_blank_tab, open_tab, wait }
+import ./views/steps { saved_text, store_text }
 
 with test_tabs
 
@@ -106,12 +107,12 @@ test "a page that was left open shows just what a fresh one does, with a start d
 test "a saved arrangement that has been tampered with is never used" {
   tab = open_tab("/")
   tab.click("Split station 13")
-  saved = tab.stored(:local, "shirt-line") else panic("the split was saved")
-  tab.store(:local, "shirt-line", saved.replace(`"trim","inspect"`, `"inspect","trim"`))
+  saved = saved_text(tab) else panic("the split was saved")
+  store_text(tab, saved.replace(`"trim","inspect"`, `"inspect","trim"`))
   tab.reload()
   expect tab.texts(css(".amount"))[1] == "600" and not tab.is_visible("Line arranged by hand")
 
-  tab.store(:local, "shirt-line", "nonsense")
+  store_text(tab, "nonsense")
   tab.reload()
   expect tab.is_visible("A second pocket adds 9.0¢ a shirt.")
 }

@@ -1,17 +1,7 @@
-import json
 import test_tabs { BrowserTab, css, open_tab }
+import ./views/steps { enter, enter_time, saved_job, saved_text, store_text }
 
 with test_tabs
-
-fn saved_job(tab: BrowserTab) -> Job {
-  json.decode<Job>(tab.stored(:local, "shirt-line") else panic("the job was saved"))
-}
-
-fn enter_time(tab: BrowserTab, field: Str, seconds: Str) {
-  tab.click("Operation times")
-  tab.type(field, seconds)
-  tab.press("enter")
-}
 
 test "undoing a fresh start doesn't erase for good what another tab has entered since" {
   (first, second) = (open_tab("/"), open_tab("/"))
@@ -33,7 +23,7 @@ type Made = time | arrangement | name
 
 fn make_more(tab: BrowserTab, made: Made) {
   match made {
-    :time => enter_time(tab, "Seconds to trim threads", "33")
+    :time => enter_time(tab, "trim threads", "33")
     :arrangement => {
       tab.click("Sewing line")
       tab.click("Split station 2")
@@ -69,7 +59,7 @@ test "Undo brings work back, and whatever was made since is kept or can be had a
   tab = open_tab("/")
   other = if each(false, true) { open_tab("/") } else { tab }
   tab.click("Split station 13")
-  enter_time(tab, "Seconds to inspect", "44")
+  enter_time(tab, "inspect", "44")
   earlier = saved_job(tab)
   discard_all(tab, discarded)
   make_more(other, made_since)
@@ -98,8 +88,7 @@ fn take_step(tab: BrowserTab, step: Step) {
     }
     :fewer_presses | :more_presses => {
       tab.click("Factory")
-      tab.type("Fusing press", if step == :more_presses { "2" } else { "1" })
-      tab.press("enter")
+      enter(tab, "Fusing press", if step == :more_presses { "2" } else { "1" })
     }
     :one_pocket | :two_pockets => {
       tab.click("Shirt")
@@ -133,7 +122,7 @@ const unread_notice = "The saved job couldn’t be read, so this is the example.
 test "a saved job that can't be read doesn't become the example without a word" {
   tab = open_tab("/")
   expect not tab.has_text(css("body"), unread_notice)
-  tab.store(:local, "shirt-line", "[1,2")
+  store_text(tab, "[1,2")
   tab.reload()
   expect tab.has_text(css("body"), unread_notice) and tab.texts(css(".amount"))[1] == "600"
 
@@ -166,7 +155,7 @@ test "the page says so for just as long as the example stands in for a saved job
   expect not tab.has_text(css("body"), unread_notice)
 
   // A tab that's open keeps the job that it had, and so mustn't call that the example.
-  tab.store(:local, "shirt-line", damaged(tab.stored(:local, "shirt-line") else "", damage))
+  store_text(tab, damaged(saved_text(tab) else "", damage))
   expect not tab.has_text(css("body"), unread_notice) and tab.is_checked("Band collar")
   for it in [tab, other] {
     it.reload()
@@ -174,7 +163,7 @@ test "the page says so for just as long as the example stands in for a saved job
   }
 
   // Neither of these changes the job.
-  enter_time(tab, "Seconds to inspect", "4.5")
+  enter_time(tab, "inspect", "4.5")
   tab.click("See the style sheet")
   expect tab.has_text(css("body"), unread_notice)
 
@@ -184,7 +173,7 @@ test "the page says so for just as long as the example stands in for a saved job
 
 test "a change ends the notice about the example, even if it can't be saved" {
   tab = open_tab("/")
-  tab.store(:local, "shirt-line", "[1,2")
+  store_text(tab, "[1,2")
   tab.reload()
   tab.set_storage_full(true)
   expect tab.has_text(css("body"), unread_notice)

@@ -1,9 +1,8 @@
-import json
 import test_tabs { BrowserTab, css, open_tab }
 import ../rules/balance { balance }
 import ../rules/samples { drawn_style, job_for }
 import ../rules/style { PocketShape, Pockets, Style }
-import ./steps { the_four, toggle }
+import ./steps { effect_of, enter, enter_time, fusing, open_job, toggle }
 
 with test_tabs
 
@@ -108,8 +107,7 @@ test "a line arranged by hand follows the entered breaks, shift, order and times
     ("Shirts ordered", "2430", "243", "11"),
   ]
   for (field, text, shirts, days) in entries {
-    tab.type(field, text)
-    tab.press("enter")
+    enter(tab, field, text)
     expect tab.texts(css(".amount"))[1..3] == [shirts, days]
   }
 
@@ -118,9 +116,7 @@ test "a line arranged by hand follows the entered breaks, shift, order and times
     == ["Arranged by hand, it makes 243 a day. The automatic line makes 278."]
 
   // The last station now takes 84 ÷ 2 seconds.
-  tab.click("Operation times")
-  tab.type("Seconds to inspect", "44")
-  tab.press("enter")
+  enter_time(tab, "inspect", "44")
   expect tab.texts(css(".amount"))[1] == "246" and tab.is_visible("Line arranged by hand")
   tab.click("Sewing line")
   expect tab.texts(css("[aria-label='Station 18'] .operation > small")) == ["40 s", "44 s"]
@@ -132,7 +128,7 @@ test "the quote goes by its style's own arrangement, and a tile doesn't" {
   tab.click("Make this the quote")
   tab.click("One pocket")
   expect tab.texts(css(".was"))[1] == "from 525" and tab.is_visible("Quote’s line arranged by hand")
-  expect tab.texts(css(".tile:has([aria-label='Two pockets']) .effect")) == ["−46 a day"]
+  expect effect_of(tab, "Two pockets") == "−46 a day"
 }
 
 test "Undo gives an arrangement back to its own style, whichever is chosen by then" {
@@ -161,8 +157,7 @@ test "a change to the automatic line doesn't wipe out an arrangement that was se
 test "a factory that only another order would fit isn't told that it can't make the shirt" {
   tab = open_board()
   for button in ["One pocket", "Factory"] { tab.click(button) }
-  tab.type("Operators", "13")
-  tab.press("enter")
+  enter(tab, "Operators", "13")
   refusal = tab.texts(css(".answer h2, .answer p"))
 
   // Two moves close a station, and then 13 operators do make the shirt.
@@ -175,7 +170,7 @@ test "a factory that only another order would fit isn't told that it can't make 
   // With no automatic line to compare, a tile gives what pressing it would show.
   tab.click("Shirt")
   tab.click("Two pockets")
-  expect tab.texts(css(".tile:has([aria-label='One pocket']) .effect")) == ["90 a day"]
+  expect effect_of(tab, "One pocket") == "90 a day"
 
   expect refusal == [
     "The automatic line is too big for this factory.",
@@ -203,8 +198,7 @@ test "an arrangement that's in use can be discarded, whatever the style and shif
   }
 
   inquiry.arrangements[style.as_sewn()] = balance(style, inquiry.factory).stations
-  tab = open_tab("/")
-  tab.store(:local, "shirt-line", json.encode(inquiry))
+  tab = open_job(inquiry)
   expect tab.is_visible("Line arranged by hand")
   tab.click("Balance automatically")
   expect not tab.is_visible("Line arranged by hand") and not tab.is_visible("Balance automatically")
@@ -215,10 +209,7 @@ test "an arrangement that leaves no time for a shirt can be discarded" {
   for button in ["Split station 13", "Order", "Remove break 2"] { tab.click(button) }
   tab.type("Shift, with breaks", "4 h")
   entries: List<(Text, Text)> = [("Minutes of break 1", "239"), ("Efficiency (%)", "65")]
-  for (field, text) in entries {
-    tab.type(field, text)
-    tab.press("enter")
-  }
+  for (field, text) in entries { enter(tab, field, text) }
 
   // A minute at 65% is 39 seconds. This line takes 42.5 a shirt, and the automatic one 37.2.
   expect tab.is_visible("The shift has no time for a shirt.")
@@ -245,7 +236,7 @@ test "an arrangement is set aside while a tick takes away some of its work" {
 
 test "a line can be arranged without the work before it, but unticking never leaves that undone" {
   tab = open_tab("/")
-  toggle_and_return(tab, the_four)
+  toggle_and_return(tab, fusing)
   tab.click("Split station 1")
   expect tab.is_visible("Line arranged by hand") and tab.texts(css(".amount"))[0] == "21.12"
 

@@ -1,4 +1,3 @@
-import json
 import random
 import test_tabs { BrowserTab, css, open_tab }
 import ../rules/factory { Count }
@@ -6,28 +5,24 @@ import ../rules/inquiry { Job }
 import ../rules/line { operators_in }
 import ../rules/obstacle { obstacle_to }
 import ../rules/samples { drawn_style, job_for, march, packed_stations }
-import ./steps { enter }
+import ./steps { effect_of, enter, open_job }
 
 with test_tabs
-
-fn effect_on(tab: BrowserTab, title: Str) -> Text {
-  tab.texts(css(".tile:has([aria-label='{title}']) .effect"))[0]
-}
 
 test "a split doesn't make French cuffs look like a gain, or flaps look free" {
   tab = open_tab("/")
   tiles = ["French cuffs", "Flap pocket", "One pocket", "Button-down collar"]
   effects: List<Text> = ["−42 a day", "−75 a day", "+46 a day", "no change"]
-  expect tiles.map(it => effect_on(tab, it)) == effects
+  expect tiles.map(it => effect_of(tab, it)) == effects
 
   tab.click("Split station 13")
   expect tab.texts(css(".amount"))[1] == "525"
-  expect tiles.map(it => effect_on(tab, it)) == effects
+  expect tiles.map(it => effect_of(tab, it)) == effects
 
   expect tab.has_text(css(".inputs .hint"), "comparing the two styles’ automatic lines.")
 
   tab.click("One pocket")
-  expect tab.texts(css(".amount"))[1] == "646" and effect_on(tab, "Two pockets") == "−46 a day"
+  expect tab.texts(css(".amount"))[1] == "646" and effect_of(tab, "Two pockets") == "−46 a day"
 }
 
 // `plain` is the same job as `arranged`, before anyone arranged a line.
@@ -62,8 +57,7 @@ test "a tile's gain or loss is that of the automatic lines, whichever lines are 
     }
   }
 
-  tab = open_tab("/")
-  tab.store(:local, "shirt-line", json.encode(arranged))
+  tab = open_job(arranged)
   expect tab.texts(css(".effect")) == choices.map(choice => {
     other = choice.applied_to(style)
     if other == style { "chosen" } else { expected_effect(plain, arranged, other) }
@@ -87,7 +81,7 @@ test "the tiles that would make the order late are marked, going by any arrangem
   expect tab.has_text(css(".due"), " 10,993 shirts sewn")
 
   tab.click("One pocket")
-  expect effect_on(tab, "Two pockets") == "−46 a day" and late_tiles(tab).has("Two")
+  expect effect_of(tab, "Two pockets") == "−46 a day" and late_tiles(tab).has("Two")
 }
 
 test "a tile is marked late just if pressing it shows a late order" {
@@ -107,8 +101,7 @@ test "a tile is marked late just if pressing it shows a late order" {
   inquiry.factory.machines[:overlock] = if style.has(:overlocking) { 4 } else { 0 }
   days = inquiry.outcome(style).estimate()?.days else panic("the factory can make it")
   inquiry.order.due = march(days + (days + 1) / 6 - Int(seed))
-  tab = open_tab("/")
-  tab.store(:local, "shirt-line", json.encode(inquiry))
+  tab = open_job(inquiry)
   expect not late_tiles(tab).is_empty()
   for choice in choices {
     is_marked = tab.count(css(".tile:has([aria-label='{choice.title()}']) .late")) == 1

@@ -1,6 +1,8 @@
 // A click that also ends an entry. The step fails if its target moves between press and release.
 import test_tabs { BrowserTab, css, open_tab, wait }
-import ./steps { box_for, days_and_cost, enter, enter_holiday, open_order, the_four, type_date }
+import ./steps {
+  box_for, days_and_cost, enter, enter_holiday, fusing, open_order, saved_text, type_date,
+}
 
 with test_tabs
 
@@ -16,8 +18,8 @@ test "a tick that's clicked just after a time is typed is taken, and so is the t
   widen(tab, each(1280, 1366, 1440))
   tab.click("Operation times")
   tab.type("Seconds to fuse cuffs", "40")
-  for operation in the_four { tab.click(box_for(operation)) }
-  expect the_four.all(it => tab.is_checked(box_for(it)))
+  for operation in fusing { tab.click(box_for(operation)) }
+  expect fusing.all(it => tab.is_checked(box_for(it)))
   expect tab.texts(css(".amount")) == ["21.12", "637", "19", "$1.190"]
   expect tab.value("Seconds to fuse cuffs") == "40"
 }
@@ -106,7 +108,7 @@ test "nothing moves during a click that ends an entry, and it does what it would
 
   hasty.pointer_up()
 
-  expect hasty.stored(:local, "shirt-line") == careful.stored(:local, "shirt-line")
+  expect saved_text(hasty) == saved_text(careful)
   expect hasty.screen() == careful.screen() and hasty.downloads() == careful.downloads()
 }
 

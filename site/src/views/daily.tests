@@ -1,10 +1,9 @@
-import json
 import test_tabs { BrowserTab, css }
 import ../rules/operation { Operation }
 import ../rules/samples { ample_factory, job_for, march }
 import ../rules/style { Style }
 import ../rules/workdays { add_holiday }
-import ./steps { enter, enter_holiday, enter_learning, open_order }
+import ./steps { enter, enter_holiday, enter_learning, open_order, store_job }
 
 with test_tabs
 
@@ -98,7 +97,7 @@ test "the longest plan fits a phone with the Order tab, and is printed whole" {
   }
 
   tab = open_order()
-  tab.store(:local, "shirt-line", json.encode(inquiry))
+  store_job(tab, inquiry)
 
   tab.resize(360, 740)
   expect ["html", ".plan", ".sheet"].all(it => not tab.overflows_horizontally(css(it)))
@@ -121,7 +120,7 @@ test "the largest order is counted in full on the fastest line and on the slowes
   var fastest = copy inquiry
   fastest.factory = ample_factory()
   for operation in Operation.all { fastest.factory.set_seconds(operation, operation.machine, 1) }
-  tab.store(:local, "shirt-line", json.encode(fastest))
+  store_job(tab, fastest)
 
   // 1,000,000 ÷ 106,020 + 1 ÷ 465 + 9 is 18.43433 days, at $200,000 a day.
   expect tab.texts(css(".facts dd"))[3..]
@@ -131,7 +130,7 @@ test "the largest order is counted in full on the fastest line and on the slowes
   // A day of one minute makes one shirt. Filling takes 26 of them, and learning loses 9.
   inquiry.shift.minutes = 240
   inquiry.shift.breaks[0].minutes = 224
-  tab.store(:local, "shirt-line", json.encode(inquiry))
+  store_job(tab, inquiry)
   expect tab.is_visible("The order is 1,000,033 working days late.")
   expect tab.has_text(
     css(".sheet .due"),

@@ -1,15 +1,17 @@
 // The dates on Order. Today is Saturday, January 9, 2027.
 import clock { FakeClock }
-import json
 import random
 import test_tabs { BrowserTab, css, wait }
 import time { Date }
 import ../rules/inquiry { Job }
-import ./steps { days_and_cost, enter, enter_holiday, open_order, pick, type_date }
+import ./steps {
+  Ending, days_and_cost, end_entry, enter, enter_holiday, open_order, pick, saved_job, type_date,
+}
 
 with test_tabs, Clock = FakeClock { ms: 1_799_485_200_000 }
 
 const starts_today = "Sewing starts today, whichever day that is."
+const sheet_button = "See the style sheet"
 
 fn reopened(tab: BrowserTab, later: Duration = 0s) -> BrowserTab {
   tab.close()
@@ -76,12 +78,6 @@ const eleven_late: List<Text> = [
   "The order is 11 working days late.",
 ]
 
-type Ending = enter | tab | click
-
-fn finish(tab: BrowserTab, ending: Ending) {
-  if ending == :click { tab.click("See the style sheet") } else { tab.press(ending.name) }
-}
-
 // What each notice names, whether it's the page's own or Stet's. They're then dismissed.
 fn named_in_notices(tab: BrowserTab) -> List<Text> {
   names: List<Text> = tab.texts(css(".toast, #notices p")).map(it => "{it.cut(':').0}")
@@ -96,7 +92,7 @@ test "a mistyped start is refused by name, and the order is as late as it was" {
   expect timing(tab) == eleven_late and tab.has_text(css(".answer"), "with 5,963 shirts sewn")
   for keys in ["0431", "041027", "041020277", "<><><"] {
     type_date(tab, "Sewing starts", keys)
-    finish(tab, ending)
+    end_entry(tab, ending, clicked: sheet_button)
     expect timing(tab) == eleven_late and tab.value("Sewing starts") == "2027-04-10"
     expect named_in_notices(tab) == ["Sewing starts"]
   }
@@ -104,7 +100,7 @@ test "a mistyped start is refused by name, and the order is as late as it was" {
   tab = reopened(tab)
   expect timing(tab) == eleven_late and tab.value("Sewing starts") == "2027-04-10"
   type_date(tab, "Sewing starts", "0412")
-  finish(tab, ending)
+  end_entry(tab, ending, clicked: sheet_button)
   expect timing(tab)[1] == "The order is 13 working days late." and named_in_notices(tab) == []
 }
 
@@ -148,10 +144,6 @@ table Dated | field: Str               | named: Str {
   last_day  | "Last day of holiday 1"  | "Holiday 1"
 }
 
-fn saved_job(tab: BrowserTab) -> Job {
-  json.decode<Job>(tab.stored(:local, "shirt-line") else panic("the job was saved"))
-}
-
 // The job with this as one of its dates, or none if it can't be.
 fn entered(take job: Job, dated: Dated, text: Str) -> Job? {
   if text.size != "yyyy-mm-dd".size or text.starts_with("0") { return none }
@@ -193,7 +185,7 @@ test "whatever keys are pressed, a date changes only at the end, and to the whol
     expect saved_job(tab) == before and named_in_notices(tab) == []
 
     typed = tab.value(dated.field)
-    finish(tab, ending)
+    end_entry(tab, ending, clicked: sheet_button)
     outcome = (saved_job(tab), tab.value(dated.field), named_in_notices(tab))
     wanted = entered(before, dated, typed)
     if wanted is some(job) {

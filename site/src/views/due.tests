@@ -1,5 +1,7 @@
 import test_tabs { BrowserTab, css, open_tab }
-import ./steps { days_and_cost, enter, enter_holiday, enter_learning, open_order }
+import ./steps {
+  days_and_cost, enter, enter_holiday, enter_learning, open_on, open_order, saved_text, store_text,
+}
 
 with test_tabs
 
@@ -114,14 +116,13 @@ test "a late order is offered the fewest operators that put it on time" {
 }
 
 test "the offer keeps a line that's arranged by hand, and adds no machine" {
-  tab = open_tab("/")
-  tab.click("Order")
+  tab = open_on("Order")
   enter(tab, "Sewing due", "2027-03-24")
   for button in ["Split station 13", "Shirt", "One pocket", "Two pockets"] { tab.click(button) }
-  before = tab.stored(:local, "shirt-line") else panic("the job was saved")
+  before = saved_text(tab) else panic("the job was saved")
 
   tab.click("Add 1 operator to meet the date")
-  expect tab.stored(:local, "shirt-line") == before.replace(`"operators":42`, `"operators":43`)
+  expect saved_text(tab) == before.replace(`"operators":42`, `"operators":43`)
   expect tab.is_visible("Line arranged by hand") and tab.texts(css(".amount"))[1] == "620"
   expect tab.is_visible("The order is on time, with 1 working day to spare.")
 }
@@ -139,7 +140,7 @@ const earlier_job =
 
 test "a job that was saved before the three entries opens with none of them" {
   tab = open_tab("/")
-  tab.store(:local, "shirt-line", earlier_job)
+  store_text(tab, earlier_job)
   tab.reload()
   tab.click("Style sheet")
   expect days_and_cost(tab) == ["21", "Mar 9, 2027 to Apr 1, 2027", "$1.264", "$15,166"]

@@ -1,4 +1,5 @@
 import test_tabs { BrowserTab, css, open_blank_tab, open_tab }
+import ./steps { Ending, end_entry, enter, open_on, saved_text }
 
 with test_tabs
 
@@ -64,15 +65,14 @@ test "a number just outside its range is refused with that range, and changes no
     tab.click(range.screen)
     shown = tab.value(range.field)
     for number in range.beyond {
-      tab.type(range.field, number)
-      tab.press("enter")
+      enter(tab, range.field, number)
       expect tab.is_visible(range.refusal) and tab.value(range.field) == shown
       tab.click("Dismiss")
       expect not tab.is_visible(range.refusal)
     }
   }
 
-  expect tab.texts(css(".amount")) == figures and tab.stored(:local, "shirt-line") is none
+  expect tab.texts(css(".amount")) == figures and saved_text(tab) is none
 }
 
 test "a number at either end of its range is taken" {
@@ -84,18 +84,15 @@ test "a number at either end of its range is taken" {
 
     // A field goes back to the job's own number unless it takes what was typed.
     for number in range.ends + [shown] {
-      tab.type(range.field, number)
-      tab.press("enter")
+      enter(tab, range.field, number)
       expect tab.value(range.field) == number and not tab.is_visible(range.refusal)
     }
   }
 }
 
 test "a fraction is refused with what the field wants, and doesn't stay in the field" {
-  tab = open_tab("/")
-  tab.click("Order")
-  tab.type("Efficiency (%)", "62.5")
-  tab.press("enter")
+  tab = open_on("Order")
+  enter(tab, "Efficiency (%)", "62.5")
   expect tab.value("Efficiency (%)") == "80" and tab.texts(css(".amount"))[1] == "600"
   expect tab.is_visible("Efficiency (%): Enter a whole number from 20 to 100.")
 
@@ -106,12 +103,10 @@ test "a fraction is refused with what the field wants, and doesn't stay in the f
   expect tab.is_visible("Seconds to hem pocket: Enter a whole number from 1 to 600.")
 }
 
-type Ending = enter | tab | click
-
 fn expect_refusal(tab: BrowserTab, field: Str, text: Str, ending: Ending, refusal: Str) {
   shown = tab.value(field)
   tab.type(field, text)
-  if ending == :click { tab.click(css("h1")) } else { tab.press(ending.name) }
+  end_entry(tab, ending)
   expect tab.value(field) == shown and tab.is_focused(field) == (ending == :enter)
   expect tab.is_visible(refusal) and not tab.has_text(css("body"), "valid")
   tab.click("Dismiss")
@@ -128,7 +123,7 @@ test "whatever a field can't take is refused with what it wants, however the ent
     }
   }
 
-  expect tab.stored(:local, "shirt-line") is none
+  expect saved_text(tab) is none
 }
 
 // This finds the fields on the page, so that it tries one that's added later too.
@@ -146,8 +141,7 @@ test "every number field names itself, its range and its kind of number" {
       tab.press("tab")
       if tab.count(focused) == 0 { continue }
       (field, shown) = (tab.name_of(focused), tab.value(focused))
-      tab.type(field, "1.2345")
-      tab.press("enter")
+      enter(tab, field, "1.2345")
       is_money = tab.attribute(field, "inputmode") == "decimal"
       kind = if is_money { "dollars and cents" } else { "a whole number" }
       expect tab.has_text(css(".toasts"), "{field}: Enter {kind} from ")
@@ -176,8 +170,7 @@ test "a number reads with its commas, and in the digits and decimal mark of the 
   tab.set_language(language)
   tab.visit("/")
   for screen in ["Order", "Style sheet"] { tab.click(screen) }
-  tab.type(field, text)
-  tab.press("enter")
+  enter(tab, field, text)
   expect tab.has_text(css(".sheet"), on_sheet) and tab.count(css(".toast")) == 0
 }
 
@@ -186,8 +179,7 @@ test "a field follows another tab, but not while something is being typed in it"
   field = each("Efficiency (%)", "An operator’s day, with overheads (US$)")
   for tab in [first, second] { tab.click("Order") }
   first.type(field, "65")
-  second.type(field, "70")
-  second.press("enter")
+  enter(second, field, "70")
   expect first.value(field) == "65"
   first.press("enter")
   expect second.value(field).to_float() == 65.0

@@ -1,29 +1,17 @@
-import json
 import random
-import test_tabs { BrowserTab, css, open_tab }
-import ../rules/inquiry { Job }
+import test_tabs { css }
 import ../rules/samples { drawn_style, job_for }
+import ./steps { effect_of, enter, open_job, open_on, saved_job }
 
 with test_tabs
 
-fn factory_tab() -> BrowserTab {
-  tab = open_tab("/")
-  tab.click("Factory")
-  tab
-}
-
-fn enter(tab: BrowserTab, field: Str, text: Str) {
-  tab.type(field, text)
-  tab.press("enter")
-}
-
 test "the form says how many of each thing the line uses" {
-  used = factory_tab().texts(css(".used"))
+  used = open_on("Factory").texts(css(".used"))
   expect used == [42, 24, 0, 2, 1, 0, 2, 2, 2, 4, 5].map(count => "{count} in use")
 }
 
 test "one more operator relieves the slowest station" {
-  tab = factory_tab()
+  tab = open_on("Factory")
   expect tab.texts(css(".advice")) == ["Add 1 operator for 620 a day"]
   tab.click(css(".advice"))
 
@@ -34,7 +22,7 @@ test "one more operator relieves the slowest station" {
 }
 
 test "a missing machine stops the promise, until it's added" {
-  tab = factory_tab()
+  tab = open_on("Factory")
   enter(tab, "Buttonhole", "0")
   expect tab.texts(css(".answer p")) == ["It needs 1 buttonhole machine, and the factory has none."]
   expect tab.count(css(".amount")) == 0 and tab.count(css(".station")) == 0
@@ -46,25 +34,25 @@ test "a missing machine stops the promise, until it's added" {
 }
 
 test "a style that the factory can't make says so on its tile" {
-  tab = factory_tab()
+  tab = open_on("Factory")
   enter(tab, "Overlock", "0")
   tab.click("Shirt")
-  expect tab.texts(css(".tile:has([aria-label='Overlocked seams']) .effect")) == ["can’t make"]
+  expect effect_of(tab, "Overlocked seams") == "can’t make"
   tab.click("Overlocked seams")
   tab.click("Make this the quote")
-  expect tab.texts(css(".tile:has([aria-label='Flat-felled seams']) .effect")) == ["600 a day"]
+  expect effect_of(tab, "Flat-felled seams") == "600 a day"
   tab.click("Flat-felled seams")
   expect tab.has_text(css(".answer"), "The factory can’t make the quoted style")
 }
 
 test "a pocket setter takes 26 seconds off each pocket" {
-  tab = factory_tab()
+  tab = open_on("Factory")
   tab.click("Pocket setter: one more")
   expect tab.texts(css(".amount"))[0] == "21.02"
 }
 
 test "operators whom the machines can't use are still paid" {
-  tab = factory_tab()
+  tab = open_on("Factory")
   enter(tab, "Buttonhole", "1")
   enter(tab, "Operators", "100")
 
@@ -74,7 +62,7 @@ test "operators whom the machines can't use are still paid" {
 }
 
 test "a count that makes no sense changes nothing" {
-  tab = factory_tab()
+  tab = open_on("Factory")
   for text in ["", "-1", "201", "4.5", "many"] {
     enter(tab, "Operators", text)
     expect tab.texts(css(".amount"))[1] == "600"
@@ -82,7 +70,7 @@ test "a count that makes no sense changes nothing" {
 }
 
 test "the advice allows for an arrangement that the addition would bring back" {
-  tab = factory_tab()
+  tab = open_on("Factory")
   for button in ["Split station 13", "Split station 1", "Fusing press: one fewer"] {
     tab.click(button)
   }
@@ -94,7 +82,7 @@ test "the advice allows for an arrangement that the addition would bring back" {
 }
 
 test "three missing machines are all listed, and one press adds them" {
-  tab = factory_tab()
+  tab = open_on("Factory")
   for field in ["Buttonhole", "Button sewer", "Fusing press"] { enter(tab, field, "0") }
   expect tab.texts(css(".answer p")) == [
     "It needs 1 buttonhole machine, and the factory has none.",
@@ -106,7 +94,7 @@ test "three missing machines are all listed, and one press adds them" {
 }
 
 test "a factory with none of two machines isn't sent to try another order of work" {
-  tab = factory_tab()
+  tab = open_on("Factory")
   for field in ["Buttonhole", "Button sewer"] { enter(tab, field, "0") }
   expect tab.texts(css(".answer h2, .answer p")) == [
     "The factory can’t make this shirt.",
@@ -123,15 +111,14 @@ test "whatever a factory lacks, one press gives a line, and adds just what was l
   counts = Machine.all.map(_ => fewest + rng.below(3))
   before.factory.operators = operators
   for at, machine in Machine.all { before.factory.machines[machine] = counts[at] }
-  tab = open_tab("/")
-  tab.store(:local, "shirt-line", json.encode(before))
+  tab = open_job(before)
   heading = tab.texts(css(".answer h2"))[0]
   (sentences, offer) = (tab.texts(css(".answer p")), tab.texts(css(".answer button"))[0])
 
   tab.click(offer)
   expect tab.count(css(".amount")) == 4
 
-  after = json.decode<Job>(tab.stored(:local, "shirt-line") else panic("the job was saved"))
+  after = saved_job(tab)
   var changed: List<(Text, Int, Int)> = [("operator", operators, after.factory.operators)]
   for at, machine in Machine.all {
     has = after.factory.owned(machine)

@@ -1,5 +1,5 @@
 import test_tabs { css }
-import ./steps { days_and_cost, enter, enter_holiday, open_order }
+import ./steps { days_and_cost, enter, enter_holiday, open_order, saved_text }
 
 with test_tabs
 
@@ -47,7 +47,7 @@ test "a holiday needs both of its days, in order" {
   expect tab.is_visible("New holiday: {backward}") and tab.value("New holiday") == "Eid"
   enter_holiday(tab, "Eid", "2027-03-08", "")
   expect tab.is_visible("New holiday: Enter its first day and its last day.")
-  expect tab.stored(:local, "shirt-line") is none
+  expect saved_text(tab) is none
 
   enter_holiday(tab, "Eid", "2027-03-08", "2027-03-14")
   enter(tab, "First day of holiday 1", "2027-03-15")

@@ -1,19 +1,13 @@
-import test_tabs { BrowserTab, css, open_tab }
-import ./steps { days_and_cost, enter, enter_learning, open_order }
+import test_tabs { BrowserTab, css }
+import ./steps { days_and_cost, effect_of, enter, enter_learning, open_on, open_order }
 
 with test_tabs
-
-fn order_tab() -> BrowserTab {
-  tab = open_tab("/")
-  tab.click("Order")
-  tab
-}
 
 fn shirts_a_day(tab: BrowserTab) -> Text { tab.texts(css(".amount"))[1] }
 
 // The slowest station takes 37.2 seconds throughout.
 test "each break comes out of the promised output" {
-  tab = order_tab()
+  tab = open_on("Order")
   tab.click("Add a break")
   expect shirts_a_day(tab) == "580"  // 450 minutes at 80%
   enter(tab, "Minutes of break 3", "45")
@@ -25,7 +19,7 @@ test "each break comes out of the promised output" {
 }
 
 test "removing a break leaves the others, even one that's just like it" {
-  tab = order_tab()
+  tab = open_on("Order")
   for button in ["Remove break 1", "Remove break 1", "Add a break", "Add a break", "Add a break"] {
     tab.click(button)
   }
@@ -38,7 +32,7 @@ test "removing a break leaves the others, even one that's just like it" {
 }
 
 test "a station's output and the advice allow for the entered breaks too" {
-  tab = order_tab()
+  tab = open_on("Order")
   enter(tab, "Minutes of break 1", "120")
 
   // 405 minutes at 80% is 19,440 seconds, and the next slowest station takes 36.
@@ -48,7 +42,7 @@ test "a station's output and the advice allow for the entered breaks too" {
 }
 
 test "a long shift promises no more than eight hours' work" {
-  tab = order_tab()
+  tab = open_on("Order")
   tab.type("Shift, with breaks", "11 h")
   expect shirts_a_day(tab) == "619"
   expect tab.texts(css(".day p")) == [
@@ -57,7 +51,7 @@ test "a long shift promises no more than eight hours' work" {
 }
 
 test "a shift that's all breaks promises nothing" {
-  tab = order_tab()
+  tab = open_on("Order")
   tab.type("Shift, with breaks", "4 h")
   enter(tab, "Minutes of break 1", "240")
   expect tab.is_visible("The shift has no time for a shirt.") and tab.count(css(".amount")) == 0
@@ -66,7 +60,7 @@ test "a shift that's all breaks promises nothing" {
 }
 
 test "efficiency, quantity and the day's cost all reach the figures" {
-  tab = order_tab()
+  tab = open_on("Order")
   enter(tab, "Efficiency (%)", "62")
   enter(tab, "Shirts ordered", "930")
   enter(tab, "An operator’s day, with overheads (US$)", "15.50")
@@ -76,7 +70,7 @@ test "efficiency, quantity and the day's cost all reach the figures" {
 }
 
 test "the last day leaves out Fridays" {
-  tab = order_tab()
+  tab = open_on("Order")
   enter(tab, "Sewing starts", "2027-01-09")
   expect tab.has_text(css(".timing"), "Sewing ends on Feb 1, 2027, after 21 working days.")
   tab.reload()
@@ -87,7 +81,7 @@ test "the last day leaves out Fridays" {
 }
 
 test "entries that make no sense change nothing" {
-  tab = order_tab()
+  tab = open_on("Order")
   before = tab.texts(css(".amount"))
   enter(tab, "Shirts ordered", "0")
   enter(tab, "Efficiency (%)", "140")
@@ -97,7 +91,7 @@ test "entries that make no sense change nothing" {
 }
 
 test "the largest order is counted in full, at the highest cost" {
-  tab = order_tab()
+  tab = open_on("Order")
   tab.type("Shift, with breaks", "12 h")
   enter(tab, "Shirts ordered", "1,000,000")
   enter(tab, "Sewing starts", "2027-03-01")
@@ -127,7 +121,7 @@ test "learning days reach the days, the costs and the quote, but not the shirts 
       + "others. That adds 1.200 days, counting only the hours used on the last."
   expect tab.has_text(css(".working"), "The order keeps the line for 21.261 working days.")
   tab.click("Shirt")
-  expect tab.texts(css(".tile:has([aria-label='One pocket']) .effect")) == ["+46 a day"]
+  expect effect_of(tab, "One pocket") == "+46 a day"
 }
 
 test "an order that ends on a learning day is charged for the hours used" {

@@ -1,5 +1,4 @@
 import csv
-import json
 import random
 import test_tabs { BrowserTab, css, open_tab, wait }
 import ../rules/inquiry { Job }
@@ -7,13 +6,12 @@ import ../rules/machine { Machine }
 import ../rules/operation { Operation, Seconds }
 import ../rules/samples { drawn_style, job_for }
 import ../rules/style { Style }
-import ./steps { open_order, the_four, toggle }
+import ./steps { enter, enter_time, fusing, open_job, open_on, open_order, store_job, toggle }
 
 with test_tabs
 
 fn open_sheet() -> BrowserTab {
-  tab = open_tab("/")
-  tab.click("Order")
+  tab = open_on("Order")
   tab.type("Sewing starts", "2027-01-09")
   tab.click("See the style sheet")
   tab
@@ -88,8 +86,7 @@ test "the download has every operation, and its times add up to the shirt's" {
 
 test "sewing that's due to start on a Friday starts on Saturday" {
   tab = open_sheet()
-  tab.type("Sewing starts", "2027-01-08")
-  tab.press("enter")
+  enter(tab, "Sewing starts", "2027-01-08")
   expect tab.texts(css(".facts dd"))[5] == "Jan 9, 2027 to Feb 1, 2027"
 }
 
@@ -132,8 +129,7 @@ test "a page that was left open doesn't have the sewing start in the past" {
 
 test "the sheet says how much of the last day the cost is for" {
   tab = open_sheet()
-  tab.type("Shirts ordered", "300")
-  tab.press("enter")
+  enter(tab, "Shirts ordered", "300")
 
   // 300 ÷ 600 + 28 ÷ 465 is 0.5602 of a day, and a whole day would cost 42 × $18 = $756.
   expect tab.texts(css(".facts dd"))[4] == "1" and tab.texts(css(".facts dd"))[7] == "$424"
@@ -155,12 +151,7 @@ test "the sheet is all that's printed, and it fits the width of a page" {
 }
 
 fn enter_times(tab: BrowserTab, times: [(Str, Str)]) {
-  tab.click("Operation times")
-  for (work, seconds) in times {
-    tab.type("Seconds to {work}", seconds)
-    tab.press("enter")
-  }
-
+  for (work, seconds) in times { enter_time(tab, work, seconds) }
   tab.click("Style sheet")
 }
 
@@ -206,8 +197,7 @@ test "the sheet owns up to every example time that it rests on, the quote's incl
     }
   }
 
-  tab = open_tab("/")
-  tab.store(:local, "shirt-line", json.encode(inquiry))
+  tab = open_job(inquiry)
   tab.click("Style sheet")
   said = tab.texts(css(".sheet .examples"))
 
@@ -246,8 +236,8 @@ Stationed is csv.Csv {
 
 test "the sheet and the download leave the fusing out of the line, and name it" {
   tab = open_order()
-  toggle(tab, the_four)
-  expect listed_before(tab) == the_four
+  toggle(tab, fusing)
+  expect listed_before(tab) == fusing
   expect tab.texts(css(".before p")) == ["The minutes per shirt and the cost leave this work out."]
   expect tab.texts(css(".facts dd"))[1..]
     == ["21.12", "42", "637", "19", "Mar 1, 2027 to Mar 22, 2027", "$1.190", "$14,286"]
@@ -259,12 +249,12 @@ test "the sheet and the download leave the fusing out of the line, and name it" 
   tab.click("Operations as CSV")
   rows = csv.decode<Stationed>(tab.downloads()[0].text(), ',')
   expect rows.size == 45
-  expect rows.filter(it => it.station == "before").map(it => it.name) == the_four
+  expect rows.filter(it => it.station == "before").map(it => it.name) == fusing
 }
 
 test "the sheet lists just this style's work before the line" {
   tab = open_tab("/")
-  five = the_four + ["Sew label to yoke"]
+  five = fusing + ["Sew label to yoke"]
   toggle(tab, five)
   expect tab.texts(css(".amount"))[..2] == ["20.82", "637"]
   expect tab.texts(css(".was"))[1] == "from 720"
@@ -282,7 +272,7 @@ test "the longest list of work before the line is above the workstations, on a p
   var inquiry = job_for(style)
   inquiry.factory.ticked = Set.of(Operation.all.filter(it => it != :inspect))
   tab = open_order()
-  tab.store(:local, "shirt-line", json.encode(inquiry))
+  store_job(tab, inquiry)
   for (width, is_printing) in [(360, false), (720, true)] {
     tab.resize(width, 1000)
     tab.set_printing(is_printing)

@@ -1,16 +1,58 @@
 // Steps for the page tests. A test's clock starts on Monday, March 1, 2027.
+import json
 import test_tabs { BrowserTab, css, open_tab, wait }
+import ../rules/inquiry { Job }
+
+// This is spelled out again here, since a page that changed it would lose every saved job.
+const storage_key = "shirt-line"
+
+// Returns none until something has been changed.
+pub fn saved_text(tab: BrowserTab) -> Text? { tab.stored(:local, storage_key) }
+
+pub fn saved_job(tab: BrowserTab) -> Job {
+  json.decode<Job>(saved_text(tab) else panic("the job was saved"))
+}
+
+// The page hears of these as it would of another tab's change.
+pub fn store_text(tab: BrowserTab, text: Str) { tab.store(:local, storage_key, text) }
+
+pub fn store_job(tab: BrowserTab, job: Job) { store_text(tab, json.encode(job)) }
+
+pub fn open_job(job: Job) -> BrowserTab {
+  tab = open_tab("/")
+  store_job(tab, job)
+  tab
+}
+
+pub fn open_on(screen: Str) -> BrowserTab {
+  tab = open_tab("/")
+  tab.click(screen)
+  tab
+}
 
 // The Order tab and the sheet are side by side.
 pub fn open_order() -> BrowserTab {
-  tab = open_tab("/")
-  for screen in ["Order", "Style sheet"] { tab.click(screen) }
+  tab = open_on("Order")
+  tab.click("Style sheet")
   tab
 }
 
 pub fn enter(tab: BrowserTab, field: Str, text: Str) {
   tab.type(field, text)
   tab.press("enter")
+}
+
+// The ways in which a person ends what they're typing in a field.
+pub type Ending = enter | tab | click
+
+pub fn end_entry(tab: BrowserTab, ending: Ending, clicked: Text = css("h1")) {
+  if ending == :click { tab.click(clicked) } else { tab.press(ending.name) }
+}
+
+// Leaves Operation times open.
+pub fn enter_time(tab: BrowserTab, work: Str, seconds: Str) {
+  tab.click("Operation times")
+  enter(tab, "Seconds to {work}", seconds)
 }
 
 // Clicks a date's month, and presses a key for each digit. "<" is Backspace, ">" is the right arrow
@@ -55,7 +97,8 @@ pub fn enter_learning(tab: BrowserTab, shares: [Str]) {
   }
 }
 
-pub const the_four: List<Text> = [
+// All of the example's work on the fusing press.
+pub const fusing: List<Text> = [
   "Fuse collar", "Fuse collar band", "Fuse cuffs", "Fuse front placket",
 ]
 
@@ -65,4 +108,11 @@ pub fn box_for(operation: Str) -> Text { "Done before the line: {operation}" }
 pub fn toggle(tab: BrowserTab, operations: [Text]) {
   tab.click("Operation times")
   for operation in operations { tab.click(box_for(operation)) }
+}
+
+// What a tile says that pressing it would do to the day's output.
+pub fn effect_of(tab: BrowserTab, tile: Str) -> Text {
+  [effect] = tab.texts(css(".tile:has([aria-label='{tile}']) .effect"))
+    else panic("just one tile has that name")
+  effect
 }

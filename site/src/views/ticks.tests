@@ -1,28 +1,24 @@
 // The ticks for work that's done before the line, and the figures that follow them.
-import json
 import test_tabs { BrowserTab, css, open_blank_tab, open_tab, wait }
 import ../rules/operation { operations_for }
 import ../rules/samples { job_for }
 import ../rules/style { Style }
-import ./steps { box_for, enter, open_order, the_four, toggle }
+import ./steps {
+  box_for, effect_of, enter, fusing, open_job, open_on, open_order, store_text, toggle,
+}
 
 with test_tabs
 
-const with_the_four: List<Text> = ["21.12", "637", "19", "$1.190"]
+const with_fusing_ticked: List<Text> = ["21.12", "637", "19", "$1.190"]
 
 fn figures(tab: BrowserTab) -> List<Text> { tab.texts(css(".amount")) }
-
-fn effect_of(tab: BrowserTab, tile: Str) -> Text {
-  tab.texts(css(".tile:has([aria-label='{tile}']) .effect"))[0]
-}
 
 fn stations(tab: BrowserTab) -> List<Text> { tab.texts(css("tbody td:nth-child(5)")) }
 
 fn tick_count(tab: BrowserTab) -> Int { tab.count(css(".tick input:checked")) }
 
 test "a tick takes its work off this line and the quote's, until it's unticked" {
-  tab = open_tab("/")
-  tab.click("Operation times")
+  tab = open_on("Operation times")
   unticked = tab.screen()
   expect figures(tab)[..2] == ["21.88", "600"] and tick_count(tab) == 0
 
@@ -37,8 +33,8 @@ test "a tick takes its work off this line and the quote's, until it's unticked" 
 
 test "with the fusing done before the line, the answer, the tiles and the line follow" {
   tab = open_tab("/")
-  toggle(tab, the_four)
-  expect figures(tab) == with_the_four
+  toggle(tab, fusing)
+  expect figures(tab) == with_fusing_ticked
   expect tab.texts(css(".was")) == ["from 19.55", "from 697", "from 18", "from $1.088"]
   expect tab.is_visible("A second pocket adds 10.2¢ a shirt.")
   expect effect_of(tab, "One pocket") == "+60 a day"
@@ -46,19 +42,18 @@ test "with the fusing done before the line, the answer, the tiles and the line f
 
   tab.click("Sewing line")
   on_line = tab.texts(css(".operation > span"))
-  expect on_line.size == 41 and not on_line.any(it => the_four.has(it))
+  expect on_line.size == 41 and not on_line.any(it => fusing.has(it))
   offer = tab.texts(css(".advice"))[0]
   tab.click(offer)
   expect offer.ends_with(" for {figures(tab)[1]} a day") and figures(tab)[1] != "637"
 }
 
 test "a factory with no fusing press can make the shirt once the fusing is ticked" {
-  tab = open_tab("/")
-  tab.click("Factory")
+  tab = open_on("Factory")
   enter(tab, "Fusing press", "0")
   expect tab.is_visible("The factory can’t make this shirt.") and tab.is_visible(css(".no-figures"))
-  toggle(tab, the_four)
-  expect figures(tab) == with_the_four
+  toggle(tab, fusing)
+  expect figures(tab) == with_fusing_ticked
 
   toggle(tab, ["Fuse cuffs"])
   expect tab.texts(css(".answer :is(h2, p)")) == [
@@ -74,10 +69,9 @@ test "a factory with no fusing press can make the shirt once the fusing is ticke
 }
 
 test "the table keeps its search and its focus while the line comes and goes" {
-  tab = open_tab("/")
-  tab.click("Factory")
+  tab = open_on("Factory")
   enter(tab, "Fusing press", "0")
-  toggle(tab, the_four)
+  toggle(tab, fusing)
   tab.type(css("input[type=search]"), "fuse")
   for figure_count in [0, 4] {
     tab.click(box_for("Fuse cuffs"))
@@ -95,8 +89,7 @@ test "the ticks can be reached with too few operators, or no time for a shirt" {
     inquiry.shift.breaks[0].minutes = 240
   }
 
-  tab = open_tab("/")
-  tab.store(:local, "shirt-line", json.encode(inquiry))
+  tab = open_job(inquiry)
   toggle(tab, ["Sew label to yoke"])
   expect figures(tab) == [] and stations(tab).size == 41 and stations(tab)[22] == "before"
 }
@@ -104,9 +97,7 @@ test "the ticks can be reached with too few operators, or no time for a shirt" {
 fn open_all_ticked() -> BrowserTab {
   var inquiry = job_for(Style {})
   inquiry.factory.ticked = Set.of(operations_for(Style {}))
-  tab = open_tab("/")
-  tab.store(:local, "shirt-line", json.encode(inquiry))
-  tab
+  open_job(inquiry)
 }
 
 test "a style whose work is all ticked has no figures, and the page says why" {
@@ -135,11 +126,10 @@ test "a line can be one operator at one station" {
 }
 
 test "a time of yours outlasts a tick, and the ticks outlast a reset of the times" {
-  tab = open_tab("/")
-  tab.click("Operation times")
+  tab = open_on("Operation times")
   enter(tab, "Seconds to fuse cuffs", "40")
-  toggle(tab, the_four)
-  expect figures(tab) == with_the_four
+  toggle(tab, fusing)
+  expect figures(tab) == with_fusing_ticked
 
   toggle(tab, ["Fuse cuffs"])
   expect tab.value("Seconds to fuse cuffs") == "40" and figures(tab)[..2] == ["21.78", "600"]
@@ -153,7 +143,7 @@ test "the due date and the offer of operators follow the ticks" {
   expect tab.texts(css(".answer .due b")) == ["The order is 3 working days late."]
   expect tab.is_visible("Add 5 operators to meet the date")
 
-  toggle(tab, the_four)
+  toggle(tab, fusing)
   expect tab.texts(css(".answer .due b")) == ["The order is 1 working day late."]
   expect tab.has_text(css(".answer .due"), "with 11,429 shirts sewn by then")
   expect tab.is_visible("The quote would be on time.")
@@ -164,25 +154,25 @@ test "the due date and the offer of operators follow the ticks" {
 
 test "the ticks outlast a reload, and go and come back with the job" {
   tab = open_tab("/")
-  toggle(tab, the_four)
+  toggle(tab, fusing)
   tab.reload()
   tab.click("Operation times")
-  expect the_four.all(it => tab.is_checked(box_for(it))) and figures(tab)[1] == "637"
+  expect fusing.all(it => tab.is_checked(box_for(it))) and figures(tab)[1] == "637"
 
   tab.click("Start over")
   expect tick_count(tab) == 0 and figures(tab)[1] == "600"
   tab.click("Undo")
-  expect the_four.all(it => tab.is_checked(box_for(it))) and figures(tab)[1] == "637"
+  expect fusing.all(it => tab.is_checked(box_for(it))) and figures(tab)[1] == "637"
 }
 
 test "two tabs keep each other's ticks" {
   (first, second) = (open_tab("/"), open_tab("/"))
-  for at, operation in the_four {
+  for at, operation in fusing {
     toggle(if at % 2 == 0 { first } else { second }, [operation])
   }
 
   for tab in [first, second] {
-    expect tick_count(tab) == 4 and figures(tab) == with_the_four
+    expect tick_count(tab) == 4 and figures(tab) == with_fusing_ticked
   }
 }
 
@@ -236,7 +226,7 @@ test "on a phone a tick stays under the finger when it makes or loses the line" 
   tab.resize(360, 740)
   tab.click("Factory")
   enter(tab, "Fusing press", "0")
-  toggle(tab, the_four)
+  toggle(tab, fusing)
   box = box_for("Fuse front placket")
   top = tab.bounding_box(box).y
   for figure_count in [0, 4] {
@@ -259,7 +249,7 @@ const earlier_job =
 
 test "a job that was saved before there were ticks opens with none" {
   tab = open_tab("/")
-  tab.store(:local, "shirt-line", earlier_job)
+  store_text(tab, earlier_job)
   tab.reload()
   tab.click("Operation times")
   expect figures(tab)[..3] == ["21.87", "600", "21"]

@@ -1,21 +1,14 @@
-import json
-import test_tabs { BrowserTab, css, open_tab }
-import ../rules/inquiry { Job }
+import test_tabs { BrowserTab, css }
 import ../rules/machine { Machine }
 import ../rules/operation { operations_for }
+import ./steps { enter, open_on, saved_job, store_job }
 
 with test_tabs
 
 fn times_for(search: Str) -> BrowserTab {
-  tab = open_tab("/")
-  tab.click("Operation times")
+  tab = open_on("Operation times")
   tab.type(css("input[type=search]"), search)
   tab
-}
-
-fn enter(tab: BrowserTab, field: Str, text: Str) {
-  tab.type(field, text)
-  tab.press("enter")
 }
 
 test "a row gives an operation's step, machine, station and what it waits for" {
@@ -77,7 +70,7 @@ test "every time that was entered for this shirt has a field, whichever machine 
   set_time_limit(120s)
   tab = times_for("")
   enter(tab, "Seconds to inspect", "44")
-  var saved = json.decode<Job>(tab.stored(:local, "shirt-line") else panic("the time was saved"))
+  var saved = saved_job(tab)
   saved.factory.machines[:pocket_setter] = each(0, 2)
 
   // No example time is this long, and no two of these are the same.
@@ -91,7 +84,7 @@ test "every time that was entered for this shirt has a field, whichever machine 
     }
   }
 
-  tab.store(:local, "shirt-line", json.encode(saved))
+  store_job(tab, saved)
   expect tab.count(css(".time input")) == saved.factory.own_times.size
   for (operation, machine), own in saved.factory.own_times {
     field = "Seconds to {operation.label.lower_ascii()}"

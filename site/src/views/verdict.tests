@@ -1,4 +1,5 @@
 import test_tabs { css, open_tab }
+import ./steps { effect_of }
 
 with test_tabs
 
@@ -41,10 +42,10 @@ test "going back to the quote undoes every change" {
 
 test "a tile says what choosing it would do to the day's output" {
   tab = open_tab("/")
-  expect tab.texts(css(".tile:has([aria-label='One pocket']) .effect")) == ["+46 a day"]
+  expect effect_of(tab, "One pocket") == "+46 a day"
   tab.click("One pocket")
-  expect tab.texts(css(".tile:has([aria-label='Two pockets']) .effect")) == ["−46 a day"]
-  expect tab.texts(css(".tile:has([aria-label='One pocket']) .effect")) == ["chosen"]
+  expect effect_of(tab, "Two pockets") == "−46 a day"
+  expect effect_of(tab, "One pocket") == "chosen"
 }
 
 test "many changes are listed briefly" {
