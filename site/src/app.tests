@@ -1,5 +1,5 @@
 import test_tabs { css, open_blank_tab, open_tab, wait }
-import ./views/steps { saved_text, store_text }
+import ./views/steps { saved_text, shirts_a_day, store_text }
 
 with test_tabs
 
@@ -69,12 +69,12 @@ test "starting over clears everything, and can be undone" {
   today = tab.value("Sewing starts")
   tab.type("Sewing starts", "2030-05-05")
   tab.click("Start over")
-  expect tab.texts(css(".amount"))[1] == "600" and tab.value("Sewing starts") == today
+  expect shirts_a_day(tab) == "600" and tab.value("Sewing starts") == today
 
   // A second press has nothing to clear, and so mustn't take the place of the first one's Undo.
   tab.click("Start over")
   tab.click("Undo")
-  expect tab.texts(css(".amount"))[1] == "646" and tab.value("Sewing starts") == "2030-05-05"
+  expect shirts_a_day(tab) == "646" and tab.value("Sewing starts") == "2030-05-05"
 }
 
 test "two tabs keep each other's changes" {
@@ -110,7 +110,7 @@ test "a saved arrangement that has been tampered with is never used" {
   saved = saved_text(tab) else panic("the split was saved")
   store_text(tab, saved.replace(`"trim","inspect"`, `"inspect","trim"`))
   tab.reload()
-  expect tab.texts(css(".amount"))[1] == "600" and not tab.is_visible("Line arranged by hand")
+  expect shirts_a_day(tab) == "600" and not tab.is_visible("Line arranged by hand")
 
   store_text(tab, "nonsense")
   tab.reload()

@@ -1,5 +1,5 @@
 import test_tabs { BrowserTab, css, open_tab }
-import ./views/steps { enter, enter_time, saved_job, saved_text, store_text }
+import ./views/steps { enter, enter_time, saved_job, saved_text, shirts_a_day, store_text }
 
 with test_tabs
 
@@ -124,7 +124,7 @@ test "a saved job that can't be read doesn't become the example without a word" 
   expect not tab.has_text(css("body"), unread_notice)
   store_text(tab, "[1,2")
   tab.reload()
-  expect tab.has_text(css("body"), unread_notice) and tab.texts(css(".amount"))[1] == "600"
+  expect tab.has_text(css("body"), unread_notice) and shirts_a_day(tab) == "600"
 
   tab.click("One pocket")
   expect not tab.has_text(css("body"), unread_notice)

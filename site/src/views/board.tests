@@ -2,7 +2,10 @@ import test_tabs { BrowserTab, css, open_tab }
 import ../rules/balance { balance }
 import ../rules/samples { drawn_style, job_for }
 import ../rules/style { PocketShape, Pockets, Style }
-import ./steps { effect_of, enter, enter_time, fusing, open_job, toggle }
+import ./steps {
+  effect_of, enter, enter_time, fusing, minutes_per_shirt, open_job, shirts_a_day, toggle,
+  working_days,
+}
 
 with test_tabs
 
@@ -63,9 +66,9 @@ test "a split changes the promise, and can be discarded and brought back" {
   expect tab.texts(css(".arranged"))
     == ["Arranged by hand, it makes 525 a day. The automatic line makes 600."]
   tab.click("Balance automatically")
-  expect tab.texts(css(".amount"))[1] == "600"
+  expect shirts_a_day(tab) == "600"
   tab.click("Undo")
-  expect tab.texts(css(".amount"))[1] == "525"
+  expect shirts_a_day(tab) == "525"
 }
 
 test "an arrangement is set aside when the factory no longer has its machines" {
@@ -108,7 +111,7 @@ test "a line arranged by hand follows the entered breaks, shift, order and times
   ]
   for (field, text, shirts, days) in entries {
     enter(tab, field, text)
-    expect tab.texts(css(".amount"))[1..3] == [shirts, days]
+    expect shirts_a_day(tab) == shirts and working_days(tab) == days
   }
 
   // The automatic line's slowest takes 37.2 seconds.
@@ -117,7 +120,7 @@ test "a line arranged by hand follows the entered breaks, shift, order and times
 
   // The last station now takes 84 ÷ 2 seconds.
   enter_time(tab, "inspect", "44")
-  expect tab.texts(css(".amount"))[1] == "246" and tab.is_visible("Line arranged by hand")
+  expect shirts_a_day(tab) == "246" and tab.is_visible("Line arranged by hand")
   tab.click("Sewing line")
   expect tab.texts(css("[aria-label='Station 18'] .operation > small")) == ["40 s", "44 s"]
 }
@@ -137,7 +140,7 @@ test "Undo gives an arrangement back to its own style, whichever is chosen by th
     tab.click(button)
   }
 
-  expect tab.texts(css(".amount"))[1] == "525"
+  expect shirts_a_day(tab) == "525"
 }
 
 test "a change to the automatic line doesn't wipe out an arrangement that was set aside" {
@@ -165,7 +168,7 @@ test "a factory that only another order would fit isn't told that it can't make 
   drag(tab, "Hem collar band", "Topstitch collar")
   drag(tab, "Runstitch collar", "Hem cuffs")
   tab.click("Operators: one fewer")
-  expect tab.value("Operators") == "13" and tab.texts(css(".amount"))[1] == "90"
+  expect tab.value("Operators") == "13" and shirts_a_day(tab) == "90"
 
   // With no automatic line to compare, a tile gives what pressing it would show.
   tab.click("Shirt")
@@ -182,9 +185,9 @@ test "a factory that only another order would fit isn't told that it can't make 
 test "an arrangement can be discarded on a shirt that had flaps before it lost its pockets" {
   tab = open_tab("/")
   for button in ["Flap pocket", "No pockets", "Split station 1"] { tab.click(button) }
-  expect tab.texts(css(".amount"))[1] == "620" and tab.is_visible("Line arranged by hand")
+  expect shirts_a_day(tab) == "620" and tab.is_visible("Line arranged by hand")
   tab.click("Balance automatically")
-  expect tab.texts(css(".amount"))[1] == "727" and not tab.is_visible("Line arranged by hand")
+  expect shirts_a_day(tab) == "727" and not tab.is_visible("Line arranged by hand")
 }
 
 test "an arrangement that's in use can be discarded, whatever the style and shift" {
@@ -214,7 +217,7 @@ test "an arrangement that leaves no time for a shirt can be discarded" {
   // A minute at 65% is 39 seconds. This line takes 42.5 a shirt, and the automatic one 37.2.
   expect tab.is_visible("The shift has no time for a shirt.")
   tab.click("Balance automatically")
-  expect tab.texts(css(".amount"))[1] == "1"
+  expect shirts_a_day(tab) == "1"
 }
 
 fn toggle_and_return(tab: BrowserTab, operations: [Text]) {
@@ -227,18 +230,19 @@ test "an arrangement is set aside while a tick takes away some of its work" {
   tab.click("Split station 13")
   toggle_and_return(tab, ["Fuse collar"])
   expect tab.has_text(css(".arranged"), "was made with other work done before the line")
-  expect tab.texts(css(".amount"))[..2] == ["21.68", "620"] and operations_at(tab, 1).size == 3
+  expect minutes_per_shirt(tab) == "21.68" and shirts_a_day(tab) == "620"
+  expect operations_at(tab, 1).size == 3
 
   // The second tick has to wait, and so leaves the line's work as it was.
   toggle_and_return(tab, ["Fuse collar", "Inspect"])
-  expect tab.is_visible("Line arranged by hand") and tab.texts(css(".amount"))[1] == "525"
+  expect tab.is_visible("Line arranged by hand") and shirts_a_day(tab) == "525"
 }
 
 test "a line can be arranged without the work before it, but unticking never leaves that undone" {
   tab = open_tab("/")
   toggle_and_return(tab, fusing)
   tab.click("Split station 1")
-  expect tab.is_visible("Line arranged by hand") and tab.texts(css(".amount"))[0] == "21.12"
+  expect tab.is_visible("Line arranged by hand") and minutes_per_shirt(tab) == "21.12"
 
   toggle_and_return(tab, ["Fuse cuffs"])
   expect operations_at(tab, 1) == ["Fuse cuffs"] and not tab.is_visible("Line arranged by hand")

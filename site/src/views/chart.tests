@@ -1,4 +1,5 @@
 import test_tabs { css, open_tab }
+import ./steps { shirts_a_day }
 
 with test_tabs
 
@@ -65,7 +66,7 @@ test "Tab goes from the last bar to the advice" {
   tab.press("tab")
   expect tab.is_focused("Add 1 operator for 620 a day")
   tab.press("enter")
-  expect tab.texts(css(".amount"))[1] == "620"
+  expect shirts_a_day(tab) == "620"
 }
 
 test "Tab stops at each of the sewing line's buttons, in sight, wherever the pointer rests" {

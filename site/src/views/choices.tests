@@ -5,7 +5,7 @@ import ../rules/inquiry { Job }
 import ../rules/line { operators_in }
 import ../rules/obstacle { obstacle_to }
 import ../rules/samples { drawn_style, job_for, march, packed_stations }
-import ./steps { effect_of, enter, open_job }
+import ./steps { effect_of, enter, open_job, shirts_a_day }
 
 with test_tabs
 
@@ -16,13 +16,13 @@ test "a split doesn't make French cuffs look like a gain, or flaps look free" {
   expect tiles.map(it => effect_of(tab, it)) == effects
 
   tab.click("Split station 13")
-  expect tab.texts(css(".amount"))[1] == "525"
+  expect shirts_a_day(tab) == "525"
   expect tiles.map(it => effect_of(tab, it)) == effects
 
   expect tab.has_text(css(".inputs .hint"), "comparing the two styles’ automatic lines.")
 
   tab.click("One pocket")
-  expect tab.texts(css(".amount"))[1] == "646" and effect_of(tab, "Two pockets") == "−46 a day"
+  expect shirts_a_day(tab) == "646" and effect_of(tab, "Two pockets") == "−46 a day"
 }
 
 // `plain` is the same job as `arranged`, before anyone arranged a line.
@@ -76,7 +76,7 @@ test "the tiles that would make the order late are marked, going by any arrangem
   expect tab.texts(css(".tile:has([aria-label='French cuffs']) .late")) == ["late"]
 
   tab.click("Split station 13")
-  expect tab.texts(css(".amount"))[1] == "525" and not late_tiles(tab).has("Two")
+  expect shirts_a_day(tab) == "525" and not late_tiles(tab).has("Two")
   expect tab.has_text(css(".due"), "2 working days late.")
   expect tab.has_text(css(".due"), " 10,993 shirts sewn")
 

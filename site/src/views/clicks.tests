@@ -1,7 +1,7 @@
 // A click that also ends an entry. The step fails if its target moves between press and release.
 import test_tabs { BrowserTab, css, open_tab, wait }
 import ./steps {
-  box_for, days_and_cost, enter, enter_holiday, fusing, open_order, saved_text, type_date,
+  box_for, enter, enter_holiday, fact, figures, fusing, open_order, saved_text, type_date,
 }
 
 with test_tabs
@@ -20,7 +20,7 @@ test "a tick that's clicked just after a time is typed is taken, and so is the t
   tab.type("Seconds to fuse cuffs", "40")
   for operation in fusing { tab.click(box_for(operation)) }
   expect fusing.all(it => tab.is_checked(box_for(it)))
-  expect tab.texts(css(".amount")) == ["21.12", "637", "19", "$1.190"]
+  expect figures(tab) == ["21.12", "637", "19", "$1.190"]
   expect tab.value("Seconds to fuse cuffs") == "40"
 }
 
@@ -39,7 +39,7 @@ test "a click just after a quantity that makes the order late takes it, and pres
   button = each("Print", "Make this the quote")
   tab.type("Shirts ordered", "20000")
   tab.click(button)
-  expect tab.texts(css(".facts dd"))[0] == "20,000 shirts" and days_and_cost(tab)[0] == "34"
+  expect fact(tab, "Order") == "20,000 shirts" and fact(tab, "Working days") == "34"
   expect tab.texts(css(".sheet .due b")) == ["The order is 12 working days late."]
   expect tab.is_visible("As quoted") == (button != "Print")
 }
@@ -118,5 +118,5 @@ test "an entry is still taken if the press that ends it is never a click" {
   tab.hover("Print")
   tab.pointer_down()
   wait(4s)
-  expect tab.texts(css(".facts dd"))[0] == "20,000 shirts"
+  expect fact(tab, "Order") == "20,000 shirts"
 }

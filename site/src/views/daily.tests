@@ -3,7 +3,7 @@ import ../rules/operation { Operation }
 import ../rules/samples { ample_factory, job_for, march }
 import ../rules/style { Style }
 import ../rules/workdays { add_holiday }
-import ./steps { enter, enter_holiday, enter_learning, open_order, store_job }
+import ./steps { enter, enter_holiday, enter_learning, open_order, store_job, working_days }
 
 with test_tabs
 
@@ -82,7 +82,7 @@ test "learning days are working days, and so wait out a holiday" {
 test "the largest order's plan has its first 60 days and its last" {
   tab = open_order()
   enter(tab, "Shirts ordered", "1,000,000")
-  expect tab.texts(css(".amount"))[2] == "1,667"
+  expect working_days(tab) == "1,667"
   expect plan_rows(tab)[59..]
     == ["May 9 | 600 | 35,963", "1,606 working days are left out", "Jun 26, 2032 | 437 | 1,000,000"]
 }

@@ -5,7 +5,8 @@ import test_tabs { BrowserTab, css, wait }
 import time { Date }
 import ../rules/inquiry { Job }
 import ./steps {
-  Ending, days_and_cost, end_entry, enter, enter_holiday, open_order, pick, saved_job, type_date,
+  Ending, days_and_cost, end_entry, enter, enter_holiday, open_order, pick, saved_job, sewing_dates,
+  type_date,
 }
 
 with test_tabs, Clock = FakeClock { ms: 1_799_485_200_000 }
@@ -21,7 +22,7 @@ fn reopened(tab: BrowserTab, later: Duration = 0s) -> BrowserTab {
 
 // The sheet's sewing dates, and what the main answer says of the due date.
 fn timing(tab: BrowserTab) -> List<Text> {
-  days_and_cost(tab)[1..2].list() + tab.texts(css(".answer .due b"))
+  [sewing_dates(tab)].list() + tab.texts(css(".answer .due b"))
 }
 
 test "a start of today that's picked in the calendar is kept, until it's cleared" {

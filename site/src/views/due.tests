@@ -1,6 +1,7 @@
 import test_tabs { BrowserTab, css, open_tab }
 import ./steps {
-  days_and_cost, enter, enter_holiday, enter_learning, open_on, open_order, saved_text, store_text,
+  days_and_cost, enter, enter_holiday, enter_learning, open_on, open_order, saved_text, sewing_cost,
+  sewing_dates, shirts_a_day, store_text, working_days,
 }
 
 with test_tabs
@@ -81,7 +82,7 @@ test "all three entries work together, outlast a reload, and go and come back wi
   enter_holiday(tab, "Eid", "2027-03-08", "2027-03-14")
   enter_learning(tab, ["40", "60", "80"])
   enter(tab, "Sewing due", "2027-04-04")
-  expect days_and_cost(tab)[1] == "Mar 6, 2027 to Apr 6, 2027"
+  expect sewing_dates(tab) == "Mar 6, 2027 to Apr 6, 2027"
   expect said(tab)
     == "The order is 2 working days late. "
       + "It’s due on Apr 4, 2027, with 11,243 shirts sewn by then. "
@@ -106,7 +107,7 @@ test "a late order is offered the fewest operators that put it on time" {
   enter(tab, "Sewing due", "2027-03-22")
   tab.click("Add 2 operators to meet the date")
   expect said(tab).starts_with("The order is on time, with no working days to spare.")
-  expect tab.texts(css(".amount"))[1..] == ["637", "19", "$1.247"]
+  expect shirts_a_day(tab) == "637" and working_days(tab) == "19" and sewing_cost(tab) == "$1.247"
   expect tab.count(css(".hiring")) == 0
 
   tab.click("Factory")
@@ -123,7 +124,7 @@ test "the offer keeps a line that's arranged by hand, and adds no machine" {
 
   tab.click("Add 1 operator to meet the date")
   expect saved_text(tab) == before.replace(`"operators":42`, `"operators":43`)
-  expect tab.is_visible("Line arranged by hand") and tab.texts(css(".amount"))[1] == "620"
+  expect tab.is_visible("Line arranged by hand") and shirts_a_day(tab) == "620"
   expect tab.is_visible("The order is on time, with 1 working day to spare.")
 }
 

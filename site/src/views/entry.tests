@@ -1,5 +1,5 @@
 import test_tabs { BrowserTab, css, open_blank_tab, open_tab }
-import ./steps { Ending, end_entry, enter, open_on, saved_text }
+import ./steps { Ending, end_entry, enter, figures, open_on, saved_text, shirts_a_day }
 
 with test_tabs
 
@@ -60,7 +60,7 @@ const ranges: List<Range> = [
 
 test "a number just outside its range is refused with that range, and changes nothing" {
   tab = open_tab("/")
-  figures = tab.texts(css(".amount"))
+  before = figures(tab)
   for range in ranges {
     tab.click(range.screen)
     shown = tab.value(range.field)
@@ -72,7 +72,7 @@ test "a number just outside its range is refused with that range, and changes no
     }
   }
 
-  expect tab.texts(css(".amount")) == figures and saved_text(tab) is none
+  expect figures(tab) == before and saved_text(tab) is none
 }
 
 test "a number at either end of its range is taken" {
@@ -93,7 +93,7 @@ test "a number at either end of its range is taken" {
 test "a fraction is refused with what the field wants, and doesn't stay in the field" {
   tab = open_on("Order")
   enter(tab, "Efficiency (%)", "62.5")
-  expect tab.value("Efficiency (%)") == "80" and tab.texts(css(".amount"))[1] == "600"
+  expect tab.value("Efficiency (%)") == "80" and shirts_a_day(tab) == "600"
   expect tab.is_visible("Efficiency (%): Enter a whole number from 20 to 100.")
 
   tab.click("Operation times")

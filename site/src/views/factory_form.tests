@@ -1,7 +1,10 @@
 import random
 import test_tabs { css }
 import ../rules/samples { drawn_style, job_for }
-import ./steps { effect_of, enter, open_job, open_on, saved_job }
+import ./steps {
+  effect_of, enter, figures, minutes_per_shirt, open_job, open_on, saved_job, sewing_cost,
+  shirts_a_day, working_days,
+}
 
 with test_tabs
 
@@ -16,21 +19,21 @@ test "one more operator relieves the slowest station" {
   tab.click(css(".advice"))
 
   // The next slowest takes 36 seconds, and 22,320 ÷ 36 is 620.
-  expect tab.value("Operators") == "43" and tab.texts(css(".amount"))[1] == "620"
+  expect tab.value("Operators") == "43" and shirts_a_day(tab) == "620"
   tab.click("Operators: one fewer")
-  expect tab.texts(css(".amount"))[1] == "600"
+  expect shirts_a_day(tab) == "600"
 }
 
 test "a missing machine stops the promise, until it's added" {
   tab = open_on("Factory")
   enter(tab, "Buttonhole", "0")
   expect tab.texts(css(".answer p")) == ["It needs 1 buttonhole machine, and the factory has none."]
-  expect tab.count(css(".amount")) == 0 and tab.count(css(".station")) == 0
+  expect figures(tab) == [] and tab.count(css(".station")) == 0
   expect tab.is_disabled("Buttonhole: one fewer")
   tab.click("Add 1 buttonhole machine")
 
   // That one machine has 54 seconds of work on each shirt.
-  expect tab.texts(css(".amount"))[1] == "413"
+  expect shirts_a_day(tab) == "413"
 }
 
 test "a style that the factory can't make says so on its tile" {
@@ -48,7 +51,7 @@ test "a style that the factory can't make says so on its tile" {
 test "a pocket setter takes 26 seconds off each pocket" {
   tab = open_on("Factory")
   tab.click("Pocket setter: one more")
-  expect tab.texts(css(".amount"))[0] == "21.02"
+  expect minutes_per_shirt(tab) == "21.02"
 }
 
 test "operators whom the machines can't use are still paid" {
@@ -57,7 +60,7 @@ test "operators whom the machines can't use are still paid" {
   enter(tab, "Operators", "100")
 
   // At $1,800 a day, 12,000 ÷ 413 + 28 ÷ 465 days cost $52,409.
-  expect tab.texts(css(".amount"))[1..] == ["413", "30", "$4.367"]
+  expect shirts_a_day(tab) == "413" and working_days(tab) == "30" and sewing_cost(tab) == "$4.367"
   expect tab.has_text(css(".staffing"), "more can’t speed it up, but are still paid.")
 }
 
@@ -65,7 +68,7 @@ test "a count that makes no sense changes nothing" {
   tab = open_on("Factory")
   for text in ["", "-1", "201", "4.5", "many"] {
     enter(tab, "Operators", text)
-    expect tab.texts(css(".amount"))[1] == "600"
+    expect shirts_a_day(tab) == "600"
   }
 }
 
@@ -78,7 +81,7 @@ test "the advice allows for an arrangement that the addition would bring back" {
   // With a second press, the automatic line would make 600, but the saved arrangement fits again.
   expect tab.texts(css(".advice")) == ["Add 1 fusing machine for 525 a day"]
   tab.click(css(".advice"))
-  expect tab.texts(css(".amount"))[1] == "525"
+  expect shirts_a_day(tab) == "525"
 }
 
 test "three missing machines are all listed, and one press adds them" {
@@ -90,7 +93,7 @@ test "three missing machines are all listed, and one press adds them" {
     "It needs 1 fusing machine, and the factory has none.",
   ]
   tab.click("Add 1 buttonhole machine, 1 button sewer and 1 fusing machine")
-  expect tab.count(css(".amount")) == 4 and tab.count(css(".station")) > 0
+  expect figures(tab).size == 4 and tab.count(css(".station")) > 0
 }
 
 test "a factory with none of two machines isn't sent to try another order of work" {
@@ -116,7 +119,7 @@ test "whatever a factory lacks, one press gives a line, and adds just what was l
   (sentences, offer) = (tab.texts(css(".answer p")), tab.texts(css(".answer button"))[0])
 
   tab.click(offer)
-  expect tab.count(css(".amount")) == 4
+  expect figures(tab).size == 4
 
   after = saved_job(tab)
   var changed: List<(Text, Int, Int)> = [("operator", operators, after.factory.operators)]

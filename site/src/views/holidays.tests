@@ -1,5 +1,5 @@
 import test_tabs { css }
-import ./steps { days_and_cost, enter, enter_holiday, open_order, saved_text }
+import ./steps { days_and_cost, enter, enter_holiday, open_order, saved_text, sewing_dates }
 
 with test_tabs
 
@@ -15,16 +15,16 @@ test "holidays move the dates and not the cost, and can overlap" {
 
   enter_holiday(tab, "Travel", "2027-03-13", "2027-03-15")
   enter_holiday(tab, "Independence Day", "2027-03-26", "2027-03-26")
-  expect days_and_cost(tab)[1] == "Mar 1, 2027 to Apr 1, 2027"
+  expect sewing_dates(tab) == "Mar 1, 2027 to Apr 1, 2027"
 
   for press in 0..2 { tab.click("Remove holiday 2") }
   enter(tab, "Sewing starts", "2027-03-09")
-  expect days_and_cost(tab)[1] == "Mar 15, 2027 to Apr 7, 2027"
+  expect sewing_dates(tab) == "Mar 15, 2027 to Apr 7, 2027"
 
   enter(tab, "Last day of holiday 1", "2027-03-07")
   expect tab.is_visible("Holiday 1: {backward}")
   expect tab.value("Last day of holiday 1") == "2027-03-14"
-  expect days_and_cost(tab)[1] == "Mar 15, 2027 to Apr 7, 2027"
+  expect sewing_dates(tab) == "Mar 15, 2027 to Apr 7, 2027"
 }
 
 test "a holiday can be renamed and moved, and the working names it" {
@@ -34,7 +34,7 @@ test "a holiday can be renamed and moved, and the working names it" {
   tab.type("Name of holiday 2", "Eid")
   enter(tab, "First day of holiday 2", "2027-03-10")
   enter(tab, "Last day of holiday 2", "2027-03-11")
-  expect days_and_cost(tab)[1] == "Mar 1, 2027 to Mar 27, 2027"
+  expect sewing_dates(tab) == "Mar 1, 2027 to Mar 27, 2027"
   expect tab.texts(css(".working li"))[2]
     == "The line takes 28 min to fill, and then makes 12,000 shirts, in 21 working days all told. "
       + "Fridays are off, and so are Eid (Mar 10, 2027 to Mar 11, 2027) and Holiday (Mar 26, 2027). "
@@ -71,7 +71,7 @@ test "a date that's typed a key at a time is judged only when it's whole" {
   tab.focus("Last day of holiday 1")
   for key in ["0", "3", "2", "0"] { tab.press(key) }
   tab.click(css("h1"))
-  expect tab.count(css(".toast")) == 0 and days_and_cost(tab)[1] == "Mar 1, 2027 to Apr 6, 2027"
+  expect tab.count(css(".toast")) == 0 and sewing_dates(tab) == "Mar 1, 2027 to Apr 6, 2027"
 }
 
 test "two tabs can enter 20 holidays between them, and no more" {
@@ -84,7 +84,7 @@ test "two tabs can enter 20 holidays between them, and no more" {
 
   for tab in tabs {
     expect not tab.is_visible("Add the holiday")
-    expect days_and_cost(tab)[1] == "Mar 21, 2027 to Apr 13, 2027"
+    expect sewing_dates(tab) == "Mar 21, 2027 to Apr 13, 2027"
   }
 
   tabs[0].click("Remove holiday 1")

@@ -1,9 +1,9 @@
-import test_tabs { BrowserTab, css }
-import ./steps { days_and_cost, effect_of, enter, enter_learning, open_on, open_order }
+import test_tabs { css }
+import ./steps {
+  days_and_cost, effect_of, enter, enter_learning, fact, figures, open_on, open_order, shirts_a_day,
+}
 
 with test_tabs
-
-fn shirts_a_day(tab: BrowserTab) -> Text { tab.texts(css(".amount"))[1] }
 
 // The slowest station takes 37.2 seconds throughout.
 test "each break comes out of the promised output" {
@@ -54,7 +54,7 @@ test "a shift that's all breaks promises nothing" {
   tab = open_on("Order")
   tab.type("Shift, with breaks", "4 h")
   enter(tab, "Minutes of break 1", "240")
-  expect tab.is_visible("The shift has no time for a shirt.") and tab.count(css(".amount")) == 0
+  expect tab.is_visible("The shift has no time for a shirt.") and figures(tab) == []
   tab.click("Remove break 1")
   expect shirts_a_day(tab) == "290"
 }
@@ -66,7 +66,7 @@ test "efficiency, quantity and the day's cost all reach the figures" {
   enter(tab, "An operator’s day, with overheads (US$)", "15.50")
 
   // That's two days at 465 a day, and 36 minutes to fill the line, at $651 a day.
-  expect tab.texts(css(".amount")) == ["21.88", "465", "3", "$1.454"]
+  expect figures(tab) == ["21.88", "465", "3", "$1.454"]
 }
 
 test "the last day leaves out Fridays" {
@@ -82,12 +82,12 @@ test "the last day leaves out Fridays" {
 
 test "entries that make no sense change nothing" {
   tab = open_on("Order")
-  before = tab.texts(css(".amount"))
+  before = figures(tab)
   enter(tab, "Shirts ordered", "0")
   enter(tab, "Efficiency (%)", "140")
   enter(tab, "Minutes of break 1", "-60")
   enter(tab, "An operator’s day, with overheads (US$)", "")
-  expect tab.texts(css(".amount")) == before
+  expect figures(tab) == before
 }
 
 test "the largest order is counted in full, at the highest cost" {
@@ -101,7 +101,7 @@ test "the largest order is counted in full, at the highest cost" {
 
   // The six tables allow 85 ÷ 3 seconds a shirt. 1,000,000 ÷ 813 + 28 ÷ 480 is 1,230.07 days, at
   // $200,000 a day.
-  expect tab.texts(css(".amount")) == ["21.88", "813", "1,231", "$246.014"]
+  expect figures(tab) == ["21.88", "813", "1,231", "$246.014"]
   tab.click("Style sheet")
 
   // The last day is 205 six-day weeks after the first.
@@ -112,7 +112,7 @@ test "the largest order is counted in full, at the highest cost" {
 test "learning days reach the days, the costs and the quote, but not the shirts a day" {
   tab = open_order()
   enter_learning(tab, ["40", "60", "80"])
-  expect tab.texts(css(".amount")) == ["21.88", "600", "22", "$1.339"]
+  expect figures(tab) == ["21.88", "600", "22", "$1.339"]
   expect tab.texts(css(".was"))[1..] == ["from 646", "from 20", "from $1.249"]
   expect days_and_cost(tab) == ["22", "Mar 1, 2027 to Mar 25, 2027", "$1.339", "$16,073"]
   expect tab.texts(css(".working li"))[3]
@@ -134,7 +134,8 @@ test "an order that ends on a learning day is charged for the hours used" {
   tab.click("Remove learning day 2")
   expect [1, 2].map(day => tab.value("Learning day {day} (%)")) == ["40", "80"]
   for press in 0..2 { tab.click("Remove learning day 1") }
-  expect days_and_cost(tab)[2] == "$1.351" and not tab.has_text(css(".working"), "learns")
+  expect fact(tab, "Sewing cost a shirt") == "$1.351"
+  expect not tab.has_text(css(".working"), "learns")
 }
 
 test "a learning day is from 10 to 100, and there are up to 10" {

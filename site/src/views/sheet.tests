@@ -6,7 +6,10 @@ import ../rules/machine { Machine }
 import ../rules/operation { Operation, Seconds }
 import ../rules/samples { drawn_style, job_for }
 import ../rules/style { Style }
-import ./steps { enter, enter_time, fusing, open_job, open_on, open_order, store_job, toggle }
+import ./steps {
+  enter, enter_time, fact, fusing, minutes_per_shirt, open_job, open_on, open_order, sewing_dates,
+  shirts_a_day, store_job, toggle,
+}
 
 with test_tabs
 
@@ -87,7 +90,7 @@ test "the download has every operation, and its times add up to the shirt's" {
 test "sewing that's due to start on a Friday starts on Saturday" {
   tab = open_sheet()
   enter(tab, "Sewing starts", "2027-01-08")
-  expect tab.texts(css(".facts dd"))[5] == "Jan 9, 2027 to Feb 1, 2027"
+  expect sewing_dates(tab) == "Jan 9, 2027 to Feb 1, 2027"
 }
 
 test "a long line isn't cut off at the end of a table's page" {
@@ -102,7 +105,7 @@ test "an operator with no station isn't counted at one, but is in the cost" {
   tab.click("Shirt")
   tab.click("Camp collar")
   tab.click("Short sleeves")
-  expect tab.texts(css(".facts dd"))[2] == "41"
+  expect fact(tab, "Operators at stations") == "41"
   expect tab.has_text(css(".working"), "for 42 operators")
 }
 
@@ -122,9 +125,9 @@ test "a page that was left open doesn't have the sewing start in the past" {
   set_time_limit(120s)
   tab = open_tab("/")
   tab.click("See the style sheet")
-  expect tab.texts(css(".facts dd"))[5] == "Mar 1, 2027 to Mar 24, 2027"
+  expect sewing_dates(tab) == "Mar 1, 2027 to Mar 24, 2027"
   wait(72h)
-  expect tab.texts(css(".facts dd"))[5] == "Mar 4, 2027 to Mar 28, 2027"
+  expect sewing_dates(tab) == "Mar 4, 2027 to Mar 28, 2027"
 }
 
 test "the sheet says how much of the last day the cost is for" {
@@ -132,7 +135,7 @@ test "the sheet says how much of the last day the cost is for" {
   enter(tab, "Shirts ordered", "300")
 
   // 300 ÷ 600 + 28 ÷ 465 is 0.5602 of a day, and a whole day would cost 42 × $18 = $756.
-  expect tab.texts(css(".facts dd"))[4] == "1" and tab.texts(css(".facts dd"))[7] == "$424"
+  expect fact(tab, "Working days") == "1" and fact(tab, "Sewing cost of the order") == "$424"
   expect tab.has_text(css(".working"), "The order keeps the line for 0.561 working days")
 }
 
@@ -161,7 +164,7 @@ test "the sheet says how many of its times are examples" {
     == ["For this line’s operations, 45 of 45 times are examples, and not the factory’s own."]
 
   enter_times(tab, [("hem pocket", "15"), ("set second pocket", "50")])
-  expect tab.has_text(css(".examples"), " 43 of 45 ") and tab.texts(css(".facts dd"))[1] == "22.03"
+  expect tab.has_text(css(".examples"), " 43 of 45 ") and fact(tab, "Minutes per shirt") == "22.03"
   tab.click("Shirt")
   tab.click("One pocket")
   expect tab.has_text(css(".examples"), " 40 of 41 ")
@@ -256,11 +259,11 @@ test "the sheet lists just this style's work before the line" {
   tab = open_tab("/")
   five = fusing + ["Sew label to yoke"]
   toggle(tab, five)
-  expect tab.texts(css(".amount"))[..2] == ["20.82", "637"]
+  expect minutes_per_shirt(tab) == "20.82" and shirts_a_day(tab) == "637"
   expect tab.texts(css(".was"))[1] == "from 720"
 
   for tile in ["Plain front", "Short sleeves"] { tab.click(tile) }
-  expect tab.texts(css(".amount"))[..2] == ["16.62", "787"]
+  expect minutes_per_shirt(tab) == "16.62" and shirts_a_day(tab) == "787"
   expect listed_before(tab) == ["Fuse collar", "Fuse collar band", "Sew label to yoke"]
 
   for tile in ["Box placket", "Barrel cuffs"] { tab.click(tile) }

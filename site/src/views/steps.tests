@@ -1,4 +1,5 @@
-// Steps for the page tests. A test's clock starts on Monday, March 1, 2027.
+// Steps for the page tests, and ways to read the page back.
+// A test's clock starts on Monday, March 1, 2027.
 import json
 import test_tabs { BrowserTab, css, open_tab, wait }
 import ../rules/inquiry { Job }
@@ -87,9 +88,6 @@ pub fn enter_holiday(tab: BrowserTab, name: Str, first: Str, last: Str) {
   tab.click("Add the holiday")
 }
 
-// The sheet's working days, sewing dates, cost a shirt and cost of the order.
-pub fn days_and_cost(tab: BrowserTab) -> List<Text> { tab.texts(css(".facts dd"))[4..] }
-
 pub fn enter_learning(tab: BrowserTab, shares: [Str]) {
   for at, share in shares {
     tab.click("Add a learning day")
@@ -110,9 +108,32 @@ pub fn toggle(tab: BrowserTab, operations: [Text]) {
   for operation in operations { tab.click(box_for(operation)) }
 }
 
+// The main answer's four figures, in the order of the functions below. A style with no estimate has
+// none.
+pub fn figures(tab: BrowserTab) -> List<Text> { tab.texts(css(".amount")) }
+
+pub fn minutes_per_shirt(tab: BrowserTab) -> Text { figures(tab)[0] }
+
+pub fn shirts_a_day(tab: BrowserTab) -> Text { figures(tab)[1] }
+
+pub fn working_days(tab: BrowserTab) -> Text { figures(tab)[2] }
+
+pub fn sewing_cost(tab: BrowserTab) -> Text { figures(tab)[3] }
+
 // What a tile says that pressing it would do to the day's output.
 pub fn effect_of(tab: BrowserTab, tile: Str) -> Text {
   [effect] = tab.texts(css(".tile:has([aria-label='{tile}']) .effect"))
     else panic("just one tile has that name")
   effect
 }
+
+// The figure that the sheet has under this label.
+pub fn fact(tab: BrowserTab, label: Str) -> Text {
+  at = tab.texts(css(".facts dt")).find(label) else panic("the sheet has that label")
+  tab.texts(css(".facts dd"))[at]
+}
+
+pub fn sewing_dates(tab: BrowserTab) -> Text { fact(tab, "Sewing dates") }
+
+// The sheet's working days, sewing dates, cost a shirt and cost of the order.
+pub fn days_and_cost(tab: BrowserTab) -> List<Text> { tab.texts(css(".facts dd"))[4..] }

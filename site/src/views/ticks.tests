@@ -4,14 +4,13 @@ import ../rules/operation { operations_for }
 import ../rules/samples { job_for }
 import ../rules/style { Style }
 import ./steps {
-  box_for, effect_of, enter, fusing, open_job, open_on, open_order, store_text, toggle,
+  box_for, effect_of, enter, figures, fusing, minutes_per_shirt, open_job, open_on, open_order,
+  shirts_a_day, store_text, toggle, working_days,
 }
 
 with test_tabs
 
 const with_fusing_ticked: List<Text> = ["21.12", "637", "19", "$1.190"]
-
-fn figures(tab: BrowserTab) -> List<Text> { tab.texts(css(".amount")) }
 
 fn stations(tab: BrowserTab) -> List<Text> { tab.texts(css("tbody td:nth-child(5)")) }
 
@@ -20,7 +19,7 @@ fn tick_count(tab: BrowserTab) -> Int { tab.count(css(".tick input:checked")) }
 test "a tick takes its work off this line and the quote's, until it's unticked" {
   tab = open_on("Operation times")
   unticked = tab.screen()
-  expect figures(tab)[..2] == ["21.88", "600"] and tick_count(tab) == 0
+  expect minutes_per_shirt(tab) == "21.88" and shirts_a_day(tab) == "600" and tick_count(tab) == 0
 
   toggle(tab, ["Fuse collar"])
   expect figures(tab) == ["21.68", "620", "20", "$1.223"]
@@ -45,7 +44,7 @@ test "with the fusing done before the line, the answer, the tiles and the line f
   expect on_line.size == 41 and not on_line.any(it => fusing.has(it))
   offer = tab.texts(css(".advice"))[0]
   tab.click(offer)
-  expect offer.ends_with(" for {figures(tab)[1]} a day") and figures(tab)[1] != "637"
+  expect offer.ends_with(" for {shirts_a_day(tab)} a day") and shirts_a_day(tab) != "637"
 }
 
 test "a factory with no fusing press can make the shirt once the fusing is ticked" {
@@ -65,7 +64,7 @@ test "a factory with no fusing press can make the shirt once the fusing is ticke
   tab.click("Shirt")
   expect effect_of(tab, "Short sleeves") == "787 a day"
   toggle(tab, ["Fuse cuffs"])
-  expect figures(tab)[1] == "637"
+  expect shirts_a_day(tab) == "637"
 }
 
 test "the table keeps its search and its focus while the line comes and goes" {
@@ -110,7 +109,7 @@ test "a style whose work is all ticked has no figures, and the page says why" {
   // The six work tables can each inspect a shirt in 45 seconds.
   tab.click("One pocket")
   toggle(tab, ["Inspect"])
-  expect figures(tab)[..2] == ["0.75", "2,976"]
+  expect minutes_per_shirt(tab) == "0.75" and shirts_a_day(tab) == "2,976"
 }
 
 test "a line can be one operator at one station" {
@@ -132,9 +131,10 @@ test "a time of yours outlasts a tick, and the ticks outlast a reset of the time
   expect figures(tab) == with_fusing_ticked
 
   toggle(tab, ["Fuse cuffs"])
-  expect tab.value("Seconds to fuse cuffs") == "40" and figures(tab)[..2] == ["21.78", "600"]
+  expect tab.value("Seconds to fuse cuffs") == "40"
+  expect minutes_per_shirt(tab) == "21.78" and shirts_a_day(tab) == "600"
   tab.click("Reset 1 time of your own")
-  expect tick_count(tab) == 3 and figures(tab)[..2] == ["21.35", "620"]
+  expect tick_count(tab) == 3 and minutes_per_shirt(tab) == "21.35" and shirts_a_day(tab) == "620"
 }
 
 test "the due date and the offer of operators follow the ticks" {
@@ -148,7 +148,7 @@ test "the due date and the offer of operators follow the ticks" {
   expect tab.has_text(css(".answer .due"), "with 11,429 shirts sewn by then")
   expect tab.is_visible("The quote would be on time.")
   tab.click("Add 3 operators to meet the date")
-  expect figures(tab)[1] == "697"
+  expect shirts_a_day(tab) == "697"
   expect tab.is_visible("The order is on time, with no working days to spare.")
 }
 
@@ -157,12 +157,12 @@ test "the ticks outlast a reload, and go and come back with the job" {
   toggle(tab, fusing)
   tab.reload()
   tab.click("Operation times")
-  expect fusing.all(it => tab.is_checked(box_for(it))) and figures(tab)[1] == "637"
+  expect fusing.all(it => tab.is_checked(box_for(it))) and shirts_a_day(tab) == "637"
 
   tab.click("Start over")
-  expect tick_count(tab) == 0 and figures(tab)[1] == "600"
+  expect tick_count(tab) == 0 and shirts_a_day(tab) == "600"
   tab.click("Undo")
-  expect fusing.all(it => tab.is_checked(box_for(it))) and figures(tab)[1] == "637"
+  expect fusing.all(it => tab.is_checked(box_for(it))) and shirts_a_day(tab) == "637"
 }
 
 test "two tabs keep each other's ticks" {
@@ -180,16 +180,18 @@ test "ticked work stays on the line while what it waits for does, and its row sa
   tab = open_tab("/")
   toggle(tab, ["Join yoke to back"])
   note = "Still on the line, as it waits for “Sew label to yoke”."
-  expect figures(tab)[..2] == ["21.88", "600"] and not stations(tab).has("before")
+  expect minutes_per_shirt(tab) == "21.88" and shirts_a_day(tab) == "600"
+  expect not stations(tab).has("before")
   expect tab.texts(css(".waiting")) == [note]
 
   // The two take 18 and 34 seconds.
   toggle(tab, ["Sew label to yoke"])
-  expect figures(tab)[0] == "21.02" and stations(tab)[26..28] == ["before", "before"]
+  expect minutes_per_shirt(tab) == "21.02" and stations(tab)[26..28] == ["before", "before"]
   expect tab.count(css(".waiting")) == 0
 
   toggle(tab, ["Sew label to yoke"])
-  expect figures(tab)[..2] == ["21.88", "600"] and tab.texts(css(".waiting")) == [note]
+  expect minutes_per_shirt(tab) == "21.88" and shirts_a_day(tab) == "600"
+  expect tab.texts(css(".waiting")) == [note]
 }
 
 test "a tick that counts in one style can have to wait in another" {
@@ -252,6 +254,7 @@ test "a job that was saved before there were ticks opens with none" {
   store_text(tab, earlier_job)
   tab.reload()
   tab.click("Operation times")
-  expect figures(tab)[..3] == ["21.87", "600", "21"]
+  expect minutes_per_shirt(tab) == "21.87" and shirts_a_day(tab) == "600"
+  expect working_days(tab) == "21"
   expect tick_count(tab) == 0 and tab.count(css(".unread")) == 0
 }

@@ -1,7 +1,7 @@
 import test_tabs { BrowserTab, css }
 import ../rules/machine { Machine }
 import ../rules/operation { operations_for }
-import ./steps { enter, open_on, saved_job, store_job }
+import ./steps { enter, minutes_per_shirt, open_on, saved_job, shirts_a_day, store_job }
 
 with test_tabs
 
@@ -25,16 +25,16 @@ test "a factory's own time changes the figures, until it's reset" {
   enter(tab, "Seconds to hem bottom", "36")
 
   // That station now takes 174 ÷ 5 seconds, so the slowest is one that takes 36.
-  expect tab.texts(css(".amount"))[..2] == ["21.68", "620"]
+  expect minutes_per_shirt(tab) == "21.68" and shirts_a_day(tab) == "620"
   tab.click("Reset Hem bottom to 48 seconds")
-  expect tab.texts(css(".amount"))[..2] == ["21.88", "600"]
+  expect minutes_per_shirt(tab) == "21.88" and shirts_a_day(tab) == "600"
   expect tab.value("Seconds to hem bottom") == "48"
 }
 
 test "no operation can take no time" {
   tab = times_for("inspect")
   enter(tab, "Seconds to inspect", "0")
-  expect tab.texts(css(".amount"))[0] == "21.88"
+  expect minutes_per_shirt(tab) == "21.88"
 }
 
 test "a time can be reset even after it has sent the work to another machine" {

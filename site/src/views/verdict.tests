@@ -1,5 +1,5 @@
 import test_tabs { css, open_tab }
-import ./steps { effect_of }
+import ./steps { effect_of, figures }
 
 with test_tabs
 
@@ -9,7 +9,7 @@ with test_tabs
 test "the first screen says what a second pocket costs" {
   tab = open_tab("/")
   expect tab.texts(css(".changes li")) == ["One pocket → Two pockets"]
-  expect tab.texts(css(".amount")) == ["21.88", "600", "21", "$1.264"]
+  expect figures(tab) == ["21.88", "600", "21", "$1.264"]
   expect tab.texts(css(".was")) == ["from 20.32", "from 646", "from 19", "from $1.174"]
   expect tab.count(css(".was.better")) == 0
   expect tab.texts(css(".answer > *")) == [
