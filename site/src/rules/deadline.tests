@@ -1,16 +1,7 @@
-import ./estimate { Order, outcome_on }
-import ./line { Line }
+import ./estimate { Order }
 import ./promise { Learning }
 import ./samples {
-  Spell, ample_factory, date, holidays_from, is_day_off, march, model_days, one_each,
-}
-import ./shift { example_shift }
-import ./style { Style }
-
-// This line makes 360 a day.
-fn estimate_for(order: Order) -> Estimate {
-  line = Line(Style {}, ample_factory(), one_each(Style {}))
-  outcome_on(line, example_shift(), order).estimate() else panic("there's time")
+  Spell, date, estimate_for, holidays_from, is_day_off, march, model_days, plain_order,
 }
 
 fn working_days(after: Date, through: Date, order: Order) -> Int {
@@ -45,12 +36,11 @@ test "a deadline is what's found by sewing a day at a time" (
 }
 
 test "an order that runs off either end of the calendar is still found to be late" {
-  order = Order { name: "", quantity: 12_000, day_rate: 18 }
   (first, near_last, last) = (date("0000-01-01"), date("9999-12-30"), date("9999-12-31"))
-  too_soon = deadline_for(estimate_for(Order { ..order, due: first }), march(1))
+  too_soon = deadline_for(estimate_for(Order { ..plain_order, due: first }), march(1))
   expect too_soon?.is_late() == true and too_soon?.latest_start is none
 
   // The order takes 34 days, and has one.
-  too_long = deadline_for(estimate_for(Order { ..order, due: last }), near_last)
+  too_long = deadline_for(estimate_for(Order { ..plain_order, due: last }), near_last)
   expect too_long?.spare_days == -33 and too_long?.shirts_sewn == 340
 }

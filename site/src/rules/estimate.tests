@@ -2,15 +2,13 @@ import ./factory { example_factory }
 import ./operation { Operation }
 import ./pace { bottlenecks, work_seconds }
 import ./promise { Share }
-import ./samples { ample_factory, one_each }
+import ./samples { ample_factory, estimate_for, estimate_in, plain_order }
 import ./shift { Break, example_shift }
 import ./style { Pockets }
 
-const order = Order { name: "", quantity: 12_000, day_rate: 18 }
-
 test "a line with one operator for each operation, worked out by hand" {
-  line = Line(Style {}, ample_factory(operators: 50), one_each(Style {}))
-  estimate = outcome_on(line, example_shift(), order).estimate() else panic("there's time")
+  estimate = estimate_for(plain_order, operators: 50)
+  line = estimate.line
 
   // Two operations take 62 seconds. 465 minutes at 80% is 22,320 seconds, or 360 of those.
   expect bottlenecks(line).map(at => line.stations[at].operations[0]) == [:set_vents, :lap_sleeves]
@@ -22,18 +20,14 @@ test "a line with one operator for each operation, worked out by hand" {
 }
 
 test "an order that only fits if the line starts full takes another day" {
-  line = Line(Style {}, ample_factory(), one_each(Style {}))
-  days = [340, 341, 360].map(quantity => {
-    outcome_on(line, example_shift(), Order { ..order, quantity }).estimate()?.days else 0
-  })
-
+  days = [340, 341, 360].map(quantity => estimate_for(Order { ..plain_order, quantity }).days)
   expect days == [1, 2, 2]
 }
 
 test "a shift that's all breaks promises nothing" {
   var shift = Shift { ..example_shift(), minutes: 240 }
   shift.breaks[0].minutes = 225
-  expect outcome_for(Style {}, example_factory(), shift, order) is :no_time
+  expect outcome_for(Style {}, example_factory(), shift, plain_order) is :no_time
 }
 
 // Passes each shirt down the line, to whichever of a station's crew is free first.
@@ -55,7 +49,7 @@ fn simulated_seconds(line: Line, quantity: Int) -> Int {
 
 test "a simulated line finishes in the days promised" (style: Style, shift: Shift, size: u16) {
   quantity = Quantity(Int(size) % 3000 + 1)
-  outcome = outcome_for(style, example_factory(), shift, Order { ..order, quantity })
+  outcome = outcome_for(style, example_factory(), shift, Order { ..plain_order, quantity })
   estimate = outcome.estimate() else return
   minutes = min(480, shift.minutes - shift.breaks.sum(it => it.minutes))
   expect simulated_seconds(estimate.line, quantity) * 100
@@ -79,7 +73,7 @@ test "a slower line doesn't seem to fill sooner, even in a day of one minute" {
   style = Style { collar: :button_down, front: :concealed, cuffs: :short_sleeve }
   days = [Pockets.one, :two].map(pockets => {
     outcome = outcome_for(Style { ..style, pockets }, example_factory(), shift, Order {
-      ..order,
+      ..plain_order,
       quantity: 1,
     })
 
@@ -90,10 +84,8 @@ test "a slower line doesn't seem to fill sooner, even in a day of one minute" {
 }
 
 test "learning days add to the days and the cost, but the last is charged only for its hours" {
-  line = Line(Style {}, ample_factory(operators: 50), one_each(Style {}))
   figures = [50, 200, 12_000].map(quantity => {
-    terms = Order { ..order, quantity, learning: [25, 50] }
-    estimate = outcome_on(line, example_shift(), terms).estimate() else panic("there's time")
+    estimate = estimate_for(Order { ..plain_order, quantity, learning: [25, 50] }, operators: 50)
     (estimate.shirts_a_day, estimate.days, estimate.order_cents)
   })
 
@@ -106,10 +98,9 @@ test "a learning day of 100% changes nothing, and a slower one never saves time 
   shift: Shift,
   terms: Order,
 ) {
-  line = Line(Style {}, ample_factory(), one_each(Style {}))
-  plain = outcome_on(line, shift, Order { ..terms, learning: [] }).estimate() else return
+  plain = estimate_in(shift, Order { ..terms, learning: [] }) else return
   [slowed, full] = [terms.learning, terms.learning.map(_ => Share(100))].map(learning => {
-    outcome_on(line, shift, Order { ..terms, learning }).estimate() else panic("there's time")
+    estimate_in(shift, Order { ..terms, learning }) else panic("there's time")
   }) else panic("there are two")
 
   expect full.days == plain.days and full.order_cents == plain.order_cents
@@ -120,7 +111,13 @@ test "the largest order is costed on a line that has just one second of work lef
   var factory = Factory { ..ample_factory(), ticked: Set.of(Operation.all) }
   factory.set_ticked(:inspect, false)
   factory.set_seconds(:inspect, :hand, 1)
-  terms = Order { ..order, quantity: 1_000_000, day_rate: 1000, learning: List.filled(10, 10) }
+  terms = Order {
+    ..plain_order,
+    quantity: 1_000_000,
+    day_rate: 1000,
+    learning: List.filled(10, 10),
+  }
+
   shift = Shift { minutes: 480, breaks: [], efficiency: 100 }
   figures = [34, 200].map(tables => {
     factory.machines[:hand] = tables

@@ -1,6 +1,5 @@
 import ./arrange { split }
-import ./factory { example_factory }
-import ./shift { example_shift }
+import ./samples { job_for }
 import ./wording { explanation, headline }
 
 fn split_by_hand(edit job: Job, style: Style, pick: u8) {
@@ -22,11 +21,8 @@ test "a pocket's cost doesn't depend on an arrangement, and a comparison names e
   new_split: u8?,
 ) {
   automatic = Job {
-    style: Style { ..style, pockets: :two },
+    ..job_for(Style { ..style, pockets: :two }),
     quoted: Style { ..style, pockets: :one },
-    factory: example_factory(),
-    shift: example_shift(),
-    order: Order { name: "", quantity: 12_000, day_rate: 18 },
   }
 
   var job = copy automatic

@@ -1,14 +1,7 @@
-import ./estimate { Order, outcome_on }
-import ./line { Line }
+import ./estimate { Order }
 import ./promise { Learning }
-import ./samples { Spell, ample_factory, date, holidays_from, march, model_days, one_each }
-import ./shift { Shift, example_shift }
-import ./style { Style }
-
-// In the example's shift, this line makes 360 a day.
-fn estimate_for(order: Order, shift: Shift) -> Estimate? {
-  outcome_on(Line(Style {}, ample_factory(), one_each(Style {})), shift, order).estimate()
-}
+import ./samples { Spell, date, estimate_for, estimate_in, holidays_from, march, model_days }
+import ./shift { Shift }
 
 // Walks the calendar, and notes what each date has.
 fn model_plan(estimate: Estimate, start: Date) -> List<Entry> {
@@ -56,7 +49,7 @@ test "the plan is what's found by walking the calendar" (
     due: ends.map(it => march(Int(it) % 130 - 10)),
   }
 
-  estimate = estimate_for(order, shift) else return
+  estimate = estimate_in(shift, order) else return
   start = march(Int(starts) % 40)
   expect daily_plan(estimate, start) == model_plan(estimate, start)
 }
@@ -72,7 +65,7 @@ test "days are left out only past the 61st, and what falls among them is still n
     due: march(each(69..77)),
   }
 
-  estimate = estimate_for(order, example_shift()) else panic("there's time")
+  estimate = estimate_for(order)
   plan = daily_plan(estimate, march(1))
   expect estimate.days == days and plan == model_plan(estimate, march(1))
   expect plan.any(it => it is :left_out(_)) == (days > 61)
@@ -80,7 +73,7 @@ test "days are left out only past the 61st, and what falls among them is still n
 
 test "days after the year 9999 have no date, and stay in order" {
   order = Order { name: "", quantity: 1000, day_rate: 18 }
-  estimate = estimate_for(order, example_shift()) else panic("there's time")
+  estimate = estimate_for(order)
   days = daily_plan(estimate, date("9999-12-30"))
     .filter_map(it => if it is :day(day) { some(day) } else { none })
   expect days.map(it => it.total) == [340, 700, 1000]

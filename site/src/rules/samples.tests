@@ -1,14 +1,14 @@
 // Helpers for the tests.
 import random
 import time { Date }
-import ./estimate { Estimate, Order }
+import ./estimate { Estimate, Order, outcome_on }
 import ./factory { Count, Factory, example_factory }
 import ./inquiry { Job }
-import ./line { Station }
+import ./line { Line, Station }
 import ./machine { Machine }
 import ./operation { Operation, operations_for }
 import ./precedence { prerequisites }
-import ./shift { example_shift }
+import ./shift { Shift, example_shift }
 import ./style { Collar, Cuffs, Front, PocketShape, Pockets, Seams, Style }
 import ./workdays { Holiday, Holidays, most_holidays }
 
@@ -48,6 +48,8 @@ pub fn Ticks.operations(self) -> Set<Operation> {
   Set.of(Operation.all.filter(it => (Int(it) < count) != @flipped.has(it)))
 }
 
+pub const plain_order = Order { name: "", quantity: 12_000, day_rate: 18 }
+
 // The example factory's job for a style, which is also its quote.
 pub fn job_for(style: Style) -> Job {
   Job {
@@ -55,13 +57,28 @@ pub fn job_for(style: Style) -> Job {
     quoted: style,
     factory: example_factory(),
     shift: example_shift(),
-    order: Order { name: "", quantity: 12_000, day_rate: 18 },
+    order: plain_order,
   }
 }
 
 // The simplest line there is, with a station and an operator for each operation.
 pub fn one_each(style: Style) -> List<Station> {
   operations_for(style).map(it => Station { machine: it.machine, operations: [it] })
+}
+
+// An estimate on that line, or none if the shift has no time for a shirt.
+pub fn estimate_in(
+  shift: Shift,
+  order: Order,
+  style: Style = Style {},
+  operators: Count = 200,
+) -> Estimate? {
+  outcome_on(Line(style, ample_factory(operators), one_each(style)), shift, order).estimate()
+}
+
+// In the example's shift, that line makes 360 a day unless its seams are French.
+pub fn estimate_for(order: Order, style: Style = Style {}, operators: Count = 200) -> Estimate {
+  estimate_in(example_shift(), order, style, operators) else panic("there's time")
 }
 
 // Takes the operations in any order that's allowed, and fills each station before it opens another.

@@ -1,35 +1,30 @@
-import ./estimate { DayRate, Order, outcome_on }
+import ./estimate { Order }
 import ./line { Line }
-import ./samples { ample_factory, one_each }
-import ./shift { example_shift }
+import ./samples { ample_factory, estimate_for, estimate_in, one_each, plain_order }
 
-// With an operator for each operation, a line makes 360 a day unless its seams are French.
-fn estimate_for(style: Style, day_rate: DayRate = 18, quantity: Int = 12_000) -> Estimate {
-  line = Line(style, ample_factory(operators: 60), one_each(style))
-  outcome_on(line, example_shift(), Order { name: "", quantity, day_rate }).estimate()
-    else panic("there's time")
+fn headline_for(quoted: Style, style: Style, order: Order = plain_order) -> Text {
+  headline(estimate_for(order, quoted, operators: 60), estimate_for(order, style, operators: 60))
 }
 
 test "a cost is put down to the second pocket only if that's the one change" {
-  quoted = estimate_for(Style {})
-  expect headline(quoted, estimate_for(Style { pockets: :two })).starts_with("A second pocket ")
-  expect headline(quoted, estimate_for(Style { pockets: :two, seams: :french }))
+  expect headline_for(Style {}, Style { pockets: :two }).starts_with("A second pocket ")
+  expect headline_for(Style {}, Style { pockets: :two, seams: :french })
     .starts_with("This version adds ")
-  expect headline(estimate_for(Style { pockets: :zero }), estimate_for(Style { pockets: :two }))
+  expect headline_for(Style { pockets: :zero }, Style { pockets: :two })
     .starts_with("This version ")
 }
 
 test "even a tenth of a cent is reported" {
   // The pocket takes the line's filling from 25 minutes to 27. At $1,080 a day, that's $4.65.
   (one, two) = (Style {}, Style { pockets: :two })
-  expect headline(estimate_for(one, quantity: 4650), estimate_for(two, quantity: 4650))
+  expect headline_for(one, two, Order { ..plain_order, quantity: 4650 })
     == "A second pocket adds 0.1¢ a shirt."
-  expect headline(estimate_for(one, day_rate: 0), estimate_for(two, day_rate: 0))
+  expect headline_for(one, two, Order { ..plain_order, day_rate: 0 })
     == "A second pocket leaves the cost of a shirt as it was."
 }
 
 test "a change that costs nothing says so" {
-  expect explanation(estimate_for(Style {}), estimate_for(Style {}))
+  expect explanation(estimate_for(plain_order), estimate_for(plain_order))
     == "It takes as much work as before, and the line makes just as many shirts a day. "
       + "The order ends on the same day and costs the same."
 }
@@ -73,8 +68,7 @@ test "a buyer who follows the working comes to the order's cost" (
   shift: Shift,
   order: Order,
 ) {
-  line = Line(style, ample_factory(operators: 70), one_each(style))
-  estimate = outcome_on(line, shift, order).estimate() else return
+  estimate = estimate_in(shift, order, style, operators: 70) else return
   steps = working(estimate, day => "{day}")
   time_and_cost = steps[2..].join(" ")
   day_cost = figure_before("operators", time_and_cost) * figure_before("a", time_and_cost)
