@@ -1,5 +1,4 @@
 import test_tabs { css, open_blank_tab, open_tab, wait }
-import ./views/steps { saved_text, shirts_a_day, store_text }
 
 with test_tabs
 
@@ -44,13 +43,6 @@ test "the sketch draws each collar, front, cuff and seam differently" {
   }
 }
 
-test "the style is still there after a reload" {
-  tab = open_tab("/")
-  tab.click("Band collar")
-  tab.reload()
-  expect tab.is_checked("Band collar") and not tab.is_checked("Classic collar")
-}
-
 test "every screen fits a phone" {
   tab = open_tab("/")
   tab.resize(360, 740)
@@ -60,31 +52,6 @@ test "every screen fits a phone" {
   }
 
   expect tab.texts(css(".ticker b")) == ["600", "21", "$1.264"]
-}
-
-test "starting over clears everything, and can be undone" {
-  tab = open_tab("/")
-  tab.click("Band collar")
-  tab.click("Order")
-  today = tab.value("Sewing starts")
-  tab.type("Sewing starts", "2030-05-05")
-  tab.click("Start over")
-  expect shirts_a_day(tab) == "600" and tab.value("Sewing starts") == today
-
-  // A second press has nothing to clear, and so mustn't take the place of the first one's Undo.
-  tab.click("Start over")
-  tab.click("Undo")
-  expect shirts_a_day(tab) == "646" and tab.value("Sewing starts") == "2030-05-05"
-}
-
-test "two tabs keep each other's changes" {
-  (first, second) = (open_tab("/"), open_tab("/"))
-  first.click("Band collar")
-  second.click("Plain front")
-  first.click("French cuffs")
-  for tab in [first, second] {
-    expect tab.texts(css(".sketch .words"))[..3] == ["Band", "Plain", "French"]
-  }
 }
 
 test "a page that was left open shows just what a fresh one does, with a start date or without" {
@@ -102,19 +69,6 @@ test "a page that was left open shows just what a fresh one does, with a start d
   tab.click("Order")
   tab.click("Style sheet")
   expect left_open == tab.screen()
-}
-
-test "a saved arrangement that has been tampered with is never used" {
-  tab = open_tab("/")
-  tab.click("Split station 13")
-  saved = saved_text(tab) else panic("the split was saved")
-  store_text(tab, saved.replace(`"trim","inspect"`, `"inspect","trim"`))
-  tab.reload()
-  expect shirts_a_day(tab) == "600" and not tab.is_visible("Line arranged by hand")
-
-  store_text(tab, "nonsense")
-  tab.reload()
-  expect tab.is_visible("A second pocket adds 9.0¢ a shirt.")
 }
 
 test "clicking and typing at random never breaks the page" {

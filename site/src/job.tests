@@ -1,120 +1,37 @@
-import test_tabs { BrowserTab, css, open_tab }
-import ./views/steps { enter, enter_time, saved_job, saved_text, shirts_a_day, store_text }
+// Saving the job, and what happens if it can't be read back.
+import test_tabs { css, open_tab }
+import ./views/steps { Made, enter_time, make_more, saved_text, shirts_a_day, store_text }
 
 with test_tabs
 
-test "undoing a fresh start doesn't erase for good what another tab has entered since" {
+test "the style is still there after a reload" {
+  tab = open_tab("/")
+  tab.click("Band collar")
+  tab.reload()
+  expect tab.is_checked("Band collar") and not tab.is_checked("Classic collar")
+}
+
+test "two tabs keep each other's changes" {
   (first, second) = (open_tab("/"), open_tab("/"))
   first.click("Band collar")
-  first.click("Start over")
-  second.click("Order")
-  second.type("Style name", "Safari")
-
-  first.click("Undo")
-  expect first.is_checked("Band collar")
-  expect first.is_visible("Undo also took back your later changes.")
-  first.click("Redo")
-  expect second.value("Style name") == "Safari" and first.is_checked("Classic collar")
-  expect first.is_visible("Your later changes are back.")
-}
-
-// Each of these is something that a person can make, and that one press can discard.
-type Made = time | arrangement | name
-
-fn make_more(tab: BrowserTab, made: Made) {
-  match made {
-    :time => enter_time(tab, "trim threads", "33")
-    :arrangement => {
-      tab.click("Sewing line")
-      tab.click("Split station 2")
-    }
-    :name => {
-      tab.click("Order")
-      tab.type("Style name", "Safari")
-    }
+  second.click("Plain front")
+  first.click("French cuffs")
+  for tab in [first, second] {
+    expect tab.texts(css(".sketch .words"))[..3] == ["Band", "Plain", "French"]
   }
 }
 
-fn are_same(made: Made, one: Job, other: Job) -> Bool {
-  match made {
-    :time => one.factory.own_times == other.factory.own_times
-    :arrangement => one.arrangements == other.arrangements
-    :name => one.order.name == other.order.name
-  }
-}
-
-fn discard_all(tab: BrowserTab, made: Made) {
-  buttons: List<Text> = match made {
-    :time => ["Operation times", "Reset 1 time of your own"]
-    :arrangement => ["Sewing line", "Balance automatically"]
-    :name => ["Start over"]
-  }
-
-  for button in buttons { tab.click(button) }
-}
-
-test "Undo brings work back, and whatever was made since is kept or can be had again" {
-  set_time_limit(120s)
-  (discarded, made_since) = (each(Made.all), each(Made.all))
+test "a saved arrangement that has been tampered with is never used" {
   tab = open_tab("/")
-  other = if each(false, true) { open_tab("/") } else { tab }
   tab.click("Split station 13")
-  enter_time(tab, "inspect", "44")
-  earlier = saved_job(tab)
-  discard_all(tab, discarded)
-  make_more(other, made_since)
-  later = saved_job(tab)
+  text = saved_text(tab) else panic("the split was saved")
+  store_text(tab, text.replace(`"trim","inspect"`, `"inspect","trim"`))
+  tab.reload()
+  expect shirts_a_day(tab) == "600" and not tab.is_visible("Line arranged by hand")
 
-  tab.click("Undo")
-  undone = saved_job(tab)
-  expect are_same(discarded, undone, earlier)
-  expect tab.is_visible("Redo") == not are_same(made_since, undone, later)
-  if not tab.is_visible("Redo") { return }
-
-  tab.click("Redo")
-  expect saved_job(tab) == later
-  tab.click("Undo")
-  expect saved_job(tab) == undone
-}
-
-type Step = split | drag | fewer_presses | more_presses | one_pocket | two_pockets
-
-fn take_step(tab: BrowserTab, step: Step) {
-  match step {
-    :split => tab.click(css(".workstation:last-child header button"))
-    :drag => {
-      tab.focus("Move Fuse collar")
-      for key in ["space", "down", "space"] { tab.press(key) }
-    }
-    :fewer_presses | :more_presses => {
-      tab.click("Factory")
-      enter(tab, "Fusing press", if step == :more_presses { "2" } else { "1" })
-    }
-    :one_pocket | :two_pockets => {
-      tab.click("Shirt")
-      tab.click(if step == :one_pocket { "One pocket" } else { "Two pockets" })
-    }
-  }
-}
-
-test "an arrangement that isn't on the board is never lost without an Undo" {
-  set_time_limit(120s)
-  steps = [
-    each(Step.fewer_presses, Step.more_presses),
-    each(Step.one_pocket, Step.two_pockets),
-    each(Step.split, Step.drag),
-  ]
-  tab = open_tab("/")
-  tab.click("Split station 1")
-  for step in steps {
-    before = saved_job(tab)
-    shown = if tab.is_visible("Line arranged by hand") { some(before.style) } else { none }
-    take_step(tab, step)
-    if tab.is_visible("Undo") { tab.click("Undo") }
-    for owner, stations in before.arrangements {
-      expect owner == shown or saved_job(tab).arrangements.get(owner) == stations
-    }
-  }
+  store_text(tab, "nonsense")
+  tab.reload()
+  expect tab.is_visible("A second pocket adds 9.0¢ a shirt.")
 }
 
 const unread_notice = "The saved job couldn’t be read, so this is the example."

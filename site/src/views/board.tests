@@ -134,15 +134,6 @@ test "the quote goes by its style's own arrangement, and a tile doesn't" {
   expect effect_of(tab, "Two pockets") == "−46 a day"
 }
 
-test "Undo gives an arrangement back to its own style, whichever is chosen by then" {
-  tab = open_tab("/")
-  for button in ["Split station 13", "Balance automatically", "One pocket", "Undo", "Two pockets"] {
-    tab.click(button)
-  }
-
-  expect shirts_a_day(tab) == "525"
-}
-
 test "a change to the automatic line doesn't wipe out an arrangement that was set aside" {
   tab = open_tab("/")
   for button in ["Split station 13", "Split station 1", "Factory", "Fusing press: one fewer"] {

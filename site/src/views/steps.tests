@@ -108,6 +108,23 @@ pub fn toggle(tab: BrowserTab, operations: [Text]) {
   for operation in operations { tab.click(box_for(operation)) }
 }
 
+// Each of these is something that a person can make, and that one press can discard.
+pub type Made = time | arrangement | name
+
+pub fn make_more(tab: BrowserTab, made: Made) {
+  match made {
+    :time => enter_time(tab, "trim threads", "33")
+    :arrangement => {
+      tab.click("Sewing line")
+      tab.click("Split station 2")
+    }
+    :name => {
+      tab.click("Order")
+      tab.type("Style name", "Safari")
+    }
+  }
+}
+
 // The main answer's four figures, in the order of the functions below. A style with no estimate has
 // none.
 pub fn figures(tab: BrowserTab) -> List<Text> { tab.texts(css(".amount")) }
