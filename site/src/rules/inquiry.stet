@@ -9,6 +9,8 @@ import ./line { Line, Station }
 import ./shift { Shift }
 import ./style { Style }
 
+// This is what's saved in the browser, with all the types inside it. After any change to them, the
+// jobs in site/src/earlier_jobs.tests still have to open.
 pub data Job {
   style: Style,
   quoted: Style,

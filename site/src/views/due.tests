@@ -1,7 +1,7 @@
-import test_tabs { BrowserTab, css, open_tab }
+import test_tabs { BrowserTab, css }
 import ./steps {
-  days_and_cost, enter, enter_holiday, enter_learning, open_on, open_order, saved_text, sewing_cost,
-  sewing_dates, shirts_a_day, store_text, working_days,
+  enter, enter_holiday, enter_learning, open_on, open_order, saved_text, says_late_or_on_time,
+  sewing_cost, sewing_dates, shirts_a_day, working_days,
 }
 
 with test_tabs
@@ -11,11 +11,6 @@ fn said(tab: BrowserTab) -> Text {
   sentences = tab.texts(css(".answer .due :is(b, span)"))
   expect tab.texts(css(".sheet .due :is(b, span)")) == sentences
   sentences.join(" ")
-}
-
-fn says_late_or_on_time(tab: BrowserTab) -> Bool {
-  screen = tab.screen().lower_ascii().replace("later", "")
-  screen.contains("late") or screen.contains(" on time")
 }
 
 test "a late order says by how much, what's sewn by then, and when it would have to start" {
@@ -76,7 +71,7 @@ test "the quote is said to be late only if it has a line, and this style isn't l
   expect said(tab).starts_with("The order is on time") and not said(tab).contains("quote")
 }
 
-test "all three entries work together, outlast a reload, and go and come back with the job" {
+test "holidays, learning days and a due date work together, and outlast a reload and an Undo" {
   tab = open_order()
   enter(tab, "Sewing starts", "2027-03-06")
   enter_holiday(tab, "Eid", "2027-03-08", "2027-03-14")
@@ -126,24 +121,4 @@ test "the offer keeps a line that's arranged by hand, and adds no machine" {
   expect saved_text(tab) == before.replace(`"operators":42`, `"operators":43`)
   expect tab.is_visible("Line arranged by hand") and shirts_a_day(tab) == "620"
   expect tab.is_visible("The order is on time, with 1 working day to spare.")
-}
-
-// This is the text that the page saved before it had the three entries.
-const earlier_job =
-  `{"style":{"collar":"classic","front":"placket","cuffs":"barrel","pockets":"two",`
-    + `"pocket_shape":"patch","seams":"felled"},"quoted":{"collar":"classic","front":"placket",`
-    + `"cuffs":"barrel","pockets":"one","pocket_shape":"patch","seams":"felled"},`
-    + `"factory":{"operators":42,"machines":[["lockstitch",32],["overlock",4],["feed_off_arm",2],`
-    + `["placket",1],["buttonhole",4],["button",3],["fusing",2],["iron",6],["hand",6]],`
-    + `"own_times":[]},"shift":{"minutes":540,"breaks":[{"id":1,"name":"Lunch","minutes":60},`
-    + `{"id":2,"name":"Tea","minutes":15}],"efficiency":80},"order":{"name":"Men’s oxford shirt",`
-    + `"quantity":12000,"day_rate":18.00,"start":"2027-03-09"},"arrangements":[]}`
-
-test "a job that was saved before the three entries opens with none of them" {
-  tab = open_tab("/")
-  store_text(tab, earlier_job)
-  tab.reload()
-  tab.click("Style sheet")
-  expect days_and_cost(tab) == ["21", "Mar 9, 2027 to Apr 1, 2027", "$1.264", "$15,166"]
-  expect not says_late_or_on_time(tab) and tab.count(css(".unread")) == 0
 }

@@ -154,3 +154,10 @@ pub fn sewing_dates(tab: BrowserTab) -> Text { fact(tab, "Sewing dates") }
 
 // The sheet's working days, sewing dates, cost a shirt and cost of the order.
 pub fn days_and_cost(tab: BrowserTab) -> List<Text> { tab.texts(css(".facts dd"))[4..] }
+
+pub fn says_late_or_on_time(tab: BrowserTab) -> Bool {
+  screen = tab.screen().lower_ascii().replace("later", "")
+  screen.contains("late") or screen.contains(" on time")
+}
+
+pub fn tick_count(tab: BrowserTab) -> Int { tab.count(css(".tick input:checked")) }

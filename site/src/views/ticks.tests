@@ -5,7 +5,7 @@ import ../rules/samples { job_for }
 import ../rules/style { Style }
 import ./steps {
   box_for, effect_of, enter, figures, fusing, minutes_per_shirt, open_job, open_on, open_order,
-  shirts_a_day, store_text, toggle, working_days,
+  shirts_a_day, tick_count, toggle,
 }
 
 with test_tabs
@@ -13,8 +13,6 @@ with test_tabs
 const with_fusing_ticked: List<Text> = ["21.12", "637", "19", "$1.190"]
 
 fn stations(tab: BrowserTab) -> List<Text> { tab.texts(css("tbody td:nth-child(5)")) }
-
-fn tick_count(tab: BrowserTab) -> Int { tab.count(css(".tick input:checked")) }
 
 test "a tick takes its work off this line and the quote's, until it's unticked" {
   tab = open_on("Operation times")
@@ -235,26 +233,4 @@ test "on a phone a tick stays under the finger when it makes or loses the line" 
     tab.click(box)
     expect figures(tab).size == figure_count and (tab.bounding_box(box).y - top).abs() < 2.0
   }
-}
-
-// This is the text that the page saved before it had ticks.
-const earlier_job =
-  `{"style":{"collar":"classic","front":"placket","cuffs":"barrel","pockets":"two",`
-    + `"pocket_shape":"patch","seams":"felled"},"quoted":{"collar":"classic","front":"placket",`
-    + `"cuffs":"barrel","pockets":"one","pocket_shape":"patch","seams":"felled"},`
-    + `"factory":{"operators":42,"machines":[["lockstitch",32],["overlock",4],["feed_off_arm",2],`
-    + `["placket",1],["buttonhole",4],["button",3],["fusing",2],["iron",6],["hand",6]],`
-    + `"own_times":[[["inspect","hand"],44]]},"shift":{"minutes":540,"breaks":[{"id":1,`
-    + `"name":"Lunch","minutes":60},{"id":2,"name":"Tea","minutes":15}],"efficiency":80},`
-    + `"order":{"name":"Men’s oxford shirt","quantity":12000,"day_rate":18.00,"holidays":[],`
-    + `"learning":[]},"arrangements":[]}`
-
-test "a job that was saved before there were ticks opens with none" {
-  tab = open_tab("/")
-  store_text(tab, earlier_job)
-  tab.reload()
-  tab.click("Operation times")
-  expect minutes_per_shirt(tab) == "21.87" and shirts_a_day(tab) == "600"
-  expect working_days(tab) == "21"
-  expect tick_count(tab) == 0 and tab.count(css(".unread")) == 0
 }
