@@ -116,6 +116,7 @@ test "whatever a field can't take is refused with what it wants, however the ent
   set_time_limit(120s)
   ending = each(Ending.all)
   tab = open_tab("/")
+  before = figures(tab)
   for range in ranges {
     tab.click(range.screen)
     for text in ["37.1255", "", "many", "3 7", "99999999999999999999", range.beyond[1]] {
@@ -123,7 +124,7 @@ test "whatever a field can't take is refused with what it wants, however the ent
     }
   }
 
-  expect saved_text(tab) is none
+  expect figures(tab) == before and saved_text(tab) is none
 }
 
 // This finds the fields on the page, so that it tries one that's added later too.

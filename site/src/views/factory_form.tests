@@ -64,14 +64,6 @@ test "operators whom the machines can't use are still paid" {
   expect tab.has_text(css(".staffing"), "more can’t speed it up, but are still paid.")
 }
 
-test "a count that makes no sense changes nothing" {
-  tab = open_on("Factory")
-  for text in ["", "-1", "201", "4.5", "many"] {
-    enter(tab, "Operators", text)
-    expect shirts_a_day(tab) == "600"
-  }
-}
-
 test "the advice allows for an arrangement that the addition would bring back" {
   tab = open_on("Factory")
   for button in ["Split station 13", "Split station 1", "Fusing press: one fewer"] {

@@ -80,16 +80,6 @@ test "the last day leaves out Fridays" {
   expect tab.has_text(css(".timing"), "Sewing takes 21 working days.")
 }
 
-test "entries that make no sense change nothing" {
-  tab = open_on("Order")
-  before = figures(tab)
-  enter(tab, "Shirts ordered", "0")
-  enter(tab, "Efficiency (%)", "140")
-  enter(tab, "Minutes of break 1", "-60")
-  enter(tab, "An operator’s day, with overheads (US$)", "")
-  expect figures(tab) == before
-}
-
 test "the largest order is counted in full, at the highest cost" {
   tab = open_on("Order")
   tab.type("Shift, with breaks", "12 h")

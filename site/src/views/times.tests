@@ -31,12 +31,6 @@ test "a factory's own time changes the figures, until it's reset" {
   expect tab.value("Seconds to hem bottom") == "48"
 }
 
-test "no operation can take no time" {
-  tab = times_for("inspect")
-  enter(tab, "Seconds to inspect", "0")
-  expect minutes_per_shirt(tab) == "21.88"
-}
-
 test "a time can be reset even after it has sent the work to another machine" {
   tab = times_for("fell side")
   enter(tab, "Seconds to fell side seams", "600")
