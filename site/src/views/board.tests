@@ -240,3 +240,46 @@ test "a line can be arranged without the work before it, but unticking never lea
   toggle_and_return(tab, ["Fuse cuffs"])
   expect tab.is_visible("Line arranged by hand")
 }
+
+fn set_presses(tab: BrowserTab, count: Str) {
+  tab.click("Factory")
+  enter(tab, "Fusing press", count)
+}
+
+const made_for_other_work = "Your own arrangement was made with other work done before the line"
+
+test "an arrangement that's for other work says so, whether or not it would fit the factory" {
+  tab = open_tab("/")
+  tab.click("Split station 1")
+  in_use: List<Text> = ["Arranged by hand, it makes 600 a day. The automatic line makes 600."]
+  expect tab.texts(css(".arranged")) == in_use and shirts_a_day(tab) == "600"
+
+  set_presses(tab, "1")
+  expect tab.has_text(css(".arranged"), "Your own arrangement no longer fits the factory")
+  expect shirts_a_day(tab) == "485"
+
+  toggle_and_return(tab, ["Sew label to yoke"])
+  expect tab.has_text(css(".arranged"), made_for_other_work)
+  expect minutes_per_shirt(tab) == "21.58" and shirts_a_day(tab) == "485"
+
+  set_presses(tab, "2")
+  expect tab.has_text(css(".arranged"), made_for_other_work) and shirts_a_day(tab) == "600"
+
+  toggle_and_return(tab, ["Sew label to yoke"])
+  expect tab.texts(css(".arranged")) == in_use and tab.is_visible("Line arranged by hand")
+}
+
+test "a change to the automatic line doesn't wipe out an arrangement that's for other work" {
+  tab = open_tab("/")
+  tab.click("Split station 1")
+  toggle_and_return(tab, ["Sew label to yoke"])
+  tab.click("Split station 2")
+  expect tab.is_visible("That replaced your earlier arrangement.") and shirts_a_day(tab) == "548"
+
+  tab.click("Undo")
+  expect not tab.is_visible("Line arranged by hand") and shirts_a_day(tab) == "600"
+
+  toggle_and_return(tab, ["Sew label to yoke"])
+  expect tab.is_visible("Line arranged by hand") and operations_at(tab, 2) == ["Fuse front placket"]
+  expect minutes_per_shirt(tab) == "21.88" and shirts_a_day(tab) == "600"
+}

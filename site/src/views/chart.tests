@@ -1,5 +1,5 @@
 import test_tabs { css, open_tab }
-import ./steps { shirts_a_day }
+import ./steps { enter, open_on, shirts_a_day }
 
 with test_tabs
 
@@ -97,4 +97,26 @@ test "the advice is in sight only beside a slowest station, or while it has the 
   expect tab.bounding_box(advice).height <= 1.0
   tab.focus("Add 1 operator for 620 a day")
   expect tab.bounding_box(advice).height > 10.0
+}
+
+// Two more operators would help. README.md gives this as a limit.
+test "there's no advice if the addition that's found wouldn't make another shirt a day" {
+  tab = open_on("Order")
+  enter(tab, "Efficiency (%)", "50")
+  tab.click("Factory")
+  enter(tab, "Operators", "22")
+  expect shirts_a_day(tab) == "164" and tab.count(css(".advice")) == 0
+
+  enter(tab, "Operators", "23")
+  expect shirts_a_day(tab) == "164"
+  expect tab.texts(css(".advice")) == ["Add 1 operator for 193 a day"]
+}
+
+test "with operators to spare, large crews are numbers, and the advice is a machine" {
+  tab = open_on("Factory")
+  enter(tab, "Operators", "60")
+  expect shirts_a_day(tab) == "787"
+  expect tab.has_text(css(".staffing"), "with 52 operators. 8 more can’t speed it up")
+  expect tab.texts(css(".crew")).filter(it => it != "") == ["×7", "×7"]
+  expect tab.texts(css(".advice")) == ["Add 1 work table for 811 a day"]
 }

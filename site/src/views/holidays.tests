@@ -1,5 +1,7 @@
 import test_tabs { css }
-import ./steps { days_and_cost, enter, enter_holiday, open_order, saved_text, sewing_dates }
+import ./steps {
+  days_and_cost, enter, enter_holiday, open_order, saved_text, sewing_dates, type_date,
+}
 
 with test_tabs
 
@@ -72,6 +74,19 @@ test "a date that's typed a key at a time is judged only when it's whole" {
   for key in ["0", "3", "2", "0"] { tab.press(key) }
   tab.click(css("h1"))
   expect tab.count(css(".toast")) == 0 and sewing_dates(tab) == "Mar 1, 2027 to Apr 6, 2027"
+}
+
+test "a new holiday with a mistyped day isn't added, and the browser goes back to that day" {
+  set_time_limit(120s)
+  (first, last) = each(("04312027", "05022027"), ("040127", "040327"))
+  tab = open_order()
+  tab.type("New holiday", "Eid")
+  type_date(tab, "First day", first)
+  type_date(tab, "Last day", last)
+  tab.click("Add the holiday")
+  expect tab.count(css(".naming")) == 0 and saved_text(tab) is none
+  expect tab.value("New holiday") == "Eid" and tab.is_focused("First day")
+  expect tab.count(css(".toast, #notices p")) == 0
 }
 
 test "two tabs can enter 20 holidays between them, and no more" {

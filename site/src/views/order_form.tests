@@ -31,6 +31,21 @@ test "removing a break leaves the others, even one that's just like it" {
   expect tab.count(css(".break")) == 2 and shirts_a_day(tab) == "600"  // 15 + 60 minutes
 }
 
+test "there's room for six breaks, and each keeps its name" {
+  tab = open_on("Order")
+  for press in 0..4 { tab.click("Add a break") }
+  expect tab.texts(css(".day p")) == ["That’s 6 h 45 min of sewing and 2 h 15 min of breaks."]
+  expect shirts_a_day(tab) == "522" and tab.is_disabled("Add a break")
+
+  tab.type("Name of break 3", "Prayer")
+  tab.reload()
+  tab.click("Order")
+  expect tab.value("Name of break 3") == "Prayer"
+
+  tab.click("Remove break 6")
+  expect shirts_a_day(tab) == "541" and tab.is_enabled("Add a break")
+}
+
 test "a station's output and the advice allow for the entered breaks too" {
   tab = open_on("Order")
   enter(tab, "Minutes of break 1", "120")

@@ -7,8 +7,8 @@ import ../rules/operation { Operation, Seconds }
 import ../rules/samples { drawn_style, job_for }
 import ../rules/style { Style }
 import ./steps {
-  enter, enter_time, fact, fusing, minutes_per_shirt, open_job, open_on, open_order, sewing_dates,
-  shirts_a_day, store_job, toggle,
+  days_and_cost, enter, enter_holiday, enter_learning, enter_time, fact, fusing, minutes_per_shirt,
+  open_job, open_on, open_order, sewing_dates, shirts_a_day, store_job, toggle,
 }
 
 with test_tabs
@@ -283,5 +283,25 @@ test "the longest list of work before the line is above the workstations, on a p
     boxes = tab.bounding_boxes(css(".before :is(li, p)"))
     expect boxes.size == 59
     expect boxes.all(it => it.height > 0.0 and it.y < top and it.x + it.width <= F64(width))
+  }
+}
+
+test "the sheet for one shirt, one holiday and one learning day has each in the singular" {
+  tab = open_order()
+  enter(tab, "Sewing starts", "2027-03-01")
+  enter_holiday(tab, "Eid", "2027-03-01", "2027-03-01")
+  enter(tab, "Shirts ordered", "1")
+  enter_learning(tab, ["50"])
+  expect fact(tab, "Order") == "1 shirt"
+  expect days_and_cost(tab) == ["1", "Mar 2, 2027 to Mar 2, 2027", "$93.570", "$94"]
+  for words in [
+    "makes 1 shirt, in 1 working day all told.",
+    "Fridays are off, and so is Eid (Mar 1, 2027).",
+    "At full pace that would take 0.062 days.",
+    "its first day does 50% of a full day’s work",
+    "That adds 0.062 days",
+    "The order keeps the line for 0.124 working days.",
+  ] {
+    expect tab.has_text(css(".working"), words)
   }
 }

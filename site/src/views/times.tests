@@ -1,7 +1,7 @@
-import test_tabs { BrowserTab, css }
+import test_tabs { BrowserTab, css, open_tab }
 import ../rules/machine { Machine }
 import ../rules/operation { operations_for }
-import ./steps { enter, minutes_per_shirt, open_on, saved_job, shirts_a_day, store_job }
+import ./steps { enter, minutes_per_shirt, open_on, saved_job, shirts_a_day, store_job, toggle }
 
 with test_tabs
 
@@ -85,5 +85,26 @@ test "every time that was entered for this shirt has a field, whichever machine 
     expect [field, "{field} ({machine.label})"].any(
       it => tab.is_visible(it) and tab.value(it) == "{own}"
     )
+  }
+}
+
+// Each row's operation, step and station.
+fn placings(tab: BrowserTab) -> List<(Text, Text, Text)> {
+  tab.texts(css("tbody td:is(:nth-child(1), :nth-child(2), :nth-child(5))"))
+    .chunks(3)
+    .map(cells => (cells[0], cells[1], cells[2]))
+}
+
+test "sorted by station either way, the work that's done before the line comes last" {
+  tab = open_tab("/")
+  tab.resize(1440, 900)
+  toggle(tab, ["Fuse collar", "Sew label to yoke"])
+  expect minutes_per_shirt(tab) == "21.38" and shirts_a_day(tab) == "620"
+
+  for first in [("Fuse collar band", "2", "1"), ("Trim threads", "44", "17")] {
+    tab.click(css("th button", text: "Station"))
+    rows = placings(tab)
+    expect rows.size == 45 and rows[0] == first
+    expect rows[43..] == [("Fuse collar", "1", "before"), ("Sew label to yoke", "27", "before")]
   }
 }

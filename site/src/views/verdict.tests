@@ -1,5 +1,5 @@
 import test_tabs { css, open_tab }
-import ./steps { effect_of, figures }
+import ./steps { effect_of, figures, open_on }
 
 with test_tabs
 
@@ -76,4 +76,19 @@ test "against a quote with no pockets, a shape is named just if it isn't Patch" 
     expect tab.texts(css(".against-quote"))[0]
       .starts_with("This version adds {cost} a shirt. {changes.join("; ")}. It takes ")
   }
+}
+
+test "the sheet says what each of many changes was before, though the main answer doesn't" {
+  tab = open_on("Style sheet")
+  for button in ["No pockets", "Make this the quote", "Two pockets", "Flap pocket", "Band collar"] {
+    tab.click(button)
+  }
+
+  expect tab.texts(css(".changes li")) == ["Band collar", "Two pockets", "Flap pocket"]
+  expect tab.texts(css(".against-quote")) == [
+    "This version adds 28.3¢ a shirt. "
+      + "Classic collar → Band collar; No pockets → Two pockets; Flap pocket. "
+      + "It takes 4.00 minutes more work, and the line loses 155 shirts a day. "
+      + "The order ends 5 working days later and costs $3,389 more.",
+  ]
 }
