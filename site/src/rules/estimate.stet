@@ -2,12 +2,15 @@
 import json { Json }
 import time
 import ./balance { balance }
+import ./estimate_proof {
+  Sums, cost_is_least, days_are_fewest, no_station_is_overworked, without_learning,
+}
 import ./factory { Factory, Shortage }
 import ./line { Line }
 import ./pace { Pace, is_slowest_pace, line_pace, seconds_a_shirt, work_at }
 import ./promise {
-  Learning, Quantity, is_most_a_day, line_time, minutes_to_fill, shirts_a_day, work_adds_up,
-  work_grows, work_in,
+  Learning, LineTime, Quantity, ends_on, is_most_a_day, is_time_for, line_time, minutes_to_fill,
+  shirts_a_day, work_adds_up, work_grows, work_in,
 }
 import ./shift { Shift }
 import ./style { Style }
@@ -39,6 +42,8 @@ pub type Estimate {
   pub readonly seconds_a_shirt: Int,
   pub readonly shirts_a_day: Int,
   pub readonly filling_minutes: Int,
+  pub readonly time_at_full_pace: LineTime,
+  pub readonly time_taken: LineTime,  // This allows for the learning days, and is what's charged.
   pub readonly days: Int,
   pub readonly order_cents: Int,
   pub readonly shirt_mills: Int,  // A mill is a tenth of a cent.
@@ -51,6 +56,16 @@ pub type Estimate {
   claim (@filling_minutes - 1) * 60 * @shift.efficiency
     < @seconds_a_shirt * 100
     <= @filling_minutes * 60 * @shift.efficiency
+
+  // The times that a buyer is shown are the ones behind the days and the cost.
+  claim is_time_for(
+    @time_at_full_pace,
+    @order.quantity,
+    @shirts_a_day,
+    @filling_minutes,
+    @shift.working_minutes(),
+  )
+  claim ends_on(@days, @time_at_full_pace, @order.learning, @time_taken)
 
   // The days are the fewest in which the line can fill up and then make the whole order.
   claim makes_order(@days, self) and not makes_order(@days - 1, self)
@@ -197,83 +212,49 @@ pub fn outcome_on(line: Line, shift: Shift, order: Order, is_by_hand: Bool = fal
 
   a_day = shirts_a_day(line, shift)
   if a_day < 1 { return :no_time }
-  (pace, seconds) = (line_pace(line), seconds_a_shirt(line))
+  seconds = seconds_a_shirt(line)
   filling_minutes = minutes_to_fill(seconds, shift)
-  work = line_time(order.quantity, a_day, filling_minutes, shift)
-  taken = work.slowed_by(order.learning)
+  at_full_pace = line_time(order.quantity, a_day, filling_minutes, shift)
+  taken = at_full_pace.slowed_by(order.learning)
   days = taken.whole_days()
 
-  // The work that's done before the last day falls short of the order, and with that day it
-  // doesn't.
-  spec day = shift.working_minutes()
-  spec before = work_in(days - 1, order.learning)
-  spec after = work_in(days, order.learning)
-  proof in_shirts(before, order.quantity, a_day, filling_minutes, day)
-  proof in_shirts(after, order.quantity, a_day, filling_minutes, day)
-  prove order.quantity * 100 <= after * a_day
-  prove order.quantity <= days * a_day
-  prove every station in line.stations {
-    order.quantity * work_at(line.factory, station)
-      <= days * (station.crew * shift.working_minutes() * 60)
-  } by {
-    over_days(
-      order.quantity,
-      days,
-      a_day,
-      work_at(line.factory, station),
-      station.crew * shift.working_minutes() * 60,
-    )
-  }
-
   // All of the line's operators are paid for as long as the order takes, even one with no station.
-  order_cents = taken.cost(line.factory.operators * order.day_rate.units)
-  spec payroll = line.factory.operators * order.day_rate.units
-  prove (order_cents - 1) * taken.parts_a_day
-    < payroll * taken.parts
-    <= order_cents * taken.parts_a_day
-  prove taken.parts_a_day == after * (a_day * day) - before * (a_day * day)
-  prove taken.parts
-    == (days - 1) * taken.parts_a_day
-      + 100 * (order.quantity * day + filling_minutes * a_day)
-      - before * (a_day * day)
+  payroll = line.factory.operators * order.day_rate.units
+  order_cents = taken.cost(payroll)
+  shirt_mills = (order_cents * 10 + order.quantity / 2) / order.quantity
 
-  // With no learning days, that's the same fraction as at full pace.
-  proof work_adds_up(days - 1, order.learning)
-  prove if order.learning.is_empty() { before == 100 * (days - 1) and after == 100 * days }
-  prove if order.learning.is_empty() {
-    taken.parts == 100 * work.parts and taken.parts_a_day == 100 * work.parts_a_day
+  // The figures are all worked out. This is the proof that they keep the claims on Estimate.
+  spec sums = Sums {
+    quantity: order.quantity,
+    learning: order.learning,
+    day: shift.working_minutes(),
+    a_day,
+    filling: filling_minutes,
+    at_full_pace,
+    taken,
+    days,
+    payroll,
+    cents: order_cents,
   }
 
-  prove if order.learning.is_empty() {
-    (order_cents - 1) * work.parts_a_day < payroll * work.parts <= order_cents * work.parts_a_day
-  }
+  proof days_are_fewest(sums)
+  proof no_station_is_overworked(sums, line)
+  proof cost_is_least(sums)
+  proof without_learning(sums)
 
   :ready(Estimate {
     line,
     is_by_hand,
     shift,
     order,
-    pace,
+    pace: line_pace(line),
     seconds_a_shirt: seconds,
     shirts_a_day: a_day,
     filling_minutes,
+    time_at_full_pace: at_full_pace,
+    time_taken: taken,
     days,
     order_cents,
-    shirt_mills: (order_cents * 10 + order.quantity / 2) / order.quantity,
+    shirt_mills,
   })
-}
-
-// So much work covers the order's time just if, less the filling, it makes the order's shirts.
-proof fn in_shirts(work: Int, quantity: Int, a_day: Int, filling: Int, day: Int) {
-  require a_day >= 1 and day >= 1 and filling >= 0
-
-  spec is_enough = 100 * (quantity * day + filling * a_day) <= work * (a_day * day)
-  claim is_enough == ((work * day - 100 * filling) * a_day >= 100 * quantity * day)
-  claim if is_enough { quantity * 100 <= work * a_day }
-}
-
-// If a day's shirts fit in a day's seconds, then the order fits in as many days as it takes.
-proof fn over_days(quantity: Int, days: Int, a_day: Int, work: Int, seconds: Int) {
-  require 1 <= quantity <= days * a_day and a_day >= 1 and 0 <= a_day * work <= seconds
-  claim quantity * work <= days * seconds
 }

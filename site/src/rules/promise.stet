@@ -57,6 +57,11 @@ pub fn minutes_to_fill(seconds_a_shirt: Size, shift: Shift) -> Int {
 // An order's time on the line, as the exact fraction `parts` / `parts_a_day` of a working day.
 pub data LineTime { parts: Int, parts_a_day: Int } where parts_a_day >= 1
 
+// It's the time to fill the line and then make the order, in days of `day` working minutes.
+pub spec fn is_time_for(time: LineTime, quantity: Int, a_day: Int, filling: Int, day: Int) -> Bool {
+  time.parts == quantity * day + filling * a_day and time.parts_a_day == a_day * day
+}
+
 pub fn line_time(quantity: Quantity, a_day: Int, filling_minutes: Size, shift: Shift) -> LineTime {
   require a_day >= 1 and shift.working_minutes() >= 1
 

@@ -8,7 +8,7 @@ import ./factory { Resource, Shortage }
 import ./line { Fault, Line, most_operations }
 import ./operation { Operation }
 import ./pace { Pace }
-import ./promise { Share, line_time }
+import ./promise { Share }
 import ./shift { Shift }
 import ./style { Style }
 import ./workdays { Holiday }
@@ -119,8 +119,8 @@ pub fn working(estimate: Estimate, show: fn(Date) -> Text) -> List<Text> {
   shirts = order.quantity.with_noun("shirt", "shirts")
   days = estimate.days.with_noun("working day", "working days")
   operators = estimate.line.factory.operators.with_noun("operator", "operators")
-  work = line_time(order.quantity, estimate.shirts_a_day, estimate.filling_minutes, shift)
-  taken = work.slowed_by(order.learning)
+  at_full_pace = estimate.time_at_full_pace.thousandths()
+  taken = estimate.time_taken.thousandths()
   var steps: List<Text> = [
     "The shift is {hours(shift.minutes)}. {day_sentence(shift)}",
     "The slowest station finishes a shirt every {seconds_each(estimate.pace)}. "
@@ -130,15 +130,15 @@ pub fn working(estimate: Estimate, show: fn(Date) -> Text) -> List<Text> {
   ]
   if not order.learning.is_empty() {
     steps.push(
-      "At full pace that would take {from_thousandths(work.thousandths())} days. "
+      "At full pace that would take {from_thousandths(at_full_pace)} days. "
         + "{learning_sentences(order.learning[..min(order.learning.size, estimate.days)])} "
-        + "That adds {from_thousandths(taken.thousandths() - work.thousandths())} days, "
+        + "That adds {from_thousandths(taken - at_full_pace)} days, "
         + "counting only the hours used on the last."
     )
   }
 
   steps.push(
-    "The order keeps the line for {from_thousandths(taken.thousandths())} working days. "
+    "The order keeps the line for {from_thousandths(taken)} working days. "
       + "The cost is that time for {operators} at ${order.day_rate} a day. "
       + "It leaves out cloth, trims, cutting, pressing and packing."
   )
