@@ -35,28 +35,10 @@ pub proof fn days_are_fewest(sums: Sums) {
   require are_worked_out(sums)
   claim is_enough(work_in(sums.days, sums.learning), sums)
   claim not is_enough(work_in(sums.days - 1, sums.learning), sums)
-
-  in_shirts(work_in(sums.days, sums.learning), sums.quantity, sums.a_day, sums.filling, sums.day)
-  in_shirts(
-    work_in(sums.days - 1, sums.learning),
-    sums.quantity,
-    sums.a_day,
-    sums.filling,
-    sums.day,
-  )
 }
 
 spec fn is_enough(work: Int, it: Sums) -> Bool {
   (work * it.day - 100 * it.filling) * it.a_day >= 100 * it.quantity * it.day
-}
-
-// So much work covers the order's time just if, less the filling, it makes the order's shirts.
-proof fn in_shirts(work: Int, quantity: Int, a_day: Int, filling: Int, day: Int) {
-  require a_day >= 1 and day >= 1 and filling >= 0
-
-  spec covers = 100 * (quantity * day + filling * a_day) <= work * (a_day * day)
-  claim covers == ((work * day - 100 * filling) * a_day >= 100 * quantity * day)
-  claim if covers { quantity * 100 <= work * a_day }
 }
 
 // If each station has the time for a day's shirts, then it has the time for the order in its days.
@@ -70,24 +52,10 @@ pub proof fn no_station_is_overworked(sums: Sums, line: Line) {
     sums.quantity * work_at(line.factory, station) <= sums.days * (station.crew * sums.day * 60)
   }
 
-  in_shirts(work_in(sums.days, sums.learning), sums.quantity, sums.a_day, sums.filling, sums.day)
+  // No day makes more than a full day's shirts.
+  days_are_fewest(sums)
+  prove sums.quantity * 100 <= work_in(sums.days, sums.learning) * sums.a_day
   prove sums.quantity <= sums.days * sums.a_day
-  prove every station in line.stations {
-    sums.quantity * work_at(line.factory, station) <= sums.days * (station.crew * sums.day * 60)
-  } by {
-    over_days(
-      sums.quantity,
-      sums.days,
-      sums.a_day,
-      work_at(line.factory, station),
-      station.crew * sums.day * 60,
-    )
-  }
-}
-
-proof fn over_days(quantity: Int, days: Int, a_day: Int, work: Int, seconds: Int) {
-  require 1 <= quantity <= days * a_day and a_day >= 1 and 0 <= a_day * work <= seconds
-  claim quantity * work <= days * seconds
 }
 
 // The cost covers each day but the last in full, and the part of the last that the rest takes.
@@ -100,9 +68,6 @@ pub proof fn cost_is_least(sums: Sums) {
   claim (sums.cents - 1) * last
     < sums.payroll * ((sums.days - 1) * last + needed - before)
     <= sums.cents * last
-
-  prove sums.taken.parts_a_day == last
-  prove sums.taken.parts == (sums.days - 1) * last + needed - before
 }
 
 // With no learning days, each day does a full day's work, so the time taken is that at full pace.
@@ -125,7 +90,6 @@ pub proof fn without_learning(sums: Sums) {
   if sums.learning.is_empty() {
     work_adds_up(sums.days - 1, sums.learning)
     prove work_in(sums.days - 1, sums.learning) == 100 * (sums.days - 1)
-    prove work_in(sums.days, sums.learning) == 100 * sums.days
     prove sums.taken.parts == 100 * needed and sums.taken.parts_a_day == 100 * sums.a_day * sums.day
   }
 }

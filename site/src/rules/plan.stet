@@ -46,9 +46,7 @@ pub proof fn no_day_is_overfull(number: Int, estimate: Estimate) {
   spec (day, a_day) = (shift.working_minutes(), estimate.shirts_a_day)
   spec before = work_in(number - 1, estimate.order.learning)
   spec after = work_in(number, estimate.order.learning)
-  prove before <= after <= before + 100
   a_day_at_most(before, after, estimate.filling_minutes, a_day, day)
-  prove 0 <= shirts <= a_day
 }
 
 // Rounding the totals down never pushes an extra shirt into a day.

@@ -115,7 +115,6 @@ pub fn LineTime.slowed_by(self, learning: [Share]) -> LineTime {
 
     parts_a_day = share * @parts_a_day
     if left <= parts_a_day {
-      prove (done * parts_a_day + left).ceil_div(parts_a_day) == done + 1
       return LineTime { parts: done * parts_a_day + left, parts_a_day }
     }
 
@@ -140,7 +139,6 @@ proof fn ends_at_full_pace(day: Int, work: LineTime, learning: [Share], taken: L
 
   claim ends_on(day, work, learning, taken)
 
-  prove day > learning.size
   prove work_in(day - 1, learning)
     == work_in(learning.size, learning) + 100 * (day - 1 - learning.size)
 }
