@@ -9,7 +9,7 @@ import ./operation { Operation, Seconds, lockstitch_seconds, operations_for }
 import ./pace { bottlenecks, pace_of }
 import ./precedence { prerequisites }
 import ./style { Style }
-import ./wording
+import ./wording/formats
 
 // `station` is none for work that's done before the line, and for any other if there's no line.
 pub data Entry {
@@ -247,7 +247,7 @@ pub fn station_rows(line: Line) -> List<StationRow> {
       machine: station.machine.label,
       operations: station.operations.map(it => it.label).join(" · "),
       crew: station.crew,
-      pace: wording.seconds_each(pace_of(line.factory, station)),
+      pace: formats.seconds_each(pace_of(line.factory, station)),
       is_slowest: slowest.has(Size(at)),
     }
   })

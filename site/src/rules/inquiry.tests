@@ -1,6 +1,6 @@
 import ./arrange { split }
 import ./samples { job_for }
-import ./wording { explanation, headline }
+import ./wording/comparison { explanation, headline }
 
 fn split_by_hand(edit job: Job, style: Style, pick: u8) {
   line = balance(style, job.factory)

@@ -7,7 +7,8 @@ import ../rules/arrange
 import ../rules/line { Fault, Line, Station }
 import ../rules/operation { Operation }
 import ../rules/pace { bottlenecks, pace_of }
-import ../rules/wording
+import ../rules/wording/formats
+import ../rules/wording/refusals
 
 pub view Board(line: Line) {
   live slowest = bottlenecks(line)
@@ -40,7 +41,7 @@ pub view Board(line: Line) {
 
 fn keep_if_allowed(propose: fn() -> Line fails Fault) {
   job.keep_arrangement(propose() catch fault {
-    toasts.show(wording.fault_sentence(fault), kind: :error, duration: 8s)
+    toasts.show(refusals.fault_sentence(fault), kind: :error, duration: 8s)
     return
   })
 }
@@ -80,7 +81,7 @@ view CardHeading(line: Line, station: Station, at: Size) {
     <span class="place">{at + 1}</span>
     <div>
       <h3>{station.machine.label}</h3>
-      <small>"{pace.crew.with_noun("operator", "operators")} · {wording.seconds_each(pace)}"</small>
+      <small>"{pace.crew.with_noun("operator", "operators")} · {formats.seconds_each(pace)}"</small>
     </div>
     if station.operations.size > 1 {
       <button

@@ -6,7 +6,7 @@ import ../rules/machine { Machine }
 import ../rules/operation { Operation, Part }
 import ../rules/pace { Pace, bottlenecks, operation_seconds, pace_of }
 import ../rules/promise { capacity }
-import ../rules/wording
+import ../rules/wording/formats
 import ./factory_form { Advice }
 
 // The station that's being pointed at is known by an operation, since its number can change.
@@ -54,7 +54,7 @@ view Heading(line: Line, slowest: [Size]) {
   spare = line.factory.operators - operators_in(line.stations)
 
   <header>
-    <h2>{wording.bottleneck_sentence(slowest)}</h2>
+    <h2>{bottleneck_sentence(slowest)}</h2>
     <p class="hint staffing">
       "Seconds a shirt at {line.stations.size.with_noun("station", "stations")}, "
       "with {operators_in(line.stations).with_noun("operator", "operators")}."
@@ -63,6 +63,15 @@ view Heading(line: Line, slowest: [Size]) {
       }
     </p>
   </header>
+}
+
+fn bottleneck_sentence(slowest: [Size]) -> Text {
+  numbers = formats.listed(slowest.map(at => "{at + 1}"))
+  if slowest.size == 1 {
+    "Station {numbers} is the slowest"
+  } else {
+    "Stations {numbers} are the slowest"
+  }
 }
 
 view Key(line: Line) {
@@ -79,7 +88,7 @@ fn percent_of(seconds: F64, top: F64) -> F64 { (1000.0 * seconds / top).round() 
 
 view Level(pace: Pace, top: F64, is_quote: Bool) {
   <div class="level" class.quote={is_quote} style.height="{percent_of(pace.interval(), top)}%">
-    <span>"{if is_quote { "Quote" } else { "Now" }} {wording.seconds_each(pace)}"</span>
+    <span>"{if is_quote { "Quote" } else { "Now" }} {formats.seconds_each(pace)}"</span>
   </div>
 }
 
@@ -90,7 +99,7 @@ view Bar(line: Line, at: Size, top: F64, is_slowest: Bool) {
   <button
     class="plain station"
     class.slowest={is_slowest}
-    aria-label="Station {at + 1}, {station.machine.label}, {wording.seconds_each(pace)}"
+    aria-label="Station {at + 1}, {station.machine.label}, {formats.seconds_each(pace)}"
     on.pointerenter={@pointed = station.operations.first()}
     on.focus={@pointed = station.operations.first()}
     on.click={@pointed = station.operations.first()}
@@ -144,7 +153,7 @@ view StationDetail(estimate: Estimate, at: Size, slowest: [Size]) {
     </ul>
     <p>
       "{pace.seconds} s ÷ {pace.crew.with_noun("operator", "operators")} = "
-      <b>"{wording.seconds_each(pace)} a shirt"</b>
+      <b>"{formats.seconds_each(pace)} a shirt"</b>
     </p>
     <p>
       "It can make {capacity(line, station, estimate.shift).with_commas()} a day"

@@ -2,7 +2,7 @@
 import ../job
 import ../rules/choice { Choice, Question }
 import ../rules/style { Style }
-import ../rules/wording
+import ../rules/wording/formats
 import ./shirt { SeamSection, Shirt }
 
 pub view Choices() {
@@ -59,7 +59,7 @@ view Effect(style: Style) {
   match @effect {
     :gain_or_loss(0) => "no change"
     :gain_or_loss(shirts) => <span class={if shirts > 0 { "gain" } else { "loss" }}>
-      "{wording.signed(shirts, it => it.with_commas())} a day"
+      "{formats.signed(shirts, it => it.with_commas())} a day"
     </span>
     :whole_output(shirts) => "{shirts.with_commas()} a day"
     :blocked(obstacle) => <span class="loss">{obstacle.brief}</span>

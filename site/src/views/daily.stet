@@ -5,7 +5,7 @@ import time { Date }
 import extra/data_table { column }
 import ../rules/estimate { Estimate }
 import ../rules/plan { Entry, daily_plan }
-import ../rules/wording
+import ../rules/wording/working
 
 type Kind = day | holiday | due | left_out
 
@@ -31,7 +31,7 @@ fn row_for(id: Int, entry: Entry) -> PlanRow {
     :holiday(holiday) => PlanRow {
       id,
       kind: :holiday,
-      note: wording.holiday_title(holiday, it => locale.date(it)),
+      note: working.holiday_title(holiday, it => locale.date(it)),
     }
     :due(date) => PlanRow { id, kind: :due, note: "Sewing due on {locale.date(date)}" }
     :left_out(days) => PlanRow {

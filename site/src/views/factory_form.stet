@@ -6,7 +6,7 @@ import ../rules/estimate { Estimate }
 import ../rules/factory { Count, Resource, most_of_each }
 import ../rules/line { machines_in, operators_in }
 import ../rules/machine { Machine }
-import ../rules/wording
+import ../rules/wording/refusals
 import ./entry { WholeField }
 
 pub view FactoryForm() {
@@ -74,7 +74,7 @@ pub view Advice(estimate: Estimate) {
   if faster.shirts_a_day > estimate.shirts_a_day {
     <button class="small advice" on.click={job.supply(@needs)}>
       <Icon name={icons.trending_up}/>
-      "Add {wording.additions(@needs)} for {faster.shirts_a_day.with_commas()} a day"
+      "Add {refusals.additions(@needs)} for {faster.shirts_a_day.with_commas()} a day"
     </button>
   }
 }

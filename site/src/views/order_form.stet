@@ -6,7 +6,8 @@ import ../job
 import ../rules/estimate { Estimate }
 import ../rules/promise { Share, most_learning_days }
 import ../rules/shift { Break, Shift, ShiftMinutes }
-import ../rules/wording
+import ../rules/wording/formats
+import ../rules/wording/working
 import ./date_field { DateField }
 import ./entry { DollarField, WholeField }
 import ./holidays { Holidays }
@@ -60,7 +61,7 @@ pub view OrderForm() {
       "Shift, with breaks"
       <select value={job.shift.minutes} on.change={job.change_shift(it => it.minutes = value)}>
         for minutes in 240..=720 by 30 {
-          <option value={minutes}>{wording.hours(minutes)}</option>
+          <option value={minutes}>{formats.hours(minutes)}</option>
         }
       </select>
     </label>
@@ -152,7 +153,7 @@ view Day(shift: Shift) {
       <span class="resting" style.flex-grow={shift.break_minutes()}></span>
       <span class="overtime" style.flex-grow={shift.overtime_minutes()}></span>
     </div>
-    <p class="hint">{wording.day_sentence(shift)}</p>
+    <p class="hint">{working.day_sentence(shift)}</p>
   </div>
 }
 

@@ -7,7 +7,10 @@ import ../job
 import ../rules/bulletin
 import ../rules/estimate { Estimate }
 import ../rules/line { Line, operators_in }
-import ../rules/wording
+import ../rules/wording/comparison
+import ../rules/wording/examples
+import ../rules/wording/formats
+import ../rules/wording/working
 import ./daily { DailyPlan }
 import ./due { Due }
 import ./sketch { Sketch }
@@ -36,15 +39,15 @@ pub view Sheet(estimate: Estimate) {
       <Facts estimate={estimate}/>
     </div>
     <Due/>
-    if wording.examples_sentence(estimate.line) is some(sentence) {
+    if examples.examples_sentence(estimate.line) is some(sentence) {
       <p class="examples">{sentence}</p>
     }
     if not job.changes.is_empty() and job.quoted_estimate is some(quoted) {
       <p class="against-quote">
-        <b>{wording.headline(quoted, estimate)}</b>
-        " {wording.change_list(job.quoted, job.style).join("; ")}. {wording.explanation(quoted, estimate)}"
+        <b>{comparison.headline(quoted, estimate)}</b>
+        " {comparison.change_list(job.quoted, job.style).join("; ")}. {comparison.explanation(quoted, estimate)}"
       </p>
-      if wording.quoted_examples_sentence(quoted.line, estimate.line) is some(sentence) {
+      if examples.quoted_examples_sentence(quoted.line, estimate.line) is some(sentence) {
         <p class="examples">{sentence}</p>
       }
     }
@@ -66,17 +69,17 @@ pub view Sheet(estimate: Estimate) {
 view Facts(estimate: Estimate) {
   <dl class="facts">
     <Fact label="Order" figure={estimate.order.quantity.with_noun("shirt", "shirts")}/>
-    <Fact label="Minutes per shirt" figure={wording.minutes(estimate.seconds_a_shirt)}/>
+    <Fact label="Minutes per shirt" figure={formats.minutes(estimate.seconds_a_shirt)}/>
     <Fact label="Operators at stations" figure="{operators_in(estimate.line.stations)}"/>
     <Fact label="Shirts a day" figure={estimate.shirts_a_day.with_commas()}/>
     <Fact label="Working days" figure={estimate.days.with_commas()}/>
     if job.first_day is some(first) and job.last_day is some(last) {
       <Fact label="Sewing dates" figure="{locale.date(first)} to {locale.date(last)}"/>
     }
-    <Fact label="Sewing cost a shirt" figure={wording.dollars(estimate.shirt_mills)}/>
+    <Fact label="Sewing cost a shirt" figure={formats.dollars(estimate.shirt_mills)}/>
     <Fact
       label="Sewing cost of the order"
-      figure="${wording.whole_dollars(estimate.order_cents).with_commas()}"
+      figure="${formats.whole_dollars(estimate.order_cents).with_commas()}"
     />
   </dl>
 }
@@ -87,7 +90,7 @@ view Fact(label: Str, figure: Str) {
 
 view Working(estimate: Estimate) {
   <ol class="working">
-    for step in wording.working(estimate, day => locale.date(day)) { <li>{step}</li> }
+    for step in working.steps_to_cost(estimate, day => locale.date(day)) { <li>{step}</li> }
   </ol>
 }
 

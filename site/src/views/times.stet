@@ -7,7 +7,7 @@ import ../rules/bulletin { Entry }
 import ../rules/estimate { Estimate }
 import ../rules/machine { Machine }
 import ../rules/operation { Operation, Seconds }
-import ../rules/wording
+import ../rules/wording/refusals
 import ./entry { WholeField }
 
 pub view Times(estimate: Estimate?) {
@@ -88,7 +88,7 @@ view TickCell(operation: Operation) {
     <span>"Done before the line"</span>
   </label>
   if not @awaited.is_empty() {
-    <small class="waiting" id={@note_id}>{wording.waiting_sentence(@awaited)}</small>
+    <small class="waiting" id={@note_id}>{refusals.waiting_sentence(@awaited)}</small>
   }
 }
 

@@ -4,13 +4,15 @@ import ../job
 import ../rules/estimate { Estimate }
 import ../rules/factory { Shortage }
 import ../rules/obstacle { Obstacle, obstacle_to }
-import ../rules/wording
+import ../rules/wording/comparison
+import ../rules/wording/formats
+import ../rules/wording/refusals
 import ./due { Due }
 
 pub view Verdict() {
   // When there are many changes, what each was before would crowd out the answer.
   live changes = if job.changes.size <= 2 {
-    wording.change_list(job.quoted, job.style)
+    comparison.change_list(job.quoted, job.style)
   } else {
     job.changes.map(question => question.answer_in(job.style).title())
   }
@@ -57,10 +59,10 @@ pub view Verdict() {
 
 view Answer(now: Estimate) {
   if not job.changes.is_empty() and job.quoted_estimate is some(quoted) {
-    <h2>{wording.headline(quoted, now)}</h2>
-    <p>{wording.explanation(quoted, now)}</p>
+    <h2>{comparison.headline(quoted, now)}</h2>
+    <p>{comparison.explanation(quoted, now)}</p>
   } else {
-    <h2>"This shirt costs {wording.dollars(now.shirt_mills)} to sew."</h2>
+    <h2>"This shirt costs {formats.dollars(now.shirt_mills)} to sew."</h2>
     if job.changes.is_empty() {
       <p>"Choose any other detail to see what it would do to the line, the days and the cost."</p>
     } else if obstacle_to(job.outcome_of(job.quoted)) is some(obstacle) {
@@ -83,7 +85,7 @@ view Hiring() {
 }
 
 view Shortages(lacking: [Shortage]) {
-  for at, shortage in lacking key at { <p>{wording.shortage_sentence(shortage)}</p> }
+  for at, shortage in lacking key at { <p>{refusals.shortage_sentence(shortage)}</p> }
   if obstacle_to(job.outcome) == Obstacle.too_small {
     <p>
       "Another order of work may need less. To try one, add what’s lacking, arrange the line by hand, "
@@ -91,7 +93,7 @@ view Shortages(lacking: [Shortage]) {
     </p>
   }
   <button class="primary remedy" on.click={job.supply(lacking)}>
-    "Add {wording.additions(lacking)}"
+    "Add {refusals.additions(lacking)}"
   </button>
 }
 
@@ -110,8 +112,8 @@ view Figures(now: Estimate, quoted: Estimate) {
   <dl class="figures">
     <Figure
       label="Minutes per shirt"
-      now={wording.hundredths(now.seconds_a_shirt)}
-      quoted={wording.hundredths(quoted.seconds_a_shirt)}
+      now={formats.hundredths(now.seconds_a_shirt)}
+      quoted={formats.hundredths(quoted.seconds_a_shirt)}
       unit={:minutes}
     />
     <Figure
@@ -129,9 +131,9 @@ type Unit = minutes | shirts | days | mills
 
 fn Unit.show(self, amount: Int) -> Text {
   match self {
-    :minutes => wording.from_hundredths(amount)
+    :minutes => formats.from_hundredths(amount)
     :shirts | :days => amount.with_commas()
-    :mills => wording.dollars(amount)
+    :mills => formats.dollars(amount)
   }
 }
 
