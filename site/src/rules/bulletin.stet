@@ -1,15 +1,13 @@
-// The lists that describe a line on paper: its operations, its machines and its stations.
+// The operation bulletin: a row for each of a style's operations, for Operation times and the CSV.
 import csv
 import fields
 import ./before { is_done_before, work_before }
 import ./factory { Factory }
-import ./line { Line, machines_in, need_for }
+import ./line { Line }
 import ./machine { Machine }
 import ./operation { Operation, Seconds, lockstitch_seconds, operations_for }
-import ./pace { bottlenecks, pace_of }
 import ./precedence { prerequisites }
 import ./style { Style }
-import ./wording/formats
 
 // `station` is none for work that's done before the line, and for any other if there's no line.
 pub data Entry {
@@ -159,26 +157,6 @@ fn numbered(places: [Place], factory: Factory) -> List<Entry> {
   })
 }
 
-// The work that the line does at an example's time. A factory's time counts as its own only if it's
-// for the machine that does the work, and differs from the example.
-pub fn example_work(line: Line) -> List<(Operation, Machine)> {
-  claim every station in line.stations {
-    every operation in station.operations {
-      own = line.factory.own_times.get((operation, station.machine))
-      result.has((operation, station.machine))
-        == (own is none or own == operation.seconds_on(station.machine))
-    }
-  }
-
-  work_of(line).filter(((operation, machine)) => {
-    line.factory.seconds(operation, machine) == operation.seconds_on(machine)
-  })
-}
-
-pub fn work_of(line: Line) -> List<(Operation, Machine)> {
-  line.stations.flat_map(station => station.operations.map(it => (it, station.machine)))
-}
-
 pub fn as_csv(line: Line) -> Text {
   var sheet = csv.Writer.for_people(',')
   sheet.write_row(["Step", "Operation", "Part", "Machine", "Station", "After steps", "Seconds"])
@@ -195,60 +173,4 @@ pub fn as_csv(line: Line) -> Text {
   }
 
   sheet.take_text()
-}
-
-pub data MachineRow { machine: Text, needed: Int, owned: Int }
-
-pub MachineRow is fields.Fields
-
-spec fn is_row_for(row: MachineRow, line: Line, machine: Machine) -> Bool {
-  row.machine == machine.label
-    and row.needed == need_for(line.stations, :machines(machine))
-    and row.owned == (line.factory.machines.get(machine) else 0)
-}
-
-pub fn machine_rows(line: Line) -> List<MachineRow> {
-  // Every kind of machine that the line uses is listed with its count, and no other is.
-  claim every machine: Machine {
-    need_for(line.stations, :machines(machine)) == 0
-      or any row in result { is_row_for(row, line, machine) }
-  }
-
-  claim every row in result {
-    1 <= row.needed <= row.owned and any machine: Machine { is_row_for(row, line, machine) }
-  }
-
-  rows = Machine.all.map(machine => MachineRow {
-    machine: machine.label,
-    needed: machines_in(line.stations, machine),
-    owned: line.factory.owned(machine),
-  })
-
-  rows.filter(row => row.needed > 0)
-}
-
-pub data StationRow {
-  number: Int,
-  machine: Text,
-  operations: Text,
-  crew: Int,
-  pace: Text,
-  is_slowest: Bool,
-}
-
-pub StationRow is fields.Fields
-
-pub fn station_rows(line: Line) -> List<StationRow> {
-  slowest = bottlenecks(line)
-  List.filled_by(line.stations.size, at => {
-    station = line.stations[at]
-    StationRow {
-      number: at + 1,
-      machine: station.machine.label,
-      operations: station.operations.map(it => it.label).join(" · "),
-      crew: station.crew,
-      pace: formats.seconds_each(pace_of(line.factory, station)),
-      is_slowest: slowest.has(Size(at)),
-    }
-  })
 }

@@ -45,18 +45,6 @@ test "the CSV has each operation once, with its station's machine and time" (sty
   expect rows.size == step
 }
 
-test "the sheet has each station's own machine, crew and operations" (style: Style) {
-  line = line_for(style)
-  rows = station_rows(line)
-  expect rows.size == line.stations.size
-  for at, station in line.stations {
-    row = rows[at]
-    expect (row.number, row.crew) == (at + 1, Int(station.crew))
-    expect row.machine == station.machine.label
-    expect row.operations == station.operations.map(it => it.label).join(" · ")
-  }
-}
-
 data TickedRow { name: Text, station: Text, after: Text }
 
 TickedRow is csv.Csv {

@@ -7,6 +7,7 @@ import ../job
 import ../rules/bulletin
 import ../rules/estimate { Estimate }
 import ../rules/line { Line, operators_in }
+import ../rules/sheet_tables { machine_rows, station_rows }
 import ../rules/wording/comparison
 import ../rules/wording/examples
 import ../rules/wording/formats
@@ -100,7 +101,7 @@ view Machines(line: Line) {
     column("needed", "Needed", sortable: false, numeric: true),
     column("owned", "Factory has", sortable: false, numeric: true),
   ]
-  live table = data_table.table(bulletin.machine_rows(line), row => row.machine, @columns)
+  live table = data_table.table(machine_rows(line), row => row.machine, @columns)
 
   <data_table.Table table={@table} label="Machines needed" cards={false} class="machines"/>
 }
@@ -126,7 +127,7 @@ view Stations(line: Line) {
 
   // One page has room for every station that there could be, so that all of them are printed.
   live table = data_table.table(
-    bulletin.station_rows(line),
+    station_rows(line),
     row => "{row.number}",
     @columns,
     data_table.Query { page_size: 100 },

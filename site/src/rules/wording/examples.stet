@@ -1,5 +1,5 @@
 // What the sheet says of the times that aren't the factory's own.
-import ../bulletin { example_work, work_of }
+import ../example_times { example_work, work_of }
 import ../line { Line }
 
 // Returns none if all of the line's times are the factory's own.
