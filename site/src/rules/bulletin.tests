@@ -87,7 +87,7 @@ test "in any arrangement, no step is listed ahead of one that it waits for" (
   for edit station in stations { station.operations.retain(it => not before.has(it)) }
   stations.retain(it => not it.operations.is_empty())
 
-  work = entries(arranged(style, factory, stations)).map(it => it.operation)
+  work = operation_rows(arranged(style, factory, stations)).map(it => it.operation)
   for sequence in tailor.sequences(style) { expect work.filter(it => sequence.has(it)) == sequence }
 }
 
@@ -96,8 +96,8 @@ test "work that's done before the line is listed on a machine that would do it, 
   factory.set_ticked(:inspect, false)
   factory.set_seconds(:set_pocket, :lockstitch, 50)
   factory.machines[:fusing] = 0
-  listed =
-    entries(balance(Style {}, factory)).map(it => (it.operation, it.machine, Int(it.seconds)))
+  listed = operation_rows(balance(Style {}, factory))
+    .map(it => (it.operation, it.machine, Int(it.seconds)))
   expect listed.has((:set_pocket, :lockstitch, 50)) and listed.has((:set_placket, :placket, 26))
   expect listed.has((:fuse_cuffs, :fusing, 14))
 }

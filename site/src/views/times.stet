@@ -1,37 +1,48 @@
 // The operation bulletin, in which a factory can put its own times and tick what's done before the
 // line.
+import fields
 import extra/data_table { column }
 import ../job
 import ../rules/before { awaited_on_line }
-import ../rules/bulletin { Entry }
+import ../rules/bulletin { OperationRow }
 import ../rules/estimate { Estimate }
 import ../rules/machine { Machine }
 import ../rules/operation { Operation, Seconds }
 import ../rules/wording/refusals
 import ./entry { WholeField }
 
+// A table can't sort by the number inside a Place. It puts none last, whichever way it's sorted.
+data SortableRow { row: OperationRow, station_order: Int? }
+
+SortableRow is fields.Fields
+
+fn sortable(row: OperationRow) -> SortableRow {
+  SortableRow { row, station_order: if row.place is :station(number) { number } else { none } }
+}
+
 pub view Times(estimate: Estimate?) {
   // One page has room for every operation.
   var query = data_table.Query { page_size: 100 }
   live columns = [
-    column("name", "Operation"),
-    column("step", "Step", numeric: true, searchable: false),
-    column("part", "Part", filter: true),
-    column("machine_name", "Machine", filter: true),
-    column("station", "Station", numeric: true, searchable: false),
-    column("after", "After steps", sortable: false, searchable: false),
-    column("seconds", "Seconds", numeric: true, searchable: false),
-    column("is_before", "Done before the line", sortable: false, searchable: false),
+    column("row.name", "Operation"),
+    column("row.step", "Step", numeric: true, searchable: false),
+    column("row.part", "Part", filter: true),
+    column("row.machine_name", "Machine", filter: true),
+    column("station_order", "Station", numeric: true, searchable: false),
+    column("row.after", "After steps", sortable: false, searchable: false),
+    column("row.seconds", "Seconds", numeric: true, searchable: false),
+    column("tick", "Done before the line", has_data: false),
   ]
-  live entries = if estimate is some(ready) {
-    bulletin.entries(ready.line)
+  live rows = if estimate is some(ready) {
+    bulletin.operation_rows(ready.line)
   } else {
-    bulletin.entries_without_line(job.style, job.factory)
+    bulletin.rows_without_line(job.style, job.factory)
   }
 
+  live sortable_rows = @rows.map(it => sortable(it))
   live table = data_table.table(
-    @entries,
-    entry => entry.operation.name,
+    @sortable_rows,
+    it => it.row.operation.name,
     @columns,
     @query,
     on.query: @query = value,
@@ -52,16 +63,17 @@ pub view Times(estimate: Estimate?) {
     </p>
     <data_table.Toolbar table={@table}/>
     <data_table.Table table={@table} label="Operations" class="in-pane">
-      view cell(entry, field) {
+      view cell(listed, field) {
+        row = listed.row
         match field {
-          "seconds" => <TimeCell entry={entry}/>
-          "is_before" => <TickCell operation={entry.operation}/>
-          "station" => "{entry.station_text()}"
-          "name" => {
-            {entry.name}
-            if not job.quoted.has(entry.operation.detail) { " " <mark>"new"</mark> }
+          "row.seconds" => <TimeCell row={row}/>
+          "tick" => <TickCell operation={row.operation}/>
+          "station_order" => "{row.place.text()}"
+          "row.name" => {
+            {row.name}
+            if not job.quoted.has(row.operation.detail) { " " <mark>"new"</mark> }
           }
-          else => "{@table.cell_text(entry, field)}"
+          else => "{@table.cell_text(listed, field)}"
         }
       }
     </data_table.Table>
@@ -92,24 +104,19 @@ view TickCell(operation: Operation) {
   }
 }
 
-view TimeCell(entry: Entry) {
-  label = "Seconds to {entry.name.lower_ascii()}"
+view TimeCell(row: OperationRow) {
+  label = "Seconds to {row.name.lower_ascii()}"
 
-  <TimeField
-    label={label}
-    operation={entry.operation}
-    machine={entry.machine}
-    seconds={entry.seconds}
-  />
+  <TimeField label={label} operation={row.operation} machine={row.machine} seconds={row.seconds}/>
 
   // A time can send its work to another machine, and still has to be there to mend.
-  for machine in Machine.all if machine != entry.machine {
-    seconds = job.factory.own_times.get((entry.operation, machine)) else continue
+  for machine in Machine.all if machine != row.machine {
+    seconds = job.factory.own_times.get((row.operation, machine)) else continue
     <div class="unused">
       <small>"{machine.label}, not used"</small>
       <TimeField
         label="{label} ({machine.label})"
-        operation={entry.operation}
+        operation={row.operation}
         machine={machine}
         seconds={seconds}
       />
