@@ -11,7 +11,7 @@ import ./rules/effect { Effect, balanced_output_of, effect_of }
 import ./rules/estimate { Estimate, Order, Outcome }
 import ./rules/factory { Count, Factory, Resource, Shortage, example_factory }
 import ./rules/hiring
-import ./rules/inquiry { Job, Work }
+import ./rules/inquiry { Job, JobPart }
 import ./rules/line { Line }
 import ./rules/machine { Machine }
 import ./rules/operation { Operation, Seconds }
@@ -141,7 +141,7 @@ pub fn change_holiday(id: Int, change: fn(edit Holiday)) {
 }
 
 pub fn keep_arrangement(line: Line) {
-  arrangement = Work.arrangement(line.style, line.stations)
+  arrangement = JobPart.arrangement(line.style, line.stations)
 
   // While a saved arrangement doesn't fit the factory, the line being changed is the automatic one.
   if @has_arrangement and not is_by_hand(line.style) {
@@ -159,9 +159,9 @@ pub fn start_over() {
   discard_for(:everything(example_job()), "Everything is back to the example.")
 }
 
-// Puts `fresh` in place of a person's work, and offers Undo. The job can change while that's on
-// offer, in this tab or another, so Undo may discard work too. It then offers Redo.
-action discard_for(fresh: Work, notice: Text) {
+// Puts `fresh` in place of that part of the job, and offers Undo. The job can change while that's
+// on offer, in this tab or another, so Undo may discard something too. It then offers Redo.
+action discard_for(fresh: JobPart, notice: Text) {
   overlap if running
 
   var earlier = exchange(fresh), latest_notice = copy notice
@@ -178,4 +178,4 @@ action discard_for(fresh: Work, notice: Text) {
   }
 }
 
-fn exchange(work: Work) -> Work { @saved.change(job => job.exchange(work)) }
+fn exchange(part: JobPart) -> JobPart { @saved.change(job => job.exchange(part)) }

@@ -62,14 +62,14 @@ pub fn Job.is_arranged_for_other_work(self, style: Style) -> Bool {
 }
 
 // A part of the job that one press can discard.
-pub type Work =
+pub type JobPart =
   | everything(Job)
   | times(OwnTimes)
   | arrangement(style: Style, stations: List<Station>?)
 
-// Puts this work in the job, and returns what was in its place.
-pub fn Job.exchange(edit self, take work: Work) -> Work {
-  match take work {
+// Puts this part in the job, and returns what was in its place.
+pub fn Job.exchange(edit self, take part: JobPart) -> JobPart {
+  match take part {
     :everything(job) => :everything(replace(edit self, job))
     :times(times) => :times(replace(edit @factory.own_times, times))
     :arrangement(style, stations) => {
@@ -80,14 +80,14 @@ pub fn Job.exchange(edit self, take work: Work) -> Work {
   }
 }
 
-spec fn exchanged_and_back(job: Job, work: Work) -> Job {
+spec fn exchanged_and_back(job: Job, part: JobPart) -> Job {
   var changed = job
-  removed = changed.exchange(work)
+  removed = changed.exchange(part)
   _ = changed.exchange(removed)
   changed
 }
 
 // What an exchange returns is all that's needed to have the job as it was.
-pub proof fn exchange_loses_nothing(job: Job, work: Work) {
-  claim exchanged_and_back(job, work) == job
+pub proof fn exchange_loses_nothing(job: Job, part: JobPart) {
+  claim exchanged_and_back(job, part) == job
 }

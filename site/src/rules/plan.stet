@@ -10,7 +10,7 @@ const first_days_listed = 60
 // `date` is none after the year 9999, and `share` is none unless it's a learning day.
 pub data Day { number: Int, date: Date?, shirts: Int, total: Int, share: Share? }
 
-pub type Entry = day(Day) | holiday(Holiday) | due(Date) | left_out(Int)
+pub type PlanItem = day(Day) | holiday(Holiday) | due(Date) | left_out(Int)
 
 spec fn shirts_on(number: Int, estimate: Estimate) -> Int {
   total_after(number, estimate) - total_after(number - 1, estimate)
@@ -96,10 +96,10 @@ pub fn listed_days(estimate: Estimate, start: Date) -> List<Day> {
   })
 }
 
-// The entries are in the order of their dates, and the due date is at the end of its day.
-pub fn daily_plan(estimate: Estimate, start: Date) -> List<Entry> {
+// The items are in the order of their dates, and the due date is at the end of its day.
+pub fn daily_plan(estimate: Estimate, start: Date) -> List<PlanItem> {
   days = listed_days(estimate, start)
-  var dated = List<(Int, Entry)>()
+  var dated = List<(Int, PlanItem)>()
   for at, day in days {
     if day.number > at + 1 {
       first_left_out = last_day(start, at + 1, estimate.order.holidays)

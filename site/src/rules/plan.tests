@@ -4,10 +4,10 @@ import ./samples { Spell, date, estimate_for, estimate_in, holidays_from, march,
 import ./shift { Shift }
 
 // Walks the calendar, and notes what each date has.
-fn model_plan(estimate: Estimate, start: Date) -> List<Entry> {
+fn model_plan(estimate: Estimate, start: Date) -> List<PlanItem> {
   (order, days) = (estimate.order, model_days(estimate, start))
   (first, last) = (days[0].0, days[days.size - 1].0)
-  var plan = List<Entry>(), at = 0
+  var plan = List<PlanItem>(), at = 0
   if order.due is some(due) and due < first { plan.push(:due(due)) }
   for today in first.through(last) {
     if days[at].0 == today {

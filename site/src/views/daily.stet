@@ -4,7 +4,7 @@ import locale
 import time { Date }
 import extra/data_table { column }
 import ../rules/estimate { Estimate }
-import ../rules/plan { Entry, daily_plan }
+import ../rules/plan { PlanItem, daily_plan }
 import ../rules/wording/working
 
 type Kind = day | holiday | due | left_out
@@ -14,8 +14,8 @@ data PlanRow { id: Int, kind: Kind, date: Text = "", shirts: Int = 0, total: Int
 
 PlanRow is fields.Fields
 
-fn row_for(id: Int, entry: Entry) -> PlanRow {
-  match entry {
+fn row_for(id: Int, item: PlanItem) -> PlanRow {
+  match item {
     :day(day) => PlanRow {
       id,
       kind: :day,
@@ -43,7 +43,7 @@ fn row_for(id: Int, entry: Entry) -> PlanRow {
 }
 
 pub view DailyPlan(estimate: Estimate, start: Date) {
-  live entries = daily_plan(estimate, start)
+  live items = daily_plan(estimate, start)
   live columns = [
     column("date", "Date", sortable: false),
     column("shirts", "Shirts", sortable: false, numeric: true),
@@ -52,7 +52,7 @@ pub view DailyPlan(estimate: Estimate, start: Date) {
 
   // One page has room for 61 days, 20 holidays and the two other rows, so that all are printed.
   live table = data_table.table(
-    List.filled_by(@entries.size, at => row_for(at, @entries[at])),
+    List.filled_by(@items.size, at => row_for(at, @items[at])),
     row => "{row.id}",
     @columns,
     data_table.Query { page_size: 100 },
