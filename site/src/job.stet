@@ -47,8 +47,8 @@ pub live done_before = work_before(@style, @factory)
 pub live outcome = outcome_of(@style)
 pub live quoted_estimate = outcome_of(@quoted).estimate()
 
-pub live has_arrangement = @saved.value.arrangements.has(@style.as_sewn())
-pub live is_arranged_for_other_work = @saved.value.is_arranged_for_other_work(@style)
+pub live arrangement = @saved.value.arrangement_state(@style)
+pub live quoted_arrangement = @saved.value.arrangement_state(@quoted)
 pub live balanced_output = balanced_output_of(@saved.value, @style)
 
 var today = locale.local_date(Clock.now())
@@ -89,8 +89,6 @@ pub fn operators_needed() -> Count? { hiring.operators_needed(@saved.value, try 
 pub fn outcome_in(other: Factory) -> Outcome {
   Job { ..@saved.value, factory: other }.outcome(@style)
 }
-
-pub fn is_by_hand(candidate: Style) -> Bool { @saved.value.line_by_hand(candidate) is not none }
 
 pub fn choose(choice: Choice) {
   @saved.change(job => job.style = choice.applied_to(job.style))
@@ -141,13 +139,12 @@ pub fn change_holiday(id: Int, change: fn(edit Holiday)) {
 }
 
 pub fn keep_arrangement(line: Line) {
-  arrangement = JobPart.arrangement(line.style, line.stations)
+  fresh = JobPart.arrangement(line.style, line.stations)
+  match @arrangement {
+    :absent | :in_use => _ = exchange(fresh)
 
-  // While a saved arrangement doesn't fit the factory, the line being changed is the automatic one.
-  if @has_arrangement and not is_by_hand(line.style) {
-    discard_for(arrangement, "That replaced your earlier arrangement.")
-  } else {
-    _ = exchange(arrangement)
+    // The line that was changed is the automatic one, so the saved arrangement would go unseen.
+    :for_other_work | :too_big => discard_for(fresh, "That replaced your earlier arrangement.")
   }
 }
 

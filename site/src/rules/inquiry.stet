@@ -55,10 +55,22 @@ pub fn Job.line_by_hand(self, style: Style) -> Line? {
   arranged(style, @factory, stations) catch _ { return none }
 }
 
-// Whether the ticks now leave other work for the line than the style's arrangement has.
-pub fn Job.is_arranged_for_other_work(self, style: Style) -> Bool {
-  stations = @arrangements.get(style.as_sewn()) else return false
-  Set.of(stations.flat_map(it => it.operations)) != Set.of(line_work(style, @factory))
+// What has become of the arrangement that a person made for a style. Unless it's in use, the style
+// has the automatic line.
+pub type ArrangementState =
+  | absent
+  | in_use
+  | for_other_work  // The ticks now leave other work for the line. It may be too big as well.
+  | too_big  // One that was damaged in storage, and so breaks another rule, counts as this too.
+
+pub fn Job.arrangement_state(self, style: Style) -> ArrangementState {
+  claim (result == :absent) == not @arrangements.has(style.as_sewn())
+  claim (result == :in_use) == (@line_by_hand(style) is not none)
+
+  stations = @arrangements.get(style.as_sewn()) else return :absent
+  if @line_by_hand(style) is not none { return :in_use }
+  arranged_work = Set.of(stations.flat_map(it => it.operations))
+  if arranged_work == Set.of(line_work(style, @factory)) { :too_big } else { :for_other_work }
 }
 
 // A part of the job that one press can discard.

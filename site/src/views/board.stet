@@ -50,23 +50,24 @@ view Heading() {
   <header class="heading">
     <h2>"Workstations"</h2>
     <p class="hint arranged">
-      if job.is_by_hand(job.style) {
-        if job.outcome is :ready(estimate) {
-          "Arranged by hand, it makes {estimate.shirts_a_day.with_commas()} a day."
+      match job.arrangement {
+        :absent => "Drag an operation to another station, and the operators are shared out again."
+        :in_use => {
+          if job.outcome is :ready(estimate) {
+            "Arranged by hand, it makes {estimate.shirts_a_day.with_commas()} a day."
+          }
+          if job.balanced_output is some(shirts) {
+            " The automatic line makes {shirts.with_commas()}."
+          }
         }
-        if job.balanced_output is some(shirts) {
-          " The automatic line makes {shirts.with_commas()}."
+        :for_other_work => {
+          "Your own arrangement was made with other work done before the line, so this is the "
+          "automatic line. It’s kept in case you put the ticks back."
         }
-      } else if job.is_arranged_for_other_work {
-        "Your own arrangement was made with other work done before the line, so this is the "
-        "automatic line. It’s kept in case you put the ticks back."
-      } else if job.has_arrangement {
-        "Your own arrangement no longer fits the factory, so this is the automatic line."
-      } else {
-        "Drag an operation to another station, and the operators are shared out again."
+        :too_big => "Your own arrangement no longer fits the factory, so this is the automatic line."
       }
     </p>
-    if job.has_arrangement {
+    if job.arrangement != :absent {
       <button class="small" on.click={job.forget_arrangement()}>
         <Icon name={icons.wand_sparkles}/>"Balance automatically"
       </button>

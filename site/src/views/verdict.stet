@@ -21,8 +21,8 @@ pub view Verdict() {
     <ul class="changes">
       for change in @changes { <li>{change}</li> }
       if job.changes.is_empty() { <li class="plain-chip">"As quoted"</li> }
-      if job.is_by_hand(job.style) { <li class="plain-chip">"Line arranged by hand"</li> }
-      if not job.changes.is_empty() and job.is_by_hand(job.quoted) {
+      if job.arrangement == :in_use { <li class="plain-chip">"Line arranged by hand"</li> }
+      if not job.changes.is_empty() and job.quoted_arrangement == :in_use {
         <li class="plain-chip">"Quote’s line arranged by hand"</li>
       }
     </ul>
@@ -101,7 +101,7 @@ view NoTime() {
   <p>"Shorten the breaks or lengthen the shift, on the Order tab."</p>
 
   // The board has this button too, but isn't drawn without an estimate.
-  if job.is_by_hand(job.style) {
+  if job.arrangement == :in_use {
     <button class="remedy" on.click={job.forget_arrangement()}>
       <Icon name={icons.wand_sparkles}/>"Balance automatically"
     </button>
