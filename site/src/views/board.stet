@@ -1,7 +1,6 @@
 // A card for each workstation, between which operations can be moved by hand.
 import icons { Icon }
 import extra/sortable
-import widgets/toasts
 import ../job
 import ../rules/arrange
 import ../rules/line { Fault, Line, Station }
@@ -9,6 +8,7 @@ import ../rules/operation { Operation }
 import ../rules/pace { bottlenecks, pace_of }
 import ../rules/wording/formats
 import ../rules/wording/refusals
+import ./notice
 
 pub view Board(line: Line) {
   live slowest = bottlenecks(line)
@@ -41,7 +41,7 @@ pub view Board(line: Line) {
 
 fn keep_if_allowed(propose: fn() -> Line fails Fault) {
   job.keep_arrangement(propose() catch fault {
-    toasts.show(refusals.fault_sentence(fault), kind: :error, duration: 8s)
+    notice.refuse(refusals.fault_sentence(fault))
     return
   })
 }

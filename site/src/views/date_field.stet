@@ -1,7 +1,7 @@
 // The field for a date that's saved as it's entered. It can change the date, but never remove it.
 import browser
 import time { Date }
-import widgets/toasts
+import ./notice
 import ./press
 
 // Typing is `incomplete` if its last key left no date. That has to be noted then, since a browser
@@ -44,7 +44,7 @@ pub view DateField(named: Str, wants: Str, in_use: Date?, on.enter: Date, ...inp
       // This can't wait, or Stet would refuse the entry too, in words of its own.
       field.value = @kept
       await press.until_over()
-      toasts.show("{named}: {reason}", kind: :error, duration: 8s)
+      notice.refuse_entry(named, reason)
     }
 
     @entries += 1

@@ -1,7 +1,7 @@
 // The fields for numbers. Each is given a type with a range, whose sentence says what it wants.
 import json { Json }
-import widgets/toasts
 import ../rules/estimate { DayRate, Usd }
+import ./notice
 import ./press
 
 pub view WholeField<T: Json + Shown + Copy + Owned>(label: Str, number: T, on.enter: T) {
@@ -62,7 +62,7 @@ view Field<N: Number>(edit typed: N?, in_use: N?, on.finish: N?, ...input) {
 // -1 gets that sentence for text that didn't read.
 fn in_range<T: Json + Owned, N: Number>(label: Str, typed: N?) -> T? {
   json.decode<T>(if typed is some(number) { "{number}" } else { "-1" }) catch refusal {
-    toasts.show("{label}: {refusal.reason}", kind: :error, duration: 8s)
+    notice.refuse_entry(label, "{refusal.reason}")
     return none
   }
 }

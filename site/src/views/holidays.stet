@@ -1,10 +1,10 @@
 // The holidays, on which nothing is sewn.
 import icons { Icon }
 import time { Date }
-import widgets/toasts
 import ../job
 import ../rules/workdays { Holiday, add_holiday, most_holidays }
 import ./date_field { DateField }
+import ./notice
 
 const wants_both_days = "Enter its first day and its last day."
 
@@ -87,6 +87,6 @@ fn in_order(label: Str, first: Date?, last: Date?) -> (Date, Date)? {
     reason = "The last day can’t be before the first."
   }
 
-  toasts.show("{label}: {reason}", kind: :error, duration: 8s)
+  notice.refuse_entry(label, reason)
   none
 }
