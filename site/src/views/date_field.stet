@@ -8,6 +8,16 @@ import ./press
 // turns a month or a day of 0 into 1 as the focus leaves.
 type Typing = idle | under_way | incomplete
 
+// What's in the field when an entry ends.
+type Reading = unchanged | whole(Date) | no_date | bad_year
+
+fn judge(text: Str, kept: Str, is_incomplete: Bool) -> Reading {
+  if is_incomplete { return :no_date }
+  if text == kept { return :unchanged }
+  if text.is_empty() { return :no_date }
+  if Date.parse(text) is some(day) and day.year >= 1000 { :whole(day) } else { :bad_year }
+}
+
 // A date that's picked is entered at once. One that's typed waits for Enter or for the focus to
 // leave, since on the way to the 20th the field holds the 2nd, which mustn't be kept or refused.
 // A refusal begins with `named`, and says what the field `wants` unless only the year is wrong.
@@ -15,39 +25,42 @@ pub view DateField(named: Str, wants: Str, in_use: Date?, on.enter: Date, ...inp
   live kept = if in_use is some(day) { "{day}" } else { "" }
   var text = copy @kept
   var typing = Typing.idle
-  var entries = 0
+  var redraws = 0
 
-  // After an entry that its parent refuses, nothing else has changed that would put the field back.
   task follow_job {
-    restart on @kept, @entries
+    restart on @kept, @redraws
 
     @text = copy @kept
   }
 
+  // After an entry that its parent refuses, nothing else has changed that would put the field back.
+  fn redraw() { @redraws += 1 }
+
   action finish(field: HTMLInputElement) {
     queue if running
 
-    is_incomplete = @typing == :incomplete or field.validity.bad_input
+    reading = judge(@text, @kept, @typing == :incomplete or field.validity.bad_input)
     @typing = :idle
-    if @text == @kept and not is_incomplete { return }
-
-    if not is_incomplete and Date.parse(@text) is some(day) and day.year >= 1000 {
-      await press.until_over()
-      await on.enter(day)
-    } else {
-      reason = if is_incomplete or @text.is_empty() {
-        wants
-      } else {
-        "Enter a year of four digits."
-      }
-
-      // This can't wait, or Stet would refuse the entry too, in words of its own.
-      field.value = @kept
-      await press.until_over()
-      notice.refuse_entry(named, reason)
+    match reading {
+      :unchanged => return
+      :whole(day) => await accept(day)
+      :no_date => await refuse(field, wants)
+      :bad_year => await refuse(field, "Enter a year of four digits.")
     }
 
-    @entries += 1
+    redraw()
+  }
+
+  fn accept(day: Date) {
+    await press.until_over()
+    await on.enter(day)
+  }
+
+  fn refuse(field: HTMLInputElement, reason: Text) {
+    // This can't wait, or Stet would refuse the entry too, in words of its own.
+    field.value = @kept
+    await press.until_over()
+    notice.refuse_entry(named, reason)
   }
 
   fn after_key(key: Str, field: HTMLInputElement) {
