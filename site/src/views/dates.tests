@@ -146,19 +146,19 @@ table Dated | field: Str               | named: Str {
 }
 
 // The job with this as one of its dates, or none if it can't be.
-fn entered(take job: Job, dated: Dated, text: Str) -> Job? {
+fn entered(take inquiry: Job, dated: Dated, text: Str) -> Job? {
   if text.size != "yyyy-mm-dd".size or text.starts_with("0") { return none }
   day = try Date.parse(text)
-  edit holiday = job.order.holidays[0]
+  edit holiday = inquiry.order.holidays[0]
   match dated {
-    :start => job.order.start = day
-    :due => job.order.due = day
+    :start => inquiry.order.start = day
+    :due => inquiry.order.due = day
     :first_day if day <= holiday.last => holiday.first = day
     :last_day if day >= holiday.first => holiday.last = day
     else => return none
   }
 
-  job
+  inquiry
 }
 
 test "whatever keys are pressed, a date changes only at the end, and to the whole one that's shown" {
@@ -189,8 +189,8 @@ test "whatever keys are pressed, a date changes only at the end, and to the whol
     end_entry(tab, ending, clicked: sheet_button)
     outcome = (saved_job(tab), tab.value(dated.field), named_in_notices(tab))
     wanted = entered(before, dated, typed)
-    if wanted is some(job) {
-      expect outcome == (job, typed, [])
+    if wanted is some(inquiry) {
+      expect outcome == (inquiry, typed, [])
     } else {
       expect outcome == (before, shown, [dated.named])
     }
