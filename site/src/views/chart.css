@@ -85,4 +85,5 @@ h2 { margin: 0; font-size: 1.25rem }
 .swatch { width: 0.75rem; height: 0.75rem; border-radius: 2px }
 
 .remedy { display: grid; margin-top: 0.5rem }
+.advice { height: auto; white-space: normal; text-align: start }
 .tucked:not(:focus-within) { position: absolute; width: 1px; height: 1px; overflow: hidden; clip-path: inset(50%) }

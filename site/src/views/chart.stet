@@ -1,5 +1,7 @@
 // The line as a bar for each station, in which the tallest is the one that holds up the rest.
+import icons { Icon }
 import ../job
+import ../rules/balance { needs_to_speed_up }
 import ../rules/estimate { Estimate }
 import ../rules/line { Line, machines_in, operators_in }
 import ../rules/machine { Machine }
@@ -7,7 +9,7 @@ import ../rules/operation { Operation, Part }
 import ../rules/pace { Pace, bottlenecks, operation_seconds, pace_of }
 import ../rules/promise { capacity }
 import ../rules/wording/formats
-import ./factory_form { Advice }
+import ../rules/wording/refusals
 
 // The station that's being pointed at is known by an operation, since its number can change.
 var pointed: Operation? = none
@@ -165,4 +167,20 @@ view StationDetail(estimate: Estimate, at: Size, slowest: [Size]) {
       <div class="remedy" class.tucked={not slowest.has(at)}><Advice estimate={estimate}/></div>
     }
   </section>
+}
+
+// Offers the smallest addition that would speed up a balanced line.
+view Advice(estimate: Estimate) {
+  live needs = needs_to_speed_up(estimate.line)
+  live larger = job.factory.supplied_with(@needs)
+
+  factory = @larger else return
+  faster = job.outcome_in(factory).estimate() else return
+
+  if faster.shirts_a_day > estimate.shirts_a_day {
+    <button class="small advice" on.click={job.supply(@needs)}>
+      <Icon name={icons.trending_up}/>
+      "Add {refusals.additions(@needs)} for {faster.shirts_a_day.with_commas()} a day"
+    </button>
+  }
 }

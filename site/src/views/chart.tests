@@ -60,6 +60,29 @@ test "a bar is divided in proportion to its operations' times" {
   }
 }
 
+test "one more operator relieves the slowest station" {
+  tab = open_on("Factory")
+  expect tab.texts(css(".advice")) == ["Add 1 operator for 620 a day"]
+  tab.click(css(".advice"))
+
+  // The next slowest takes 36 seconds, and 22,320 ÷ 36 is 620.
+  expect tab.value("Operators") == "43" and shirts_a_day(tab) == "620"
+  tab.click("Operators: one fewer")
+  expect shirts_a_day(tab) == "600"
+}
+
+test "the advice allows for an arrangement that the addition would bring back" {
+  tab = open_on("Factory")
+  for button in ["Split station 13", "Split station 1", "Fusing press: one fewer"] {
+    tab.click(button)
+  }
+
+  // With a second press, the automatic line would make 600, but the saved arrangement fits again.
+  expect tab.texts(css(".advice")) == ["Add 1 fusing machine for 525 a day"]
+  tab.click(css(".advice"))
+  expect shirts_a_day(tab) == "525"
+}
+
 test "Tab goes from the last bar to the advice" {
   tab = open_tab("/")
   tab.focus("Station 17, Work table, 28.3 s")

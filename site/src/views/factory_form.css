@@ -4,5 +4,3 @@
 .resources li > div { flex: 1; font-weight: 550; line-height: 1.25 }
 .used { display: block; color: var(--muted-foreground); font-weight: 400 }
 .resources :global(input) { width: 3.6rem; text-align: center }
-
-.advice { height: auto; white-space: normal; text-align: start }

@@ -1,12 +1,9 @@
 // The operators and machines that the factory can put on the line.
 import icons { Icon }
 import ../job
-import ../rules/balance { needs_to_speed_up }
-import ../rules/estimate { Estimate }
 import ../rules/factory { Count, Resource, most_of_each }
 import ../rules/line { machines_in, operators_in }
 import ../rules/machine { Machine }
-import ../rules/wording/refusals
 import ./entry { WholeField }
 
 pub view FactoryForm() {
@@ -61,20 +58,4 @@ view ResourceRow(label: Str, resource: Resource, used: Int?) {
       <Icon name={icons.plus}/>
     </button>
   </li>
-}
-
-// Offers the smallest addition that would speed up a balanced line.
-pub view Advice(estimate: Estimate) {
-  live needs = needs_to_speed_up(estimate.line)
-  live larger = job.factory.supplied_with(@needs)
-
-  factory = @larger else return
-  faster = job.outcome_in(factory).estimate() else return
-
-  if faster.shirts_a_day > estimate.shirts_a_day {
-    <button class="small advice" on.click={job.supply(@needs)}>
-      <Icon name={icons.trending_up}/>
-      "Add {refusals.additions(@needs)} for {faster.shirts_a_day.with_commas()} a day"
-    </button>
-  }
 }

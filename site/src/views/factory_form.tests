@@ -13,17 +13,6 @@ test "the form says how many of each thing the line uses" {
   expect used == [42, 24, 0, 2, 1, 0, 2, 2, 2, 4, 5].map(count => "{count} in use")
 }
 
-test "one more operator relieves the slowest station" {
-  tab = open_on("Factory")
-  expect tab.texts(css(".advice")) == ["Add 1 operator for 620 a day"]
-  tab.click(css(".advice"))
-
-  // The next slowest takes 36 seconds, and 22,320 ÷ 36 is 620.
-  expect tab.value("Operators") == "43" and shirts_a_day(tab) == "620"
-  tab.click("Operators: one fewer")
-  expect shirts_a_day(tab) == "600"
-}
-
 test "a missing machine stops the promise, until it's added" {
   tab = open_on("Factory")
   enter(tab, "Buttonhole", "0")
@@ -62,18 +51,6 @@ test "operators whom the machines can't use are still paid" {
   // At $1,800 a day, 12,000 ÷ 413 + 28 ÷ 465 days cost $52,409.
   expect shirts_a_day(tab) == "413" and working_days(tab) == "30" and sewing_cost(tab) == "$4.367"
   expect tab.has_text(css(".staffing"), "more can’t speed it up, but are still paid.")
-}
-
-test "the advice allows for an arrangement that the addition would bring back" {
-  tab = open_on("Factory")
-  for button in ["Split station 13", "Split station 1", "Fusing press: one fewer"] {
-    tab.click(button)
-  }
-
-  // With a second press, the automatic line would make 600, but the saved arrangement fits again.
-  expect tab.texts(css(".advice")) == ["Add 1 fusing machine for 525 a day"]
-  tab.click(css(".advice"))
-  expect shirts_a_day(tab) == "525"
 }
 
 test "three missing machines are all listed, and one press adds them" {
