@@ -1,6 +1,35 @@
 import test_tabs { css, open_blank_tab, open_tab, wait }
+import ./views/steps { days_and_cost, effect_of, enter, minutes_per_shirt, shirts_a_day }
 
 with test_tabs
+
+test "the example in README.md runs as shown" {
+  tab = open_tab("/")
+  tab.click("One pocket")
+  expect tab.is_visible("This shirt costs $1.174 to sew.")
+  expect effect_of(tab, "Two pockets") == "−46 a day"
+  expect minutes_per_shirt(tab) == "20.32" and shirts_a_day(tab) == "646"
+
+  tab.click("Two pockets")
+  expect tab.is_visible("A second pocket adds 9.0¢ a shirt.")
+  expect minutes_per_shirt(tab) == "21.88" and shirts_a_day(tab) == "600"
+  expect tab.is_visible("Station 13 is the slowest")
+  expect tab.is_visible("186 s ÷ 5 operators = 37.2 s a shirt")
+
+  tab.click("Order")
+  enter(tab, "Sewing starts", "2027-03-01")
+  enter(tab, "Sewing due", "2027-03-22")
+  expect tab.is_visible("The order is 2 working days late.")
+  expect tab.is_visible("The quote would be on time.")
+
+  tab.click("Add 2 operators to meet the date")
+  expect shirts_a_day(tab) == "637" and tab.has_text(css(".due"), "The order is on time")
+  expect tab.texts(css(".answer h2")) == ["A second pocket adds 10.7¢ a shirt."]
+
+  tab.click("See the style sheet")
+  tab.click("Print")
+  expect days_and_cost(tab) == ["19", "Mar 1, 2027 to Mar 22, 2027", "$1.247", "$14,968"]
+}
 
 test "the sketch's notes follow the choices, and mark those that differ from the quote" {
   tab = open_tab("/")
